@@ -1,0 +1,79 @@
+// One row of a published table: how many filers earned between two limits, and their totals.
+import big { Integer }
+
+// The incomes that belong in a bracket. Both limits count as inside it.
+pub type Limits =
+  | between(Integer, Integer)
+  | at_least(Integer)  // An open top bracket.
+  | at_most(Integer)   // An open bottom bracket, which holds losses of any size.
+
+pub fn Limits.lower(self) -> Integer? {
+  match self {
+    :between(lower, _) | :at_least(lower) => lower
+    :at_most(_) => none
+  }
+}
+
+pub fn Limits.upper(self) -> Integer? {
+  match self {
+    :between(_, upper) | :at_most(upper) => upper
+    :at_least(_) => none
+  }
+}
+
+// Whether `total`, shared equally among `count` filers, gives each an income within the limits.
+pub spec fn Limits.allow(self, total: Int, count: Int) -> Bool {
+  match self {
+    :between(lower, upper) => count * lower.value() <= total <= count * upper.value()
+    :at_least(lower) => count * lower.value() <= total
+    :at_most(upper) => total <= count * upper.value()
+  }
+}
+
+pub type Filers = Size where it > 0
+
+pub type Bracket {
+  pub readonly limits: Limits,
+  pub readonly filers: Filers,
+  pub readonly income: Integer,
+  pub readonly tax: Integer,
+}
+  // No bracket's average lies outside its own limits.
+  claim @limits.allow(@income.value(), @filers)
+
+// Each case holds the limit that the average is beyond.
+pub type AverageOutside = below(Integer) | above(Integer)
+
+pub fn Bracket.new(limits: Limits, filers: Filers, income: Integer, tax: Integer) -> Bracket {
+  claim succeeds == limits.allow(income.value(), filers)
+  claim if succeeds {
+    result.limits == limits
+      and result.filers == filers
+      and result.income == income
+      and result.tax == tax
+  }
+
+  if limits.lower() is some(lower) and income.compare(lower.mul_int(filers)) < 0 {
+    fail AverageOutside.below(lower)
+  }
+
+  if limits.upper() is some(upper) and income.compare(upper.mul_int(filers)) > 0 {
+    fail AverageOutside.above(upper)
+  }
+
+  Bracket { limits, filers, income, tax }
+}
+
+// Whether these could be the real incomes of a bracket's filers.
+pub spec fn describes(limits: Limits, filers: Int, income: Int, incomes: [Int]) -> Bool {
+  incomes.size == filers
+    and incomes.sum() == income
+    and every earned in incomes { limits.allow(earned, 1) }
+}
+
+// Figures that were added up from real incomes are never rejected.
+pub proof fn honest_figures_are_allowed(limits: Limits, incomes: [Int]) {
+  require every earned in incomes { limits.allow(earned, 1) }
+
+  claim limits.allow(incomes.sum(), incomes.size)
+}
