@@ -1,0 +1,98 @@
+// One year's brackets in order of income, with the cumulative totals at each boundary.
+import big { Integer }
+import ./bracket { Bracket, Limits }
+
+// The totals of everyone below a boundary.
+pub data Totals { filers: Size, income: Integer, tax: Integer }
+
+// Bracket `i` lies between boundaries `i` and `i + 1`.
+pub type Year {
+  pub readonly name: Text,
+  pub readonly brackets: List<Bracket>,
+  pub readonly boundaries: List<Totals>,
+}
+  claim @brackets.size > 0 and @boundaries.size == @brackets.size + 1
+  claim every i in 0..@boundaries.size { adds_up(@boundaries[i], @brackets[..i]) }
+  claim every i in 1..@brackets.size { lies_below(@brackets[i - 1].limits, @brackets[i].limits) }
+  claim @boundaries[@brackets.size].filers > 0 and @boundaries[@brackets.size].income.value() > 0
+
+pub spec fn adds_up(totals: Totals, brackets: [Bracket]) -> Bool {
+  totals.filers == brackets.sum(each => each.filers)
+    and totals.income.value() == brackets.sum(each => each.income.value())
+    and totals.tax.value() == brackets.sum(each => each.tax.value())
+}
+
+pub spec fn lies_below(poorer: Limits, richer: Limits) -> Bool {
+  poorer.upper() is some(top) and richer.lower() is some(bottom) and top.value() <= bottom.value()
+}
+
+pub type InvalidYear = no_filers | too_many_filers | no_income | overlap(Limits, Limits)
+
+// The brackets may come in any order, and may leave gaps.
+pub fn Year.new(name: Str, published: [Bracket]) -> Year {
+  claim if succeeds {
+    result.name == name and is_permutation(result.brackets, published)
+  }
+
+  if published.is_empty() { fail InvalidYear.no_filers }
+  var brackets = copy published
+  brackets.sort_with((a, b) => starts_before(a.limits, b.limits))
+  refuse_overlaps(brackets)
+
+  boundaries = cumulative_totals(brackets)
+  if boundaries[brackets.size].income.compare(Integer.from_int(0)) <= 0 {
+    fail InvalidYear.no_income
+  }
+
+  Year { name, brackets, boundaries }
+}
+
+// Orders brackets by their lower limits, and then by their upper ones, so that "exactly 0" comes
+// before "0 to 100".
+fn starts_before(a: Limits, b: Limits) -> Bool {
+  b_lower = b.lower() else return false
+  a_lower = a.lower() else return true
+  if a_lower != b_lower { return a_lower.compare(b_lower) < 0 }
+  a_upper = a.upper() else return false
+  b_upper = b.upper() else return true
+  a_upper.compare(b_upper) < 0
+}
+
+fn refuse_overlaps(brackets: [Bracket]) {
+  claim if succeeds {
+    every i in 1..brackets.size { lies_below(brackets[i - 1].limits, brackets[i].limits) }
+  }
+
+  for i in 1..brackets.size {
+    (poorer, richer) = (brackets[i - 1].limits, brackets[i].limits)
+    is_below =
+      poorer.upper() is some(top) and richer.lower() is some(bottom) and top.compare(bottom) <= 0
+
+    // A repeated row for a single income, such as 0 to 0, would otherwise be counted twice.
+    if not is_below or poorer == richer { fail InvalidYear.overlap(poorer, richer) }
+  }
+}
+
+fn cumulative_totals(brackets: [Bracket]) -> List<Totals> {
+  claim if succeeds {
+    result.size == brackets.size + 1
+      and every i in 0..result.size { adds_up(result[i], brackets[..i]) and result[i].filers >= i }
+  }
+
+  var sum = Totals { filers: 0, income: Integer.from_int(0), tax: Integer.from_int(0) }
+  var boundaries: List<Totals> = [sum]
+  for at, bracket in brackets {
+    invariant boundaries.size == at + 1 and adds_up(sum, brackets[..at]) and sum.filers >= at
+    invariant every i in 0..=at {
+      adds_up(boundaries[i], brackets[..i]) and boundaries[i].filers >= i
+    }
+
+    filers = Size.of(sum.filers + bracket.filers) else fail InvalidYear.too_many_filers
+    sum = Totals { filers, income: sum.income.add(bracket.income), tax: sum.tax.add(bracket.tax) }
+    boundaries.push(sum)
+  }
+
+  boundaries
+}
+
+pub fn Year.total(self) -> read Totals { @boundaries[@brackets.size] }
