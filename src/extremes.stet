@@ -1,0 +1,126 @@
+// How unequal one bracket's filers could be. In the most equal version they all earn the average.
+// In the least equal, all but one of them sit on the bracket's limits, and that one has the rest.
+import big { Integer }
+import ./bracket { Bracket, describes }
+
+// `at_bottom` filers earn `bottom`, one earns `middle`, and `at_top` earn `top`.
+pub data LeastEqual {
+  at_bottom: Size,
+  bottom: Integer,
+  middle: Integer,
+  at_top: Size,
+  top: Integer,
+}
+
+// These are incomes that the bracket allows, so no bound that comes from them is looser than it
+// has to be.
+pub spec fn LeastEqual.fits(self, bracket: Bracket) -> Bool {
+  @at_bottom + 1 + @at_top == bracket.filers
+    and @at_bottom * @bottom.value() + @middle.value() + @at_top * @top.value()
+      == bracket.income.value()
+    and @bottom.value() <= @middle.value() <= @top.value()
+    and bracket.limits.allow(@bottom.value(), 1)
+    and bracket.limits.allow(@top.value(), 1)
+    and (@at_bottom == 0 or bracket.limits.lower() == @bottom)
+    and (@at_top == 0 or bracket.limits.upper() == @top)
+}
+
+pub fn least_equal(bracket: Bracket) -> LeastEqual {
+  claim result.fits(bracket)
+
+  others = bracket.filers - 1
+  match bracket.limits {
+    :at_least(bottom) => {
+      richest = bracket.income.sub(bottom.mul_int(others))
+      LeastEqual { at_bottom: others, bottom, middle: richest, at_top: 0, top: richest }
+    }
+    :at_most(top) => {
+      poorest = bracket.income.sub(top.mul_int(others))
+      LeastEqual { at_bottom: 0, bottom: poorest, middle: poorest, at_top: others, top }
+    }
+    :between(bottom, top) => {
+      surplus = bracket.income.sub(bottom.mul_int(bracket.filers))
+      at_top = count_raised(surplus, top.sub(bottom), others)
+      at_bottom = others - at_top
+      middle = bracket.income.sub(bottom.mul_int(at_bottom)).sub(top.mul_int(at_top))
+      LeastEqual { at_bottom, bottom, middle, at_top, top }
+    }
+  }
+}
+
+// How many filers, up to `most`, a surplus can raise by a bracket's whole width.
+fn count_raised(surplus: Integer, width: Integer, most: Size) -> Size {
+  proved require width.value() >= 0 and 0 <= surplus.value() <= (most + 1) * width.value()
+  claim result <= most
+  claim 0 <= surplus.value() - result * width.value() <= width.value()
+
+  if surplus.compare(width.mul_int(most)) >= 0 { return most }
+  division = surplus.div_rem_floor(width) else panic("with no width, there's no surplus")
+  division.quotient.to_int() else panic("the quotient is less than `most`")
+}
+
+// The total income of the `count` lowest earners.
+pub fn LeastEqual.income_of_lowest(self, count: Size) -> Integer {
+  claim result.value() == @lowest_total(count)
+
+  if count <= @at_bottom { return @bottom.mul_int(count) }
+  @bottom.mul_int(@at_bottom).add(@middle).add(@top.mul_int(count - @at_bottom - 1))
+}
+
+pub spec fn LeastEqual.lowest_total(self, count: Int) -> Int {
+  if count <= @at_bottom { return count * @bottom.value() }
+  @at_bottom * @bottom.value() + @middle.value() + (count - @at_bottom - 1) * @top.value()
+}
+
+pub spec fn ascending(incomes: [Int]) -> Bool {
+  every i in 0..incomes.size {
+    every j in i..incomes.size { incomes[i] <= incomes[j] }
+  }
+}
+
+// Whatever a bracket's filers really earned, any number of its lowest earners hold at least what
+// they do in the least equal version, and at most what they do in the most equal.
+pub proof fn extremes_enclose(bracket: Bracket, least: LeastEqual, incomes: [Int], count: Int) {
+  require least.fits(bracket) and 0 <= count <= bracket.filers
+  require describes(bracket.limits, bracket.filers, bracket.income.value(), incomes)
+  require ascending(incomes)
+
+  claim least.lowest_total(count) <= incomes[..count].sum()
+  claim incomes[..count].sum() * bracket.filers <= count * bracket.income.value()
+
+  prove incomes.sum() == incomes[..count].sum() + incomes[count..].sum()
+
+  lowest_earn_at_most_the_average(incomes, count)
+  if count <= least.at_bottom {
+    sum_at_least(incomes[..count], least.bottom.value())
+  } else {
+    sum_at_most(incomes[count..], least.top.value())
+  }
+}
+
+proof fn lowest_earn_at_most_the_average(incomes: [Int], count: Int) {
+  require ascending(incomes) and 0 <= count <= incomes.size
+
+  claim incomes[..count].sum() * incomes.size <= count * incomes.sum()
+
+  if count < incomes.size {
+    prove incomes.sum() == incomes[..count].sum() + incomes[count..].sum()
+    sum_at_most(incomes[..count], incomes[count])
+    sum_at_least(incomes[count..], incomes[count])
+    prove incomes[..count].sum() * (incomes.size - count)
+      <= count * incomes[count] * (incomes.size - count)
+    prove count * incomes[count] * (incomes.size - count) <= count * incomes[count..].sum()
+  }
+}
+
+proof fn sum_at_least(incomes: [Int], floor: Int) {
+  require every earned in incomes { earned >= floor }
+
+  claim incomes.sum() >= incomes.size * floor
+}
+
+proof fn sum_at_most(incomes: [Int], ceiling: Int) {
+  require every earned in incomes { earned <= ceiling }
+
+  claim incomes.sum() <= incomes.size * ceiling
+}
