@@ -1,0 +1,127 @@
+// A figure that the brackets only partly determine: its exact bounds, and an estimate between them.
+import big { Integer }
+
+// The three figures are fractions over the same denominator.
+pub type Range {
+  pub readonly low: Integer,
+  pub readonly estimate: Integer,
+  pub readonly high: Integer,
+  pub readonly denominator: Integer,
+}
+  claim @denominator.value() > 0
+  claim @low.value() <= @estimate.value() <= @high.value()
+
+pub fn Range.new(low: Integer, estimate: Integer, high: Integer, denominator: Integer) -> Range {
+  proved require low.value() <= estimate.value() <= high.value() and denominator.value() > 0
+
+  Range { low, estimate, high, denominator }
+}
+
+pub fn Range.exactly(part: Integer, whole: Integer) -> Range {
+  proved require whole.value() > 0
+  claim result.is_exactly(part.value(), whole.value())
+
+  Range(part, part, part, whole)
+}
+
+// Whether `part / whole` lies in the range, for a positive `whole`.
+pub spec fn Range.holds(self, part: Int, whole: Int) -> Bool {
+  @low.value() * whole <= part * @denominator.value() <= @high.value() * whole
+}
+
+pub spec fn Range.is_exactly(self, part: Int, whole: Int) -> Bool {
+  @low.value() == @high.value() and @holds(part, whole)
+}
+
+// The range of one minus this figure.
+pub fn Range.rest(self) -> Range {
+  one = @denominator
+  Range(one.sub(@high), one.sub(@estimate), one.sub(@low), one)
+}
+
+// The range of a figure that's `steps` out of `all_steps` of the way from this one to `next`.
+pub fn Range.toward(self, next: Range, steps: Size, all_steps: Size) -> Range {
+  proved require steps < all_steps
+
+  own_weight = next.denominator.mul_int(all_steps - steps)
+  next_weight = @denominator.mul_int(steps)
+  Range(
+    @low.mul(own_weight).add(next.low.mul(next_weight)),
+    @estimate.mul(own_weight).add(next.estimate.mul(next_weight)),
+    @high.mul(own_weight).add(next.high.mul(next_weight)),
+    @denominator.mul(next.denominator).mul_int(all_steps),
+  )
+}
+
+// Rounds to a whole number of `parts`ths. The bounds move outward, and the estimate to the nearest.
+pub fn Range.rounded(self, parts: Integer) -> Range {
+  proved require parts.value() > 0
+  claim result.denominator == parts
+
+  Range(
+    divide(@low.mul(parts), @denominator, :floor),
+    divide(@estimate.mul(parts), @denominator, :half_up),
+    divide(@high.mul(parts), @denominator, :ceiling),
+    parts,
+  )
+}
+
+fn divide(dividend: Integer, divisor: Integer, rounding: Round) -> Integer {
+  proved require divisor.value() > 0
+  claim big.is_rounded_quotient(result.value(), dividend.value(), divisor.value(), rounding)
+
+  dividend.div_rounded(divisor, rounding) else panic("the divisor is positive")
+}
+
+// Rounding never drops a value from a range.
+pub proof fn rounding_keeps(range: Range, parts: Integer, part: Int, whole: Int) {
+  require parts.value() > 0 and whole > 0 and range.holds(part, whole)
+
+  claim range.rounded(parts).holds(part, whole)
+
+  rounded = range.rounded(parts)
+  (old_size, new_size) = (range.denominator.value(), parts.value())
+  order_is_transitive(rounded.low.value(), new_size, range.low.value(), old_size, part, whole)
+  order_is_transitive(part, whole, range.high.value(), old_size, rounded.high.value(), new_size)
+}
+
+// If a/b <= c/d and c/d <= e/f, then a/b <= e/f.
+proof fn order_is_transitive(a: Int, b: Int, c: Int, d: Int, e: Int, f: Int) {
+  require b > 0 and d > 0 and f > 0 and a * d <= c * b and c * f <= e * d
+
+  claim a * f <= e * b
+
+  scale_both_sides(a * d, c * b, f)
+  scale_both_sides(c * f, e * d, b)
+  prove (a * f) * d <= (e * b) * d
+}
+
+pub proof fn scale_both_sides(smaller: Int, larger: Int, factor: Int) {
+  require smaller <= larger and factor >= 0
+
+  claim smaller * factor <= larger * factor
+}
+
+pub proof fn toward_keeps(
+  start: Range,
+  next: Range,
+  steps: Size,
+  all_steps: Size,
+  start_part: Int,
+  next_part: Int,
+  whole: Int,
+) {
+  require steps < all_steps and whole > 0
+  require start.holds(start_part, whole) and next.holds(next_part, whole)
+
+  claim start.toward(next, steps, all_steps)
+    .holds(start_part * (all_steps - steps) + next_part * steps, whole * all_steps)
+
+  (start_size, next_size) = (start.denominator.value(), next.denominator.value())
+  start_weight = next_size * (all_steps - steps) * all_steps
+  next_weight = start_size * steps * all_steps
+  scale_both_sides(start.low.value() * whole, start_part * start_size, start_weight)
+  scale_both_sides(start_part * start_size, start.high.value() * whole, start_weight)
+  scale_both_sides(next.low.value() * whole, next_part * next_size, next_weight)
+  scale_both_sides(next_part * next_size, next.high.value() * whole, next_weight)
+}
