@@ -2,6 +2,7 @@
 // In the least equal, all but one of them sit on the bracket's limits, and that one has the rest.
 import big { Integer }
 import ./bracket { Bracket, describes }
+import ./range { scale_both_sides }
 
 // `at_bottom` filers earn `bottom`, one earns `middle`, and `at_top` earn `top`.
 pub data LeastEqual {
@@ -71,6 +72,25 @@ pub spec fn LeastEqual.lowest_total(self, count: Int) -> Int {
   if count <= @at_bottom { return count * @bottom.value() }
   @at_bottom * @bottom.value() + @middle.value() + (count - @at_bottom - 1) * @top.value()
 }
+
+pub proof fn least_is_below_most(bracket: Bracket, least: LeastEqual, count: Int) {
+  require least.fits(bracket) and 0 <= count <= bracket.filers
+
+  claim least.lowest_total(count) * bracket.filers <= count * bracket.income.value()
+
+  (filers, income) = (bracket.filers, bracket.income.value())
+  if count <= least.at_bottom {
+    prove filers * least.bottom.value() <= income
+    scale_both_sides(filers * least.bottom.value(), income, count)
+  } else {
+    prove income <= filers * least.top.value()
+    scale_both_sides(income, filers * least.top.value(), filers - count)
+    prove least.lowest_total(count) == income - (filers - count) * least.top.value()
+  }
+}
+
+// What some filers really earned, for claims about every possibility. Its numbers have no limit.
+pub spec data Reality { incomes: List<Int> }
 
 pub spec fn ascending(incomes: [Int]) -> Bool {
   every i in 0..incomes.size {

@@ -33,6 +33,17 @@ pub spec fn Range.is_exactly(self, part: Int, whole: Int) -> Bool {
   @low.value() == @high.value() and @holds(part, whole)
 }
 
+pub fn Range.plus(self, amount: Integer) -> Range {
+  shift = amount.mul(@denominator)
+  Range(@low.add(shift), @estimate.add(shift), @high.add(shift), @denominator)
+}
+
+pub fn Range.share_of(self, total: Integer) -> Range {
+  proved require total.value() > 0
+
+  Range(@low, @estimate, @high, @denominator.mul(total))
+}
+
 // The range of one minus this figure.
 pub fn Range.rest(self) -> Range {
   one = @denominator
@@ -100,6 +111,17 @@ pub proof fn scale_both_sides(smaller: Int, larger: Int, factor: Int) {
   require smaller <= larger and factor >= 0
 
   claim smaller * factor <= larger * factor
+}
+
+pub proof fn share_keeps(range: Range, part: Int, amount: Integer, total: Integer) {
+  require total.value() > 0 and range.holds(part, 1)
+
+  claim range.plus(amount).share_of(total).holds(part + amount.value(), total.value())
+
+  shifted = range.plus(amount)
+  scaled = (part + amount.value()) * range.denominator.value()
+  scale_both_sides(shifted.low.value(), scaled, total.value())
+  scale_both_sides(scaled, shifted.high.value(), total.value())
 }
 
 pub proof fn toward_keeps(

@@ -1,6 +1,7 @@
 // Small brackets and years for tests. Amounts are given in the smallest unit.
 import big { Integer }
 import ./bracket { Bracket }
+import ./range { Range }
 import ./year { Year }
 
 pub fn whole(n: Int) -> Integer { Integer.from_int(n) }
@@ -18,3 +19,61 @@ pub fn open_bottom(upper: Int, filers: Int, income: Int, tax: Int = 0) -> Bracke
 }
 
 pub fn year_of(brackets: [Bracket]) -> Year { Year("2020", brackets) }
+
+// Generated filers, and limits to group them by. Values are small, so that they often tie.
+pub data Population {
+  earnings: List<Earning>,
+  limits: List<Earning>,
+  has_open_bottom: Bool,
+  has_open_top: Bool,
+}
+
+pub type Earning = Int where -8 <= it <= 40
+
+// Everyone's income, lowest first. One more filer is added if the total wouldn't be positive.
+pub fn Population.incomes(self) -> List<Int> {
+  var incomes = @earnings.map(earned => Int(earned))
+  while incomes.sum() <= 0 { incomes.push(40) }
+  incomes.sorted()
+}
+
+// The table that a tax authority would publish for these filers. Tax is a third of income.
+pub fn Population.published(self) -> Year {
+  var limits = ([-8] + @limits.map(limit => Int(limit)) + [41]).sorted()
+  limits.dedup()
+
+  var brackets = List<Bracket>()
+  for i in 1..limits.size {
+    (lower, upper) = (limits[i - 1], limits[i])
+    inside = @incomes().filter(earned => lower <= earned < upper)
+    if inside.is_empty() { continue }
+    (filers, income, tax) = (inside.size, inside.sum(), inside.sum(earned => earned / 3))
+    brackets.push(
+      if @has_open_top and i == limits.size - 1 {
+        open_top(lower, filers, income, tax)
+      } else if @has_open_bottom and i == 1 {
+        open_bottom(upper, filers, income, tax)
+      } else {
+        closed(lower, upper, filers, income, tax)
+      }
+    )
+  }
+
+  year_of(brackets)
+}
+
+pub fn holds(range: Range, part: Int, total: Int) -> Bool {
+  scaled = range.denominator.mul_int(part)
+  range.low.mul_int(total).compare(scaled) <= 0 and scaled.compare(range.high.mul_int(total)) <= 0
+}
+
+// Whether a range's low end, estimate and high end are these, to nine places.
+pub fn is_about(range: Range, low: F64, estimate: F64, high: F64) -> Bool {
+  [(range.low, low), (range.estimate, estimate), (range.high, high)].all(((part, expected)) => {
+    part.divide_to_float(range.denominator) is some(found) and (found - expected).abs() < 1e-9
+  })
+}
+
+pub fn estimate_of(range: Range) -> F64 {
+  range.estimate.divide_to_float(range.denominator) else panic("samples are small")
+}

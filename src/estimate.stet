@@ -1,0 +1,63 @@
+// A plausible spread of incomes inside each bracket, to estimate from. It always keeps the
+// bracket's average:
+// - A closed bracket is a mean-split histogram: one even spread below the average, and one above.
+// - An open top bracket has a Pareto tail.
+// - Any other open bracket has an exponential tail, since a Pareto one needs a positive limit.
+//
+// Each answer is a weight between the bracket's two extremes. So the floats used here can't move an
+// estimate out of its range, or the curve off a boundary.
+import big { Integer }
+import ./bracket { Bracket }
+
+// 0 is the most equal version of a bracket, and `full_weight` the least equal.
+pub const full_weight = 1 << 52
+pub type Weight = Int where 0 <= it <= full_weight
+
+// A tail's heaviness is one over its Pareto index, and 0 for an exponential tail.
+type Shape = mean_split(below_average: F64) | upper_tail(heaviness: F64) | lower_tail
+
+fn shape_of(bracket: Bracket) -> Shape {
+  match bracket.limits {
+    :between(lower, upper) => {
+      // Everyone in a bracket with no width earns the same, so any shape will do.
+      if lower == upper { return :mean_split(0.5) }
+      headroom = upper.mul_int(bracket.filers).sub(bracket.income)
+      :mean_split(fraction(headroom, upper.sub(lower).mul_int(bracket.filers)))
+    }
+    :at_least(lower) => {
+      if lower.sign() <= 0 { return :upper_tail(0.0) }
+      :upper_tail(fraction(bracket.income.sub(lower.mul_int(bracket.filers)), bracket.income))
+    }
+    :at_most(_) => :lower_tail
+  }
+}
+
+fn fraction(part: Integer, whole: Integer) -> F64 {
+  part.divide_to_float(whole) else panic("the whole is positive, and no less than its part")
+}
+
+// The weight for the total income of a bracket's `count` lowest earners.
+pub fn curve_weight(bracket: Bracket, count: Size) -> Weight {
+  // The extremes meet at both ends of the bracket.
+  if count == 0 or count >= bracket.filers { return 0 }
+
+  below = F64(count) / F64(bracket.filers)
+  above = F64(bracket.filers - count) / F64(bracket.filers)
+  to_weight(match shape_of(bracket) {
+    :mean_split(split) if below <= split => 1.0 - below / (2.0 * split)
+    :mean_split(split) => 1.0 - above / (2.0 * (1.0 - split))
+    :upper_tail(heaviness) => tail_weight(above, below, heaviness)
+    :lower_tail => tail_weight(below, above, 0.0)
+  })
+}
+
+// `outer` is the share of filers who are further out along the tail, and `inner` is the rest. In a
+// Pareto tail they hold outer^(1 - heaviness) of the income.
+fn tail_weight(outer: F64, inner: F64, heaviness: F64) -> F64 {
+  depth = (inner / outer).log1p()
+  growth = if heaviness == 0.0 { depth } else { (heaviness * depth).expm1() / heaviness }
+  growth * outer / inner
+}
+
+// The share is from 0 to 1, so only a float's rounding error is ever clamped.
+fn to_weight(share: F64) -> Weight { (share * F64(full_weight)).to_int_clamped(0, full_weight) }

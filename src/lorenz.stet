@@ -1,0 +1,108 @@
+// The Lorenz curve: the share of a year's income that its lowest-earning filers hold.
+import big { Integer }
+import ./bracket { Bracket, describes }
+import ./estimate { full_weight }
+import ./extremes { Reality, ascending }
+import ./range { Range }
+import ./year { Year }
+
+part proofs/lorenz
+
+// Whether these could be the real incomes of a bracket's filers, lowest first.
+pub spec fn could_fill(bracket: Bracket, incomes: [Int]) -> Bool {
+  ascending(incomes) and describes(bracket.limits, bracket.filers, bracket.income.value(), incomes)
+}
+
+// Whether these could be the real incomes of a year's filers, lowest first.
+pub spec fn could_be(year: Year, incomes: [Int]) -> Bool {
+  ascending(incomes) and incomes.size == year.total().filers and every i, each in year.brackets {
+    (start, end) = (year.boundaries[i].filers, year.boundaries[i + 1].filers)
+    start <= end <= incomes.size
+      and describes(each.limits, each.filers, each.income.value(), incomes[start..end])
+  }
+}
+
+// The share of income held by the `count` lowest earners. Its low end is the least equal version of
+// the curve, and its high end the most equal.
+pub fn share_of_lowest(year: Year, count: Size) -> Range {
+  proved require count <= year.total().filers
+
+  // Both versions of the curve, and so the estimate, pass exactly through every boundary.
+  claim every boundary in year.boundaries {
+    if count == boundary.filers {
+      result.is_exactly(boundary.income.value(), year.total().income.value())
+    }
+  }
+
+  // Whatever the filers really earned, their curve lies between the two versions.
+  claim every real: Reality {
+    if could_be(year, real.incomes) {
+      result.holds(real.incomes[..count].sum(), real.incomes.sum())
+    }
+  }
+
+  at = bracket_at(year, count)
+  before = year.boundaries[at]
+  inside = income_of_lowest(year.brackets[at], count - before.filers)
+  share = inside.plus(before.income).share_of(year.total().income)
+
+  prove every i in 0..year.boundaries.size {
+    if count == year.boundaries[i].filers {
+      share.is_exactly(year.boundaries[i].income.value(), year.total().income.value())
+    }
+  } by {
+    boundary_is_exact(year, at, inside, i)
+  }
+
+  prove every real: Reality {
+    if could_be(year, real.incomes) { share.holds(real.incomes[..count].sum(), real.incomes.sum()) }
+  } by {
+    bracket_extends_to_year(year, at, count, inside, real.incomes)
+  }
+
+  share
+}
+
+// The total income of one bracket's `count` lowest earners.
+fn income_of_lowest(bracket: Bracket, count: Size) -> Range {
+  proved require count <= bracket.filers
+  claim if count == 0 { result.is_exactly(0, 1) }
+  claim if count == bracket.filers { result.is_exactly(bracket.income.value(), 1) }
+  claim encloses_lowest(result, bracket, count)
+
+  // Both are multiplied by the bracket's filers, so that its average needs no rounding.
+  least_equal = extremes.least_equal(bracket)
+  least = least_equal.income_of_lowest(count).mul_int(bracket.filers)
+  most = bracket.income.mul_int(count)
+  proof extremes.least_is_below_most(bracket, least_equal, count)
+
+  sag = most.sub(least).mul_int(estimate.curve_weight(bracket, count))
+  high = most.mul_int(full_weight)
+  denominator = Integer.from_int(bracket.filers).mul_int(full_weight)
+  income = Range(least.mul_int(full_weight), high.sub(sag), high, denominator)
+
+  prove every real: Reality {
+    if could_fill(bracket, real.incomes) { income.holds(real.incomes[..count].sum(), 1) }
+  } by {
+    extremes.extremes_enclose(bracket, least_equal, real.incomes, count)
+    lowest = real.incomes[..count].sum()
+    range.scale_both_sides(least_equal.lowest_total(count), lowest, bracket.filers)
+  }
+
+  income
+}
+
+spec fn encloses_lowest(income: Range, bracket: Bracket, count: Int) -> Bool {
+  0 <= count <= bracket.filers and every real: Reality {
+    if could_fill(bracket, real.incomes) { income.holds(real.incomes[..count].sum(), 1) }
+  }
+}
+
+// Finds a bracket whose two boundaries have `count` between them.
+fn bracket_at(year: Year, count: Size) -> Size {
+  proved require count <= year.total().filers
+  claim result < year.brackets.size
+  claim year.boundaries[result].filers <= count <= year.boundaries[result + 1].filers
+
+  year.boundaries[1..].partition_point(boundary => boundary.filers < count)
+}

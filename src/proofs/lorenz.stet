@@ -1,0 +1,72 @@
+// Lemmas that carry what's known of one bracket over to the whole year.
+part of lorenz
+
+pub proof fn boundaries_differ_by_a_bracket(year: Year, at: Int) {
+  require 0 <= at < year.brackets.size
+
+  claim year.boundaries[at + 1].filers == year.boundaries[at].filers + year.brackets[at].filers
+  claim year.boundaries[at + 1].income.value()
+    == year.boundaries[at].income.value() + year.brackets[at].income.value()
+}
+
+proof fn boundaries_rise(year: Year, first: Int, second: Int) {
+  require 0 <= first <= year.brackets.size and 0 <= second <= year.brackets.size
+
+  claim if first < second {
+    year.boundaries[first].filers < year.boundaries[second].filers
+  }
+
+  if first < second {
+    boundaries_rise(year, first, second - 1)
+    boundaries_differ_by_a_bracket(year, second - 1)
+  }
+}
+
+proof fn boundary_is_exact(year: Year, at: Int, inside: Range, boundary: Int) {
+  require 0 <= at < year.brackets.size and 0 <= boundary <= year.brackets.size
+  require year.boundaries[at].filers <= year.boundaries[boundary].filers
+  require year.boundaries[boundary].filers <= year.boundaries[at + 1].filers
+  require if boundary == at { inside.is_exactly(0, 1) }
+  require if boundary == at + 1 { inside.is_exactly(year.brackets[at].income.value(), 1) }
+
+  claim inside.plus(year.boundaries[at].income)
+    .share_of(year.total().income)
+    .is_exactly(year.boundaries[boundary].income.value(), year.total().income.value())
+
+  boundaries_rise(year, boundary, at)
+  boundaries_rise(year, at + 1, boundary)
+  boundaries_differ_by_a_bracket(year, at)
+  part = if boundary == at { 0 } else { year.brackets[at].income.value() }
+  range.share_keeps(inside, part, year.boundaries[at].income, year.total().income)
+}
+
+pub proof fn real_totals_are_published(year: Year, incomes: [Int], at: Int) {
+  require could_be(year, incomes) and 0 <= at <= year.brackets.size
+
+  claim year.boundaries[at].filers <= incomes.size
+  claim incomes[..year.boundaries[at].filers].sum() == year.boundaries[at].income.value()
+
+  if at > 0 {
+    real_totals_are_published(year, incomes, at - 1)
+    boundaries_differ_by_a_bracket(year, at - 1)
+  }
+}
+
+proof fn bracket_extends_to_year(year: Year, at: Int, count: Int, inside: Range, incomes: [Int]) {
+  require could_be(year, incomes) and 0 <= at < year.brackets.size
+  require year.boundaries[at].filers <= count <= year.boundaries[at + 1].filers
+  require encloses_lowest(inside, year.brackets[at], count - year.boundaries[at].filers)
+
+  claim inside.plus(year.boundaries[at].income)
+    .share_of(year.total().income)
+    .holds(incomes[..count].sum(), incomes.sum())
+
+  before = year.boundaries[at]
+  members = Reality { incomes: incomes[before.filers..year.boundaries[at + 1].filers] }
+  real_totals_are_published(year, incomes, at)
+  real_totals_are_published(year, incomes, year.brackets.size)
+  prove could_fill(year.brackets[at], members.incomes)
+  lowest = members.incomes[..count - before.filers].sum()
+  prove incomes[..count].sum() == before.income.value() + lowest
+  range.share_keeps(inside, lowest, before.income, year.total().income)
+}
