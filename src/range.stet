@@ -113,6 +113,12 @@ pub proof fn scale_both_sides(smaller: Int, larger: Int, factor: Int) {
   claim smaller * factor <= larger * factor
 }
 
+pub proof fn rest_keeps(range: Range, part: Int, whole: Int) {
+  require range.holds(part, whole)
+
+  claim range.rest().holds(whole - part, whole)
+}
+
 pub proof fn share_keeps(range: Range, part: Int, amount: Integer, total: Integer) {
   require total.value() > 0 and range.holds(part, 1)
 

@@ -1,0 +1,75 @@
+// The share of a year's income that its highest earners hold.
+import ./extremes { Reality }
+import ./lorenz { could_be }
+import ./range { Range }
+import ./year { Year }
+
+type SixPlaces = Decimal(6)
+pub type Percent = SixPlaces where 0 < it <= 100, "has to be more than 0, and at most 100"
+
+// 100%, in a Percent's units.
+const everyone = 100_000_000
+
+// The income of the top `percent` of filers, multiplied by `everyone`. If the cut falls partway
+// through a filer, that part of their income counts.
+pub spec fn scaled_top_income(incomes: [Int], percent: Percent) -> Int {
+  size = incomes.size * percent.units
+  cut = incomes.size - size / everyone
+  incomes[cut..].sum() * everyone + if cut > 0 { incomes[cut - 1] * (size % everyone) } else { 0 }
+}
+
+pub fn of(year: Year, percent: Percent) -> Range {
+  // Whatever the filers really earned, their top share is in the range.
+  claim every real: Reality {
+    if could_be(year, real.incomes) {
+      result.holds(scaled_top_income(real.incomes, percent), real.incomes.sum() * everyone)
+    }
+  }
+
+  filers = year.total().filers
+  size = i128(filers) * percent.units
+  cut = filers - Int(size / everyone)
+  part_of_a_filer = Int(size % everyone)
+
+  below_cut = lorenz.share_of_lowest(year, cut)
+  one_fewer = lorenz.share_of_lowest(year, max(cut - 1, 0))  // It has no weight if the cut is 0.
+  share = below_cut.toward(one_fewer, part_of_a_filer, everyone).rest()
+
+  prove every real: Reality {
+    if could_be(year, real.incomes) {
+      share.holds(scaled_top_income(real.incomes, percent), real.incomes.sum() * everyone)
+    }
+  } by {
+    lorenz.real_totals_are_published(year, real.incomes, year.brackets.size)
+    top_is_the_rest(real.incomes, percent, cut, part_of_a_filer, below_cut, one_fewer)
+  }
+
+  share
+}
+
+proof fn top_is_the_rest(
+  incomes: [Int],
+  percent: Percent,
+  cut: Size,
+  part: Size,
+  below_cut: Range,
+  one_fewer: Range,
+) {
+  require cut == incomes.size - incomes.size * percent.units / everyone
+  require part == incomes.size * percent.units % everyone
+  require incomes.sum() > 0
+  require below_cut.holds(incomes[..cut].sum(), incomes.sum())
+  require one_fewer.holds(incomes[..max(cut - 1, 0)].sum(), incomes.sum())
+
+  claim below_cut.toward(one_fewer, part, everyone)
+    .rest()
+    .holds(scaled_top_income(incomes, percent), incomes.sum() * everyone)
+
+  (lowest, fewer) = (incomes[..cut].sum(), incomes[..max(cut - 1, 0)].sum())
+  bottom = lowest * (everyone - part) + fewer * part
+  prove incomes.sum() == lowest + incomes[cut..].sum()
+  prove if cut > 0 { lowest == fewer + incomes[cut - 1] }
+  prove scaled_top_income(incomes, percent) == incomes.sum() * everyone - bottom
+  range.toward_keeps(below_cut, one_fewer, part, everyone, lowest, fewer, incomes.sum())
+  range.rest_keeps(below_cut.toward(one_fewer, part, everyone), bottom, incomes.sum() * everyone)
+}
