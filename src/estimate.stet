@@ -59,5 +59,15 @@ fn tail_weight(outer: F64, inner: F64, heaviness: F64) -> F64 {
   growth * outer / inner
 }
 
+// The weight for the inequality within a bracket: its shape's Gini, over the largest that its
+// limits and average allow.
+pub fn gini_weight(bracket: Bracket) -> Weight {
+  to_weight(match shape_of(bracket) {
+    :mean_split(_) => 2.0 / 3.0
+    :upper_tail(heaviness) => 1.0 / (2.0 - heaviness)
+    :lower_tail => 0.5
+  })
+}
+
 // The share is from 0 to 1, so only a float's rounding error is ever clamped.
 fn to_weight(share: F64) -> Weight { (share * F64(full_weight)).to_int_clamped(0, full_weight) }

@@ -1,0 +1,77 @@
+import ./samples {
+  Population, closed, estimate_of, holds, is_about, open_bottom, open_top, whole, year_of,
+}
+
+fn plain_gaps(incomes: [Int]) -> Int { incomes.sum(a => incomes.sum(b => (a - b).abs())) / 2 }
+
+test "a worked example" {
+  // The most equal is 5, 5, 20, 20. The least equal is 0, 10, 10, 30.
+  gini = of(year_of([closed(0, 10, 2, 10), open_top(10, 2, 40)]))
+  expect is_about(gini, 0.3, 0.3 + 0.05 * 2.0 / 3.0 + 0.1 / 1.5, 0.45)
+}
+
+test "brackets of one filer leave no doubt" {
+  expect is_about(of(year_of([closed(0, 50, 1, 20), open_top(50, 1, 80)])), 0.3, 0.3, 0.3)
+}
+
+test "the real Gini is in range" (population: Population) {
+  incomes = population.incomes()
+  expect holds(of(population.published()), plain_gaps(incomes), incomes.size * incomes.sum())
+}
+
+// Every way for `filers` to earn whole amounts from `low` to `high` that come to `total`.
+fn every_way(filers: Int, low: Int, high: Int, total: Int) -> List<List<Int>> {
+  if filers == 0 {
+    return if total == 0 { [[]] } else { [] }
+  }
+
+  var ways = List<List<Int>>()
+  for first in low..=high {
+    for rest in every_way(filers - 1, first, high, total - first) { ways.push([first] + rest) }
+  }
+
+  ways
+}
+
+test "both ends of the ranges are reached by incomes that the brackets allow" {
+  // The averages are whole, so that the most equal version is among the ways that are tried.
+  (loss, middle, top) = (each(-2, 0), each(1..=5), each(6, 9))
+  year =
+    year_of([open_bottom(0, 2, 2 * loss), closed(1, 5, 4, 4 * middle), open_top(6, 3, 3 * top)])
+
+  var ways = List<List<Int>>()
+  for poor in every_way(2, -10, 0, 2 * loss) {
+    for middling in every_way(4, 1, 5, 4 * middle) {
+      for rich in every_way(3, 6, 30, 3 * top) { ways.push(poor + middling + rich) }
+    }
+  }
+
+  total = ways[0].sum()
+  expect spans(of(year), ways.map(way => plain_gaps(way)), 9 * total)
+  for count in 0..=9 {
+    expect spans(lorenz.share_of_lowest(year, count), ways.map(way => way[..count].sum()), total)
+  }
+}
+
+fn spans(range: Range, parts: [Int], total: Int) -> Bool {
+  parts.min() is some(least)
+    and parts.max() is some(most)
+    and range.low.mul(whole(total)) == range.denominator.mul_int(least)
+    and range.high.mul(whole(total)) == range.denominator.mul_int(most)
+}
+
+test "the estimate is the Gini of the estimated curve" {
+  year = year_of([
+    open_bottom(0, 1000, -9000),
+    closed(0, 100, 1000, 30_000),
+    open_top(each(100, 200), 1000, 300_000),
+  ])
+
+  var area = 0.0
+  for count in 1..3000 {
+    area += estimate_of(lorenz.share_of_lowest(year, count)) / 3000.0
+  }
+
+  area += 0.5 / 3000.0
+  expect (estimate_of(of(year)) - (1.0 - 2.0 * area)).abs() < 0.0002
+}

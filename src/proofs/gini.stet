@@ -1,0 +1,146 @@
+// Why no incomes that fit the brackets have smaller gaps than the most equal version, or larger
+// ones than the least equal.
+part of gini
+
+spec fn widest_gaps(least: LeastEqual) -> Int {
+  (bottom, middle, top) = (least.bottom.value(), least.middle.value(), least.top.value())
+  (top - bottom) * least.at_bottom * least.at_top
+    + (middle - bottom) * least.at_bottom
+    + (top - middle) * least.at_top
+}
+
+// Whether the gaps among the filers below boundary `at` come to `between`, plus at most `within`.
+spec fn encloses_gaps(year: Year, at: Int, between: Int, within: Int) -> Bool {
+  0 <= at <= year.brackets.size and every real: Reality {
+    if could_be(year, real.incomes) and year.boundaries[at].filers <= real.incomes.size {
+      between <= pair_gaps(real.incomes[..year.boundaries[at].filers]) <= between + within
+    }
+  }
+}
+
+proof fn gaps_below(others: [Int], richest: Int) {
+  require every other in others { other <= richest }
+
+  claim others.sum(other => max(richest - other, other - richest))
+    == others.size * richest - others.sum()
+  claim others.size * richest >= others.sum()
+}
+
+// The next filer earns at least as much as each of the first `count`.
+proof fn next_filer(incomes: [Int], count: Int) {
+  require ascending(incomes) and 0 <= count < incomes.size
+
+  claim pair_gaps(incomes[..count + 1])
+    == pair_gaps(incomes[..count]) + count * incomes[count] - incomes[..count].sum()
+  claim pair_gaps(incomes[..count + 1]) >= pair_gaps(incomes[..count])
+  claim incomes[..count + 1].sum() == incomes[..count].sum() + incomes[count]
+
+  gaps_below(incomes[..count], incomes[count])
+}
+
+// The gaps between the first `start` filers and the next `count` depend only on their totals.
+proof fn gaps_split(incomes: [Int], start: Int, count: Int) {
+  require ascending(incomes) and 0 <= start and 0 <= count and start + count <= incomes.size
+
+  claim pair_gaps(incomes[..start + count])
+    == pair_gaps(incomes[..start])
+      + pair_gaps(incomes[start..][..count])
+      + start * incomes[start..][..count].sum()
+      - count * incomes[..start].sum()
+  claim incomes[..start + count].sum() == incomes[..start].sum() + incomes[start..][..count].sum()
+
+  if count > 0 {
+    gaps_split(incomes, start, count - 1)
+    next_filer(incomes, start + count - 1)
+    next_filer(incomes[start..], count - 1)
+  }
+}
+
+// The left side is twice the sum of each income times its filer's distance above position `pivot`.
+// That's largest when those below the pivot earn `bottom`, and those above it earn `top`.
+proof fn gaps_about_a_pivot(incomes: [Int], count: Int, pivot: Int, bottom: Int, top: Int) {
+  require ascending(incomes) and 0 <= count <= incomes.size and 0 <= pivot
+  require every i, earned in incomes {
+    (i >= pivot or earned >= bottom) and (i <= pivot or earned <= top)
+  }
+
+  claim pair_gaps(incomes[..count]) >= 0
+  claim pair_gaps(incomes[..count]) + (count - 1 - 2 * pivot) * incomes[..count].sum()
+    <= if count <= pivot {
+      bottom * count * (count - 1 - 2 * pivot)
+    } else {
+      top * (count - 1 - pivot) * (count - pivot) - bottom * pivot * (pivot + 1)
+    }
+
+  if count > 0 {
+    last = count - 1
+    gaps_about_a_pivot(incomes, last, pivot, bottom, top)
+    next_filer(incomes, last)
+    if last < pivot { range.scale_both_sides(bottom, incomes[last], pivot - last) }
+    if last > pivot { range.scale_both_sides(incomes[last], top, last - pivot) }
+  }
+}
+
+proof fn least_equal_has_the_widest_gaps(bracket: Bracket, least: LeastEqual, incomes: [Int]) {
+  require least.fits(bracket) and could_fill(bracket, incomes)
+
+  claim 0 <= pair_gaps(incomes) <= widest_gaps(least)
+
+  (bottom, middle, top) = (least.bottom.value(), least.middle.value(), least.top.value())
+  gaps_about_a_pivot(incomes, incomes.size, least.at_bottom, bottom, top)
+  prove incomes[..incomes.size] == incomes
+  prove incomes.sum() == least.at_bottom * bottom + middle + least.at_top * top
+  prove incomes.size == least.at_bottom + 1 + least.at_top
+}
+
+proof fn add_bracket(year: Year, at: Int, least: LeastEqual, between: Int, within: Int) {
+  require 0 <= at < year.brackets.size and least.fits(year.brackets[at])
+  require encloses_gaps(year, at, between, within)
+
+  claim widest_gaps(least) >= 0
+  claim encloses_gaps(year, at + 1, between + gaps_to_poorer(year, at), within + widest_gaps(least))
+
+  prove every real: Reality {
+    if could_be(year, real.incomes) and year.boundaries[at + 1].filers <= real.incomes.size {
+      gaps = pair_gaps(real.incomes[..year.boundaries[at + 1].filers])
+      0 <= gaps - between - gaps_to_poorer(year, at) <= within + widest_gaps(least)
+    }
+  } by {
+    (start, bracket) = (year.boundaries[at].filers, year.brackets[at])
+    lorenz.boundaries_differ_by_a_bracket(year, at)
+    lorenz.real_totals_are_published(year, real.incomes, at)
+    members = real.incomes[start..][..bracket.filers]
+    prove members == real.incomes[start..year.boundaries[at + 1].filers]
+    gaps_split(real.incomes, start, bracket.filers)
+    least_equal_has_the_widest_gaps(bracket, least, members)
+  }
+}
+
+spec fn gaps_to_poorer(year: Year, at: Int) -> Int {
+  require 0 <= at < year.brackets.size
+
+  (bracket, before) = (year.brackets[at], year.boundaries[at])
+  bracket.income.value() * before.filers - before.income.value() * bracket.filers
+}
+
+proof fn gaps_give_gini(year: Year, gini: Range, between: Int, within: Int) {
+  require encloses_gaps(year, year.brackets.size, between, within)
+  require gini.low.value() == between * full_weight
+  require gini.high.value() == (between + within) * full_weight
+  require gini.denominator.value()
+    == year.total().income.value() * year.total().filers * full_weight
+
+  claim encloses_gini(gini, year)
+
+  prove every real: Reality {
+    if could_be(year, real.incomes) {
+      gini.holds(pair_gaps(real.incomes), real.incomes.size * real.incomes.sum())
+    }
+  } by {
+    lorenz.real_totals_are_published(year, real.incomes, year.brackets.size)
+    prove real.incomes[..year.total().filers] == real.incomes
+    whole = real.incomes.size * real.incomes.sum()
+    range.scale_both_sides(between, pair_gaps(real.incomes), whole)
+    range.scale_both_sides(pair_gaps(real.incomes), between + within, whole)
+  }
+}
