@@ -33,6 +33,17 @@ pub spec fn Range.is_exactly(self, part: Int, whole: Int) -> Bool {
   @low.value() == @high.value() and @holds(part, whole)
 }
 
+// Whether this range is wholly above the other. Ranges that touch overlap.
+pub fn Range.is_above(self, other: Range) -> Bool {
+  claim result == @lies_above(other)
+
+  @low.mul(other.denominator).compare(other.high.mul(@denominator)) > 0
+}
+
+pub spec fn Range.lies_above(self, other: Range) -> Bool {
+  @low.value() * other.denominator.value() > other.high.value() * @denominator.value()
+}
+
 pub fn Range.plus(self, amount: Integer) -> Range {
   shift = amount.mul(@denominator)
   Range(@low.add(shift), @estimate.add(shift), @high.add(shift), @denominator)
@@ -77,6 +88,18 @@ pub fn Range.rounded(self, parts: Integer) -> Range {
   )
 }
 
+// Rounds as `rounded` does, to a number of decimal places.
+pub fn Range.to_places(self, places: Size) -> Range {
+  var parts = Integer.from_int(1)
+  for _ in 0..places {
+    invariant parts.value() > 0
+
+    parts = parts.mul_int(10)
+  }
+
+  @rounded(parts)
+}
+
 fn divide(dividend: Integer, divisor: Integer, rounding: Round) -> Integer {
   proved require divisor.value() > 0
   claim big.is_rounded_quotient(result.value(), dividend.value(), divisor.value(), rounding)
@@ -111,6 +134,19 @@ pub proof fn scale_both_sides(smaller: Int, larger: Int, factor: Int) {
   require smaller <= larger and factor >= 0
 
   claim smaller * factor <= larger * factor
+}
+
+// If a/b is in a range that lies above another, which holds c/d, then a/b > c/d.
+pub proof fn all_values_are_above(higher: Range, lower: Range, a: Int, b: Int, c: Int, d: Int) {
+  require higher.lies_above(lower) and b > 0 and d > 0 and higher.holds(a, b) and lower.holds(c, d)
+
+  claim a * d > c * b
+
+  (bottom, top) = (higher.low.value(), lower.high.value())
+  if a * d <= c * b {
+    order_is_transitive(bottom, higher.denominator.value(), a, b, c, d)
+    order_is_transitive(bottom, higher.denominator.value(), c, d, top, lower.denominator.value())
+  }
 }
 
 pub proof fn rest_keeps(range: Range, part: Int, whole: Int) {
