@@ -1,5 +1,6 @@
 // One row of a published table: how many filers earned between two limits, and their totals.
 import big { Integer }
+import ./amount
 
 // The incomes that belong in a bracket. Both limits count as inside it.
 pub type Limits =
@@ -18,6 +19,14 @@ pub fn Limits.upper(self) -> Integer? {
   match self {
     :between(_, upper) | :at_most(upper) => upper
     :at_least(_) => none
+  }
+}
+
+pub fn Limits.label(self) -> Text {
+  match self {
+    :between(lower, upper) => "{amount.text(lower)} to {amount.text(upper)}"
+    :at_least(lower) => "{amount.text(lower)} or more"
+    :at_most(upper) => "{amount.text(upper)} or less"
   }
 }
 

@@ -1,0 +1,131 @@
+// Reads a published table: CSV with a row for each bracket of each year.
+import big { Integer }
+import csv
+import ./amount
+import ./bracket { AverageOutside, Bracket, Limits }
+import ./year { InvalidYear, Year }
+
+const columns: List<Text> = ["year", "lower", "upper", "filers", "income", "tax"]
+
+// Why a table can't be used, in words for the person who made it.
+pub data Rejected { reason: Text }
+
+// Returns the years in the order in which they first appear. One bad row rejects the whole table.
+pub fn read_years(bytes: [u8]) -> List<Year> {
+  text = bytes.utf8() else fail Rejected { reason: "the table isn't UTF-8 text" }
+  rows = read_rows(text) catch csv.ParseError(e) {
+    fail Rejected { reason: "line {e.line}: {e.kind.message()}" }
+  }
+
+  if rows.is_empty() { fail Rejected { reason: "the table has no brackets" } }
+  var years = List<Year>()
+  for name, brackets in rows {
+    years.push(Year(name, brackets) catch e {
+      fail Rejected { reason: "year {name}: {explain_year(e)}" }
+    })
+  }
+
+  years
+}
+
+fn read_rows(text: Str) -> Map<Text, List<Bracket>> {
+  var reader = csv.named_reader(text, ',')
+  reader.rename_columns(name => name.trim().lower_ascii())
+  if columns.first_where(column => not reader.names.has(column)) is some(missing) {
+    fail Rejected {
+      reason: "the header has no column \"{missing}\" (it needs {columns.join(",")})",
+    }
+  }
+
+  var rows = Map<Text, List<Bracket>>()
+  while reader.next() {
+    // Spreadsheets often end with rows of empty cells.
+    if reader.row.all(each => each.is_blank()) { continue }
+    (name, bracket) = (read_name(reader), read_bracket(reader)) catch e {
+      fail Rejected { reason: "line {reader.line}: {e.reason}" }
+    }
+
+    edit brackets = rows.get_or_insert(name, [])
+    if bracket is some(occupied) { brackets.push(occupied) }
+  }
+
+  rows
+}
+
+fn cell(row: csv.Reader, column: Str) -> Text {
+  (row.get(column) else panic("the header has every column")).trim()
+}
+
+fn read_name(row: csv.Reader) -> Text {
+  name = cell(row, "year")
+  if name.is_empty() or name.char_list().any(each => each.is_unsafe_to_print()) {
+    fail Rejected { reason: "the year has to be a label on one line, such as 2024 or 2023/24" }
+  }
+
+  name
+}
+
+// Returns none for a bracket that has nobody in it.
+fn read_bracket(row: csv.Reader) -> Bracket? {
+  limits = read_limits(row)
+  filers = read_filers(row)
+  (income, tax) = (read_amount(row, "income"), read_amount(row, "tax"))
+  if filers == 0 {
+    if income.is_zero() and tax.is_zero() { return none }
+    fail Rejected { reason: "a bracket with no filers can't have income or tax" }
+  }
+
+  Bracket(limits, filers, income, tax) catch e {
+    fail Rejected { reason: explain_average(e, income, filers) }
+  }
+}
+
+fn read_limits(row: csv.Reader) -> Limits {
+  match (cell(row, "lower").is_empty(), cell(row, "upper").is_empty()) {
+    (true, true) => fail Rejected { reason: "a bracket needs a lower limit, an upper one or both" }
+    (true, false) => :at_most(read_amount(row, "upper"))
+    (false, true) => :at_least(read_amount(row, "lower"))
+    (false, false) => {
+      (lower, upper) = (read_amount(row, "lower"), read_amount(row, "upper"))
+      if lower.compare(upper) > 0 {
+        fail Rejected { reason: "the lower limit is above the upper" }
+      }
+
+      :between(lower, upper)
+    }
+  }
+}
+
+fn read_filers(row: csv.Reader) -> Size {
+  text = cell(row, "filers")
+  if text.parse_digits(10) is some(number) and Size.of(number) is some(filers) { return filers }
+  fail Rejected { reason: "filers has to be a whole number from 0 to 2^56, but is \"{text}\"" }
+}
+
+fn read_amount(row: csv.Reader, column: Str) -> Integer {
+  text = cell(row, column)
+  amount.read(text) else fail Rejected {
+    reason: "{column} has to be a plain number such as 1200.50, with up to {amount.max_digits} "
+      + "digits and {amount.max_places} decimals, but is \"{text}\"",
+  }
+}
+
+// The average is rounded away from the limit, so that the two never look equal.
+fn explain_average(outside: AverageOutside, income: Integer, filers: Size) -> Text {
+  (rounding, side, limit) = match outside {
+    :below(lower) => (Round.floor, "below its lower", lower)
+    :above(upper) => (Round.ceiling, "above its upper", upper)
+  }
+
+  average = income.div_rounded(Integer.from_int(filers), rounding) else panic("there are filers")
+  "the bracket's average income, {amount.text(average)}, is {side} limit of {amount.text(limit)}"
+}
+
+fn explain_year(invalid: InvalidYear) -> Text {
+  match invalid {
+    :no_filers => "there are no filers"
+    :too_many_filers => "there are more than 2^56 filers"
+    :no_income => "total income isn't above zero, so it has no shares"
+    :overlap(poorer, richer) => "the brackets {poorer.label()} and {richer.label()} overlap"
+  }
+}

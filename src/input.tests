@@ -1,0 +1,62 @@
+const header = "year,lower,upper,filers,income,tax\n"
+
+fn rejection(text: Str) -> Text {
+  _ = read_years(text) catch e { return e.reason }
+  "accepted"
+}
+
+fn summary(year: Year) -> Text {
+  brackets = year.brackets.map(each => {
+    "{each.limits.label()}: {each.filers} {amount.text(each.income)} {amount.text(each.tax)}"
+  })
+
+  "{year.name}: {brackets.join("; ")}"
+}
+
+test "rows are grouped by year, whatever their order" {
+  rows = "2024,10,,2,50.5,9\n2019/20,,0,1,-3,0\n2024,0,10,3,12,-1\n2019/20,0,9,1,8,2\n"
+  expect read_years(header + rows).map(summary)
+    == ["2024: 0 to 10: 3 12 -1; 10 or more: 2 50.5 9", "2019/20: 0 or less: 1 -3 0; 0 to 9: 1 8 2"]
+}
+
+test "a spreadsheet's habits are accepted" {
+  text =
+    "\u{feff}Tax, Note,Income,Filers ,Upper,Lower,YEAR\r\n1,\"a, b\", 8 ,2,9,0,2024\r\n,,,,,,\r\n"
+  expect read_years(text).map(summary) == ["2024: 0 to 9: 2 8 1"]
+}
+
+test "a bracket with nobody in it is left out" {
+  expect read_years(header + "y,0,9,0,0,0\ny,9,,1,9,0").map(summary) == ["y: 9 or more: 1 9 0"]
+  expect rejection(header + "y,0,9,1,5,0\nz,0,9,0,0,0") == "year z: there are no filers"
+  expect rejection(header + each("y,0,9,0,5,0", "y,0,9,0,0,5"))
+    == "line 2: a bracket with no filers can't have income or tax"
+}
+
+test "an average outside its limits is rejected, however narrowly" {
+  expect rejection(header + "y,0,10,1,5,0\ny,10,20,3,60.000001,0")
+    == "line 3: the bracket's average income, 20.000001, is above its upper limit of 20"
+  expect rejection(header + "y,1000,,3,2999.999999,0")
+    == "line 2: the bracket's average income, 999.999999, is below its lower limit of 1,000"
+  expect rejection(header + "y,10,20,3,{each(30, 60)},0") == "accepted"
+}
+
+test "a bad row is named by its line" {
+  expect rejection(header + "y,9,0,1,5,0") == "line 2: the lower limit is above the upper"
+  expect rejection(header + "y,,,1,5,0").starts_with("line 2: a bracket needs a lower limit")
+  expect rejection(header + "y,0,9,{each("", "-1", "1.5", "72057594037927937")},5,0")
+    .starts_with("line 2: filers has to be a whole number")
+  expect rejection(header + "y,0,9,1,5,").starts_with("line 2: tax has to be a plain number")
+  expect rejection(header + "y,0,x,1,5,0").starts_with("line 2: upper has to be a plain number")
+  expect rejection(header + "{each("", "a\tb")},0,9,1,5,0").starts_with("line 2: the year has to")
+  expect rejection(header + "y,0,9,1,5").starts_with("line 2: ")
+}
+
+test "a bad table or year is rejected" {
+  expect rejection(header) == "the table has no brackets"
+  expect rejection("").starts_with("the header has no column \"year\"")
+  expect rejection("year,lower,upper,filers,income\n").starts_with("the header has no column \"tax")
+  expect read_years([0xff]) fails Rejected { reason: "the table isn't UTF-8 text" }
+  expect rejection(header + "y,5,,1,7,0\ny,0,9,1,5,0")
+    == "year y: the brackets 0 to 9 and 5 or more overlap"
+  expect rejection(header + "y,0,9,1,0,0").starts_with("year y: total income isn't above zero")
+}
