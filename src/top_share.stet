@@ -4,8 +4,10 @@ import ./lorenz { could_be }
 import ./range { Range }
 import ./year { Year }
 
-type SixPlaces = Decimal(6)
+pub type SixPlaces = Decimal(6)
 pub type Percent = SixPlaces where 0 < it <= 100, "has to be more than 0, and at most 100"
+
+pub fn label(percent: Percent) -> Text { "Top {percent.text().without_trailing_zeros()}%" }
 
 // 100%, in a Percent's units.
 const everyone = 100_000_000

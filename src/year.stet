@@ -1,6 +1,7 @@
 // One year's brackets in order of income, with the cumulative totals at each boundary.
 import big { Integer }
 import ./bracket { Bracket, Limits }
+import ./range { Range }
 
 // The totals of everyone below a boundary.
 pub data Totals { filers: Size, income: Integer, tax: Integer }
@@ -96,3 +97,24 @@ fn cumulative_totals(brackets: [Bracket]) -> List<Totals> {
 }
 
 pub fn Year.total(self) -> read Totals { @boundaries[@brackets.size] }
+
+// The shares of the year's totals that lie below a boundary. Tax has no shares unless its total is
+// above zero.
+pub data Shares { filers: Range, income: Range, tax: Range? }
+
+pub fn Year.shares_at(self, boundary: Size) -> Shares {
+  require boundary < @boundaries.size
+  spec below = @boundaries[boundary]
+  claim result.filers.is_exactly(below.filers, @total().filers)
+  claim result.income.is_exactly(below.income.value(), @total().income.value())
+  claim (result.tax is none) == (@total().tax.value() <= 0)
+  claim if result.tax is some(tax) { tax.is_exactly(below.tax.value(), @total().tax.value()) }
+
+  (part, whole) = (@boundaries[boundary], @total())
+  has_tax = whole.tax.compare(Integer.from_int(0)) > 0
+  Shares {
+    filers: Range.exactly(Integer.from_int(part.filers), Integer.from_int(whole.filers)),
+    income: Range.exactly(part.income, whole.income),
+    tax: if has_tax { Range.exactly(part.tax, whole.tax) } else { none },
+  }
+}

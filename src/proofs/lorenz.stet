@@ -9,7 +9,7 @@ pub proof fn boundaries_differ_by_a_bracket(year: Year, at: Int) {
     == year.boundaries[at].income.value() + year.brackets[at].income.value()
 }
 
-proof fn boundaries_rise(year: Year, first: Int, second: Int) {
+pub proof fn boundaries_rise(year: Year, first: Int, second: Int) {
   require 0 <= first <= year.brackets.size and 0 <= second <= year.brackets.size
 
   claim if first < second {

@@ -1,0 +1,98 @@
+// These tests run the real main on a simulated machine.
+import server/scenarios { CommandResult, run_command }
+
+const header = "year,lower,upper,filers,income,tax\n"
+
+// A's Gini is from 0.3 to 0.45. B's is exactly 0.45, C's 0.46 and D's 0.
+const four_years = """
+  year,lower,upper,filers,income,tax
+  A,0,10,2,10,1
+  A,10,,2,40,8
+  B,0,10,1,5,0
+  B,10,,1,95,0
+  C,0,10,1,4,-1
+  C,10,,1,96,11
+  D,7,7,3000,21000,5
+  """
+
+fn with_tool(scene: fn()) {
+  scenarios.run(main, autostart: false, files: [("in.csv", four_years)], scene)
+}
+
+test "one year's report" with scenarios {
+  expected = """
+    A: 4 filers, income 50, tax 9
+
+    Up to and including   Filers   Income      Tax
+    0 to 10               50.00%   20.00%   11.11%
+    10 or more           100.00%  100.00%  100.00%
+
+    Measure          Estimate  At least  At most
+    Gini               0.4000    0.3000   0.4500
+    Top 50% share      80.00%    80.00%   80.00%
+    Top 12.5% share    28.28%    20.00%   30.00%
+
+    """
+
+  with_tool(() => {
+    expect run_command("in.csv --year A --top 50 --top 12.5") == CommandResult { stdout: expected }
+    expect run_command("- -y A -t 50 -t 12.5", input: four_years).stdout == expected
+  })
+}
+
+test "every pair of years gets one verdict" with scenarios {
+  expected = """
+    Gini by year  Estimate  At least  At most
+    A               0.4000    0.3000   0.4500
+    B               0.4500    0.4500   0.4500
+    C               0.4600    0.4600   0.4600
+    D               0.0000    0.0000   0.0000
+
+    A is more unequal than D.
+    B is more unequal than D.
+    B can't be ranked against A: the ranges overlap.
+    C is more unequal than A, B and D.
+
+    """
+
+  with_tool(() => {
+    expect run_command("in.csv").stdout.last_bytes(expected.size) == expected
+  })
+}
+
+test "printed bounds are rounded outward, and show the gap behind a verdict" with scenarios {
+  rows = "X,0,1,1,1,0\nX,1,,1,2,0\nY,0,1,1,1,0\nY,1,,1,2.0001,0\n"
+  with_tool(() => {
+    report = run_command("- --top 50", input: header + rows).stdout
+    expect report.contains("Top 50% share    66.67%    66.66%    66.67%\n")
+    expect report.contains("X             0.166667  0.166666  0.166667\n")
+    expect report.contains("Y             0.166678  0.166677  0.166678\n")
+    expect report.ends_with("\n\nY is more unequal than X.\n")
+  })
+}
+
+test "tax has no shares unless its total is above zero" with scenarios {
+  with_tool(() => {
+    report = run_command("-", input: "{header}X,0,9,1,5,{each(0, -1)}").stdout
+    expect report.contains("100.00%  100.00%  n/a\n")
+  })
+}
+
+test "a rejected bracket stops everything, even if its year wasn't asked for" with scenarios {
+  with_tool(() => {
+    expect run_command("- --year A", input: four_years + "\nE,0,10,2,21,0") == CommandResult {
+      exit_code: 1,
+      stderr: "lorenz: line 9: the bracket's average income, 10.5, is above its upper limit of 10\n",
+    }
+  })
+}
+
+test "a mistake on the command line exits with 2" with scenarios {
+  with_tool(() => {
+    expect run_command("x")
+      == CommandResult { exit_code: 2, stderr: "lorenz: \"x\": no such file or folder\n" }
+    expect run_command("in.csv --year Z")
+      == CommandResult { exit_code: 2, stderr: "lorenz: the table has no year Z\n" }
+    expect run_command("in.csv --top {each("0", "100.1", "-1", "x")}").exit_code == 2
+  })
+}

@@ -1,0 +1,104 @@
+// The printed report: each year's figures, and then how the years compare.
+import unicode
+import ./amount
+import ./figures { Figures }
+import ./ranking { Measured }
+import ./top_share { Percent }
+import ./year { Year }
+
+pub fn text(years: [Measured], tops: [Percent]) -> Text {
+  places = ranking.places_to_show(years)
+  var sections = List<Text>()
+  for measured in years {
+    sections.push(heading(measured.year))
+    sections.push(boundary_table(measured.year))
+    sections.push(measure_table(measured, tops, places))
+  }
+
+  if years.size > 1 {
+    sections.push(gini_table(years, places))
+    sections.push(verdicts(years))
+  }
+
+  sections.join("\n")
+}
+
+fn heading(year: Year) -> Text {
+  total = year.total()
+  "{year.name}: {total.filers.with_noun("filer", "filers")}, "
+    + "income {amount.text(total.income)}, tax {amount.text(total.tax)}\n"
+}
+
+fn boundary_table(year: Year) -> Text {
+  var rows: List<List<Text>> = [["Up to and including", "Filers", "Income", "Tax"]]
+  for at, bracket in year.brackets {
+    shares = year.shares_at(at + 1)
+    rows.push([
+      bracket.limits.label(),
+      figures.percentages(shares.filers).estimate,
+      figures.percentages(shares.income).estimate,
+      if shares.tax is some(tax) { figures.percentages(tax).estimate } else { "n/a" },
+    ])
+  }
+
+  aligned(rows)
+}
+
+fn measure_table(measured: Measured, tops: [Percent], places: Size) -> Text {
+  var rows: List<List<Text>> = [range_header("Measure")]
+  rows.push(range_row("Gini", figures.decimals(measured.gini, places)))
+  for top in tops {
+    share = top_share.of(measured.year, top)
+    rows.push(range_row("{top_share.label(top)} share", figures.percentages(share)))
+  }
+
+  aligned(rows)
+}
+
+fn gini_table(years: [Measured], places: Size) -> Text {
+  rows = years.map(each => range_row(each.year.name, figures.decimals(each.gini, places)))
+  aligned([range_header("Gini by year")] + rows)
+}
+
+// Gives each pair of years exactly once.
+fn verdicts(years: [Measured]) -> Text {
+  var lines = ""
+  for at, measured in years {
+    var below = List<Text>(), overlapping = List<Text>()
+    for other_at, other in years {
+      if measured.is_more_unequal_than(other) {
+        below.push(other.year.name)
+      } else if other_at < at and not other.is_more_unequal_than(measured) {
+        overlapping.push(other.year.name)
+      }
+    }
+
+    name = measured.year.name
+    if not below.is_empty() {
+      lines.add("{name} is more unequal than {listed(below, "and")}.\n")
+    }
+
+    if not overlapping.is_empty() {
+      lines.add("{name} can't be ranked against {listed(overlapping, "or")}: the ranges overlap.\n")
+    }
+  }
+
+  lines
+}
+
+fn listed(names: [Text], conjunction: Str) -> Text {
+  require names.size > 0
+
+  last = names.size - 1
+  if last == 0 { names[0] } else { "{names[..last].join(", ")} {conjunction} {names[last]}" }
+}
+
+fn range_header(title: Str) -> List<Text> { [title, "Estimate", "At least", "At most"] }
+
+fn range_row(title: Str, range: Figures) -> List<Text> {
+  [title, range.estimate, range.low, range.high]
+}
+
+fn aligned(rows: [List<Text>]) -> Text {
+  unicode.format_table(rows, [:left, :right, :right, :right])
+}

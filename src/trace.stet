@@ -1,0 +1,66 @@
+// A year's curves as points to draw. Every coordinate is a share, where 1 is the whole.
+import big { Integer }
+import ./extremes
+import ./lorenz
+import ./range { Range }
+import ./year { Year }
+
+pub data Point { x: F64, y: F64 }
+
+pub data Curves {
+  most_equal: List<Point> = [],
+  estimate: List<Point> = [],
+  least_equal: List<Point> = [],
+  boundaries: List<Point> = [],
+  tax: List<Point> = [],  // At the boundaries only, and empty if tax has no shares.
+}
+
+// About one for each pixel of the plot's width.
+const samples_across = 400
+
+pub fn of(year: Year) -> Curves {
+  var curves = Curves {}
+  for count in sample_counts(year) {
+    x = to_float(Integer.from_int(count), Integer.from_int(year.total().filers))
+    share = lorenz.share_of_lowest(year, count)
+    curves.most_equal.push(Point { x, y: to_float(share.high, share.denominator) })
+    curves.estimate.push(Point { x, y: estimate_of(share) })
+    curves.least_equal.push(Point { x, y: to_float(share.low, share.denominator) })
+  }
+
+  for at in 0..year.boundaries.size {
+    shares = year.shares_at(at)
+    x = estimate_of(shares.filers)
+    curves.boundaries.push(Point { x, y: estimate_of(shares.income) })
+    if shares.tax is some(tax) { curves.tax.push(Point { x, y: estimate_of(tax) }) }
+  }
+
+  curves
+}
+
+// The numbers of filers at which to work out the curve. They include every boundary and every
+// corner of the least equal version, so that straight lines between them draw the range exactly.
+fn sample_counts(year: Year) -> List<Size> {
+  claim every count in result { count <= year.total().filers }
+
+  filers = year.total().filers
+  var counts = List<Size>()
+  for step in 0..=samples_across { counts.push(Int(i128(filers) * step / samples_across)) }
+  for at, bracket in year.brackets {
+    proof lorenz.boundaries_differ_by_a_bracket(year, at)
+    proof lorenz.boundaries_rise(year, at + 1, year.brackets.size)
+    start = year.boundaries[at].filers
+    corner = start + extremes.least_equal(bracket).at_bottom
+    counts.extend([start, corner, corner + 1])
+  }
+
+  counts.sort()
+  counts.dedup()
+  counts
+}
+
+fn estimate_of(range: Range) -> F64 { to_float(range.estimate, range.denominator) }
+
+pub fn to_float(part: Integer, whole: Integer) -> F64 {
+  part.divide_to_float(whole) else panic("amounts have too few digits to overflow a float")
+}
