@@ -3,6 +3,7 @@ import cli
 import io
 import system
 import ./input
+import ./picture
 import ./ranking { Measured }
 import ./report
 import ./top_share { Percent }
@@ -12,12 +13,13 @@ import ./year { Year }
 // or - for standard input, with the columns year, lower, upper, filers, income and tax.
 data Options {
   table: cli.FileOrDash,
-  tops: List<Percent>,  // give the share of this top percent (repeatable; default 10, 1 and 0.1)
-  years: List<Text>,    // use only this year (repeatable; default all)
+  svg: cli.FileOrDash?,  // also save a picture, or with -, print it in place of the report
+  tops: List<Percent>,   // give the share of this top percent (repeatable; default 10, 1 and 0.1)
+  years: List<Text>,     // use only this year (repeatable; default all)
 }
 
 Options is cli.Cli {
-  table as "TABLE", tops as "-t --top PERCENT", years as "-y --year YEAR"
+  table as "TABLE", svg as "--svg FILE", tops as "-t --top PERCENT", years as "-y --year YEAR"
 }
 
 const usual_tops: List<Percent> = [10, 1, 0.1]
@@ -38,11 +40,35 @@ fn read_table(path: Path?) -> List<u8> {
   reader.read_all()
 }
 
+// Compares contents and not names, so that it also finds a table that came from standard input.
+fn holds_table(path: Path, table: [u8]) -> Bool {
+  stat = io.stat(path) else return false
+  stat.kind is :file and stat.size == table.size and io.read(path) == table
+}
+
+// Prints the picture if there's no path.
+fn save_picture(output: Path?, table: [u8], svg: Str) {
+  {
+    if output is some(path) and holds_table(path, table) {
+      fail Failure.cannot_start("--svg would overwrite the table")
+    }
+
+    io.save_or_print(output, add => add(svg))
+  } catch io.Error(e) {
+    fail Failure.write_failed("the picture wasn't saved: {e}")
+  }
+}
+
 fn run(options: Options) {
   bytes = read_table(options.table.path()) catch e { fail Failure.cannot_start("{e}") }
   all_years = input.read_years(bytes) catch e { fail Failure.rejected(e.reason) }
   years = select(all_years, options.years)
   tops = if options.tops.is_empty() { usual_tops[..] } else { options.tops[..] }
+
+  if options.svg is some(output) {
+    save_picture(output.path(), bytes, picture.draw(years))
+    if output.path() is none { return }
+  }
 
   io.with_stdout(add => add(report.text(years, tops))) catch e {
     fail Failure.write_failed("the report is incomplete: {e}")

@@ -1,5 +1,5 @@
 // These tests run the real main on a simulated machine.
-import server/scenarios { CommandResult, run_command }
+import server/scenarios { CommandResult, read_file, run_command }
 
 const header = "year,lower,upper,filers,income,tax\n"
 
@@ -94,5 +94,45 @@ test "a mistake on the command line exits with 2" with scenarios {
     expect run_command("in.csv --year Z")
       == CommandResult { exit_code: 2, stderr: "lorenz: the table has no year Z\n" }
     expect run_command("in.csv --top {each("0", "100.1", "-1", "x")}").exit_code == 2
+  })
+}
+
+// The points of a picture's first line of this class.
+fn points_of(svg: Str, class: Str) -> List<Text> {
+  (_, some(rest)) = svg.cut_text("class=\"{class}\" points=\"90,") else return []
+  "90,{rest.cut('"').0}".split(' ').map(point => Text(point))
+}
+
+test "the picture draws income and tax through the published totals" with scenarios {
+  with_tool(() => {
+    // The plot is 480 pixels square, with its origin at 90,544. Half of A's filers hold a fifth of
+    // its income, and pay a ninth of its tax.
+    svg = run_command("in.csv --year A --svg -").stdout
+    expect svg.starts_with("<svg ") and svg.ends_with("</svg>\n")
+    expect points_of(svg, "tax") == ["90,544", "330,490.67", "570,64"]
+    expect points_of(svg, "most-equal") == ["90,544", "210,496", "330,448", "450,256", "570,64"]
+    expect points_of(svg, "least-equal") == ["90,544", "210,544", "330,448", "450,352", "570,64"]
+    expect points_of(svg, "estimate") == ["90,544", "210,520", "330,448", "450,335.53", "570,64"]
+    expect points_of(svg, "range")
+      == points_of(svg, "most-equal") + points_of(svg, "least-equal").reversed()
+  })
+}
+
+test "a picture is saved beside the report, but never over the table" with scenarios {
+  with_tool(() => {
+    expect run_command("in.csv --svg out.svg") == run_command("in.csv")
+    expect read_file("out.svg") == run_command("in.csv --svg -").stdout
+
+    expect run_command("{each("in.csv", "./in.csv", "-")} --svg in.csv", input: four_years)
+      == CommandResult { exit_code: 2, stderr: "lorenz: --svg would overwrite the table\n" }
+    expect read_file("in.csv") == four_years
+    expect run_command("in.csv --svg missing/out.svg").exit_code == 3
+  })
+}
+
+test "a year's name can't add markup to the picture" with scenarios {
+  with_tool(() => {
+    svg = run_command("- --svg -", input: header + "<b>&,0,9,1,5,0").stdout
+    expect svg.contains("&lt;b&gt;&amp;") and not svg.contains("<b>")
   })
 }

@@ -1,0 +1,40 @@
+// The whole SVG picture: a key, and a panel for each year.
+import markup
+import ./panel
+import ./ranking { Measured }
+import ./svg { Section }
+import ./trace { Point }
+
+const width = 1080.0
+const title = "Lorenz curves from income brackets"
+
+pub fn draw(years: [Measured]) -> Text {
+  var sections: List<Section> = [key()]
+  for measured in years { sections.push(panel.draw(measured)) }
+  svg.document(title, width, sections)
+}
+
+// Each entry of the key, with where it starts.
+table KeyLine | class: Str    | x: F64 | meaning: Str {
+  estimate    | "estimate"    | 150.0  | "Estimated income"
+  range       | "range-key"   | 305.0  | "Possible range"
+  most_equal  | "most-equal"  | 445.0  | "Most equal"
+  least_equal | "least-equal" | 560.0  | "Least equal"
+  tax         | "tax"         | 680.0  | "Tax, known only at the rings"
+  equality    | "equality"    | 895.0  | "Perfect equality"
+}
+
+fn key() -> Section {
+  var shapes: List<Html> = [
+    svg.text("title", 32.0, 46.0, title),
+    svg.dot("boundary", Point { x: 36.0, y: 74.0 }),
+    svg.text("quiet", 46.0, 78.0, "Published total"),
+  ]
+
+  for entry in KeyLine.all {
+    shapes.push(svg.line(entry.class, entry.x, 74.0, entry.x + 26.0, 74.0))
+    shapes.push(svg.text("quiet", entry.x + 32.0, 78.0, entry.meaning))
+  }
+
+  Section { height: 96.0, shapes }
+}
