@@ -66,7 +66,7 @@ fn run(options: Options) {
   tops = if options.tops.is_empty() { usual_tops[..] } else { options.tops[..] }
 
   if options.svg is some(output) {
-    save_picture(output.path(), bytes, picture.draw(years))
+    save_picture(output.path(), bytes, picture.draw(years, tops))
     if output.path() is none { return }
   }
 

@@ -136,3 +136,17 @@ test "a year's name can't add markup to the picture" with scenarios {
     expect svg.contains("&lt;b&gt;&amp;") and not svg.contains("<b>")
   })
 }
+
+// A picture's words, in order.
+fn words_of(svg: Str) -> Text {
+  pieces = svg.split_text("</text>").map(piece => Text(piece.cut_last('>').1 else ""))
+  pieces.join("|")
+}
+
+test "the picture gives the same figures as the report" with scenarios {
+  with_tool(() => {
+    expect words_of(run_command("in.csv --year A --top 12.5 --svg -").stdout).contains(
+      "Estimate|At least|At most|Gini|0.4000|0.3000|0.4500|Top 12.5% share|28.28%|20.00%|30.00%"
+    )
+  })
+}

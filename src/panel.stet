@@ -1,29 +1,48 @@
 // One year's part of the picture.
 import markup
 import ./axis { Axis, Frame }
+import ./figures { Figures }
 import ./ranking { Measured }
 import ./svg { Section }
-import ./trace { Curves }
+import ./top_share { Percent }
+import ./trace { Curves, Point }
 
 const left = 90.0
 const top = 64.0
 const side = 480.0
 
-pub fn draw(measured: Measured) -> Section {
+// The column beside the plot.
+const column_left = 660.0
+const column_right = 1040.0
+const magnified_height = 200.0
+const table_top = 372.0
+const row_height = 30.0
+
+pub fn draw(measured: Measured, tops: [Percent], places: Size) -> Section {
   year = measured.year
   curves = trace.of(year)
-  var shapes: List<Html> = [svg.text("heading", 32.0, 36.0, year.name)]
+  var rows: List<(Text, Figures)> = [("Gini", figures.decimals(measured.gini, places))]
+  for percent in tops {
+    rows.push(
+      ("{top_share.label(percent)} share", figures.percentages(top_share.of(year, percent)))
+    )
+  }
+
+  var shapes: List<Html> = [
+    svg.line("rule", 32.0, 0.0, column_right, 0.0),
+    svg.text("heading", 32.0, 36.0, year.name),
+    svg.text("quiet end", column_right, 30.0, year.summary()),
+  ]
+
   shapes.append(lorenz_plot(curves))
-  Section { height: top + side + 70.0, shapes }
+  shapes.append(magnified_plot(curves))
+  shapes.append(measure_table(rows))
+  Section { height: max(top + side, table_top + row_height * F64(rows.size)) + 70.0, shapes }
 }
 
 fn lorenz_plot(curves: Curves) -> List<Html> {
   // Losses and refunds take a curve below 0, and a refund at the top takes tax above 1.
-  var low = 0.0, high = 1.0
-  for point in curves.least_equal + curves.tax {
-    (low, high) = (min(low, point.y), max(high, point.y))
-  }
-
+  (low, high) = extent(curves.least_equal + curves.tax, 0.0, 1.0)
   frame = Frame {
     across: Axis(0.0, 1.0, 10, left, left + side),
     up: Axis(low, high, 14, top + side, top),
@@ -49,6 +68,58 @@ fn lorenz_plot(curves: Curves) -> List<Html> {
   )
   shapes.push(svg.turned_text("middle", 40.0, top + middle, "Their share of income, or of tax"))
   shapes
+}
+
+// With many brackets, the range is too thin to see beside the whole curve. This shows it alone.
+fn magnified_plot(curves: Curves) -> List<Html> {
+  around = curves.around_estimate()
+  (low, high) = extent(around.least_equal + around.most_equal, -0.0001, 0.0001)
+  plot_top = top + 36.0
+  frame = Frame {
+    across: Axis(0.0, 1.0, 5, column_left, column_right),
+    up: Axis(low, high, 6, plot_top + magnified_height, plot_top),
+  }
+
+  var shapes = frame.grid("")
+  shapes.push(svg.text("strong", column_left, top + 6.0, "The range, magnified"))
+  shapes.push(
+    svg.text(
+      "quiet",
+      column_left,
+      top + 23.0,
+      "Percentage points of income above or below the estimate",
+    )
+  )
+  shapes.append(band(frame, around))
+  for point in frame.place(around.boundaries) { shapes.push(svg.dot("boundary", point)) }
+  shapes
+}
+
+// Widens `low` to `high` until it covers every point's height.
+fn extent(points: [Point], low: F64, high: F64) -> (F64, F64) {
+  var bottom = low, peak = high
+  for point in points { (bottom, peak) = (min(bottom, point.y), max(peak, point.y)) }
+  (bottom, peak)
+}
+
+fn measure_table(rows: [(Text, Figures)]) -> List<Html> {
+  titles = Figures { low: "At least", estimate: "Estimate", high: "At most" }
+  var shapes = table_row("quiet", table_top, "", titles)
+  for at, (name, range) in rows {
+    shapes.append(table_row("", table_top + row_height * F64(at + 1), name, range))
+  }
+
+  shapes
+}
+
+fn table_row(class: Str, y: F64, name: Str, range: Figures) -> List<Html> {
+  [
+    svg.text("strong", column_left, y, name),
+    svg.text("end {class}", column_right - 170.0, y, range.estimate),
+    svg.text("end {class}", column_right - 85.0, y, range.low),
+    svg.text("end {class}", column_right, y, range.high),
+    svg.line("grid", column_left, y + 10.0, column_right, y + 10.0),
+  ]
 }
 
 // The shaded range with its two edges, and the estimate.

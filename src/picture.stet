@@ -3,14 +3,16 @@ import markup
 import ./panel
 import ./ranking { Measured }
 import ./svg { Section }
+import ./top_share { Percent }
 import ./trace { Point }
 
 const width = 1080.0
 const title = "Lorenz curves from income brackets"
 
-pub fn draw(years: [Measured]) -> Text {
+pub fn draw(years: [Measured], tops: [Percent]) -> Text {
+  places = ranking.places_to_show(years)
   var sections: List<Section> = [key()]
-  for measured in years { sections.push(panel.draw(measured)) }
+  for measured in years { sections.push(panel.draw(measured, tops, places)) }
   svg.document(title, width, sections)
 }
 

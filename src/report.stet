@@ -1,6 +1,5 @@
 // The printed report: each year's figures, and then how the years compare.
 import unicode
-import ./amount
 import ./figures { Figures }
 import ./ranking { Measured }
 import ./top_share { Percent }
@@ -10,7 +9,7 @@ pub fn text(years: [Measured], tops: [Percent]) -> Text {
   places = ranking.places_to_show(years)
   var sections = List<Text>()
   for measured in years {
-    sections.push(heading(measured.year))
+    sections.push("{measured.year.name}: {measured.year.summary()}\n")
     sections.push(boundary_table(measured.year))
     sections.push(measure_table(measured, tops, places))
   }
@@ -21,12 +20,6 @@ pub fn text(years: [Measured], tops: [Percent]) -> Text {
   }
 
   sections.join("\n")
-}
-
-fn heading(year: Year) -> Text {
-  total = year.total()
-  "{year.name}: {total.filers.with_noun("filer", "filers")}, "
-    + "income {amount.text(total.income)}, tax {amount.text(total.tax)}\n"
 }
 
 fn boundary_table(year: Year) -> Text {

@@ -38,6 +38,22 @@ pub fn of(year: Year) -> Curves {
   curves
 }
 
+// The income curves, with the estimate's height taken away from each.
+pub fn Curves.around_estimate(self) -> Curves {
+  Curves {
+    most_equal: difference(@most_equal, @estimate),
+    estimate: difference(@estimate, @estimate),
+    least_equal: difference(@least_equal, @estimate),
+    boundaries: difference(@boundaries, @boundaries),
+  }
+}
+
+fn difference(curve: [Point], base: [Point]) -> List<Point> {
+  require curve.size == base.size
+
+  List.filled_by(curve.size, i => Point { x: curve[i].x, y: curve[i].y - base[i].y })
+}
+
 // The numbers of filers at which to work out the curve. They include every boundary and every
 // corner of the least equal version, so that straight lines between them draw the range exactly.
 fn sample_counts(year: Year) -> List<Size> {
@@ -61,6 +77,6 @@ fn sample_counts(year: Year) -> List<Size> {
 
 fn estimate_of(range: Range) -> F64 { to_float(range.estimate, range.denominator) }
 
-pub fn to_float(part: Integer, whole: Integer) -> F64 {
+fn to_float(part: Integer, whole: Integer) -> F64 {
   part.divide_to_float(whole) else panic("amounts have too few digits to overflow a float")
 }

@@ -26,3 +26,10 @@ test "each drawn curve passes through the real totals at every boundary" (popula
     }
   }
 }
+
+test "the magnified range is measured from the estimate" {
+  // The lower of two filers holds from none to a half of the income, and is estimated at a quarter.
+  around = of(year_of([closed(0, 10, 2, 10)])).around_estimate()
+  expect around.most_equal.map(point => point.y) == [0.0, 0.25, 0.0]
+  expect around.least_equal.map(point => point.y) == [0.0, -0.25, 0.0]
+}

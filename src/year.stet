@@ -1,5 +1,6 @@
 // One year's brackets in order of income, with the cumulative totals at each boundary.
 import big { Integer }
+import ./amount
 import ./bracket { Bracket, Limits }
 import ./range { Range }
 
@@ -97,6 +98,12 @@ fn cumulative_totals(brackets: [Bracket]) -> List<Totals> {
 }
 
 pub fn Year.total(self) -> read Totals { @boundaries[@brackets.size] }
+
+pub fn Year.summary(self) -> Text {
+  total = @total()
+  "{total.filers.with_noun("filer", "filers")}, "
+    + "income {amount.text(total.income)}, tax {amount.text(total.tax)}"
+}
 
 // The shares of the year's totals that lie below a boundary. Tax has no shares unless its total is
 // above zero.
