@@ -140,7 +140,7 @@ test "a year's name can't add markup to the picture" with scenarios {
 // A picture's words, in order.
 fn words_of(svg: Str) -> Text {
   pieces = svg.split_text("</text>").map(piece => Text(piece.cut_last('>').1 else ""))
-  pieces.join("|")
+  pieces.join("|").replace("&#39;", "'")
 }
 
 test "the picture gives the same figures as the report" with scenarios {
@@ -148,5 +148,17 @@ test "the picture gives the same figures as the report" with scenarios {
     expect words_of(run_command("in.csv --year A --top 12.5 --svg -").stdout).contains(
       "Estimate|At least|At most|Gini|0.4000|0.3000|0.4500|Top 12.5% share|28.28%|20.00%|30.00%"
     )
+  })
+}
+
+test "the picture compares years as the report does, if there are several" with scenarios {
+  with_tool(() => {
+    words = words_of(run_command("in.csv --svg -").stdout)
+    expect words.contains("|A|0.4000 (0.3000 to 0.4500)|B|0.4500 (0.4500 to 0.4500)|")
+    expect words.contains(
+      "|A is more unequal than D.|B is more unequal than D."
+        + "|B can't be ranked against A: the ranges overlap.|C is more unequal than A, B and D.|"
+    )
+    expect not run_command("in.csv --year A --svg -").stdout.contains("Years compared")
   })
 }

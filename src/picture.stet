@@ -1,5 +1,6 @@
-// The whole SVG picture: a key, and a panel for each year.
+// The whole SVG picture: a key, how the years compare, and a panel for each year.
 import markup
+import ./comparison
 import ./panel
 import ./ranking { Measured }
 import ./svg { Section }
@@ -12,6 +13,7 @@ const title = "Lorenz curves from income brackets"
 pub fn draw(years: [Measured], tops: [Percent]) -> Text {
   places = ranking.places_to_show(years)
   var sections: List<Section> = [key()]
+  if years.size > 1 { sections.push(comparison.draw(years, places)) }
   for measured in years { sections.push(panel.draw(measured, tops, places)) }
   svg.document(title, width, sections)
 }

@@ -3,6 +3,7 @@ import unicode
 import ./figures { Figures }
 import ./ranking { Measured }
 import ./top_share { Percent }
+import ./verdicts
 import ./year { Year }
 
 pub fn text(years: [Measured], tops: [Percent]) -> Text {
@@ -16,7 +17,7 @@ pub fn text(years: [Measured], tops: [Percent]) -> Text {
 
   if years.size > 1 {
     sections.push(gini_table(years, places))
-    sections.push(verdicts(years))
+    sections.push("{verdicts.sentences(years).join("\n")}\n")
   }
 
   sections.join("\n")
@@ -51,39 +52,6 @@ fn measure_table(measured: Measured, tops: [Percent], places: Size) -> Text {
 fn gini_table(years: [Measured], places: Size) -> Text {
   rows = years.map(each => range_row(each.year.name, figures.decimals(each.gini, places)))
   aligned([range_header("Gini by year")] + rows)
-}
-
-// Gives each pair of years exactly once.
-fn verdicts(years: [Measured]) -> Text {
-  var lines = ""
-  for at, measured in years {
-    var below = List<Text>(), overlapping = List<Text>()
-    for other_at, other in years {
-      if measured.is_more_unequal_than(other) {
-        below.push(other.year.name)
-      } else if other_at < at and not other.is_more_unequal_than(measured) {
-        overlapping.push(other.year.name)
-      }
-    }
-
-    name = measured.year.name
-    if not below.is_empty() {
-      lines.add("{name} is more unequal than {listed(below, "and")}.\n")
-    }
-
-    if not overlapping.is_empty() {
-      lines.add("{name} can't be ranked against {listed(overlapping, "or")}: the ranges overlap.\n")
-    }
-  }
-
-  lines
-}
-
-fn listed(names: [Text], conjunction: Str) -> Text {
-  require names.size > 0
-
-  last = names.size - 1
-  if last == 0 { names[0] } else { "{names[..last].join(", ")} {conjunction} {names[last]}" }
 }
 
 fn range_header(title: Str) -> List<Text> { [title, "Estimate", "At least", "At most"] }

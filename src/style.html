@@ -13,6 +13,8 @@ polyline { fill: none; stroke-linejoin: round }
 .equality { stroke: #8b96a1; stroke-dasharray: 2 4 }
 .range { fill: #a9cdee }
 .range-key { stroke: #a9cdee; stroke-width: 10 }
+.gini-range { stroke: #a9cdee; stroke-width: 14 }
+.gini-estimate { stroke: #123f6d; stroke-width: 2 }
 .most-equal { stroke: #2a9d8f; stroke-width: 0.8 }
 .least-equal { stroke: #7b4fb3; stroke-width: 0.8 }
 .estimate { stroke: #123f6d; stroke-width: 1.3 }

@@ -22,10 +22,10 @@ pub fn of(year: Year) -> Curves {
   var curves = Curves {}
   for count in sample_counts(year) {
     x = to_float(Integer.from_int(count), Integer.from_int(year.total().filers))
-    share = lorenz.share_of_lowest(year, count)
-    curves.most_equal.push(Point { x, y: to_float(share.high, share.denominator) })
-    curves.estimate.push(Point { x, y: estimate_of(share) })
-    curves.least_equal.push(Point { x, y: to_float(share.low, share.denominator) })
+    share = Span(lorenz.share_of_lowest(year, count))
+    curves.most_equal.push(Point { x, y: share.high })
+    curves.estimate.push(Point { x, y: share.estimate })
+    curves.least_equal.push(Point { x, y: share.low })
   }
 
   for at in 0..year.boundaries.size {
@@ -73,6 +73,17 @@ fn sample_counts(year: Year) -> List<Size> {
   counts.sort()
   counts.dedup()
   counts
+}
+
+// A range, as floats to draw.
+pub data Span { low: F64, estimate: F64, high: F64 }
+
+pub fn Span.new(range: Range) -> Span {
+  Span {
+    low: to_float(range.low, range.denominator),
+    estimate: estimate_of(range),
+    high: to_float(range.high, range.denominator),
+  }
 }
 
 fn estimate_of(range: Range) -> F64 { to_float(range.estimate, range.denominator) }
