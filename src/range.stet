@@ -90,6 +90,11 @@ pub fn Range.rounded(self, parts: Integer) -> Range {
 
 // Rounds as `rounded` does, to a number of decimal places.
 pub fn Range.to_places(self, places: Size) -> Range {
+  // The rounded range still holds every value that this one does.
+  claim every value: Fraction {
+    if value.whole > 0 and @holds(value.part, value.whole) { result.holds(value.part, value.whole) }
+  }
+
   var parts = Integer.from_int(1)
   for _ in 0..places {
     invariant parts.value() > 0
@@ -97,8 +102,20 @@ pub fn Range.to_places(self, places: Size) -> Range {
     parts = parts.mul_int(10)
   }
 
-  @rounded(parts)
+  rounded = @rounded(parts)
+  prove every value: Fraction {
+    if value.whole > 0 and @holds(value.part, value.whole) {
+      rounded.holds(value.part, value.whole)
+    }
+  } by {
+    rounding_keeps(self, parts, value.part, value.whole)
+  }
+
+  rounded
 }
+
+// Any value at all, for claims. Its numbers have no limit.
+pub spec data Fraction { part: Int, whole: Int }
 
 fn divide(dividend: Integer, divisor: Integer, rounding: Round) -> Integer {
   proved require divisor.value() > 0
@@ -108,7 +125,7 @@ fn divide(dividend: Integer, divisor: Integer, rounding: Round) -> Integer {
 }
 
 // Rounding never drops a value from a range.
-pub proof fn rounding_keeps(range: Range, parts: Integer, part: Int, whole: Int) {
+proof fn rounding_keeps(range: Range, parts: Integer, part: Int, whole: Int) {
   require parts.value() > 0 and whole > 0 and range.holds(part, whole)
 
   claim range.rounded(parts).holds(part, whole)

@@ -97,7 +97,11 @@ fn cumulative_totals(brackets: [Bracket]) -> List<Totals> {
   boundaries
 }
 
-pub fn Year.total(self) -> read Totals { @boundaries[@brackets.size] }
+pub fn Year.total(self) -> read Totals {
+  claim adds_up(result, @brackets)
+
+  @boundaries[@brackets.size]
+}
 
 pub fn Year.summary(self) -> Text {
   total = @total()
