@@ -1,8 +1,8 @@
 import ./samples {
-  Population, closed, estimate_of, holds, is_about, open_bottom, open_top, whole, year_of,
+  Population, closed, estimate_of, holds, is_about, open_bottom, open_top, plain_gaps, whole,
+  year_of,
 }
-
-fn plain_gaps(incomes: [Int]) -> Int { incomes.sum(a => incomes.sum(b => (a - b).abs())) / 2 }
+import ./top_share
 
 test "a worked example" {
   // The most equal is 5, 5, 20, 20. The least equal is 0, 10, 10, 30.
@@ -51,6 +51,10 @@ test "both ends of the ranges are reached by incomes that the brackets allow" {
   for count in 0..=9 {
     expect spans(lorenz.share_of_lowest(year, count), ways.map(way => way[..count].sum()), total)
   }
+
+  // The top half is four filers and half of a fifth.
+  halves = ways.map(way => 2 * way[5..].sum() + way[4])
+  expect spans(top_share.of(year, 50), halves, 2 * total)
 }
 
 fn spans(range: Range, parts: [Int], total: Int) -> Bool {

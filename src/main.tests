@@ -162,3 +162,10 @@ test "the picture compares years as the report does, if there are several" with 
     expect not run_command("in.csv --year A --svg -").stdout.contains("Years compared")
   })
 }
+
+test "a crash or a failing disk never leaves half a picture" with scenarios {
+  with_tool(() => {
+    scenarios.write_file("out.svg", "an earlier picture")
+    scenarios.check_all_or_nothing("in.csv --year A --svg out.svg")
+  })
+}

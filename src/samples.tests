@@ -62,6 +62,9 @@ pub fn Population.published(self) -> Year {
   year_of(brackets)
 }
 
+// The sum of the income gaps between all pairs of filers.
+pub fn plain_gaps(incomes: [Int]) -> Int { incomes.sum(a => incomes.sum(b => (a - b).abs())) / 2 }
+
 pub fn holds(range: Range, part: Int, total: Int) -> Bool {
   scaled = range.denominator.mul_int(part)
   range.low.mul_int(total).compare(scaled) <= 0 and scaled.compare(range.high.mul_int(total)) <= 0

@@ -1,0 +1,19 @@
+import ./samples { Population, plain_gaps }
+import ./year { Year }
+
+fn measured(name: Str, population: Population) -> Measured {
+  Measured(Year(name, population.published().brackets))
+}
+
+test "the year that's called more unequal really is" (a: Population, b: Population) {
+  // The real Ginis, over one denominator.
+  a_gini = plain_gaps(a.incomes()) * b.incomes().size * b.incomes().sum()
+  b_gini = plain_gaps(b.incomes()) * a.incomes().size * a.incomes().sum()
+
+  said = sentences([measured("A", a), measured("B", b)]).join(" ")
+  match said {
+    "A is more unequal than B." => expect a_gini > b_gini
+    "B is more unequal than A." => expect b_gini > a_gini
+    else => expect said == "B can't be ranked against A: the ranges overlap."
+  }
+}
