@@ -1,0 +1,16 @@
+#!/bin/sh
+# On a real disk, the table survives --svg under any of its names.
+set -e
+
+printf 'year,lower,upper,filers,income,tax\ny,0,10,2,10,1\n' > table.csv
+before=$(cat table.csv)
+ln -s table.csv soft.svg
+ln table.csv hard.svg
+
+for output in table.csv soft.svg hard.svg; do
+  code=0
+  "$PROGRAM" table.csv --svg $output 2> error.txt || code=$?
+  test $code = 2
+  test "$(cat error.txt)" = "lorenz: --svg would overwrite the table"
+  test "$(cat $output)" = "$before"
+done

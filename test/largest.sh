@@ -1,0 +1,35 @@
+#!/bin/sh
+# Runs the built program on the largest numbers that it accepts, and on very long tables.
+set -e
+
+header=year,lower,upper,filers,income,tax
+
+# Reads rows from standard input, and leaves report.txt and a finished picture.
+run() {
+  { echo $header; cat; } | "$PROGRAM" - --svg picture.svg > report.txt
+  test "$(tail -n 1 picture.svg)" = "</svg>"
+  if grep -q -i -E 'nan|inf' picture.svg; then exit 1; fi
+}
+
+# 2^56 filers and a 100-digit income, in one open bracket, which allows almost anything.
+nines=$(printf '%0100d' 0 | tr 0 9)
+echo "y,0,,72057594037927936,$nines.999999,$nines" | run
+grep -q -E '^Gini +0.5000 +0.0000 +1.0000$' report.txt
+
+# Losses and refunds that leave a millionth, so the shares are as large as they can be.
+run <<ROWS
+y,,0,1,-$nines,-$nines
+y,0,,72057594037927935,$nines.000001,$nines.000001
+z,1,1,1,1,1
+ROWS
+grep -q '^y is more unequal than z.$' report.txt
+
+# 100,000 brackets of evenly spread incomes, whose Gini is a third and top tenth holds 19%.
+awk 'BEGIN { for (i = 0; i < 100000; i++) print "y," i "," i + 1 ",10," 10 * i + 5 ",1" }' | run
+grep -q -E '^Gini +0.3333 +0.3333 +0.3334$' report.txt
+grep -q -E '^Top 10% share +19.00% +19.00% +19.00%$' report.txt
+
+# 500 years, each more unequal than all those before it.
+awk 'BEGIN { for (i = 1; i <= 500; i++) print i ",0,1,1,1,0\n" i ",1,,1," i ",1" }' | run
+test "$(grep -c 'is more unequal than' report.txt)" = 499
+grep -q '^500 is more unequal than 1, 2, .*, 498 and 499.$' report.txt
