@@ -13,9 +13,9 @@ import ./year { Year }
 // or - for standard input, with the columns year, lower, upper, filers, income and tax.
 data Options {
   table: cli.FileOrDash,
-  svg: cli.FileOrDash?,  // also save a picture, or with -, print it in place of the report
-  tops: List<Percent>,   // give the share of this top percent (repeatable; default 10, 1 and 0.1)
-  years: List<Text>,     // use only this year (repeatable; default all)
+  svg: cli.FileOrDash?,  // draw a picture, which replaces the report if it's printed
+  tops: List<Percent>,   // give the share of this top percent in place of 10, 1 and 0.1
+  years: List<Text>,     // use only this year
 }
 
 Options is cli.Cli {
