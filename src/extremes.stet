@@ -80,12 +80,12 @@ pub proof fn least_is_below_most(bracket: Bracket, least: LeastEqual, count: Int
 
   (filers, income) = (bracket.filers, bracket.income.value())
   if count <= least.at_bottom {
+    // Everyone who's counted earns at most the average.
     prove filers * least.bottom.value() <= income
-    scale_both_sides(filers * least.bottom.value(), income, count)
   } else {
+    // Everyone who's left out earns at least the average.
     prove income <= filers * least.top.value()
     scale_both_sides(income, filers * least.top.value(), filers - count)
-    prove least.lowest_total(count) == income - (filers - count) * least.top.value()
   }
 }
 
@@ -108,8 +108,6 @@ pub proof fn extremes_enclose(bracket: Bracket, least: LeastEqual, incomes: [Int
   claim least.lowest_total(count) <= incomes[..count].sum()
   claim incomes[..count].sum() * bracket.filers <= count * bracket.income.value()
 
-  prove incomes.sum() == incomes[..count].sum() + incomes[count..].sum()
-
   lowest_earn_at_most_the_average(incomes, count)
   if count <= least.at_bottom {
     sum_at_least(incomes[..count], least.bottom.value())
@@ -124,12 +122,10 @@ proof fn lowest_earn_at_most_the_average(incomes: [Int], count: Int) {
   claim incomes[..count].sum() * incomes.size <= count * incomes.sum()
 
   if count < incomes.size {
-    prove incomes.sum() == incomes[..count].sum() + incomes[count..].sum()
     sum_at_most(incomes[..count], incomes[count])
     sum_at_least(incomes[count..], incomes[count])
     prove incomes[..count].sum() * (incomes.size - count)
       <= count * incomes[count] * (incomes.size - count)
-    prove count * incomes[count] * (incomes.size - count) <= count * incomes[count..].sum()
   }
 }
 

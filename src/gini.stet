@@ -29,6 +29,8 @@ pub fn of(year: Year) -> Range {
   var weighted_within = Integer.from_int(0)
   for at, bracket in year.brackets {
     invariant 0 <= weighted_within.value() <= most_within.value() * full_weight
+
+    // The real gaps so far come to `between`, plus at most `most_within`.
     invariant encloses_gaps(year, at, between.value(), most_within.value())
 
     before = year.boundaries[at]

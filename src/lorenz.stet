@@ -85,8 +85,6 @@ fn income_of_lowest(bracket: Bracket, count: Size) -> Range {
     if could_fill(bracket, real.incomes) { income.holds(real.incomes[..count].sum(), 1) }
   } by {
     extremes.extremes_enclose(bracket, least_equal, real.incomes, count)
-    lowest = real.incomes[..count].sum()
-    range.scale_both_sides(least_equal.lowest_total(count), lowest, bracket.filers)
   }
 
   income

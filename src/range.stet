@@ -96,11 +96,7 @@ pub fn Range.to_places(self, places: Size) -> Range {
   }
 
   var parts = Integer.from_int(1)
-  for _ in 0..places {
-    invariant parts.value() > 0
-
-    parts = parts.mul_int(10)
-  }
+  for _ in 0..places { parts = parts.mul_int(10) }
 
   rounded = @rounded(parts)
   prove every value: Fraction {
@@ -141,10 +137,6 @@ proof fn order_is_transitive(a: Int, b: Int, c: Int, d: Int, e: Int, f: Int) {
   require b > 0 and d > 0 and f > 0 and a * d <= c * b and c * f <= e * d
 
   claim a * f <= e * b
-
-  scale_both_sides(a * d, c * b, f)
-  scale_both_sides(c * f, e * d, b)
-  prove (a * f) * d <= (e * b) * d
 }
 
 pub proof fn scale_both_sides(smaller: Int, larger: Int, factor: Int) {
@@ -158,12 +150,6 @@ pub proof fn all_values_are_above(higher: Range, lower: Range, a: Int, b: Int, c
   require higher.lies_above(lower) and b > 0 and d > 0 and higher.holds(a, b) and lower.holds(c, d)
 
   claim a * d > c * b
-
-  (bottom, top) = (higher.low.value(), lower.high.value())
-  if a * d <= c * b {
-    order_is_transitive(bottom, higher.denominator.value(), a, b, c, d)
-    order_is_transitive(bottom, higher.denominator.value(), c, d, top, lower.denominator.value())
-  }
 }
 
 pub proof fn rest_keeps(range: Range, part: Int, whole: Int) {

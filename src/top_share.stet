@@ -70,7 +70,6 @@ proof fn top_is_the_rest(
   (lowest, fewer) = (incomes[..cut].sum(), incomes[..max(cut - 1, 0)].sum())
   bottom = lowest * (everyone - part) + fewer * part
   prove incomes.sum() == lowest + incomes[cut..].sum()
-  prove if cut > 0 { lowest == fewer + incomes[cut - 1] }
   prove scaled_top_income(incomes, percent) == incomes.sum() * everyone - bottom
   range.toward_keeps(below_cut, one_fewer, part, everyone, lowest, fewer, incomes.sum())
   range.rest_keeps(below_cut.toward(one_fewer, part, everyone), bottom, incomes.sum() * everyone)

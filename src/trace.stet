@@ -63,7 +63,6 @@ fn sample_counts(year: Year) -> List<Size> {
   var counts = List<Size>()
   for step in 0..=samples_across { counts.push(Int(i128(filers) * step / samples_across)) }
   for at, bracket in year.brackets {
-    proof lorenz.boundaries_differ_by_a_bracket(year, at)
     proof lorenz.boundaries_rise(year, at + 1, year.brackets.size)
     start = year.boundaries[at].filers
     corner = start + extremes.least_equal(bracket).at_bottom

@@ -85,6 +85,8 @@ fn cumulative_totals(brackets: [Bracket]) -> List<Totals> {
   var boundaries: List<Totals> = [sum]
   for at, bracket in brackets {
     invariant boundaries.size == at + 1 and adds_up(sum, brackets[..at]) and sum.filers >= at
+
+    // Each boundary so far is the sum of the brackets below it.
     invariant every i in 0..=at {
       adds_up(boundaries[i], brackets[..i]) and boundaries[i].filers >= i
     }

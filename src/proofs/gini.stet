@@ -18,14 +18,6 @@ spec fn encloses_gaps(year: Year, at: Int, between: Int, within: Int) -> Bool {
   }
 }
 
-proof fn gaps_below(others: [Int], richest: Int) {
-  require every other in others { other <= richest }
-
-  claim others.sum(other => max(richest - other, other - richest))
-    == others.size * richest - others.sum()
-  claim others.size * richest >= others.sum()
-}
-
 // The next filer earns at least as much as each of the first `count`.
 proof fn next_filer(incomes: [Int], count: Int) {
   require ascending(incomes) and 0 <= count < incomes.size
@@ -34,8 +26,6 @@ proof fn next_filer(incomes: [Int], count: Int) {
     == pair_gaps(incomes[..count]) + count * incomes[count] - incomes[..count].sum()
   claim pair_gaps(incomes[..count + 1]) >= pair_gaps(incomes[..count])
   claim incomes[..count + 1].sum() == incomes[..count].sum() + incomes[count]
-
-  gaps_below(incomes[..count], incomes[count])
 }
 
 // The gaps between the first `start` filers and the next `count` depend only on their totals.
@@ -76,8 +66,6 @@ proof fn gaps_about_a_pivot(incomes: [Int], count: Int, pivot: Int, bottom: Int,
     last = count - 1
     gaps_about_a_pivot(incomes, last, pivot, bottom, top)
     next_filer(incomes, last)
-    if last < pivot { range.scale_both_sides(bottom, incomes[last], pivot - last) }
-    if last > pivot { range.scale_both_sides(incomes[last], top, last - pivot) }
   }
 }
 
@@ -88,7 +76,6 @@ proof fn least_equal_has_the_widest_gaps(bracket: Bracket, least: LeastEqual, in
 
   (bottom, middle, top) = (least.bottom.value(), least.middle.value(), least.top.value())
   gaps_about_a_pivot(incomes, incomes.size, least.at_bottom, bottom, top)
-  prove incomes[..incomes.size] == incomes
   prove incomes.sum() == least.at_bottom * bottom + middle + least.at_top * top
   prove incomes.size == least.at_bottom + 1 + least.at_top
 }
@@ -107,10 +94,8 @@ proof fn add_bracket(year: Year, at: Int, least: LeastEqual, between: Int, withi
     }
   } by {
     (start, bracket) = (year.boundaries[at].filers, year.brackets[at])
-    lorenz.boundaries_differ_by_a_bracket(year, at)
     lorenz.real_totals_are_published(year, real.incomes, at)
     members = real.incomes[start..][..bracket.filers]
-    prove members == real.incomes[start..year.boundaries[at + 1].filers]
     gaps_split(real.incomes, start, bracket.filers)
     least_equal_has_the_widest_gaps(bracket, least, members)
   }
@@ -138,7 +123,6 @@ proof fn gaps_give_gini(year: Year, gini: Range, between: Int, within: Int) {
     }
   } by {
     lorenz.real_totals_are_published(year, real.incomes, year.brackets.size)
-    prove real.incomes[..year.total().filers] == real.incomes
     whole = real.incomes.size * real.incomes.sum()
     range.scale_both_sides(between, pair_gaps(real.incomes), whole)
     range.scale_both_sides(pair_gaps(real.incomes), between + within, whole)

@@ -16,10 +16,7 @@ pub proof fn boundaries_rise(year: Year, first: Int, second: Int) {
     year.boundaries[first].filers < year.boundaries[second].filers
   }
 
-  if first < second {
-    boundaries_rise(year, first, second - 1)
-    boundaries_differ_by_a_bracket(year, second - 1)
-  }
+  if first < second { boundaries_rise(year, first, second - 1) }
 }
 
 proof fn boundary_is_exact(year: Year, at: Int, inside: Range, boundary: Int) {
@@ -35,7 +32,6 @@ proof fn boundary_is_exact(year: Year, at: Int, inside: Range, boundary: Int) {
 
   boundaries_rise(year, boundary, at)
   boundaries_rise(year, at + 1, boundary)
-  boundaries_differ_by_a_bracket(year, at)
   part = if boundary == at { 0 } else { year.brackets[at].income.value() }
   range.share_keeps(inside, part, year.boundaries[at].income, year.total().income)
 }
@@ -67,6 +63,5 @@ proof fn bracket_extends_to_year(year: Year, at: Int, count: Int, inside: Range,
   real_totals_are_published(year, incomes, year.brackets.size)
   prove could_fill(year.brackets[at], members.incomes)
   lowest = members.incomes[..count - before.filers].sum()
-  prove incomes[..count].sum() == before.income.value() + lowest
   range.share_keeps(inside, lowest, before.income, year.total().income)
 }
