@@ -5,6 +5,10 @@
   an average that equals one is accepted. For "10,000 to under 20,000" that can only widen a range.
 - **Which inequality measure?** The spec doesn't name one. It's the Gini coefficient.
 - **Do ranges that just touch overlap?** They do, since both years could then have the same Gini.
+- **Are the published figures rounded?** They're taken as exact. So an average that rounding has put
+  just outside its limits is rejected, and the ranges don't allow for rounding in the table.
+- **Does a rejected bracket stop the whole run?** It does, even if its year wasn't asked for, and
+  no report or picture is made.
 
 ## Rules that must always hold
 1. The curve passes exactly through the published cumulative totals at every bracket boundary.
@@ -15,3 +19,20 @@
 4. A range is no wider than it has to be: each end comes from incomes that the brackets allow.
 5. One year is called more unequal than another only when their Gini ranges don't overlap.
 6. Saving a picture never destroys my table.
+
+## Other rules
+- Rows and columns may come in any order. Headers ignore case, and other columns are ignored.
+- A year is any label on one line. Years are shown in the order in which they first appear.
+- Brackets may share a limit or leave a gap, but may not overlap or be repeated. Each needs at least
+  one limit.
+- A bracket with no filers is left out, and is rejected if it has income or tax.
+- A year needs a total income above zero, and has at most 2^56 filers.
+- An amount has up to 100 digits and 6 decimals, and no thousands separators.
+- If a year's total tax isn't above zero, its tax shares are "n/a" and it has no tax curve.
+- Losses take the curve below zero, and can take a Gini above 1 or a top share above 100%.
+- A top percentage that cuts through a filer takes that part of their income.
+- An open bottom bracket is estimated with an exponential tail, and so is an open top one whose
+  limit isn't above zero.
+- Printed bounds are rounded outward, and other figures to the nearest. Ginis have four places, or
+  more if that's needed to show the gap behind a verdict.
+- `--svg` replaces an existing file, unless that holds exactly the table that was read.
