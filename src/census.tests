@@ -1,0 +1,167 @@
+// Generated filers, the CSV that a tax authority would publish for them, and a plain model of the
+// figures that it allows. This uses none of the program's code, so that it can't share a mistake.
+import random
+
+// One year, as it's generated. Values are small, so that they often tie or land on a limit.
+pub data Draw {
+  lowest_limit: Signed,
+  brackets: DrawnBrackets,
+  has_open_bottom: Bool,
+  has_open_top: Bool,
+}
+
+pub type Draws = List<Draw> where 1 <= it.size <= 4
+pub type DrawnBrackets = List<DrawnBracket> where it.size <= 5
+pub data DrawnBracket { follows_a_gap: Bool, width: Distance, filers: DrawnFilers }
+pub type DrawnFilers = List<DrawnFiler> where it.size <= 5
+pub data DrawnFiler { from_limit: Distance, tax: Signed }
+pub type Distance = Int where 0 <= it <= 30
+pub type Signed = Int where -20 <= it <= 20
+
+// Any bracket's filers can share this many equally.
+const shareable = 60
+
+pub data Row { lower: Int?, upper: Int?, incomes: List<Int>, tax: Int }
+
+// A year's rows, poorest first. Some may have no filers.
+pub data Census { name: Text, rows: List<Row> }
+
+// The years are in the order in which the CSV first has them.
+pub data Published { csv: Text, years: List<Census> }
+
+// `seed` shuffles the rows. Every amount is written as that many hundredths.
+pub fn publish(draws: [Draw], seed: u64) -> Published {
+  years = List.filled_by(draws.size, at => Census { name: "Y{at}", rows: draws[at].rows() })
+  var lines = years.flat_map(year => year.rows.map(row => "{year.name},{row.cells()}"))
+  var rng = random.new(seed)
+  rng.shuffle(edit lines)
+  Published {
+    csv: "year,lower,upper,filers,income,tax\n{lines.join("\n")}",
+    years: years.sorted_by(year => {
+      lines.find_where(line => line.starts_with(year.name)) else panic("every year has a row")
+    }),
+  }
+}
+
+fn Draw.rows(self) -> List<Row> {
+  var rows = List<Row>(), limit: Int = @lowest_limit
+  for at, drawn in @brackets {
+    would_repeat = at > 0 and drawn.width == 0 and @brackets[at - 1].width == 0
+    lower = limit + Int(drawn.follows_a_gap or would_repeat)
+    limit = lower + drawn.width
+    offsets = drawn.filers.map(filer => Int(filer.from_limit))
+    tax = drawn.filers.sum(filer => Int(filer.tax))
+    rows.push(
+      if @has_open_bottom and at == 0 {
+        Row { lower: none, upper: limit, incomes: offsets.map(offset => limit - offset), tax }
+      } else {
+        Row {
+          lower,
+          upper: limit,
+          incomes: offsets.map(offset => lower + offset % (drawn.width + 1)),
+          tax,
+        }
+      }
+    )
+  }
+
+  // A year needs a total above zero. This one is barely so, which makes its losses' shares large.
+  total = rows.sum(row => row.incomes.sum())
+  if total <= 0 {
+    richest = max(limit + 1, 1 - total)
+    rows.push(Row { lower: limit + 1, upper: richest, incomes: [richest], tax: 7 })
+  }
+
+  edit top = rows[rows.size - 1]
+  if @has_open_top and top.lower is not none { top.upper = none }
+  rows
+}
+
+fn Row.cells(self) -> Text {
+  (lower, upper) = (@lower.map(money) else "", @upper.map(money) else "")
+  "{lower},{upper},{@incomes.size},{money(@incomes.sum())},{money(@tax)}"
+}
+
+pub fn money(hundredths: Int) -> Text { pointed(hundredths, 2).without_trailing_zeros() }
+
+fn pointed(units: Int, places: Int) -> Text {
+  (size, one) = (units.abs(), 10.pow(places))
+  "{if units < 0 { "-" } else { "" }}{size / one}.{(size % one).zero_pad(places)}"
+}
+
+pub fn Census.occupied(self) -> List<Row> { @rows.filter(row => not row.incomes.is_empty()) }
+
+pub fn Census.tax(self) -> Int { @rows.sum(row => row.tax) }
+
+// What the filers really earned, lowest first.
+pub fn Census.incomes(self) -> List<Int> { @rows.flat_map(row => row.incomes).sorted() }
+
+// Everyone earns their bracket's average, in a unit that's small enough to make it whole.
+pub fn Census.most_equal(self) -> List<Int> {
+  @rows.flat_map(row => row.incomes.map(_ => row.incomes.sum() * shareable / row.incomes.size))
+}
+
+pub fn Census.least_equal(self) -> List<Int> { @rows.flat_map(row => row.spread_out()).sorted() }
+
+// Each filer gives those after them as much as the limits allow.
+fn Row.spread_out(self) -> List<Int> {
+  var incomes = copy @incomes
+  for giver in 0..incomes.size {
+    for taker in reverse giver + 1..incomes.size {
+      spare = @lower.map(lower => incomes[giver] - lower)
+      room = @upper.map(upper => upper - incomes[taker])
+      gift = [spare, room].filter_map(most => most).min() else panic("a bracket has a limit")
+      incomes[giver] -= gift
+      incomes[taker] += gift
+    }
+  }
+
+  incomes
+}
+
+// `whole` is positive.
+pub data Ratio { part: Int, whole: Int }
+
+pub fn gini_of(incomes: [Int]) -> Ratio {
+  Ratio {
+    part: incomes.sum(a => incomes.sum(b => (a - b).abs())),
+    whole: 2 * incomes.size * incomes.sum(),
+  }
+}
+
+// With a thousand copies of each filer, no cut falls partway through one.
+pub fn top_share_of(incomes: [Int], thousandths: Int) -> Ratio {
+  var wanted = incomes.size * thousandths, part = 0
+  for earned in reverse incomes {
+    copies = min(wanted, 1000)
+    part += copies * earned
+    wanted -= copies
+  }
+
+  Ratio { part, whole: 1000 * incomes.sum() }
+}
+
+pub fn Census.ranks_above(self, other: Census) -> Bool {
+  not gini_of(@most_equal()).is_at_most(gini_of(other.least_equal()))
+}
+
+pub fn Ratio.float(self) -> F64 { F64(@part) / F64(@whole) }
+
+pub fn Ratio.decimal(self, places: Int, rounding: Round) -> Text {
+  pointed(@part.mul_div(10.pow(places), @whole, rounding) else panic("values are small"), places)
+}
+
+pub fn Ratio.percentage(self, rounding: Round) -> Text {
+  "{Ratio { part: 100 * @part, whole: @whole }.decimal(2, rounding)}%"
+}
+
+// Reads a printed figure, such as 0.4500 or -12.50%.
+pub fn read_figure(text: Str) -> Ratio {
+  (units, some(decimals)) = text.trim_suffix("%").cut('.') else panic("a figure has a point")
+  Ratio {
+    part: "{units}{decimals}".to_int() else panic("a figure is a number"),
+    whole: 10.pow(decimals.size) * if text.ends_with("%") { 100 } else { 1 },
+  }
+}
+
+pub fn Ratio.is_at_most(self, other: Ratio) -> Bool { @part * other.whole <= other.part * @whole }

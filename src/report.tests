@@ -1,0 +1,133 @@
+// These tests take generated filers from their CSV to the printed report.
+import ./census { Census, Draws, Published, Ratio, Row, gini_of, money, read_figure, top_share_of }
+import ./input
+
+// Each with its label, and its size in thousandths of the filers.
+const tops: List<(Percent, Text, Int)> = [
+  (100, "Top 100% share", 1000),
+  (62.5, "Top 62.5% share", 625),
+  (10, "Top 10% share", 100),
+  (0.1, "Top 0.1% share", 1),
+]
+
+// A year has three paragraphs: its heading, its boundaries and its measures.
+fn paragraphs_for(published: Published) -> List<Text> {
+  years = input.read_years(published.csv).map(year => Measured(year))
+  text(years, tops.map(top => top.0)).split_text("\n\n").map(paragraph => Text(paragraph))
+}
+
+// The cells below a table's header.
+fn cells_of(table: Str) -> List<List<Text>> {
+  table.lines()[1..].map(line => {
+    line.split_text("  ").map(cell => Text(cell.trim())).filter(cell => not cell.is_empty())
+  })
+}
+
+fn label_of(row: Row) -> Text {
+  match (row.lower, row.upper) {
+    (some(lower), some(upper)) => "{money(lower)} to {money(upper)}"
+    (some(lower), none) => "{money(lower)} or more"
+    (none, some(upper)) => "{money(upper)} or less"
+    (none, none) => panic("a bracket has a limit")
+  }
+}
+
+fn share(part: Int, whole: Int) -> Text {
+  if whole > 0 { Ratio { part, whole }.percentage(:half_up) } else { "n/a" }
+}
+
+test "each year has its own totals and boundaries" (draws: Draws, seed: u64) {
+  published = census.publish(draws, seed)
+  paragraphs = paragraphs_for(published)
+  expect paragraphs.size == 3 * draws.size + if draws.size > 1 { 2 } else { 0 }
+
+  for at, year in published.years {
+    all = year.incomes()
+    expect paragraphs[3 * at]
+      == "{year.name}: {all.size.with_noun("filer", "filers")}, "
+        + "income {money(all.sum())}, tax {money(year.tax())}"
+
+    var expected = List<List<Text>>(), filers = 0, tax = 0
+    for row in year.occupied() {
+      filers += row.incomes.size
+      tax += row.tax
+      income = all[..filers].sum()
+      expected.push([
+        label_of(row),
+        share(filers, all.size),
+        share(income, all.sum()),
+        share(tax, year.tax()),
+      ])
+    }
+
+    expect cells_of(paragraphs[3 * at + 1]) == expected
+  }
+}
+
+// A row has a title, an estimate and two bounds.
+fn is_within(row: [Text], value: Ratio) -> Bool {
+  read_figure(row[2]).is_at_most(value) and value.is_at_most(read_figure(row[3]))
+}
+
+test "the real figures and the estimates lie within the printed bounds" (draws: Draws, seed: u64) {
+  published = census.publish(draws, seed)
+  paragraphs = paragraphs_for(published)
+  for at, year in published.years {
+    rows = cells_of(paragraphs[3 * at + 2])
+    expect rows.map(row => row[0]) == [Text("Gini")] + tops.map(top => top.1)
+    expect rows.all(row => is_within(row, read_figure(row[1])))
+    expect is_within(rows[0], gini_of(year.incomes()))
+    for i, (_, _, size) in tops {
+      expect is_within(rows[i + 1], top_share_of(year.incomes(), size))
+    }
+  }
+}
+
+test "the printed bounds are those of the extremes, rounded outward" (draws: Draws, seed: u64) {
+  published = census.publish(draws, seed)
+  paragraphs = paragraphs_for(published)
+  for at, year in published.years {
+    (most, least) = (year.most_equal(), year.least_equal())
+    rows = cells_of(paragraphs[3 * at + 2])
+    places = (rows[0][1].cut('.').1 else "").size
+    expect places == 4 or (places > 4 and draws.size > 1)
+    expect rows[0][2] == gini_of(most).decimal(places, :floor)
+    expect rows[0][3] == gini_of(least).decimal(places, :ceiling)
+    for i, (_, _, size) in tops {
+      expect rows[i + 1][2] == top_share_of(most, size).percentage(:floor)
+      expect rows[i + 1][3] == top_share_of(least, size).percentage(:ceiling)
+    }
+  }
+}
+
+// Splits verdicts into one for each pair of years, such as "Y0 > Y2" or "Y1 ? Y0".
+fn pairs_in(sentences: Str) -> List<Text> {
+  sentences.lines().flat_map(line => {
+    names = line.words().filter(word => word.starts_with("Y")).map(word => Text(word[..2]))
+    sign = if line.contains(" is more unequal than ") { ">" } else { "?" }
+    names[1..].map(other => "{names[0]} {sign} {other}")
+  })
+}
+
+test "years are ranked just when their printed ranges are apart" (draws: Draws, seed: u64) {
+  published = census.publish(draws + [draws[0]], seed)  // The repeat makes a tie.
+  (years, paragraphs) = (published.years, paragraphs_for(published))
+  ginis = cells_of(paragraphs[3 * years.size])
+  expect ginis.map(row => row[0]) == years.map(year => year.name)
+
+  var expected = List<Text>()
+  for at, year in years {
+    expect ginis[at][1..] == cells_of(paragraphs[3 * at + 2])[0][1..]
+    for other_at, other in years {
+      looks_above = not read_figure(ginis[at][2]).is_at_most(read_figure(ginis[other_at][3]))
+      expect looks_above == year.ranks_above(other)
+      if looks_above {
+        expected.push("{year.name} > {other.name}")
+      } else if other_at < at and not other.ranks_above(year) {
+        expected.push("{year.name} ? {other.name}")
+      }
+    }
+  }
+
+  expect pairs_in(paragraphs[3 * years.size + 1]).sorted() == expected.sorted()
+}
