@@ -29,9 +29,13 @@ pub data Census { name: Text, rows: List<Row> }
 // The years are in the order in which the CSV first has them.
 pub data Published { csv: Text, years: List<Census> }
 
-// `seed` shuffles the rows. Every amount is written as that many hundredths.
 pub fn publish(draws: [Draw], seed: u64) -> Published {
   years = List.filled_by(draws.size, at => Census { name: "Y{at}", rows: draws[at].rows() })
+  publish_years(years, seed)
+}
+
+// `seed` shuffles the rows. Every amount is written as that many hundredths.
+pub fn publish_years(years: [Census], seed: u64) -> Published {
   var lines = years.flat_map(year => year.rows.map(row => "{year.name},{row.cells()}"))
   var rng = random.new(seed)
   rng.shuffle(edit lines)

@@ -1,0 +1,119 @@
+// These tests take generated filers from their CSV to the picture, and read that back.
+import ./census { Census, Draws, gini_of }
+import ./drawing { Drawing }
+import ./input
+import ./report
+
+const tops: List<Percent> = [62.5, 10]
+
+fn measured(csv: Str) -> List<Measured> { input.read_years(csv).map(year => Measured(year)) }
+
+fn sections_for(csv: Str) -> List<Drawing> { drawing.sections_of(draw(measured(csv), tops)) }
+
+// A point for every number of filers.
+fn curve_of(incomes: [Int]) -> List<Point> {
+  List.filled_by(incomes.size + 1, count => {
+    Point { x: F64(count) / F64(incomes.size), y: F64(incomes[..count].sum()) / F64(incomes.sum()) }
+  })
+}
+
+// A point for every boundary, given an amount for each bracket that has filers.
+fn at_boundaries(year: Census, amounts: [Int]) -> List<Point> {
+  if amounts.sum() <= 0 { return [] }
+  (across, up) = (curve_of(year.occupied().map(row => row.incomes.size)), curve_of(amounts))
+  List.filled_by(across.size, i => Point { x: across[i].y, y: up[i].y })
+}
+
+fn heights_above(base: [Point], curve: [Point]) -> List<Point> {
+  List.filled_by(curve.size, i => Point { x: curve[i].x, y: curve[i].y - base[i].y })
+}
+
+fn check_band(plot: Drawing, most: [Point], estimate: [Point], least: [Point]) {
+  expect plot.shows("most-equal", most)
+  expect plot.shows("estimate", estimate)
+  expect plot.shows("least-equal", least)
+  expect plot.shows("range", most + least.reversed())
+}
+
+fn check_plots(published: census.Published) {
+  (years, sections) = (measured(published.csv), sections_for(published.csv))
+  expect sections.size == published.years.size + Int(published.years.size > 1)
+
+  for at, year in published.years {
+    (plot, magnified) = sections.last_items(years.size)[at].plots()
+    (most, least) = (curve_of(year.most_equal()), curve_of(year.least_equal()))
+    estimate = trace.of(years[at].year).estimate  // Its shape is tested in lorenz.tests.
+    for i, real in curve_of(year.incomes()) {
+      expect least[i].y <= real.y <= most[i].y and least[i].y <= estimate[i].y <= most[i].y
+    }
+
+    boundaries = at_boundaries(year, year.occupied().map(row => row.incomes.sum()))
+    check_band(plot, most, estimate, least)
+    expect plot.shows("boundary", boundaries)
+    expect plot.shows("equality", [Point { x: 0.0, y: 0.0 }, Point { x: 1.0, y: 1.0 }])
+
+    tax = at_boundaries(year, year.occupied().map(row => row.tax))
+    expect plot.shows("tax", tax) and plot.shows("tax-boundary", tax)
+    expect plot.words().has("No tax curve: total tax isn't above zero") == (year.tax() <= 0)
+
+    around = [most, estimate, least].map(curve => heights_above(estimate, curve))
+    check_band(magnified, around[0], around[1], around[2])
+    expect magnified.shows("boundary", heights_above(boundaries, boundaries))
+  }
+}
+
+test "each year's plots show its own curves, within their axes" (draws: Draws, seed: u64) {
+  check_plots(census.publish(draws, seed))
+}
+
+test "losses and refunds stay on the plot" {
+  // The least equal curve dips further than the most equal, and tax may go below both, or above 1.
+  (poor_tax, rich_tax) = each((1, 1), (-90, 100), (100, -90))
+  rows: List<census.Row> = [
+    census.Row { lower: none, upper: 30, incomes: [-20, 0, 10], tax: poor_tax },
+    census.Row { lower: 30, upper: none, incomes: [40], tax: rich_tax },
+  ]
+
+  check_plots(census.publish_years([Census { name: "Y0", rows }], 0))
+}
+
+fn check_words(csv: Str) {
+  (years, sections) = (measured(csv), sections_for(csv))
+  printed = report.text(years, tops)
+  paragraphs = printed.split_text("\n\n").map(paragraph => paragraph.words().list().join(" "))
+  for at, panel in sections.last_items(years.size) {
+    words = panel.words()
+    expect "{words[0]}: {words[1]}" == paragraphs[3 * at]
+    expect words.join(" ").ends_with(paragraphs[3 * at + 2].trim_prefix("Measure"))
+  }
+
+  if years.size == 1 { return }
+  ginis = paragraphs[3 * years.size].trim_prefix("Gini by year Estimate At least At most")
+  compared = sections[0].words().join(" ").replace("(", "").replace(" to ", " ").replace(")", "")
+  expect compared.ends_with("{ginis} {paragraphs[3 * years.size + 1]}")
+}
+
+test "every year's figures and verdicts are the report's" (draws: Draws, seed: u64) {
+  check_words(census.publish(draws, seed).csv)
+}
+
+test "the comparison has enough places to show the gap behind a verdict" {
+  csv = "year,lower,upper,filers,income,tax\nX,0,1,1,1,0\nX,1,,1,2,0\nY,0,1,1,1,0\nY,1,,1,2.0001,0"
+  check_words(csv)
+  expect sections_for(csv)[0].words().last_items(5).join("|")
+    == "X|0.166667 (0.166666 to 0.166667)|Y|0.166678 (0.166677 to 0.166678)"
+      + "|Y is more unequal than X."
+}
+
+test "each year's bar spans its own Gini range, beside its name" (draws: Draws, seed: u64) {
+  published = census.publish(draws + [draws[0]], seed)
+  compared = sections_for(published.csv)[0]
+  scale = compared.across(1.0)
+  for at, year in published.years {
+    (name, bar) = (compared.of_class("strong")[at], compared.of_class("gini-range")[at].points)
+    expect name.words == year.name and bar.all(end => end.y == name.points[0].y - 4.0)
+    expect scale.shows(bar[0].x, gini_of(year.most_equal()).float())
+    expect scale.shows(bar[1].x, gini_of(year.least_equal()).float())
+    expect compared.of_class("gini-estimate")[at].points.all(end => bar[0].x <= end.x <= bar[1].x)
+  }
+}
