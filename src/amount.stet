@@ -29,8 +29,38 @@ pub fn text(amount: Integer) -> Text {
 // Writes `units` with its last `places` digits after a decimal point.
 pub fn with_point(units: Integer, places: Size) -> Text {
   require places > 0
+  claim spells(result, units.value(), places)
 
   digits = units.magnitude.decimal().pad_start(places + 1, '0')
   point = digits.size - places
+  proof padding_keeps_the_value(units.magnitude.value(), places + 1)
+  prove digits.bytes[..point] + digits.bytes[point..] == digits.bytes
   "{if units.negative { "-" } else { "" }}{digits[..point]}.{digits[point..]}"
+}
+
+// Whether `text` has `places` digits after its point, and reads as `units` without that point.
+pub spec fn spells(text: [u8], units: Int, places: Size) -> Bool {
+  (start, point) = (Int(units < 0), text.size - places - 1)
+  if point <= start { return false }
+  digits = text[start..point] + text[point + 1..]
+  (units >= 0 or text[0] == '-')
+    and text[point] == '.'
+    and (every digit in digits { '0' <= digit <= '9' })
+    and value_of_digits(digits, 10) == max(units, -units)
+}
+
+proof fn padding_keeps_the_value(value: Int, width: Int) {
+  require value >= 0
+
+  claim value_of_digits(signed_decimal(value).pad_start(width, '0'), 10) == value
+
+  each_digit_is_a_character(signed_decimal(value))
+  int_reads_back(value, width)
+  prove signed_decimal(value).pad_start(width, '0') == zero_padded(value, width)
+}
+
+proof fn each_digit_is_a_character(digits: [u8]) {
+  require every digit in digits { '0' <= digit <= '9' }
+
+  claim digits.char_count() == digits.size
 }

@@ -79,6 +79,7 @@ pub fn Range.toward(self, next: Range, steps: Size, all_steps: Size) -> Range {
 pub fn Range.rounded(self, parts: Integer) -> Range {
   proved require parts.value() > 0
   claim result.denominator == parts
+  claim result.is_rounded_from(self)
 
   Range(
     divide(@low.mul(parts), @denominator, :floor),
@@ -88,15 +89,30 @@ pub fn Range.rounded(self, parts: Integer) -> Range {
   )
 }
 
+// Whether each bound has moved outward by less than one unit of this range's denominator, and the
+// estimate by at most half of one.
+pub spec fn Range.is_rounded_from(self, exact: Range) -> Bool {
+  (unit, parts) = (exact.denominator.value(), @denominator.value())
+  0 <= exact.low.value() * parts - @low.value() * unit < unit
+    and 0 <= @high.value() * unit - exact.high.value() * parts < unit
+    and -unit <= 2 * (@estimate.value() * unit - exact.estimate.value() * parts) <= unit
+}
+
 // Rounds as `rounded` does, to a number of decimal places.
 pub fn Range.to_places(self, places: Size) -> Range {
+  claim result.denominator.value() == 10.power(places) and result.is_rounded_from(self)
+
   // The rounded range still holds every value that this one does.
   claim every value: Fraction {
     if value.whole > 0 and @holds(value.part, value.whole) { result.holds(value.part, value.whole) }
   }
 
   var parts = Integer.from_int(1)
-  for _ in 0..places { parts = parts.mul_int(10) }
+  for place in 0..places {
+    invariant parts.value() == 10.power(place)
+
+    parts = parts.mul_int(10)
+  }
 
   rounded = @rounded(parts)
   prove every value: Fraction {
