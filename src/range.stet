@@ -126,6 +126,13 @@ pub fn Range.to_places(self, places: Size) -> Range {
   rounded
 }
 
+// Whether this range is still wholly above the other once both are rounded outward to `places`.
+pub spec fn Range.looks_above(self, other: Range, places: Int) -> Bool {
+  parts = 10.power(places)
+  (@low.value() * parts).floor_div(@denominator.value())
+    > (other.high.value() * parts).ceil_div(other.denominator.value())
+}
+
 // Any value at all, for claims. Its numbers have no limit.
 pub spec data Fraction { part: Int, whole: Int }
 
@@ -146,6 +153,56 @@ proof fn rounding_keeps(range: Range, parts: Integer, part: Int, whole: Int) {
   (old_size, new_size) = (range.denominator.value(), parts.value())
   order_is_transitive(rounded.low.value(), new_size, range.low.value(), old_size, part, whole)
   order_is_transitive(part, whole, range.high.value(), old_size, rounded.high.value(), new_size)
+}
+
+// `looks_above` says just what a reader sees in the printed ranges.
+pub proof fn rounding_shows_the_gap(higher: Range, lower: Range, places: Size) {
+  claim higher.to_places(places).lies_above(lower.to_places(places))
+    == higher.looks_above(lower, places)
+
+  rounded_ends(higher, higher.to_places(places), 10.power(places))
+  rounded_ends(lower, lower.to_places(places), 10.power(places))
+}
+
+proof fn rounded_ends(exact: Range, rounded: Range, parts: Int) {
+  require rounded.is_rounded_from(exact) and rounded.denominator.value() == parts
+
+  claim rounded.low.value() == (exact.low.value() * parts).floor_div(exact.denominator.value())
+  claim rounded.high.value() == (exact.high.value() * parts).ceil_div(exact.denominator.value())
+}
+
+pub proof fn a_gap_that_shows_is_real(higher: Range, lower: Range, places: Int) {
+  claim if higher.looks_above(lower, places) { higher.lies_above(lower) }
+
+  if not higher.lies_above(lower) {
+    parts = 10.power(places)
+    (low, low_whole) = (higher.low.value(), higher.denominator.value())
+    (high, high_whole) = (lower.high.value(), lower.denominator.value())
+    (floor, ceiling) = ((low * parts).floor_div(low_whole), (high * parts).ceil_div(high_whole))
+    order_is_transitive(floor, parts, low, low_whole, high, high_whole)
+    order_is_transitive(floor, parts, high, high_whole, ceiling, parts)
+  }
+}
+
+pub proof fn another_place_keeps_the_gap(higher: Range, lower: Range, places: Size) {
+  require higher.looks_above(lower, places)
+
+  claim higher.looks_above(lower, places + 1)
+
+  finer_rounding_is_closer(higher.low.value(), higher.denominator.value(), places)
+  finer_rounding_is_closer(lower.high.value(), lower.denominator.value(), places)
+}
+
+proof fn finer_rounding_is_closer(part: Int, whole: Int, places: Size) {
+  require whole > 0
+
+  spec coarse = part * 10.power(places)
+  spec fine = part * 10.power(places + 1)
+
+  claim fine.floor_div(whole) >= 10 * coarse.floor_div(whole)
+  claim fine.ceil_div(whole) <= 10 * coarse.ceil_div(whole)
+
+  prove fine == 10 * coarse
 }
 
 // If a/b <= c/d and c/d <= e/f, then a/b <= e/f.

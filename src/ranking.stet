@@ -9,7 +9,11 @@ import ./year { Year }
 pub type Measured { pub readonly year: Year, pub readonly gini: Range }
   claim encloses_gini(@gini, @year)
 
-pub fn Measured.new(year: Year) -> Measured { Measured { year, gini: gini.of(year) } }
+pub fn Measured.new(year: Year) -> Measured {
+  claim result.year == year
+
+  Measured { year, gini: gini.of(year) }
+}
 
 pub fn Measured.is_more_unequal_than(self, other: Measured) -> Bool {
   claim result == @gini.lies_above(other.gini)
@@ -64,13 +68,75 @@ const usual_places = 4
 // How many decimal places to print Ginis with. It's more than usual if rounding would otherwise
 // make two ranges seem to overlap when they don't.
 pub fn places_to_show(years: [Measured]) -> Size {
-  var places: Size = usual_places
-  for higher in years {
-    for lower in years {
-      if not higher.is_more_unequal_than(lower) { continue }
-      while not higher.gini.to_places(places).is_above(lower.gini.to_places(places)) { places += 1 }
+  claim result >= usual_places
+
+  // Two years' printed ranges are apart if, and only if, there's a verdict.
+  claim every higher in years {
+    every lower in years {
+      higher.gini.looks_above(lower.gini, result) == higher.gini.lies_above(lower.gini)
     }
   }
 
+  var places: Size = usual_places
+  for at, higher in years {
+    invariant places >= usual_places
+    invariant shows_gaps(years[..at], years, places)
+
+    for lower_at, lower in years {
+      invariant places >= usual_places
+      invariant shows_gaps(years[..at], years, places)
+      invariant shows_gaps([higher], years[..lower_at], places)
+
+      if not higher.is_more_unequal_than(lower) { continue }
+      while not is_printed_above(higher.gini, lower.gini, places) {
+        invariant places >= usual_places
+        invariant shows_gaps(years[..at], years, places)
+        invariant shows_gaps([higher], years[..lower_at], places)
+
+        proof another_place_keeps_gaps(years[..at], years, places)
+        proof another_place_keeps_gaps([higher], years[..lower_at], places)
+        places += 1
+      }
+    }
+  }
+
+  prove every higher in years {
+    every lower in years {
+      higher.gini.looks_above(lower.gini, places) == higher.gini.lies_above(lower.gini)
+    }
+  } by {
+    range.a_gap_that_shows_is_real(higher.gini, lower.gini, places)
+  }
+
   places
+}
+
+fn is_printed_above(higher: Range, lower: Range, places: Size) -> Bool {
+  claim result == higher.looks_above(lower, places)
+
+  proof range.rounding_shows_the_gap(higher, lower, places)
+  higher.to_places(places).is_above(lower.to_places(places))
+}
+
+// Whether `places` shows every gap that has one of `highers` above one of `lowers`.
+spec fn shows_gaps(highers: [Measured], lowers: [Measured], places: Int) -> Bool {
+  every higher in highers {
+    every lower in lowers {
+      if higher.gini.lies_above(lower.gini) { higher.gini.looks_above(lower.gini, places) }
+    }
+  }
+}
+
+proof fn another_place_keeps_gaps(highers: [Measured], lowers: [Measured], places: Size) {
+  require shows_gaps(highers, lowers, places)
+
+  claim shows_gaps(highers, lowers, places + 1)
+
+  prove every higher in highers {
+    every lower in lowers {
+      if higher.gini.lies_above(lower.gini) { higher.gini.looks_above(lower.gini, places + 1) }
+    }
+  } by {
+    range.another_place_keeps_the_gap(higher.gini, lower.gini, places)
+  }
 }
