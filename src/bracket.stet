@@ -73,11 +73,11 @@ pub fn Bracket.new(limits: Limits, filers: Filers, income: Integer, tax: Integer
   Bracket { limits, filers, income, tax }
 }
 
-// Whether these could be the real incomes of a bracket's filers.
-pub spec fn describes(limits: Limits, filers: Int, income: Int, incomes: [Int]) -> Bool {
-  incomes.size == filers
-    and incomes.sum() == income
-    and every earned in incomes { limits.allow(earned, 1) }
+// Whether these, divided by `parts`, could be the real incomes of a bracket's filers.
+pub spec fn describes(bracket: Bracket, incomes: [Int], parts: Int) -> Bool {
+  incomes.size == bracket.filers
+    and incomes.sum() == bracket.income.value() * parts
+    and every earned in incomes { bracket.limits.allow(earned, parts) }
 }
 
 // Figures that were added up from real incomes are never rejected.

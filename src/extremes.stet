@@ -90,7 +90,8 @@ pub proof fn least_is_below_most(bracket: Bracket, least: LeastEqual, count: Int
 }
 
 // What some filers really earned, for claims about every possibility. Its numbers have no limit.
-pub spec data Reality { incomes: List<Int> }
+// An amount's smallest unit is split into `parts`, so the incomes can be any fractions at all.
+pub spec data Reality { incomes: List<Int>, parts: Int }
 
 pub spec fn ascending(incomes: [Int]) -> Bool {
   every i in 0..incomes.size {
@@ -98,21 +99,26 @@ pub spec fn ascending(incomes: [Int]) -> Bool {
   }
 }
 
+// Whether these could be the real incomes of a bracket's filers, lowest first.
+pub spec fn could_fill(bracket: Bracket, real: Reality) -> Bool {
+  real.parts > 0 and ascending(real.incomes) and describes(bracket, real.incomes, real.parts)
+}
+
 // Whatever a bracket's filers really earned, any number of its lowest earners hold at least what
 // they do in the least equal version, and at most what they do in the most equal.
-pub proof fn extremes_enclose(bracket: Bracket, least: LeastEqual, incomes: [Int], count: Int) {
-  require least.fits(bracket) and 0 <= count <= bracket.filers
-  require describes(bracket.limits, bracket.filers, bracket.income.value(), incomes)
-  require ascending(incomes)
+pub proof fn extremes_enclose(bracket: Bracket, least: LeastEqual, real: Reality, count: Int) {
+  require least.fits(bracket) and 0 <= count <= bracket.filers and could_fill(bracket, real)
 
-  claim least.lowest_total(count) <= incomes[..count].sum()
-  claim incomes[..count].sum() * bracket.filers <= count * bracket.income.value()
+  claim least.lowest_total(count) * real.parts <= real.incomes[..count].sum()
+  claim real.incomes[..count].sum() * bracket.filers <= count * bracket.income.value() * real.parts
 
-  lowest_earn_at_most_the_average(incomes, count)
+  lowest_earn_at_most_the_average(real.incomes, count)
   if count <= least.at_bottom {
-    sum_at_least(incomes[..count], least.bottom.value())
+    sum_at_least(real.incomes[..count], least.bottom.value() * real.parts)
   } else {
-    sum_at_most(incomes[count..], least.top.value())
+    sum_at_most(real.incomes[count..], least.top.value() * real.parts)
+    prove least.lowest_total(count)
+      == bracket.income.value() - (bracket.filers - count) * least.top.value()
   }
 }
 

@@ -4,8 +4,8 @@
 import big { Integer }
 import ./bracket { Bracket }
 import ./estimate { full_weight }
-import ./extremes { LeastEqual, Reality, ascending }
-import ./lorenz { could_be, could_fill }
+import ./extremes { LeastEqual, Reality, ascending, could_fill }
+import ./lorenz { could_be }
 import ./range { Range }
 import ./year { Year }
 
@@ -54,7 +54,7 @@ pub fn of(year: Year) -> Range {
 
 pub spec fn encloses_gini(gini: Range, year: Year) -> Bool {
   every real: Reality {
-    if could_be(year, real.incomes) {
+    if could_be(year, real) {
       gini.holds(pair_gaps(real.incomes), real.incomes.size * real.incomes.sum())
     }
   }

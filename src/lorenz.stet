@@ -2,24 +2,22 @@
 import big { Integer }
 import ./bracket { Bracket, describes }
 import ./estimate { full_weight }
-import ./extremes { Reality, ascending }
+import ./extremes { Reality, ascending, could_fill }
 import ./range { Range }
 import ./year { Year }
 
 part proofs/lorenz
 
-// Whether these could be the real incomes of a bracket's filers, lowest first.
-pub spec fn could_fill(bracket: Bracket, incomes: [Int]) -> Bool {
-  ascending(incomes) and describes(bracket.limits, bracket.filers, bracket.income.value(), incomes)
-}
-
 // Whether these could be the real incomes of a year's filers, lowest first.
-pub spec fn could_be(year: Year, incomes: [Int]) -> Bool {
-  ascending(incomes) and incomes.size == year.total().filers and every i, each in year.brackets {
-    (start, end) = (year.boundaries[i].filers, year.boundaries[i + 1].filers)
-    start <= end <= incomes.size
-      and describes(each.limits, each.filers, each.income.value(), incomes[start..end])
-  }
+pub spec fn could_be(year: Year, real: Reality) -> Bool {
+  incomes = real.incomes
+  real.parts > 0
+    and ascending(incomes)
+    and incomes.size == year.total().filers
+    and every i, each in year.brackets {
+      (start, end) = (year.boundaries[i].filers, year.boundaries[i + 1].filers)
+      start <= end <= incomes.size and describes(each, incomes[start..end], real.parts)
+    }
 }
 
 // The share of income held by the `count` lowest earners. Its low end is the least equal version of
@@ -36,7 +34,7 @@ pub fn share_of_lowest(year: Year, count: Size) -> Range {
 
   // Whatever the filers really earned, their curve lies between the two versions.
   claim every real: Reality {
-    if could_be(year, real.incomes) {
+    if could_be(year, real) {
       result.holds(real.incomes[..count].sum(), real.incomes.sum())
     }
   }
@@ -55,9 +53,9 @@ pub fn share_of_lowest(year: Year, count: Size) -> Range {
   }
 
   prove every real: Reality {
-    if could_be(year, real.incomes) { share.holds(real.incomes[..count].sum(), real.incomes.sum()) }
+    if could_be(year, real) { share.holds(real.incomes[..count].sum(), real.incomes.sum()) }
   } by {
-    bracket_extends_to_year(year, at, count, inside, real.incomes)
+    bracket_extends_to_year(year, at, count, inside, real)
   }
 
   share
@@ -82,9 +80,9 @@ fn income_of_lowest(bracket: Bracket, count: Size) -> Range {
   income = Range(least.mul_int(full_weight), high.sub(sag), high, denominator)
 
   prove every real: Reality {
-    if could_fill(bracket, real.incomes) { income.holds(real.incomes[..count].sum(), 1) }
+    if could_fill(bracket, real) { income.holds(real.incomes[..count].sum(), real.parts) }
   } by {
-    extremes.extremes_enclose(bracket, least_equal, real.incomes, count)
+    extremes.extremes_enclose(bracket, least_equal, real, count)
   }
 
   income
@@ -92,7 +90,7 @@ fn income_of_lowest(bracket: Bracket, count: Size) -> Range {
 
 spec fn encloses_lowest(income: Range, bracket: Bracket, count: Int) -> Bool {
   0 <= count <= bracket.filers and every real: Reality {
-    if could_fill(bracket, real.incomes) { income.holds(real.incomes[..count].sum(), 1) }
+    if could_fill(bracket, real) { income.holds(real.incomes[..count].sum(), real.parts) }
   }
 }
 

@@ -231,15 +231,17 @@ pub proof fn rest_keeps(range: Range, part: Int, whole: Int) {
   claim range.rest().holds(whole - part, whole)
 }
 
-pub proof fn share_keeps(range: Range, part: Int, amount: Integer, total: Integer) {
-  require total.value() > 0 and range.holds(part, 1)
+pub proof fn share_keeps(range: Range, part: Int, whole: Int, amount: Integer, total: Integer) {
+  require total.value() > 0 and range.holds(part, whole)
 
-  claim range.plus(amount).share_of(total).holds(part + amount.value(), total.value())
+  claim range.plus(amount)
+    .share_of(total)
+    .holds(part + amount.value() * whole, total.value() * whole)
 
   shifted = range.plus(amount)
-  scaled = (part + amount.value()) * range.denominator.value()
-  scale_both_sides(shifted.low.value(), scaled, total.value())
-  scale_both_sides(scaled, shifted.high.value(), total.value())
+  scaled = (part + amount.value() * whole) * range.denominator.value()
+  scale_both_sides(shifted.low.value() * whole, scaled, total.value())
+  scale_both_sides(scaled, shifted.high.value() * whole, total.value())
 }
 
 pub proof fn toward_keeps(

@@ -21,7 +21,7 @@ pub fn Measured.is_more_unequal_than(self, other: Measured) -> Bool {
   // A verdict is never wrong, whatever the filers of either year really earned.
   claim every ours: Reality {
     every theirs: Reality {
-      if result and could_be(@year, ours.incomes) and could_be(other.year, theirs.incomes) {
+      if result and could_be(@year, ours) and could_be(other.year, theirs) {
         has_higher_gini(ours.incomes, theirs.incomes)
       }
     }
@@ -30,7 +30,7 @@ pub fn Measured.is_more_unequal_than(self, other: Measured) -> Bool {
   is_above = @gini.is_above(other.gini)
   prove every ours: Reality {
     every theirs: Reality {
-      if is_above and could_be(@year, ours.incomes) and could_be(other.year, theirs.incomes) {
+      if is_above and could_be(@year, ours) and could_be(other.year, theirs) {
         has_higher_gini(ours.incomes, theirs.incomes)
       }
     }
@@ -47,12 +47,12 @@ pub spec fn has_higher_gini(ours: [Int], theirs: [Int]) -> Bool {
 
 proof fn verdict_is_sound(higher: Measured, lower: Measured, ours: Reality, theirs: Reality) {
   require higher.gini.lies_above(lower.gini)
-  require could_be(higher.year, ours.incomes) and could_be(lower.year, theirs.incomes)
+  require could_be(higher.year, ours) and could_be(lower.year, theirs)
 
   claim has_higher_gini(ours.incomes, theirs.incomes)
 
-  lorenz.real_totals_are_published(higher.year, ours.incomes, higher.year.brackets.size)
-  lorenz.real_totals_are_published(lower.year, theirs.incomes, lower.year.brackets.size)
+  lorenz.real_totals_are_published(higher.year, ours, higher.year.brackets.size)
+  lorenz.real_totals_are_published(lower.year, theirs, lower.year.brackets.size)
   range.all_values_are_above(
     higher.gini,
     lower.gini,

@@ -23,7 +23,7 @@ pub spec fn scaled_top_income(incomes: [Int], percent: Percent) -> Int {
 pub fn of(year: Year, percent: Percent) -> Range {
   // Whatever the filers really earned, their top share is in the range.
   claim every real: Reality {
-    if could_be(year, real.incomes) {
+    if could_be(year, real) {
       result.holds(scaled_top_income(real.incomes, percent), real.incomes.sum() * everyone)
     }
   }
@@ -38,11 +38,11 @@ pub fn of(year: Year, percent: Percent) -> Range {
   share = below_cut.toward(one_fewer, part_of_a_filer, everyone).rest()
 
   prove every real: Reality {
-    if could_be(year, real.incomes) {
+    if could_be(year, real) {
       share.holds(scaled_top_income(real.incomes, percent), real.incomes.sum() * everyone)
     }
   } by {
-    lorenz.real_totals_are_published(year, real.incomes, year.brackets.size)
+    lorenz.real_totals_are_published(year, real, year.brackets.size)
     top_is_the_rest(real.incomes, percent, cut, part_of_a_filer, below_cut, one_fewer)
   }
 

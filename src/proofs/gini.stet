@@ -12,8 +12,9 @@ spec fn widest_gaps(least: LeastEqual) -> Int {
 // Whether the gaps among the filers below boundary `at` come to `between`, plus at most `within`.
 spec fn encloses_gaps(year: Year, at: Int, between: Int, within: Int) -> Bool {
   0 <= at <= year.brackets.size and every real: Reality {
-    if could_be(year, real.incomes) and year.boundaries[at].filers <= real.incomes.size {
-      between <= pair_gaps(real.incomes[..year.boundaries[at].filers]) <= between + within
+    if could_be(year, real) and year.boundaries[at].filers <= real.incomes.size {
+      gaps = pair_gaps(real.incomes[..year.boundaries[at].filers])
+      between * real.parts <= gaps <= (between + within) * real.parts
     }
   }
 }
@@ -69,12 +70,14 @@ proof fn gaps_about_a_pivot(incomes: [Int], count: Int, pivot: Int, bottom: Int,
   }
 }
 
-proof fn least_equal_has_the_widest_gaps(bracket: Bracket, least: LeastEqual, incomes: [Int]) {
-  require least.fits(bracket) and could_fill(bracket, incomes)
+proof fn least_equal_has_the_widest_gaps(bracket: Bracket, least: LeastEqual, real: Reality) {
+  require least.fits(bracket) and could_fill(bracket, real)
 
-  claim 0 <= pair_gaps(incomes) <= widest_gaps(least)
+  claim 0 <= pair_gaps(real.incomes) <= widest_gaps(least) * real.parts
 
-  (bottom, middle, top) = (least.bottom.value(), least.middle.value(), least.top.value())
+  incomes = real.incomes
+  (bottom, top) = (least.bottom.value() * real.parts, least.top.value() * real.parts)
+  middle = least.middle.value() * real.parts
   gaps_about_a_pivot(incomes, incomes.size, least.at_bottom, bottom, top)
   prove incomes.sum() == least.at_bottom * bottom + middle + least.at_top * top
   prove incomes.size == least.at_bottom + 1 + least.at_top
@@ -88,14 +91,16 @@ proof fn add_bracket(year: Year, at: Int, least: LeastEqual, between: Int, withi
   claim encloses_gaps(year, at + 1, between + gaps_to_poorer(year, at), within + widest_gaps(least))
 
   prove every real: Reality {
-    if could_be(year, real.incomes) and year.boundaries[at + 1].filers <= real.incomes.size {
+    if could_be(year, real) and year.boundaries[at + 1].filers <= real.incomes.size {
       gaps = pair_gaps(real.incomes[..year.boundaries[at + 1].filers])
-      0 <= gaps - between - gaps_to_poorer(year, at) <= within + widest_gaps(least)
+      0
+        <= gaps - (between + gaps_to_poorer(year, at)) * real.parts
+        <= (within + widest_gaps(least)) * real.parts
     }
   } by {
     (start, bracket) = (year.boundaries[at].filers, year.brackets[at])
-    lorenz.real_totals_are_published(year, real.incomes, at)
-    members = real.incomes[start..][..bracket.filers]
+    lorenz.real_totals_are_published(year, real, at)
+    members = Reality { ..real, incomes: real.incomes[start..][..bracket.filers] }
     gaps_split(real.incomes, start, bracket.filers)
     least_equal_has_the_widest_gaps(bracket, least, members)
   }
@@ -118,13 +123,14 @@ proof fn gaps_give_gini(year: Year, gini: Range, between: Int, within: Int) {
   claim encloses_gini(gini, year)
 
   prove every real: Reality {
-    if could_be(year, real.incomes) {
+    if could_be(year, real) {
       gini.holds(pair_gaps(real.incomes), real.incomes.size * real.incomes.sum())
     }
   } by {
-    lorenz.real_totals_are_published(year, real.incomes, year.brackets.size)
-    whole = real.incomes.size * real.incomes.sum()
-    range.scale_both_sides(between, pair_gaps(real.incomes), whole)
-    range.scale_both_sides(pair_gaps(real.incomes), between + within, whole)
+    lorenz.real_totals_are_published(year, real, year.brackets.size)
+    whole = year.total().income.value() * year.total().filers
+    prove real.incomes.size * real.incomes.sum() == whole * real.parts
+    range.scale_both_sides(between * real.parts, pair_gaps(real.incomes), whole)
+    range.scale_both_sides(pair_gaps(real.incomes), (between + within) * real.parts, whole)
   }
 }

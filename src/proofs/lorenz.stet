@@ -33,35 +33,37 @@ proof fn boundary_is_exact(year: Year, at: Int, inside: Range, boundary: Int) {
   boundaries_rise(year, boundary, at)
   boundaries_rise(year, at + 1, boundary)
   part = if boundary == at { 0 } else { year.brackets[at].income.value() }
-  range.share_keeps(inside, part, year.boundaries[at].income, year.total().income)
+  range.share_keeps(inside, part, 1, year.boundaries[at].income, year.total().income)
 }
 
-pub proof fn real_totals_are_published(year: Year, incomes: [Int], at: Int) {
-  require could_be(year, incomes) and 0 <= at <= year.brackets.size
+pub proof fn real_totals_are_published(year: Year, real: Reality, at: Int) {
+  require could_be(year, real) and 0 <= at <= year.brackets.size
 
-  claim year.boundaries[at].filers <= incomes.size
-  claim incomes[..year.boundaries[at].filers].sum() == year.boundaries[at].income.value()
+  spec below = year.boundaries[at]
+
+  claim below.filers <= real.incomes.size
+  claim real.incomes[..below.filers].sum() == below.income.value() * real.parts
 
   if at > 0 {
-    real_totals_are_published(year, incomes, at - 1)
+    real_totals_are_published(year, real, at - 1)
     boundaries_differ_by_a_bracket(year, at - 1)
   }
 }
 
-proof fn bracket_extends_to_year(year: Year, at: Int, count: Int, inside: Range, incomes: [Int]) {
-  require could_be(year, incomes) and 0 <= at < year.brackets.size
+proof fn bracket_extends_to_year(year: Year, at: Int, count: Int, inside: Range, real: Reality) {
+  require could_be(year, real) and 0 <= at < year.brackets.size
   require year.boundaries[at].filers <= count <= year.boundaries[at + 1].filers
   require encloses_lowest(inside, year.brackets[at], count - year.boundaries[at].filers)
 
   claim inside.plus(year.boundaries[at].income)
     .share_of(year.total().income)
-    .holds(incomes[..count].sum(), incomes.sum())
+    .holds(real.incomes[..count].sum(), real.incomes.sum())
 
   before = year.boundaries[at]
-  members = Reality { incomes: incomes[before.filers..year.boundaries[at + 1].filers] }
-  real_totals_are_published(year, incomes, at)
-  real_totals_are_published(year, incomes, year.brackets.size)
-  prove could_fill(year.brackets[at], members.incomes)
+  members = Reality { ..real, incomes: real.incomes[before.filers..year.boundaries[at + 1].filers] }
+  real_totals_are_published(year, real, at)
+  real_totals_are_published(year, real, year.brackets.size)
+  prove could_fill(year.brackets[at], members)
   lowest = members.incomes[..count - before.filers].sum()
-  range.share_keeps(inside, lowest, before.income, year.total().income)
+  range.share_keeps(inside, lowest, real.parts, before.income, year.total().income)
 }
