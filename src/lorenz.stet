@@ -4,6 +4,7 @@ import ./bracket { Bracket, describes }
 import ./estimate { full_weight }
 import ./extremes { Reality, ascending, could_fill }
 import ./range { Range }
+import ./versions
 import ./year { Year }
 
 part proofs/lorenz
@@ -18,6 +19,13 @@ pub spec fn could_be(year: Year, real: Reality) -> Bool {
       (start, end) = (year.boundaries[i].filers, year.boundaries[i + 1].filers)
       start <= end <= incomes.size and describes(each, incomes[start..end], real.parts)
     }
+}
+
+// So no claim about all the incomes that fit a year holds just because there are none.
+pub proof fn some_incomes_fit(year: Year) {
+  claim any real: Reality { could_be(year, real) }
+
+  prove could_be(year, versions.of(year, :least_equal))
 }
 
 // The share of income held by the `count` lowest earners. Its low end is the least equal version of

@@ -1,0 +1,126 @@
+// Why both versions fit a year's brackets, and what their lowest earners hold.
+part of versions
+
+proof fn filers_divide_the_product(brackets: [Bracket], at: Int) {
+  require at >= 0
+
+  claim product_of_filers(brackets, -1)
+    == product_of_filers(brackets, at) * if at < brackets.size { brackets[at].filers } else { 1 }
+
+  if brackets.size > 0 { filers_divide_the_product(brackets[..brackets.size - 1], at) }
+}
+
+proof fn spread_out_adds_up(bracket: Bracket, count: Int) {
+  require 0 <= count <= bracket.filers
+
+  claim spread_out(bracket, bracket.filers)[..count].sum() == least_total(bracket, count)
+
+  if count > 0 { spread_out_adds_up(bracket, count - 1) }
+}
+
+proof fn least_incomes_rise(bracket: Bracket, first: Int, second: Int) {
+  require 0 <= first <= second < bracket.filers
+
+  claim least_income(bracket, first) <= least_income(bracket, second)
+
+  if first < second { least_incomes_rise(bracket, first, second - 1) }
+}
+
+proof fn spread_out_fits(bracket: Bracket) {
+  spec incomes = spread_out(bracket, bracket.filers)
+  claim ascending(incomes) and describes(bracket, incomes, 1)
+
+  spread_out_adds_up(bracket, bracket.filers)
+  prove every i in 0..incomes.size {
+    every j in i..incomes.size { incomes[i] <= incomes[j] }
+  } by {
+    least_incomes_rise(bracket, i, j)
+  }
+}
+
+proof fn members_fit(year: Year, version: Version, at: Int) {
+  require 0 <= at < year.brackets.size
+
+  claim ascending(members(year, version, at))
+  claim describes(year.brackets[at], members(year, version, at), parts_for(year, version))
+
+  match version {
+    :most_equal => filers_divide_the_product(year.brackets, at)
+    :least_equal => spread_out_fits(year.brackets[at])
+  }
+}
+
+proof fn joined_size(year: Year, version: Version, count: Int) {
+  require 0 <= count <= year.brackets.size
+
+  claim joined(year, version, count).size == year.boundaries[count].filers
+
+  if count > 0 {
+    joined_size(year, version, count - 1)
+    lorenz.boundaries_differ_by_a_bracket(year, count - 1)
+  }
+}
+
+proof fn joined_has_members(year: Year, version: Version, count: Int, at: Int) {
+  require 0 <= at < count <= year.brackets.size
+
+  spec start = year.boundaries[at].filers
+  spec end = year.boundaries[at + 1].filers
+
+  claim start <= end <= joined(year, version, count).size
+  claim joined(year, version, count)[start..end] == members(year, version, at)
+
+  joined_size(year, version, count)
+  joined_size(year, version, count - 1)
+  if at < count - 1 { joined_has_members(year, version, count - 1, at) }
+}
+
+// Brackets don't overlap, so each one's incomes start no lower than the last one's end.
+proof fn joined_ascends(year: Year, version: Version, count: Int) {
+  require 0 < count <= year.brackets.size
+
+  spec incomes = joined(year, version, count)
+  spec parts = parts_for(year, version)
+
+  claim ascending(incomes) and incomes.size > 0
+  claim year.brackets[count - 1].limits.allow(incomes[incomes.size - 1], parts)
+
+  members_fit(year, version, count - 1)
+  if count > 1 {
+    joined_ascends(year, version, count - 1)
+    (poorer, richer) = (joined(year, version, count - 1), members(year, version, count - 1))
+    next_bracket_earns_more(year, count - 1, poorer[poorer.size - 1], richer[0], parts)
+    join_ascends(poorer, richer)
+  }
+}
+
+proof fn next_bracket_earns_more(year: Year, at: Int, poorer: Int, richer: Int, parts: Int) {
+  require 0 < at < year.brackets.size and parts > 0
+  require year.brackets[at - 1].limits.allow(poorer, parts)
+  require year.brackets[at].limits.allow(richer, parts)
+
+  claim poorer <= richer
+}
+
+proof fn join_ascends(poorer: [Int], richer: [Int]) {
+  require ascending(poorer) and ascending(richer)
+  require poorer.size > 0 and richer.size > 0 and poorer[poorer.size - 1] <= richer[0]
+
+  claim ascending(poorer + richer)
+}
+
+proof fn version_fits(year: Year, version: Version) {
+  spec incomes = joined(year, version, year.brackets.size)
+  spec parts = parts_for(year, version)
+  claim could_be(year, Reality { incomes, parts })
+
+  joined_size(year, version, year.brackets.size)
+  joined_ascends(year, version, year.brackets.size)
+  prove every at, bracket in year.brackets {
+    (start, end) = (year.boundaries[at].filers, year.boundaries[at + 1].filers)
+    start <= end <= incomes.size and describes(bracket, incomes[start..end], parts)
+  } by {
+    joined_has_members(year, version, year.brackets.size, at)
+    members_fit(year, version, at)
+  }
+}
