@@ -47,6 +47,9 @@ pub fn share_of_lowest(year: Year, count: Size) -> Range {
     }
   }
 
+  // Each end is reached by incomes that the brackets allow, so no narrower range would do.
+  claim spans_versions(result, year, count)
+
   at = bracket_at(year, count)
   before = year.boundaries[at]
   inside = income_of_lowest(year.brackets[at], count - before.filers)
@@ -66,7 +69,15 @@ pub fn share_of_lowest(year: Year, count: Size) -> Range {
     bracket_extends_to_year(year, at, count, inside, real)
   }
 
+  proof both_ends_are_reached(year, at, count, inside)
   share
+}
+
+pub spec fn spans_versions(share: Range, year: Year, count: Int) -> Bool {
+  (least, most) = (versions.of(year, :least_equal).incomes, versions.of(year, :most_equal).incomes)
+  0 <= count <= year.total().filers
+    and share.starts_at(least[..count].sum(), least.sum())
+    and share.ends_at(most[..count].sum(), most.sum())
 }
 
 // The total income of one bracket's `count` lowest earners.
@@ -75,12 +86,15 @@ fn income_of_lowest(bracket: Bracket, count: Size) -> Range {
   claim if count == 0 { result.is_exactly(0, 1) }
   claim if count == bracket.filers { result.is_exactly(bracket.income.value(), 1) }
   claim encloses_lowest(result, bracket, count)
+  claim result.starts_at(versions.least_total(bracket, count), 1)
+  claim result.ends_at(count * bracket.income.value(), bracket.filers)
 
   // Both are multiplied by the bracket's filers, so that its average needs no rounding.
   least_equal = extremes.least_equal(bracket)
   least = least_equal.income_of_lowest(count).mul_int(bracket.filers)
   most = bracket.income.mul_int(count)
   proof extremes.least_is_below_most(bracket, least_equal, count)
+  proof versions.least_equal_agrees(bracket, least_equal, count)
 
   sag = most.sub(least).mul_int(estimate.curve_weight(bracket, count))
   high = most.mul_int(full_weight)

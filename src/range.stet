@@ -29,6 +29,14 @@ pub spec fn Range.holds(self, part: Int, whole: Int) -> Bool {
   @low.value() * whole <= part * @denominator.value() <= @high.value() * whole
 }
 
+pub spec fn Range.starts_at(self, part: Int, whole: Int) -> Bool {
+  whole > 0 and @low.value() * whole == part * @denominator.value()
+}
+
+pub spec fn Range.ends_at(self, part: Int, whole: Int) -> Bool {
+  whole > 0 and @high.value() * whole == part * @denominator.value()
+}
+
 pub spec fn Range.is_exactly(self, part: Int, whole: Int) -> Bool {
   @low.value() == @high.value() and @holds(part, whole)
 }
@@ -266,4 +274,43 @@ pub proof fn toward_keeps(
   scale_both_sides(start_part * start_size, start.high.value() * whole, start_weight)
   scale_both_sides(next.low.value() * whole, next_part * next_size, next_weight)
   scale_both_sides(next_part * next_size, next.high.value() * whole, next_weight)
+}
+
+pub proof fn share_keeps_ends(
+  range: Range,
+  part: Int,
+  whole: Int,
+  amount: Integer,
+  total: Integer,
+) {
+  require total.value() > 0
+
+  spec share = range.plus(amount).share_of(total)
+  spec shifted = part + amount.value() * whole
+
+  claim if range.starts_at(part, whole) { share.starts_at(shifted, total.value() * whole) }
+  claim if range.ends_at(part, whole) { share.ends_at(shifted, total.value() * whole) }
+}
+
+pub proof fn toward_keeps_ends(
+  start: Range,
+  next: Range,
+  steps: Size,
+  all_steps: Size,
+  start_part: Int,
+  next_part: Int,
+  whole: Int,
+) {
+  require steps < all_steps
+
+  spec between = start.toward(next, steps, all_steps)
+  spec part = start_part * (all_steps - steps) + next_part * steps
+
+  claim if start.starts_at(start_part, whole) and next.starts_at(next_part, whole) {
+    between.starts_at(part, whole * all_steps)
+  }
+
+  claim if start.ends_at(start_part, whole) and next.ends_at(next_part, whole) {
+    between.ends_at(part, whole * all_steps)
+  }
 }

@@ -2,6 +2,7 @@
 import ./extremes { Reality }
 import ./lorenz { could_be }
 import ./range { Range }
+import ./versions
 import ./year { Year }
 
 pub type SixPlaces = Decimal(6)
@@ -28,6 +29,12 @@ pub fn of(year: Year, percent: Percent) -> Range {
     }
   }
 
+  // Each end is reached by incomes that the brackets allow, so no narrower range would do.
+  spec most = versions.of(year, :most_equal).incomes
+  spec least = versions.of(year, :least_equal).incomes
+  claim result.starts_at(scaled_top_income(most, percent), most.sum() * everyone)
+  claim result.ends_at(scaled_top_income(least, percent), least.sum() * everyone)
+
   filers = year.total().filers
   size = i128(filers) * percent.units
   cut = filers - Int(size / everyone)
@@ -46,6 +53,8 @@ pub fn of(year: Year, percent: Percent) -> Range {
     top_is_the_rest(real.incomes, percent, cut, part_of_a_filer, below_cut, one_fewer)
   }
 
+  proof ends_change_places(most, percent, cut, part_of_a_filer, below_cut, one_fewer)
+  proof ends_change_places(least, percent, cut, part_of_a_filer, below_cut, one_fewer)
   share
 }
 
@@ -73,4 +82,36 @@ proof fn top_is_the_rest(
   prove scaled_top_income(incomes, percent) == incomes.sum() * everyone - bottom
   range.toward_keeps(below_cut, one_fewer, part, everyone, lowest, fewer, incomes.sum())
   range.rest_keeps(below_cut.toward(one_fewer, part, everyone), bottom, incomes.sum() * everyone)
+}
+
+// Incomes that give the lowest earners their largest share give the top its smallest, and the
+// other way round.
+proof fn ends_change_places(
+  incomes: [Int],
+  percent: Percent,
+  cut: Size,
+  part: Size,
+  below_cut: Range,
+  one_fewer: Range,
+) {
+  require cut == incomes.size - incomes.size * percent.units / everyone
+  require part == incomes.size * percent.units % everyone
+
+  spec lowest = incomes[..cut].sum()
+  spec fewer = incomes[..max(cut - 1, 0)].sum()
+  spec share = below_cut.toward(one_fewer, part, everyone).rest()
+
+  claim if below_cut.ends_at(lowest, incomes.sum()) and one_fewer.ends_at(fewer, incomes.sum()) {
+    share.starts_at(scaled_top_income(incomes, percent), incomes.sum() * everyone)
+  }
+
+  claim if below_cut.starts_at(lowest, incomes.sum())
+      and one_fewer.starts_at(fewer, incomes.sum()) {
+    share.ends_at(scaled_top_income(incomes, percent), incomes.sum() * everyone)
+  }
+
+  bottom = lowest * (everyone - part) + fewer * part
+  prove incomes.sum() == lowest + incomes[cut..].sum()
+  prove scaled_top_income(incomes, percent) == incomes.sum() * everyone - bottom
+  range.toward_keeps_ends(below_cut, one_fewer, part, everyone, lowest, fewer, incomes.sum())
 }

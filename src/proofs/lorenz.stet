@@ -67,3 +67,52 @@ proof fn bracket_extends_to_year(year: Year, at: Int, count: Int, inside: Range,
   lowest = members.incomes[..count - before.filers].sum()
   range.share_keeps(inside, lowest, real.parts, before.income, year.total().income)
 }
+
+proof fn version_adds_up(year: Year, version: versions.Version, at: Int, count: Int) {
+  require 0 <= at < year.brackets.size
+  require year.boundaries[at].filers <= count <= year.boundaries[at + 1].filers
+
+  spec real = versions.of(year, version)
+  spec before = year.boundaries[at]
+
+  claim count <= real.incomes.size and count - before.filers <= year.brackets[at].filers
+  claim real.incomes.sum() == year.total().income.value() * real.parts
+  claim real.incomes[..count].sum()
+    == versions.members(year, version, at)[..count - before.filers].sum()
+      + before.income.value() * real.parts
+
+  boundaries_differ_by_a_bracket(year, at)
+  versions.has_members(year, version, at)
+  real_totals_are_published(year, real, at)
+  real_totals_are_published(year, real, year.brackets.size)
+}
+
+proof fn both_ends_are_reached(year: Year, at: Int, count: Int, inside: Range) {
+  require 0 <= at < year.brackets.size
+  require year.boundaries[at].filers <= count <= year.boundaries[at + 1].filers
+
+  spec before = year.boundaries[at]
+  spec bracket = year.brackets[at]
+  spec counted = count - before.filers
+
+  require inside.starts_at(versions.least_total(bracket, counted), 1)
+  require inside.ends_at(counted * bracket.income.value(), bracket.filers)
+
+  claim spans_versions(inside.plus(before.income).share_of(year.total().income), year, count)
+
+  version_adds_up(year, :least_equal, at, count)
+  version_adds_up(year, :most_equal, at, count)
+  versions.lowest_members(year, at, counted)
+  range.share_keeps_ends(
+    inside,
+    versions.least_total(bracket, counted),
+    1,
+    before.income,
+    year.total().income,
+  )
+
+  most = versions.members(year, :most_equal, at)[..counted].sum()
+  parts = versions.parts_for(year, :most_equal)
+  prove inside.ends_at(most, parts)
+  range.share_keeps_ends(inside, most, parts, before.income, year.total().income)
+}

@@ -124,3 +124,37 @@ proof fn version_fits(year: Year, version: Version) {
     members_fit(year, version, at)
   }
 }
+
+pub proof fn has_members(year: Year, version: Version, at: Int) {
+  require 0 <= at < year.brackets.size
+
+  spec start = year.boundaries[at].filers
+  spec end = year.boundaries[at + 1].filers
+
+  claim start <= end <= of(year, version).incomes.size
+  claim of(year, version).incomes[start..end] == members(year, version, at)
+
+  joined_has_members(year, version, year.brackets.size, at)
+}
+
+// The code's three groups of filers are the least equal version that's written out here.
+pub proof fn least_equal_agrees(bracket: Bracket, least: LeastEqual, count: Int) {
+  require least.fits(bracket) and 0 <= count <= bracket.filers
+
+  claim least.lowest_total(count) == least_total(bracket, count)
+}
+
+pub proof fn lowest_members(year: Year, at: Int, count: Int) {
+  require 0 <= at < year.brackets.size and 0 <= count <= year.brackets[at].filers
+
+  spec bracket = year.brackets[at]
+
+  claim members(year, :least_equal, at)[..count].sum() == least_total(bracket, count)
+  claim members(year, :most_equal, at)[..count].sum() * bracket.filers
+    == count * bracket.income.value() * parts_for(year, :most_equal)
+
+  spread_out_adds_up(bracket, count)
+  filers_divide_the_product(year.brackets, at)
+  average = bracket.income.value() * product_of_filers(year.brackets, at)
+  prove members(year, :most_equal, at)[..count] == repeated(average, count)
+}
