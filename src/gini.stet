@@ -7,6 +7,7 @@ import ./estimate { full_weight }
 import ./extremes { LeastEqual, Reality, ascending, could_fill }
 import ./lorenz { could_be }
 import ./range { Range }
+import ./versions { Version }
 import ./year { Year }
 
 part proofs/gini
@@ -22,6 +23,9 @@ pub fn of(year: Year) -> Range {
   // Whatever the filers really earned, their Gini is in the range.
   claim encloses_gini(result, year)
 
+  // Each end is reached by incomes that the brackets allow, so no narrower range would do.
+  claim spans_versions(result, year)
+
   // The published totals fix the gaps between filers of different brackets. Only those within a
   // bracket are unknown.
   var between = Integer.from_int(0)
@@ -33,11 +37,15 @@ pub fn of(year: Year) -> Range {
     // The real gaps so far come to `between`, plus at most `most_within`.
     invariant encloses_gaps(year, at, between.value(), most_within.value())
 
+    // They come to just `between` in the most equal version, and to the whole sum in the least.
+    invariant reaches_gaps(year, at, between.value(), most_within.value())
+
     before = year.boundaries[at]
     to_poorer = bracket.income.mul_int(before.filers).sub(before.income.mul_int(bracket.filers))
     least_equal = extremes.least_equal(bracket)
     within = gaps_in(least_equal)
     proof add_bracket(year, at, least_equal, between.value(), most_within.value())
+    proof add_bracket_to_versions(year, at, least_equal, between.value(), most_within.value())
 
     between = between.add(to_poorer)
     most_within = most_within.add(within)
@@ -49,6 +57,7 @@ pub fn of(year: Year) -> Range {
   denominator = year.total().income.mul_int(year.total().filers).mul_int(full_weight)
   gini = Range(low, low.add(weighted_within), high, denominator)
   proof gaps_give_gini(year, gini, between.value(), most_within.value())
+  proof gaps_give_ends(year, gini, between.value(), most_within.value())
   gini
 }
 
@@ -58,6 +67,12 @@ pub spec fn encloses_gini(gini: Range, year: Year) -> Bool {
       gini.holds(pair_gaps(real.incomes), real.incomes.size * real.incomes.sum())
     }
   }
+}
+
+pub spec fn spans_versions(gini: Range, year: Year) -> Bool {
+  (most, least) = (versions.of(year, :most_equal).incomes, versions.of(year, :least_equal).incomes)
+  gini.starts_at(pair_gaps(most), most.size * most.sum())
+    and gini.ends_at(pair_gaps(least), least.size * least.sum())
 }
 
 // The sum of the income gaps between all pairs in a bracket's least equal version.

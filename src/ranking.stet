@@ -1,6 +1,6 @@
 // Which years are known to be more unequal than which.
 import ./extremes { Reality }
-import ./gini { encloses_gini, pair_gaps }
+import ./gini { encloses_gini, pair_gaps, spans_versions }
 import ./lorenz { could_be }
 import ./range { Range }
 import ./year { Year }
@@ -8,6 +8,7 @@ import ./year { Year }
 // A year with the range of its Gini coefficient.
 pub type Measured { pub readonly year: Year, pub readonly gini: Range }
   claim encloses_gini(@gini, @year)
+  claim spans_versions(@gini, @year)
 
 pub fn Measured.new(year: Year) -> Measured {
   claim result.year == year

@@ -1,5 +1,5 @@
 // Why no incomes that fit the brackets have smaller gaps than the most equal version, or larger
-// ones than the least equal.
+// ones than the least equal, and why the range ends at just those two.
 part of gini
 
 spec fn widest_gaps(least: LeastEqual) -> Int {
@@ -133,4 +133,106 @@ proof fn gaps_give_gini(year: Year, gini: Range, between: Int, within: Int) {
     range.scale_both_sides(between * real.parts, pair_gaps(real.incomes), whole)
     range.scale_both_sides(pair_gaps(real.incomes), (between + within) * real.parts, whole)
   }
+}
+
+// The gaps among a version's filers below boundary `at`.
+spec fn gaps_below(year: Year, version: Version, at: Int) -> Int {
+  require 0 <= at <= year.brackets.size
+
+  pair_gaps(versions.of(year, version).incomes.first_items(year.boundaries[at].filers))
+}
+
+spec fn reaches_gaps(year: Year, at: Int, between: Int, within: Int) -> Bool {
+  0 <= at <= year.brackets.size
+    and gaps_below(year, :most_equal, at) == between * versions.parts_for(year, :most_equal)
+    and gaps_below(year, :least_equal, at) == between + within
+}
+
+proof fn equal_incomes_have_no_gaps(incomes: [Int]) {
+  require every earned in incomes { earned == incomes[0] }
+
+  claim pair_gaps(incomes) == 0
+}
+
+proof fn gaps_when_spread_out(bracket: Bracket, least: LeastEqual, count: Int) {
+  require least.fits(bracket) and 0 <= count <= bracket.filers
+
+  spec incomes = versions.spread_out(bracket, bracket.filers)
+  spec to_middle = (least.middle.value() - least.bottom.value()) * least.at_bottom
+  spec to_each_at_top = (least.top.value() - least.bottom.value()) * least.at_bottom
+    + least.top.value()
+    - least.middle.value()
+
+  claim incomes[..count].sum() == least.lowest_total(count)
+  claim pair_gaps(incomes[..count])
+    == if count <= least.at_bottom {
+      0
+    } else {
+      to_middle + to_each_at_top * (count - least.at_bottom - 1)
+    }
+
+  if count > 0 {
+    gaps_when_spread_out(bracket, least, count - 1)
+    prove incomes[count - 1] == least.lowest_total(count) - least.lowest_total(count - 1) by {
+      versions.least_equal_agrees(bracket, least, count)
+      versions.least_equal_agrees(bracket, least, count - 1)
+    }
+
+    versions.spread_out_fits(bracket)
+    next_filer(incomes, count - 1)
+  }
+}
+
+proof fn version_gains_a_bracket(year: Year, version: Version, at: Int) {
+  require 0 <= at < year.brackets.size
+
+  claim gaps_below(year, version, at + 1)
+    == gaps_below(year, version, at)
+      + pair_gaps(versions.members(year, version, at))
+      + gaps_to_poorer(year, at) * versions.parts_for(year, version)
+
+  real = versions.of(year, version)
+  (start, filers) = (year.boundaries[at].filers, year.brackets[at].filers)
+  lorenz.boundaries_differ_by_a_bracket(year, at)
+  lorenz.real_totals_are_published(year, real, at)
+  versions.has_members(year, version, at)
+  prove real.incomes[start..][..filers] == versions.members(year, version, at)
+  gaps_split(real.incomes, start, filers)
+}
+
+proof fn add_bracket_to_versions(
+  year: Year,
+  at: Int,
+  least: LeastEqual,
+  between: Int,
+  within: Int,
+) {
+  require 0 <= at < year.brackets.size and least.fits(year.brackets[at])
+  require reaches_gaps(year, at, between, within)
+
+  claim reaches_gaps(year, at + 1, between + gaps_to_poorer(year, at), within + widest_gaps(least))
+
+  version_gains_a_bracket(year, :most_equal, at)
+  equal_incomes_have_no_gaps(versions.members(year, :most_equal, at))
+
+  version_gains_a_bracket(year, :least_equal, at)
+  prove pair_gaps(versions.members(year, :least_equal, at)) == widest_gaps(least) by {
+    gaps_when_spread_out(year.brackets[at], least, year.brackets[at].filers)
+  }
+}
+
+proof fn gaps_give_ends(year: Year, gini: Range, between: Int, within: Int) {
+  require reaches_gaps(year, year.brackets.size, between, within)
+  require gini.low.value() == between * full_weight
+  require gini.high.value() == (between + within) * full_weight
+  require gini.denominator.value()
+    == year.total().income.value() * year.total().filers * full_weight
+
+  claim spans_versions(gini, year)
+
+  (most, least) = (versions.of(year, :most_equal), versions.of(year, :least_equal))
+  lorenz.real_totals_are_published(year, most, year.brackets.size)
+  lorenz.real_totals_are_published(year, least, year.brackets.size)
+  prove pair_gaps(most.incomes) == between * most.parts
+    and pair_gaps(least.incomes) == between + within
 }

@@ -26,7 +26,7 @@ proof fn least_incomes_rise(bracket: Bracket, first: Int, second: Int) {
   if first < second { least_incomes_rise(bracket, first, second - 1) }
 }
 
-proof fn spread_out_fits(bracket: Bracket) {
+pub proof fn spread_out_fits(bracket: Bracket) {
   spec incomes = spread_out(bracket, bracket.filers)
   claim ascending(incomes) and describes(bracket, incomes, 1)
 
