@@ -1,3 +1,4 @@
+import ./census
 import ./samples {
   Population, closed, estimate_of, holds, is_about, open_bottom, open_top, plain_gaps, whole,
   year_of,
@@ -55,6 +56,52 @@ test "both ends of the ranges are reached by incomes that the brackets allow" {
   // The top half is four filers and half of a fifth.
   halves = ways.map(way => 2 * way[5..].sum() + way[4])
   expect spans(top_share.of(year, 50), halves, 2 * total)
+}
+
+fn every_way_to_fill(bracket: Bracket) -> List<List<Int>> {
+  // No filer of these open brackets can get as far as 50 from zero.
+  (low, high) =
+    (bracket.limits.lower()?.to_int() else -50, bracket.limits.upper()?.to_int() else 50)
+  total = bracket.income.to_int() else panic("samples are small")
+  every_way(bracket.filers, low, high, total)
+}
+
+test "both ends are reached whichever kinds of bracket a year has" {
+  bottoms: List<List<Bracket>> = [
+    [],
+    [open_bottom(0, 1, -1)],
+    [open_bottom(1, 3, -3)],
+    [closed(-3, 1, 2, -2)],
+  ]
+  middles: List<List<Bracket>> = [
+    [closed(2, 2, 2, 4)],
+    [closed(1, 6, 1, 4)],
+    [closed(1, 6, 3, 12)],
+    [closed(1, 1, 1, 1), closed(1, 3, 2, 4), closed(3, 6, 3, 15)],
+  ]
+  tops: List<List<Bracket>> = [
+    [],
+    [open_top(6, 1, 20)],
+    [open_top(8, 3, 27)],
+    [closed(6, 9, 2, 18)],
+  ]
+  brackets = bottoms[each(0..4)] + middles[each(0..4)] + tops[each(0..4)]
+
+  var ways: List<List<Int>> = [[]]
+  for bracket in brackets {
+    ways = ways.flat_map(poorer => every_way_to_fill(bracket).map(members => poorer + members))
+  }
+
+  (year, filers, total) = (year_of(brackets), ways[0].size, ways[0].sum())
+  expect spans(of(year), ways.map(way => plain_gaps(way)), filers * total)
+  for count in 0..=filers {
+    expect spans(lorenz.share_of_lowest(year, count), ways.map(way => way[..count].sum()), total)
+  }
+
+  for percent in [1, 30, 50, 95] {
+    parts = ways.map(way => census.top_share_of(way, 10 * percent).part)
+    expect spans(top_share.of(year, top_share.SixPlaces(percent)), parts, 1000 * total)
+  }
 }
 
 fn spans(range: Range, parts: [Int], total: Int) -> Bool {

@@ -1,3 +1,5 @@
+import decimal
+
 const header = "year,lower,upper,filers,income,tax\n"
 
 fn rejection(text: Str) -> Text {
@@ -38,6 +40,28 @@ test "an average outside its limits is rejected, however narrowly" {
   expect rejection(header + "y,1000,,3,2999.999999,0")
     == "line 2: the bracket's average income, 999.999999, is below its lower limit of 1,000"
   expect rejection(header + "y,10,20,3,{each(30, 60)},0") == "accepted"
+}
+
+test "a row is rejected just when its average is past a limit" (lower: i16, width: u8, others: u8) {
+  (upper, filers) = (Int(lower) + width, Int(others) + 1)
+  (least, most) = (filers * lower * 1_000_000, filers * upper * 1_000_000)
+  for (has_lower, has_upper) in [(true, true), (true, false), (false, true)] {
+    limits = "{if has_lower { "{lower}" } else { "" }},{if has_upper { "{upper}" } else { "" }}"
+    for millionths in [least - 1, least, least + 1, most - 1, most, most + 1] {
+      said = rejection("{header}x,0,9,1,5,0\ny,{limits},{filers},{decimal.text(millionths, 6)},0")
+      if has_lower and millionths < least {
+        expect said.starts_with("line 3: ")
+          and said.ends_with("lower limit of {Int(lower).with_commas()}")
+      } else if has_upper and millionths > most {
+        expect said.starts_with("line 3: ")
+          and said.ends_with("upper limit of {upper.with_commas()}")
+      } else if millionths <= 0 {
+        expect said.starts_with("year y: total income isn't above zero")
+      } else {
+        expect said == "accepted"
+      }
+    }
+  }
 }
 
 test "a bad row is named by its line" {
