@@ -58,11 +58,16 @@ fn difference(curve: [Point], base: [Point]) -> List<Point> {
 // corner of the least equal version, so that straight lines between them draw the range exactly.
 fn sample_counts(year: Year) -> List<Size> {
   claim every count in result { count <= year.total().filers }
+  claim every boundary in year.boundaries { result.has(boundary.filers) }
+  claim result.is_sorted()
 
   filers = year.total().filers
   var counts = List<Size>()
-  for step in 0..=samples_across { counts.push(Int(i128(filers) * step / samples_across)) }
+  for step in 0..samples_across { counts.push(Int(i128(filers) * step / samples_across)) }
+  counts.push(filers)
   for at, bracket in year.brackets {
+    invariant counts.has(filers) and every i in 0..at { counts.has(year.boundaries[i].filers) }
+
     proof lorenz.boundaries_rise(year, at + 1, year.brackets.size)
     start = year.boundaries[at].filers
     corner = start + extremes.least_equal(bracket).at_bottom

@@ -1,4 +1,4 @@
-import ./samples { Population, closed, open_top, year_of }
+import ./samples { Population, closed, open_bottom, open_top, year_of }
 
 test "the points include each corner, however many filers there are" {
   curves =
@@ -24,6 +24,29 @@ test "each drawn curve passes through the real totals at every boundary" (popula
       expect curves.tax[at]
         == Point { x, y: F64(taxes[..boundary.filers].sum()) / F64(taxes.sum()) }
     }
+  }
+}
+
+// The height of the straight line between the points on either side of `x`.
+fn height_at(curve: [Point], x: F64) -> F64 {
+  next = 1 + curve[1..].partition_point(point => point.x < x)
+  (from, to) = (curve[next - 1], curve[next])
+  from.y + (to.y - from.y) * (x - from.x) / (to.x - from.x)
+}
+
+test "the range is exact between the points too" (loss: u8, middle: u8, surplus: u8) {
+  // There are more filers than points, and neither inner boundary falls on an even step.
+  year = year_of([
+    open_bottom(0, 331, -Int(loss)),
+    closed(1, 4, 997, 997 + 11 * Int(middle)),
+    open_top(6, 283, 6 * 283 + Int(surplus)),
+  ])
+
+  (curves, filers) = (of(year), year.total().filers)
+  for count in 0..=filers {
+    (x, exact) = (F64(count) / F64(filers), Span(lorenz.share_of_lowest(year, count)))
+    expect (height_at(curves.least_equal, x) - exact.low).abs() < 1e-12
+    expect (height_at(curves.most_equal, x) - exact.high).abs() < 1e-12
   }
 }
 
