@@ -35,4 +35,5 @@
   limit isn't above zero.
 - Printed bounds are rounded outward, and other figures to the nearest. Ginis have four places, or
   more if that's needed to show the gap behind a verdict.
-- `--svg` replaces an existing file, unless that holds exactly the table that was read.
+- `--svg` replaces an existing file, unless that starts with a table's header, or can't be read to
+  find out.

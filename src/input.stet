@@ -28,7 +28,14 @@ pub fn read_years(bytes: [u8]) -> List<Year> {
   years
 }
 
-fn read_rows(text: Str) -> Map<Text, List<Bracket>> {
+// Whether these bytes start with a table's header. What follows needn't be valid, or even complete.
+pub fn starts_a_table(bytes: [u8]) -> Bool {
+  text = bytes.utf8_lossy()
+  _ = read_header(text) catch _ { return false }
+  true
+}
+
+fn read_header(text: Str) -> csv.Reader {
   var reader = csv.named_reader(text, ',')
   reader.rename_columns(name => name.trim().lower_ascii())
   if columns.first_where(column => not reader.names.has(column)) is some(missing) {
@@ -37,6 +44,11 @@ fn read_rows(text: Str) -> Map<Text, List<Bracket>> {
     }
   }
 
+  reader
+}
+
+fn read_rows(text: Str) -> Map<Text, List<Bracket>> {
+  var reader = read_header(text)
   var rows = Map<Text, List<Bracket>>()
   while reader.next() {
     // Spreadsheets often end with rows of empty cells.

@@ -40,10 +40,16 @@ fn read_table(path: Path?) -> List<u8> {
   reader.read_all()
 }
 
-// Compares contents and not names, so that it also finds a table that came from standard input.
+// How much longer a file's header may be than all that was read, as it is if columns were cut out.
+const header_allowance = 65_536
+
+// Looks for a header, and not at names or whole contents, so that it also finds the file behind
+// `grep … in.csv | lorenz - --svg in.csv`.
 fn holds_table(path: Path, table: [u8]) -> Bool {
   stat = io.stat(path) else return false
-  stat.kind is :file and stat.size == table.size and io.read(path) == table
+  if stat.kind is not :file or stat.size == 0 { return false }
+  start = io.open(path).read_exact(0, min(stat.size, table.size + header_allowance))
+  input.starts_a_table(start else fail io.error(path, :changed))
 }
 
 // Prints the picture if there's no path.

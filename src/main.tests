@@ -130,6 +130,32 @@ test "a picture is saved beside the report, but never over the table" with scena
   })
 }
 
+test "a table survives even if only part of it was piped in" with scenarios {
+  table = each(
+    concat([four_years]),
+    concat(["\u{feff}Note,Tax,Income,Filers,Upper,Lower,Year\r\n", [0xff], ",1,10,2,10,0,A\r\n"]),
+    concat([four_years, "\nE,0,0,0,0,0".repeat(10_000)]),
+  )
+
+  with_tool(() => {
+    scenarios.write_file("in.csv", table)
+    expect run_command("- --svg in.csv", input: header + "A,0,10,2,10,1")
+      == CommandResult { exit_code: 2, stderr: "lorenz: --svg would overwrite the table\n" }
+    expect scenarios.read_file_bytes("in.csv") == table
+  })
+}
+
+test "a file that isn't a table is replaced" with scenarios {
+  with_tool(() => {
+    picture = run_command("in.csv --year A --svg -").stdout
+    for earlier in [run_command("in.csv --svg -").stdout, "", "year,lower\n", "\"notes"] {
+      scenarios.write_file("out.svg", earlier)
+      expect run_command("in.csv --year A --svg out.svg").exit_code == 0
+      expect read_file("out.svg") == picture
+    }
+  })
+}
+
 test "a year's name can't add markup to the picture" with scenarios {
   with_tool(() => {
     svg = run_command("- --svg -", input: header + "<b>&,0,9,1,5,0").stdout

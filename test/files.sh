@@ -14,3 +14,11 @@ for output in table.csv soft.svg hard.svg; do
   test "$(cat error.txt)" = "lorenz: --svg would overwrite the table"
   test "$(cat $output)" = "$before"
 done
+
+# It also survives when only some of its rows are piped in.
+echo 'z,0,10,2,12,1' >> table.csv
+before=$(cat table.csv)
+code=0
+grep -v '^z' table.csv | "$PROGRAM" - --svg table.csv 2> error.txt || code=$?
+test $code = 2
+test "$(cat table.csv)" = "$before"
