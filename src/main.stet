@@ -27,6 +27,17 @@ const usual_tops: List<Percent> = [10, 1, 0.1]
 // Each case holds the message for the user.
 type Failure = rejected(Text) | cannot_start(Text) | write_failed(Text)
 
+// The picture is the only file that's written, and only where no table was found.
+claim never uses files except [files.read, io.save_or_print]
+
+claim before io.save_or_print(output, _) {
+  if output is some(path) { last holds_table(path: path) returned false }
+}
+
+// A table that's rejected gives no picture and no report.
+claim before picture.draw(_, _) { last input.read_years returned _ }
+claim before report.text(_, _) { last input.read_years returned _ }
+
 fn select(years: [Year], wanted: [Text]) -> List<Measured> {
   if wanted.first_where(name => not years.any(year => year.name == name)) is some(missing) {
     fail Failure.cannot_start("the table has no year {missing}")

@@ -1,5 +1,6 @@
 // These tests run the real main on a simulated machine.
 import server/scenarios { CommandResult, read_file, run_command }
+import ./census { Draws }
 
 const header = "year,lower,upper,filers,income,tax\n"
 
@@ -68,6 +69,22 @@ test "printed bounds are rounded outward, and show the gap behind a verdict" wit
     expect report.contains("X             0.166667  0.166666  0.166667\n")
     expect report.contains("Y             0.166678  0.166677  0.166678\n")
     expect report.ends_with("\n\nY is more unequal than X.\n")
+  })
+}
+
+test "chosen years come out as if the table had no others" (draws: Draws, seed: u64)
+    with scenarios {
+  csv = census.publish(draws + [draws[0]], seed).csv
+  without_y1 = csv.lines().filter(line => not line.starts_with("Y1,")).join("\n")
+  years = input.read_years(without_y1).map(year => Measured(year))
+
+  // The order of the options makes no difference.
+  options = years.reversed().map(chosen => "--year {chosen.year.name}").join(" ")
+  tops: List<Percent> = [10, 1, 0.1]
+  with_tool(() => {
+    expect run_command("- {options} --svg out.svg", input: csv)
+      == CommandResult { stdout: report.text(years, tops) }
+    expect read_file("out.svg") == picture.draw(years, tops)
   })
 }
 
