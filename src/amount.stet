@@ -34,7 +34,6 @@ pub fn with_point(units: Integer, places: Size) -> Text {
   digits = units.magnitude.decimal().pad_start(places + 1, '0')
   point = digits.size - places
   proof padding_keeps_the_value(units.magnitude.value(), places + 1)
-  prove digits.bytes[..point] + digits.bytes[point..] == digits.bytes
   "{if units.negative { "-" } else { "" }}{digits[..point]}.{digits[point..]}"
 }
 
@@ -56,7 +55,6 @@ proof fn padding_keeps_the_value(value: Int, width: Int) {
 
   each_digit_is_a_character(signed_decimal(value))
   int_reads_back(value, width)
-  prove signed_decimal(value).pad_start(width, '0') == zero_padded(value, width)
 }
 
 proof fn each_digit_is_a_character(digits: [u8]) {

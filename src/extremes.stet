@@ -117,8 +117,6 @@ pub proof fn extremes_enclose(bracket: Bracket, least: LeastEqual, real: Reality
     sum_at_least(real.incomes[..count], least.bottom.value() * real.parts)
   } else {
     sum_at_most(real.incomes[count..], least.top.value() * real.parts)
-    prove least.lowest_total(count)
-      == bracket.income.value() - (bracket.filers - count) * least.top.value()
   }
 }
 

@@ -122,16 +122,7 @@ pub fn Range.to_places(self, places: Size) -> Range {
     parts = parts.mul_int(10)
   }
 
-  rounded = @rounded(parts)
-  prove every value: Fraction {
-    if value.whole > 0 and @holds(value.part, value.whole) {
-      rounded.holds(value.part, value.whole)
-    }
-  } by {
-    rounding_keeps(self, parts, value.part, value.whole)
-  }
-
-  rounded
+  @rounded(parts)
 }
 
 // Whether this range is still wholly above the other once both are rounded outward to `places`.
@@ -149,18 +140,6 @@ fn divide(dividend: Integer, divisor: Integer, rounding: Round) -> Integer {
   claim big.is_rounded_quotient(result.value(), dividend.value(), divisor.value(), rounding)
 
   dividend.div_rounded(divisor, rounding) else panic("the divisor is positive")
-}
-
-// Rounding never drops a value from a range.
-proof fn rounding_keeps(range: Range, parts: Integer, part: Int, whole: Int) {
-  require parts.value() > 0 and whole > 0 and range.holds(part, whole)
-
-  claim range.rounded(parts).holds(part, whole)
-
-  rounded = range.rounded(parts)
-  (old_size, new_size) = (range.denominator.value(), parts.value())
-  order_is_transitive(rounded.low.value(), new_size, range.low.value(), old_size, part, whole)
-  order_is_transitive(part, whole, range.high.value(), old_size, rounded.high.value(), new_size)
 }
 
 // `looks_above` says just what a reader sees in the printed ranges.
@@ -187,6 +166,8 @@ pub proof fn a_gap_that_shows_is_real(higher: Range, lower: Range, places: Int) 
     (low, low_whole) = (higher.low.value(), higher.denominator.value())
     (high, high_whole) = (lower.high.value(), lower.denominator.value())
     (floor, ceiling) = ((low * parts).floor_div(low_whole), (high * parts).ceil_div(high_whole))
+
+    // As fractions, floor <= low <= high <= ceiling.
     order_is_transitive(floor, parts, low, low_whole, high, high_whole)
     order_is_transitive(floor, parts, high, high_whole, ceiling, parts)
   }
@@ -209,8 +190,6 @@ proof fn finer_rounding_is_closer(part: Int, whole: Int, places: Size) {
 
   claim fine.floor_div(whole) >= 10 * coarse.floor_div(whole)
   claim fine.ceil_div(whole) <= 10 * coarse.ceil_div(whole)
-
-  prove fine == 10 * coarse
 }
 
 // If a/b <= c/d and c/d <= e/f, then a/b <= e/f.

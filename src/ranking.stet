@@ -80,20 +80,18 @@ pub fn places_to_show(years: [Measured]) -> Size {
 
   var places: Size = usual_places
   for at, higher in years {
-    invariant places >= usual_places
     invariant shows_gaps(years[..at], years, places)
 
     for lower_at, lower in years {
-      invariant places >= usual_places
       invariant shows_gaps(years[..at], years, places)
       invariant shows_gaps([higher], years[..lower_at], places)
 
       if not higher.is_more_unequal_than(lower) { continue }
       while not is_printed_above(higher.gini, lower.gini, places) {
-        invariant places >= usual_places
         invariant shows_gaps(years[..at], years, places)
         invariant shows_gaps([higher], years[..lower_at], places)
 
+        // A place that's added for this pair never hides the gap of an earlier one.
         proof another_place_keeps_gaps(years[..at], years, places)
         proof another_place_keeps_gaps([higher], years[..lower_at], places)
         places += 1

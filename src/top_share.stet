@@ -111,7 +111,6 @@ proof fn ends_change_places(
   }
 
   bottom = lowest * (everyone - part) + fewer * part
-  prove incomes.sum() == lowest + incomes[cut..].sum()
   prove scaled_top_income(incomes, percent) == incomes.sum() * everyone - bottom
   range.toward_keeps_ends(below_cut, one_fewer, part, everyone, lowest, fewer, incomes.sum())
 }

@@ -66,8 +66,10 @@ fn sample_counts(year: Year) -> List<Size> {
   for step in 0..samples_across { counts.push(Int(i128(filers) * step / samples_across)) }
   counts.push(filers)
   for at, bracket in year.brackets {
+    // Each bracket adds the boundary that it starts at, and the last boundary is there already.
     invariant counts.has(filers) and every i in 0..at { counts.has(year.boundaries[i].filers) }
 
+    // No bracket ends past the year's last filer.
     proof lorenz.boundaries_rise(year, at + 1, year.brackets.size)
     start = year.boundaries[at].filers
     corner = start + extremes.least_equal(bracket).at_bottom

@@ -129,7 +129,6 @@ proof fn gaps_give_gini(year: Year, gini: Range, between: Int, within: Int) {
   } by {
     lorenz.real_totals_are_published(year, real, year.brackets.size)
     whole = year.total().income.value() * year.total().filers
-    prove real.incomes.size * real.incomes.sum() == whole * real.parts
     range.scale_both_sides(between * real.parts, pair_gaps(real.incomes), whole)
     range.scale_both_sides(pair_gaps(real.incomes), (between + within) * real.parts, whole)
   }
@@ -175,10 +174,8 @@ proof fn gaps_when_spread_out(bracket: Bracket, least: LeastEqual, count: Int) {
     gaps_when_spread_out(bracket, least, count - 1)
     prove incomes[count - 1] == least.lowest_total(count) - least.lowest_total(count - 1) by {
       versions.least_equal_agrees(bracket, least, count)
-      versions.least_equal_agrees(bracket, least, count - 1)
     }
 
-    versions.spread_out_fits(bracket)
     next_filer(incomes, count - 1)
   }
 }

@@ -81,7 +81,6 @@ proof fn version_adds_up(year: Year, version: versions.Version, at: Int, count: 
     == versions.members(year, version, at)[..count - before.filers].sum()
       + before.income.value() * real.parts
 
-  boundaries_differ_by_a_bracket(year, at)
   versions.has_members(year, version, at)
   real_totals_are_published(year, real, at)
   real_totals_are_published(year, real, year.brackets.size)

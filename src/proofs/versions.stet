@@ -18,23 +18,13 @@ proof fn spread_out_adds_up(bracket: Bracket, count: Int) {
   if count > 0 { spread_out_adds_up(bracket, count - 1) }
 }
 
-proof fn least_incomes_rise(bracket: Bracket, first: Int, second: Int) {
-  require 0 <= first <= second < bracket.filers
-
-  claim least_income(bracket, first) <= least_income(bracket, second)
-
-  if first < second { least_incomes_rise(bracket, first, second - 1) }
-}
-
-pub proof fn spread_out_fits(bracket: Bracket) {
+proof fn spread_out_fits(bracket: Bracket) {
   spec incomes = spread_out(bracket, bracket.filers)
   claim ascending(incomes) and describes(bracket, incomes, 1)
 
   spread_out_adds_up(bracket, bracket.filers)
   prove every i in 0..incomes.size {
     every j in i..incomes.size { incomes[i] <= incomes[j] }
-  } by {
-    least_incomes_rise(bracket, i, j)
   }
 }
 
@@ -55,10 +45,7 @@ proof fn joined_size(year: Year, version: Version, count: Int) {
 
   claim joined(year, version, count).size == year.boundaries[count].filers
 
-  if count > 0 {
-    joined_size(year, version, count - 1)
-    lorenz.boundaries_differ_by_a_bracket(year, count - 1)
-  }
+  if count > 0 { joined_size(year, version, count - 1) }
 }
 
 proof fn joined_has_members(year: Year, version: Version, count: Int, at: Int) {
@@ -71,7 +58,6 @@ proof fn joined_has_members(year: Year, version: Version, count: Int, at: Int) {
   claim joined(year, version, count)[start..end] == members(year, version, at)
 
   joined_size(year, version, count)
-  joined_size(year, version, count - 1)
   if at < count - 1 { joined_has_members(year, version, count - 1, at) }
 }
 
@@ -90,7 +76,6 @@ proof fn joined_ascends(year: Year, version: Version, count: Int) {
     joined_ascends(year, version, count - 1)
     (poorer, richer) = (joined(year, version, count - 1), members(year, version, count - 1))
     next_bracket_earns_more(year, count - 1, poorer[poorer.size - 1], richer[0], parts)
-    join_ascends(poorer, richer)
   }
 }
 
@@ -100,13 +85,6 @@ proof fn next_bracket_earns_more(year: Year, at: Int, poorer: Int, richer: Int, 
   require year.brackets[at].limits.allow(richer, parts)
 
   claim poorer <= richer
-}
-
-proof fn join_ascends(poorer: [Int], richer: [Int]) {
-  require ascending(poorer) and ascending(richer)
-  require poorer.size > 0 and richer.size > 0 and poorer[poorer.size - 1] <= richer[0]
-
-  claim ascending(poorer + richer)
 }
 
 proof fn version_fits(year: Year, version: Version) {
