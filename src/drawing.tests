@@ -6,21 +6,24 @@ pub data Shape { class: Text, points: List<Point>, words: Text }
 // Some of a picture's shapes, in the order in which they're drawn.
 pub data Drawing { shapes: List<Shape> }
 
-// Every section below the key.
+// The key comes first. Each section's points are moved to where they are on the page.
 pub fn sections_of(svg: Str) -> List<Drawing> {
-  svg.split_text(`<g transform="translate(0 `).list()[2..].map(section => {
-    Drawing { shapes: section.lines().filter_map(line => read_shape(line)) }
+  svg.split_text(`<g transform="translate(0 `).list()[1..].map(section => {
+    top = number(section.cut(')').0)
+    Drawing { shapes: section.lines().filter_map(line => read_shape(line, top)) }
   })
 }
 
-fn read_shape(line: Str) -> Shape? {
+pub fn height_of(svg: Str) -> F64 { number(attribute(svg, "height") else "") }
+
+fn read_shape(line: Str, top: F64) -> Shape? {
   class = try attribute(line, "class")
   prefix = if line.starts_with("<circle") { "c" } else { "" }
   (x, y) = (attribute(line, "{prefix}x") else "", attribute(line, "{prefix}y") else "")
   pairs = attribute(line, "points") else "{x},{y}"
   Shape {
     class,
-    points: pairs.words().map(pair => read_point(pair)),
+    points: pairs.words().map(pair => read_point(pair, top)),
     words: (line.trim_suffix("</text>").cut_last('>').1 else "").replace("&#39;", "'"),
   }
 }
@@ -30,9 +33,9 @@ fn attribute(line: Str, name: Str) -> Text? {
   Text(rest.cut('"').0)
 }
 
-fn read_point(pair: Str) -> Point {
+fn read_point(pair: Str, top: F64) -> Point {
   (x, y) = pair.cut(',')
-  Point { x: number(x), y: number(y else "") }
+  Point { x: number(x), y: top + number(y else "") }
 }
 
 pub fn number(text: Str) -> F64 { text.trim_suffix("%").to_float() else panic("not a number") }

@@ -8,7 +8,8 @@ const tops: List<Percent> = [62.5, 10]
 
 fn measured(csv: Str) -> List<Measured> { input.read_years(csv).map(year => Measured(year)) }
 
-fn sections_for(csv: Str) -> List<Drawing> { drawing.sections_of(draw(measured(csv), tops)) }
+// Every section below the key.
+fn sections_for(csv: Str) -> List<Drawing> { drawing.sections_of(draw(measured(csv), tops))[1..] }
 
 // A point for every number of filers.
 fn curve_of(incomes: [Int]) -> List<Point> {
@@ -116,4 +117,29 @@ test "each year's bar spans its own Gini range, beside its name" (draws: Draws, 
     expect scale.shows(bar[1].x, gini_of(year.least_equal()).float())
     expect compared.of_class("gini-estimate")[at].points.all(end => bar[0].x <= end.x <= bar[1].x)
   }
+}
+
+test "no section runs into the next, or off the page" (draws: Draws, top_count: census.Distance) {
+  picture = draw(measured(census.publish(draws, 0).csv), List.filled(top_count, tops[0]))
+  var bottom = 0.0
+  for section in drawing.sections_of(picture) {
+    heights = section.shapes.flat_map(shape => shape.points.map(point => point.y))
+    expect heights.all(y => y > bottom)
+    for y in heights { bottom = max(bottom, y) }
+  }
+
+  expect 0.0 < bottom < drawing.height_of(picture)
+}
+
+test "the key names each kind of line" {
+  key = drawing.sections_of(draw([], tops))[0].shapes[1..]
+  expect key.chunks(2).map(entry => "{entry[0].class}: {entry[1].words}") == [
+    "boundary: Published total",
+    "estimate: Estimated income",
+    "range-key: Possible range",
+    "most-equal: Most equal",
+    "least-equal: Least equal",
+    "tax: Tax, known only at the rings",
+    "equality: Perfect equality",
+  ]
 }
