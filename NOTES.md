@@ -9,6 +9,8 @@
   just outside its limits is rejected, and the ranges don't allow for rounding in the table.
 - **Does a rejected bracket stop the whole run?** It does, even if its year wasn't asked for, and
   no report or picture is made.
+- **Must incomes be whole cents?** No. The most equal version gives everyone their bracket's exact
+  average, which can only widen a range.
 
 ## Rules that must always hold
 1. The curve passes exactly through the published cumulative totals at every bracket boundary.

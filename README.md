@@ -44,21 +44,35 @@ the same unit as its limits. An empty limit makes an open bracket. Losses and re
 - **Tax** is known only at the boundaries. The dashed line just joins those points.
 
 ## What's proved
-These hold of the exact fractions that the program works with:
+The proofs start from the numbers that were read from the table. They stop at exact fractions, the
+digits of each printed share or Gini, and whether one year ranks above another.
 - A bracket with filers passes the check on its average if, and only if, that lies within its limits.
 - Both versions of the curve, and the estimate, pass exactly through the cumulative totals at every
-  boundary. The shares of tax there are exact too.
-- Whatever the filers really earned, in whole millionths of the table's unit, their curve, top
-  shares and Gini lie within the ranges. So does each estimate. Rounding a range never drops a value
-  from it.
+  boundary. The shares of tax there are exact too. Every boundary is among the places that are chosen
+  for tracing the curve.
+- Whatever the filers really earned, in any fractions of the table's unit, their curve, top shares
+  and Gini lie within the ranges. So does each estimate.
+- None of those ranges is wider than it has to be. Each end is reached by incomes that fit every
+  bracket. In the most equal version those are the averages, which needn't be whole cents.
+- Rounding a range never drops a value from it. A bound moves by less than one in its last place, and
+  an estimate by at most half of that. A figure's digits spell just that rounded number.
 - One year ranks above another if, and only if, its Gini range is wholly above the other's. Its real
   Gini is then the higher one, whatever the filers of either year earned.
+- At the number of places that's chosen for Ginis, two years' rounded ranges are apart if, and only
+  if, one ranks above the other.
+- No report or picture is made unless the table was accepted. The only way that the command writes a
+  file is the picture's save, and only after the check for a table has passed on that path.
 
 ## What's only tested
-- Reading the CSV, and that a good table is accepted.
-- That no range is wider than it has to be. This is compared with every possible set of whole
-  incomes, on small tables.
+- Reading the CSV: that each row's numbers reach the check on its average, that a row which fails it
+  rejects the table, and that a good table is accepted.
+- Putting each figure under the right year and heading, with the chosen places, and turning rankings
+  into sentences. Generated filers are taken from their CSV to the report, which is compared with
+  their real figures and with a plain model.
+- The picture, which uses floats. It's read back, and its curves and bars are measured against the
+  labels on their axes. Whether the words fit depends on the viewer's font, and isn't checked.
 - That the estimates follow the shapes above.
-- Turning the figures and rankings into the report's words and the picture, which uses floats.
-- That a picture is saved whole or not at all, and never over the table.
-- That it doesn't crash, up to the largest numbers that it accepts, 100,000 brackets and 500 years.
+- That the check for a table recognizes one, and that a picture is saved whole or not at all. A table
+  that another program puts there between the check and the save isn't protected.
+- That it finishes and doesn't crash, up to the largest numbers that it accepts, 100,000 brackets and
+  500 years. Indexes and arithmetic that aren't proved safe are checked at run time.
