@@ -82,6 +82,10 @@ proof fn version_adds_up(year: Year, version: versions.Version, at: Int, count: 
       + before.income.value() * real.parts
 
   versions.has_members(year, version, at)
+
+  // The lowest earners are everyone below the bracket, and then its first few members.
+  prove real.incomes[..count]
+    == real.incomes[..before.filers] + versions.members(year, version, at)[..count - before.filers]
   real_totals_are_published(year, real, at)
   real_totals_are_published(year, real, year.brackets.size)
 }
