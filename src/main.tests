@@ -162,6 +162,20 @@ test "a table survives even if only part of it was piped in" with scenarios {
   })
 }
 
+test "a table survives even if it was converted on its way in" with scenarios {
+  table = each(
+    four_years.replace(",", ";"),
+    "Table 1: income by bracket\n{four_years}",
+    four_years.replace("filers", "returns"),
+  )
+
+  with_tool(() => {
+    scenarios.write_file("in.csv", table)
+    expect run_command("- --svg in.csv", input: four_years).exit_code == 2
+    expect read_file("in.csv") == table
+  })
+}
+
 test "a file that isn't a table is replaced" with scenarios {
   with_tool(() => {
     picture = run_command("in.csv --year A --svg -").stdout
