@@ -176,6 +176,17 @@ test "a table survives even if it was converted on its way in" with scenarios {
   })
 }
 
+// A pipe can make a table out of anything, such as an archive or a page with a picture in it.
+test "any file that isn't a picture survives" (start: List<u8>, end: List<u8>, has_picture: Bool)
+    with scenarios {
+  contents = concat([start, "2024", if has_picture { picture.draw([], []) } else { "" }, end])
+  with_tool(() => {
+    scenarios.write_file("source", contents)
+    expect run_command("- --year A --svg source", input: four_years).exit_code == 2
+    expect scenarios.read_file_bytes("source") == contents
+  })
+}
+
 test "a file that isn't a table is replaced" with scenarios {
   with_tool(() => {
     picture = run_command("in.csv --year A --svg -").stdout
