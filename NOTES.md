@@ -37,5 +37,5 @@
   limit isn't above zero.
 - Printed bounds are rounded outward, and other figures to the nearest. Ginis have four places, or
   more if that's needed to show the gap behind a verdict.
-- `--svg` replaces an existing file, unless that starts with a table's header, or can't be read to
-  find out.
+- `--svg` replaces an existing file only if it's empty, or starts as this command's pictures do. Any
+  other has to be removed first, since it could be the table in some form.

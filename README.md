@@ -61,7 +61,8 @@ digits of each printed share or Gini, and whether one year ranks above another.
 - At the number of places that's chosen for Ginis, two years' rounded ranges are apart if, and only
   if, one ranks above the other.
 - No report or picture is made unless the table was accepted. The only way that the command writes a
-  file is the picture's save, and only after the check for a table has passed on that path.
+  file is the picture's save, and only after that path was judged safe to replace. A file is taken
+  for an earlier picture if, and only if, it starts with `<svg xmlns="http://www.w3.org/2000/svg"`.
 
 ## What's only tested
 - Reading the CSV: that each row's numbers reach the check on its average, that a row which fails it
@@ -72,7 +73,8 @@ digits of each printed share or Gini, and whether one year ranks above another.
 - The picture, which uses floats. It's read back, and its curves and bars are measured against the
   labels on their axes. Whether the words fit depends on the viewer's font, and isn't checked.
 - That the estimates follow the shapes above.
-- That the check for a table recognizes one, and that a picture is saved whole or not at all. A table
-  that another program puts there between the check and the save isn't protected.
+- That no file is judged safe to replace unless it's empty or an earlier picture, and that a picture
+  is saved whole or not at all. A table that another program puts there between the check and the
+  save isn't protected.
 - That it finishes and doesn't crash, up to the largest numbers that it accepts, 100,000 brackets and
   500 years. Indexes and arithmetic that aren't proved safe are checked at run time.

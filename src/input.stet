@@ -28,13 +28,6 @@ pub fn read_years(bytes: [u8]) -> List<Year> {
   years
 }
 
-// Whether these bytes start with a table's header. What follows needn't be valid, or even complete.
-pub fn starts_a_table(bytes: [u8]) -> Bool {
-  text = bytes.utf8_lossy()
-  _ = read_header(text) catch _ { return false }
-  true
-}
-
 fn read_header(text: Str) -> csv.Reader {
   var reader = csv.named_reader(text, ',')
   reader.rename_columns(name => name.trim().lower_ascii())

@@ -6,6 +6,7 @@ import ./input
 import ./picture
 import ./ranking { Measured }
 import ./report
+import ./svg
 import ./top_share { Percent }
 import ./year { Year }
 
@@ -27,11 +28,11 @@ const usual_tops: List<Percent> = [10, 1, 0.1]
 // Each case holds the message for the user.
 type Failure = rejected(Text) | cannot_start(Text) | write_failed(Text)
 
-// The picture is the only file that's written, and only where no table was found.
+// The picture is the only file that's written, and only where it can't take a table's place.
 claim never uses files except [files.read, io.save_or_print]
 
 claim before io.save_or_print(output, _) {
-  if output is some(path) { last holds_table(path: path) returned false }
+  if output is some(path) { last is_safe_to_replace(path: path) returned true }
 }
 
 // A table that's rejected gives no picture and no report.
@@ -51,26 +52,31 @@ fn read_table(path: Path?) -> List<u8> {
   reader.read_all()
 }
 
-// How much longer a file's header may be than all that was read, as it is if columns were cut out.
-const header_allowance = 65_536
+// Any other file could be the table in some form, as in `gunzip < in.gz | lorenz - --svg in.gz`.
+fn is_safe_to_replace(path: Path) -> Bool {
+  stat = io.stat(path) else return true
+  stat.kind is not :file or stat.size == 0 or holds_picture(path)
+}
 
-// Looks for a header, and not at names or whole contents, so that it also finds the file behind
-// `grep … in.csv | lorenz - --svg in.csv`.
-fn holds_table(path: Path, table: [u8]) -> Bool {
-  stat = io.stat(path) else return false
-  if stat.kind is not :file or stat.size == 0 { return false }
-  start = io.open(path).read_exact(0, min(stat.size, table.size + header_allowance))
-  input.starts_a_table(start else fail io.error(path, :changed))
+fn holds_picture(path: Path) -> Bool {
+  claim never uses files except [files.read]
+  claim every contents: List<u8> {
+    if succeeds and io.holds(path.display(), contents) {
+      result == contents.starts_with(svg.opening)
+    }
+  }
+
+  io.open(path).read_exact(0, svg.opening.size) is some(start) and start == svg.opening.bytes
 }
 
 // Prints the picture if there's no path.
-fn save_picture(output: Path?, table: [u8], svg: Str) {
+fn save_picture(output: Path?, drawn: Str) {
   {
-    if output is some(path) and holds_table(path, table) {
-      fail Failure.cannot_start("--svg would overwrite the table")
+    if output is some(path) and not is_safe_to_replace(path) {
+      fail Failure.cannot_start("--svg would overwrite a file that isn't an earlier picture")
     }
 
-    io.save_or_print(output, add => add(svg))
+    io.save_or_print(output, add => add(drawn))
   } catch io.Error(e) {
     fail Failure.write_failed("the picture wasn't saved: {e}")
   }
@@ -83,7 +89,7 @@ fn run(options: Options) {
   tops = if options.tops.is_empty() { usual_tops[..] } else { options.tops[..] }
 
   if options.svg is some(output) {
-    save_picture(output.path(), bytes, picture.draw(years, tops))
+    save_picture(output.path(), picture.draw(years, tops))
     if output.path() is none { return }
   }
 

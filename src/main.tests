@@ -135,13 +135,15 @@ test "the picture draws income and tax through the published totals" with scenar
   })
 }
 
+const refusal = "lorenz: --svg would overwrite a file that isn't an earlier picture\n"
+
 test "a picture is saved beside the report, but never over the table" with scenarios {
   with_tool(() => {
     expect run_command("in.csv --svg out.svg") == run_command("in.csv")
     expect read_file("out.svg") == run_command("in.csv --svg -").stdout
 
     expect run_command("{each("in.csv", "./in.csv", "-")} --svg in.csv", input: four_years)
-      == CommandResult { exit_code: 2, stderr: "lorenz: --svg would overwrite the table\n" }
+      == CommandResult { exit_code: 2, stderr: refusal }
     expect read_file("in.csv") == four_years
     expect run_command("in.csv --svg missing/out.svg").exit_code == 3
   })
@@ -157,7 +159,7 @@ test "a table survives even if only part of it was piped in" with scenarios {
   with_tool(() => {
     scenarios.write_file("in.csv", table)
     expect run_command("- --svg in.csv", input: header + "A,0,10,2,10,1")
-      == CommandResult { exit_code: 2, stderr: "lorenz: --svg would overwrite the table\n" }
+      == CommandResult { exit_code: 2, stderr: refusal }
     expect scenarios.read_file_bytes("in.csv") == table
   })
 }
@@ -187,10 +189,10 @@ test "any file that isn't a picture survives" (start: List<u8>, end: List<u8>, h
   })
 }
 
-test "a file that isn't a table is replaced" with scenarios {
+test "an earlier picture or an empty file is replaced" with scenarios {
   with_tool(() => {
     picture = run_command("in.csv --year A --svg -").stdout
-    for earlier in [run_command("in.csv --svg -").stdout, "", "year,lower\n", "\"notes"] {
+    for earlier in [run_command("in.csv --svg -").stdout, ""] {
       scenarios.write_file("out.svg", earlier)
       expect run_command("in.csv --year A --svg out.svg").exit_code == 0
       expect read_file("out.svg") == picture
@@ -233,7 +235,7 @@ test "the picture compares years as the report does, if there are several" with 
 
 test "a crash or a failing disk never leaves half a picture" with scenarios {
   with_tool(() => {
-    scenarios.write_file("out.svg", "an earlier picture")
+    scenarios.write_file("out.svg", picture.draw([], []))
     scenarios.check_all_or_nothing("in.csv --year A --svg out.svg")
   })
 }

@@ -4,6 +4,9 @@ import ./trace { Point }
 
 const style: Html = embed "style.html"
 
+// How every document starts. No valid CSV does, since this has a quote inside an unquoted cell.
+pub const opening: Str = `<svg xmlns="http://www.w3.org/2000/svg"`
+
 // Part of a picture, drawn from the top down, and the room that it takes.
 pub data Section { height: F64, shapes: List<Html> }
 

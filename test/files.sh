@@ -11,7 +11,7 @@ for output in table.csv soft.svg hard.svg; do
   code=0
   "$PROGRAM" table.csv --svg $output 2> error.txt || code=$?
   test $code = 2
-  test "$(cat error.txt)" = "lorenz: --svg would overwrite the table"
+  test "$(cat error.txt)" = "lorenz: --svg would overwrite a file that isn't an earlier picture"
   test "$(cat $output)" = "$before"
 done
 
