@@ -88,6 +88,13 @@ test "chosen years come out as if the table had no others" (draws: Draws, seed: 
   })
 }
 
+test "a no-break space after a year doesn't take its row out of that year" with scenarios {
+  pasted = four_years.replace("A,10,", "A\u{a0},10,")
+  with_tool(() => {
+    expect run_command("- --year A", input: pasted) == run_command("in.csv --year A")
+  })
+}
+
 test "tax has no shares unless its total is above zero" with scenarios {
   with_tool(() => {
     report = run_command("-", input: "{header}X,0,9,1,5,{each(0, -1)}").stdout
