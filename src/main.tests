@@ -95,6 +95,37 @@ test "a no-break space after a year doesn't take its row out of that year" with 
   })
 }
 
+table Unseen      | characters: Str {
+  nothing         | ""
+  zero_width      | "\u{200b}"
+  joiner          | "\u{2060}"
+  soft_hyphen     | "\u{ad}"
+  byte_order_mark | "\u{feff}"
+}
+
+table Space | characters: Str {
+  plain     | " "
+  double    | "  "
+  no_break  | "\u{a0}"
+  narrow    | "\u{202f}"
+}
+
+// The ways to write a label that a reader can't tell apart.
+data Spelling { unseen: Unseen, between: Space, around: Space?, has_separate_accent: Bool }
+
+fn Spelling.of(self, number: Int) -> Text {
+  (unseen, around) = (@unseen.characters, @around?.characters else "")
+  letter = if @has_separate_accent { "e{unseen}\u{301}" } else { "\u{e9}" }
+  "{unseen}{around}Ann{letter}e{@between.characters}{number}{around}{unseen}"
+}
+
+test "labels that look alike are one year" (poor: Spelling, rich: Spelling, asked: Spelling) {
+  rows = "{poor.of(1)},0,10,2,10,1\n{poor.of(2)},0,10,1,5,0\n{rich.of(1)},10,,2,40,8"
+  years = input.read_years(header + rows)
+  expect years.map(year => year.total().filers) == [4, 1]
+  expect select(years, [asked.of(1)]).map(chosen => chosen.year.total().filers) == [4]
+}
+
 test "tax has no shares unless its total is above zero" with scenarios {
   with_tool(() => {
     report = run_command("-", input: "{header}X,0,9,1,5,{each(0, -1)}").stdout
