@@ -25,6 +25,8 @@
 ## Other rules
 - Rows and columns may come in any order. Headers ignore case, and other columns are ignored.
 - A year is any label on one line. Years are shown in the order in which they first appear.
+- Labels that differ only in invisible characters, in the kind or length of their spaces, or in how
+  an accent is encoded are one year, in `--year` too. Case counts.
 - Brackets may share a limit or leave a gap, but may not overlap or be repeated. Each needs at least
   one limit.
 - A bracket with no filers is left out, and is rejected if it has income or tax.

@@ -1,14 +1,18 @@
 // Reads a published table: CSV with a row for each bracket of each year.
 import big { Integer }
 import csv
+import unicode
 import ./amount
 import ./bracket { AverageOutside, Bracket, Limits }
-import ./year { InvalidYear, Year }
+import ./year { InvalidYear, Year, appearance }
 
 const columns: List<Text> = ["year", "lower", "upper", "filers", "income", "tax"]
 
 // Why a table can't be used, in words for the person who made it.
 pub data Rejected { reason: Text }
+
+// One year's rows, under the name that the first of them gives it.
+type YearRows { name: Text, brackets: List<Bracket> = [] }
 
 // Returns the years in the order in which they first appear. One bad row rejects the whole table.
 pub fn read_years(bytes: [u8]) -> List<Year> {
@@ -19,9 +23,9 @@ pub fn read_years(bytes: [u8]) -> List<Year> {
 
   if rows.is_empty() { fail Rejected { reason: "the table has no brackets" } }
   var years = List<Year>()
-  for name, brackets in rows {
-    years.push(Year(name, brackets) catch e {
-      fail Rejected { reason: "year {name}: {explain_year(e)}" }
+  for _, found in rows {
+    years.push(Year(found.name, found.brackets) catch e {
+      fail Rejected { reason: "year {found.name}: {explain_year(e)}" }
     })
   }
 
@@ -40,9 +44,9 @@ fn read_header(text: Str) -> csv.Reader {
   reader
 }
 
-fn read_rows(text: Str) -> Map<Text, List<Bracket>> {
+fn read_rows(text: Str) -> Map<Text, YearRows> {
   var reader = read_header(text)
-  var rows = Map<Text, List<Bracket>>()
+  var rows = Map<Text, YearRows>()
   while reader.next() {
     // Spreadsheets often end with rows of empty cells.
     if reader.row.all(each => each.is_blank()) { continue }
@@ -50,8 +54,8 @@ fn read_rows(text: Str) -> Map<Text, List<Bracket>> {
       fail Rejected { reason: "line {reader.line}: {e.reason}" }
     }
 
-    edit brackets = rows.get_or_insert(name, [])
-    if bracket is some(occupied) { brackets.push(occupied) }
+    edit found = rows.get_or_insert(appearance(name), YearRows { name })
+    if bracket is some(occupied) { found.brackets.push(occupied) }
   }
 
   rows
@@ -63,11 +67,11 @@ fn cell(row: csv.Reader, column: Str) -> Text {
 
 fn read_name(row: csv.Reader) -> Text {
   name = cell(row, "year")
-  if name.is_empty() or name.char_list().any(each => each.is_unsafe_to_print()) {
+  if appearance(name).is_empty() or name.char_list().any(each => each.is_unsafe_to_print()) {
     fail Rejected { reason: "the year has to be a label on one line, such as 2024 or 2023/24" }
   }
 
-  name
+  unicode.trim(name)
 }
 
 // Returns none for a bracket that has nobody in it.

@@ -71,7 +71,8 @@ test "a bad row is named by its line" {
     .starts_with("line 2: filers has to be a whole number")
   expect rejection(header + "y,0,9,1,5,").starts_with("line 2: tax has to be a plain number")
   expect rejection(header + "y,0,x,1,5,0").starts_with("line 2: upper has to be a plain number")
-  expect rejection(header + "{each("", "a\tb")},0,9,1,5,0").starts_with("line 2: the year has to")
+  expect rejection(header + "{each("", "\u{a0}\u{200b}", "a\tb")},0,9,1,5,0")
+    .starts_with("line 2: the year has to")
   expect rejection(header + "y,0,9,1,5").starts_with("line 2: ")
 }
 

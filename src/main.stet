@@ -8,7 +8,7 @@ import ./ranking { Measured }
 import ./report
 import ./svg
 import ./top_share { Percent }
-import ./year { Year }
+import ./year { Year, appearance }
 
 // Finds the range of inequality that published income brackets leave possible. TABLE is a CSV file,
 // or - for standard input, with the columns year, lower, upper, filers, income and tax.
@@ -40,11 +40,14 @@ claim before picture.draw(_, _) { last input.read_years returned _ }
 claim before report.text(_, _) { last input.read_years returned _ }
 
 fn select(years: [Year], wanted: [Text]) -> List<Measured> {
-  if wanted.first_where(name => not years.any(year => year.name == name)) is some(missing) {
+  names = wanted.map(appearance)
+  known = years.map(year => appearance(year.name))
+  if names.first_where(name => not known.has(name)) is some(missing) {
     fail Failure.cannot_start("the table has no year {missing}")
   }
 
-  years.filter(year => wanted.is_empty() or wanted.has(year.name)).map(year => Measured(year))
+  chosen = years.filter(year => names.is_empty() or names.has(appearance(year.name)))
+  chosen.map(year => Measured(year))
 }
 
 fn read_table(path: Path?) -> List<u8> {

@@ -1,5 +1,6 @@
 // One year's brackets in order of income, with the cumulative totals at each boundary.
 import big { Integer }
+import unicode
 import ./amount
 import ./bracket { Bracket, Limits }
 import ./range { Range }
@@ -26,6 +27,17 @@ pub spec fn adds_up(totals: Totals, brackets: [Bracket]) -> Bool {
 
 pub spec fn lies_below(poorer: Limits, richer: Limits) -> Bool {
   poorer.upper() is some(top) and richer.lower() is some(bottom) and top.value() <= bottom.value()
+}
+
+// What a reader sees of a year's name. Names that look alike are the same year, or a stray
+// character would quietly take a bracket out of it.
+pub fn appearance(name: Str) -> Text {
+  var visible = ""
+  for each in name.chars {
+    if not unicode.is_default_ignorable(each) { visible.push_char(each) }
+  }
+
+  unicode.nfc(unicode.words(visible).join(" "))
 }
 
 pub type InvalidYear = no_filers | too_many_filers | no_income | overlap(Limits, Limits)
