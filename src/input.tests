@@ -34,6 +34,11 @@ test "a bracket with nobody in it is left out" {
     == "line 2: a bracket with no filers can't have income or tax"
 }
 
+test "an empty bracket can't contradict one that has filers" {
+  expect rejection(header + "y,0,,2,100,1\ny,10,,0,0,0")
+    == "year y: the brackets 0 or more and 10 or more overlap"
+}
+
 test "an average outside its limits is rejected, however narrowly" {
   expect rejection(header + "y,0,10,1,5,0\ny,10,20,3,60.000001,0")
     == "line 3: the bracket's average income, 20.000001, is above its upper limit of 20"
