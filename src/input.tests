@@ -39,6 +39,29 @@ test "an empty bracket can't contradict one that has filers" {
     == "year y: the brackets 0 or more and 10 or more overlap"
 }
 
+// Limits are small, so that brackets often touch or repeat.
+type Limit = Int where 1 <= it <= 6
+type Layout = closed(Limit, Limit) | open_top(Limit) | open_bottom(Limit)
+
+// Any filers sit on a limit.
+fn Layout.row(self, filers: Int) -> Text {
+  match self {
+    :closed(a, b) => "y,{min(a, b)},{max(a, b)},{filers},{filers * a},0\n"
+    :open_top(lower) => "y,{lower},,{filers},{filers * lower},0\n"
+    :open_bottom(upper) => "y,,{upper},{filers},{filers * upper},0\n"
+  }
+}
+
+test "limits are judged the same with or without filers" (
+  first: Layout,
+  rest: List<(Layout, Bool)>,
+) {
+  start = header + first.row(1)
+  all_filled = rest.map(((layout, _)) => layout.row(1)).join("")
+  some_filled = rest.map(((layout, is_filled)) => layout.row(Int(is_filled))).join("")
+  expect rejection(start + some_filled) == rejection(start + all_filled)
+}
+
 test "an average outside its limits is rejected, however narrowly" {
   expect rejection(header + "y,0,10,1,5,0\ny,10,20,3,60.000001,0")
     == "line 3: the bracket's average income, 20.000001, is above its upper limit of 20"
