@@ -29,7 +29,7 @@
   an accent is encoded are one year, in `--year` too. Case counts.
 - Brackets may share a limit or leave a gap, but may not overlap or be repeated. Each needs at least
   one limit.
-- A bracket with no filers is left out, and is rejected if it has income or tax.
+- A bracket with no filers is left out. It's rejected if it has income or tax, or overlaps another.
 - A year needs a total income above zero, and has at most 2^56 filers.
 - An amount has up to 100 digits and 6 decimals, and no thousands separators.
 - If a year's total tax isn't above zero, its tax shares are "n/a" and it has no tax curve.

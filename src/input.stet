@@ -12,7 +12,16 @@ const columns: List<Text> = ["year", "lower", "upper", "filers", "income", "tax"
 pub data Rejected { reason: Text }
 
 // One year's rows, under the name that the first of them gives it.
-type YearRows { name: Text, brackets: List<Bracket> = [] }
+type YearRows {
+  name: Text,
+  limits: List<Limits> = [],     // Of every row.
+  brackets: List<Bracket> = [],  // Of the rows that have filers.
+}
+
+fn YearRows.to_year(self) -> Year {
+  year.check_limits(@limits)
+  Year(@name, @brackets)
+}
 
 // Returns the years in the order in which they first appear. One bad row rejects the whole table.
 pub fn read_years(bytes: [u8]) -> List<Year> {
@@ -24,7 +33,7 @@ pub fn read_years(bytes: [u8]) -> List<Year> {
   if rows.is_empty() { fail Rejected { reason: "the table has no brackets" } }
   var years = List<Year>()
   for _, found in rows {
-    years.push(Year(found.name, found.brackets) catch e {
+    years.push(found.to_year() catch e {
       fail Rejected { reason: "year {found.name}: {explain_year(e)}" }
     })
   }
@@ -50,15 +59,19 @@ fn read_rows(text: Str) -> Map<Text, YearRows> {
   while reader.next() {
     // Spreadsheets often end with rows of empty cells.
     if reader.row.all(each => each.is_blank()) { continue }
-    (name, bracket) = (read_name(reader), read_bracket(reader)) catch e {
+    add_row(edit rows, reader) catch e {
       fail Rejected { reason: "line {reader.line}: {e.reason}" }
     }
-
-    edit found = rows.get_or_insert(appearance(name), YearRows { name })
-    if bracket is some(occupied) { found.brackets.push(occupied) }
   }
 
   rows
+}
+
+fn add_row(edit years: Map<Text, YearRows>, row: csv.Reader) {
+  (name, limits) = (read_name(row), read_limits(row))
+  edit found = years.get_or_insert(appearance(name), YearRows { name })
+  found.limits.push(limits)
+  if read_bracket(row, limits) is some(occupied) { found.brackets.push(occupied) }
 }
 
 fn cell(row: csv.Reader, column: Str) -> Text {
@@ -75,8 +88,7 @@ fn read_name(row: csv.Reader) -> Text {
 }
 
 // Returns none for a bracket that has nobody in it.
-fn read_bracket(row: csv.Reader) -> Bracket? {
-  limits = read_limits(row)
+fn read_bracket(row: csv.Reader, limits: Limits) -> Bracket? {
   filers = read_filers(row)
   (income, tax) = (read_amount(row, "income"), read_amount(row, "tax"))
   if filers == 0 {

@@ -51,7 +51,7 @@ pub fn Year.new(name: Str, published: [Bracket]) -> Year {
   if published.is_empty() { fail InvalidYear.no_filers }
   var brackets = copy published
   brackets.sort_with((a, b) => starts_before(a.limits, b.limits))
-  refuse_overlaps(brackets)
+  refuse_overlaps(brackets.map(each => each.limits))
 
   boundaries = cumulative_totals(brackets)
   if boundaries[brackets.size].income.compare(Integer.from_int(0)) <= 0 {
@@ -72,13 +72,20 @@ fn starts_before(a: Limits, b: Limits) -> Bool {
   a_upper.compare(b_upper) < 0
 }
 
-fn refuse_overlaps(brackets: [Bracket]) {
+// A Year has no empty brackets, so this checks all of the limits that were published for one.
+pub fn check_limits(published: [Limits]) {
+  var limits = copy published
+  limits.sort_with(starts_before)
+  refuse_overlaps(limits)
+}
+
+fn refuse_overlaps(limits: [Limits]) {
   claim if succeeds {
-    every i in 1..brackets.size { lies_below(brackets[i - 1].limits, brackets[i].limits) }
+    every i in 1..limits.size { lies_below(limits[i - 1], limits[i]) }
   }
 
-  for i in 1..brackets.size {
-    (poorer, richer) = (brackets[i - 1].limits, brackets[i].limits)
+  for i in 1..limits.size {
+    (poorer, richer) = (limits[i - 1], limits[i])
     is_below =
       poorer.upper() is some(top) and richer.lower() is some(bottom) and top.compare(bottom) <= 0
 
