@@ -27,6 +27,11 @@ test "a spreadsheet's habits are accepted" {
   expect read_years(text).map(summary) == ["2024: 0 to 9: 2 8 1"]
 }
 
+test "other columns may share a heading" {
+  text = "year,lower,upper,filers,%,income,%,tax,%\n2024,0,9,2,100,8,100,1,100"
+  expect read_years(text).map(summary) == ["2024: 0 to 9: 2 8 1"]
+}
+
 test "a bracket with nobody in it is left out" {
   expect read_years(header + "y,0,9,0,0,0\ny,9,,1,9,0").map(summary) == ["y: 9 or more: 1 9 0"]
   expect rejection(header + "y,0,9,1,5,0\nz,0,9,0,0,0") == "year z: there are no filers"
