@@ -32,6 +32,33 @@ test "other columns may share a heading" {
   expect read_years(text).map(summary) == ["2024: 0 to 9: 2 8 1"]
 }
 
+fn quoted(cells: [Text]) -> Text {
+  cells.map(each => "\"{each.replace("\"", "\"\"")}\"").join(",")
+}
+
+data OtherColumn { heading: Text, cell: Text, positions: List<u8> }
+
+test "other columns never change what's read" (others: List<OtherColumn>) {
+  var headings: List<Text> = ["year", "lower", "upper", "filers", "income", "tax"]
+  var cells: List<Text> = ["2024", "0", "9", "2", "8", "1"]
+  for other in others.filter(each => not headings.has(each.heading.trim().lower_ascii())) {
+    for position in other.positions {
+      at = Int(position) % (headings.size + 1)
+      headings.insert(at, other.heading)
+      cells.insert(at, other.cell)
+    }
+  }
+
+  expect read_years("{quoted(headings)}\n{quoted(cells)}").map(summary) == ["2024: 0 to 9: 2 8 1"]
+}
+
+test "a figure is never taken from a doubtful column" {
+  repeated = each("year", "Lower", "upper ", "filers", "INCOME", "tax")
+  expect rejection("{repeated},{header}1,y,0,9,1,5,0") == "line 1: two columns have the same name"
+  expect rejection(header + each("y,0,9,1,5", "y,0,9,1,5,1,000"))
+    == "line 2: a row has a different number of cells than the header"
+}
+
 test "a bracket with nobody in it is left out" {
   expect read_years(header + "y,0,9,0,0,0\ny,9,,1,9,0").map(summary) == ["y: 9 or more: 1 9 0"]
   expect rejection(header + "y,0,9,1,5,0\nz,0,9,0,0,0") == "year z: there are no filers"
