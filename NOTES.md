@@ -23,7 +23,8 @@
 6. Saving a picture never destroys my table.
 
 ## Other rules
-- Rows and columns may come in any order. Headers ignore case, and other columns are ignored.
+- Rows and columns may come in any order. Headers ignore case, and other columns are ignored, even
+  if their headings repeat. Blank rows below the header are skipped.
 - A year is any label on one line. Years are shown in the order in which they first appear.
 - Labels that differ only in invisible characters, in the kind or length of their spaces, or in how
   an accent is encoded are one year, in `--year` too. Case counts.

@@ -41,25 +41,39 @@ pub fn read_years(bytes: [u8]) -> List<Year> {
   years
 }
 
-fn read_header(text: Str) -> csv.Reader {
-  var reader = csv.named_reader(text, ',')
-  reader.rename_columns(name => name.trim().lower_ascii())
-  if columns.first_where(column => not reader.names.has(column)) is some(missing) {
+// Returns the headings. Those of other columns may repeat, which `csv.named_reader` doesn't allow.
+fn read_header(edit reader: csv.Reader) -> List<Text> {
+  headings: List<Text> = if reader.next() {
+    reader.row.map(each => each.trim().lower_ascii())
+  } else {
+    []
+  }
+
+  if columns.any(column => headings.count(each => each == column) > 1) {
+    fail csv.ParseError { line: reader.line, kind: :duplicate_column }
+  }
+
+  if columns.first_where(column => not headings.has(column)) is some(missing) {
     fail Rejected {
       reason: "the header has no column \"{missing}\" (it needs {columns.join(",")})",
     }
   }
 
-  reader
+  headings
 }
 
 fn read_rows(text: Str) -> Map<Text, YearRows> {
-  var reader = read_header(text)
+  var reader = csv.reader(text, ',')
+  headings = read_header(edit reader)
   var rows = Map<Text, YearRows>()
   while reader.next() {
     // Spreadsheets often end with rows of empty cells.
     if reader.row.all(each => each.is_blank()) { continue }
-    add_row(edit rows, reader) catch e {
+    if reader.row.size != headings.size {
+      fail csv.ParseError { line: reader.line, kind: :wrong_cell_count }
+    }
+
+    add_row(edit rows, Row { headings, cells: reader.row }) catch e {
       fail Rejected { reason: "line {reader.line}: {e.reason}" }
     }
   }
@@ -67,18 +81,21 @@ fn read_rows(text: Str) -> Map<Text, YearRows> {
   rows
 }
 
-fn add_row(edit years: Map<Text, YearRows>, row: csv.Reader) {
+type Row { headings: [Text], cells: [Text] }
+
+fn add_row(edit years: Map<Text, YearRows>, row: Row) {
   (name, limits) = (read_name(row), read_limits(row))
   edit found = years.get_or_insert(appearance(name), YearRows { name })
   found.limits.push(limits)
   if read_bracket(row, limits) is some(occupied) { found.brackets.push(occupied) }
 }
 
-fn cell(row: csv.Reader, column: Str) -> Text {
-  (row.get(column) else panic("the header has every column")).trim()
+fn cell(row: Row, column: Str) -> Text {
+  at = row.headings.find(column) else panic("the header has every column")
+  row.cells[at].trim()
 }
 
-fn read_name(row: csv.Reader) -> Text {
+fn read_name(row: Row) -> Text {
   name = cell(row, "year")
   if appearance(name).is_empty() or name.char_list().any(each => each.is_unsafe_to_print()) {
     fail Rejected { reason: "the year has to be a label on one line, such as 2024 or 2023/24" }
@@ -88,7 +105,7 @@ fn read_name(row: csv.Reader) -> Text {
 }
 
 // Returns none for a bracket that has nobody in it.
-fn read_bracket(row: csv.Reader, limits: Limits) -> Bracket? {
+fn read_bracket(row: Row, limits: Limits) -> Bracket? {
   filers = read_filers(row)
   (income, tax) = (read_amount(row, "income"), read_amount(row, "tax"))
   if filers == 0 {
@@ -101,7 +118,7 @@ fn read_bracket(row: csv.Reader, limits: Limits) -> Bracket? {
   }
 }
 
-fn read_limits(row: csv.Reader) -> Limits {
+fn read_limits(row: Row) -> Limits {
   match (cell(row, "lower").is_empty(), cell(row, "upper").is_empty()) {
     (true, true) => fail Rejected { reason: "a bracket needs a lower limit, an upper one or both" }
     (true, false) => :at_most(read_amount(row, "upper"))
@@ -117,13 +134,13 @@ fn read_limits(row: csv.Reader) -> Limits {
   }
 }
 
-fn read_filers(row: csv.Reader) -> Size {
+fn read_filers(row: Row) -> Size {
   text = cell(row, "filers")
   if text.parse_digits(10) is some(number) and Size.of(number) is some(filers) { return filers }
   fail Rejected { reason: "filers has to be a whole number from 0 to 2^56, but is \"{text}\"" }
 }
 
-fn read_amount(row: csv.Reader, column: Str) -> Integer {
+fn read_amount(row: Row, column: Str) -> Integer {
   text = cell(row, column)
   amount.read(text) else fail Rejected {
     reason: "{column} has to be a plain number such as 1200.50, with up to {amount.max_digits} "
