@@ -72,17 +72,19 @@ fn holds_picture(path: Path) -> Bool {
   io.open(path).read_exact(0, svg.opening.size) is some(start) and start == svg.opening.bytes
 }
 
+// Returns none for standard output, under any of its names.
+fn picture_file(output: cli.FileOrDash) -> Path? {
+  path = try output.path()
+  if io.is_same_file(path, "/dev/stdout") { none } else { path }
+}
+
 // Prints the picture if there's no path.
 fn save_picture(output: Path?, drawn: Str) {
-  {
-    if output is some(path) and not is_safe_to_replace(path) {
-      fail Failure.cannot_start("--svg would overwrite a file that isn't an earlier picture")
-    }
-
-    io.save_or_print(output, add => add(drawn))
-  } catch io.Error(e) {
-    fail Failure.write_failed("the picture wasn't saved: {e}")
+  if output is some(path) and not is_safe_to_replace(path) {
+    fail Failure.cannot_start("--svg would overwrite a file that isn't an earlier picture")
   }
+
+  io.save_or_print(output, add => add(drawn))
 }
 
 fn run(options: Options) {
@@ -92,8 +94,13 @@ fn run(options: Options) {
   tops = if options.tops.is_empty() { usual_tops[..] } else { options.tops[..] }
 
   if options.svg is some(output) {
-    save_picture(output.path(), picture.draw(years, tops))
-    if output.path() is none { return }
+    {
+      file = picture_file(output)
+      save_picture(file, picture.draw(years, tops))
+      if file is none { return }
+    } catch io.Error(e) {
+      fail Failure.write_failed("the picture wasn't saved: {e}")
+    }
   }
 
   io.with_stdout(add => add(report.text(years, tops))) catch e {
