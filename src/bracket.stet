@@ -39,6 +39,14 @@ pub spec fn Limits.allow(self, total: Int, count: Int) -> Bool {
   }
 }
 
+// Claims about order and the extremes use `lower` and `upper`, so this says what those mean.
+pub proof fn lower_and_upper_are_the_limits(limits: Limits, income: Int) {
+  spec is_too_low = limits.lower() is some(lower) and income < lower.value()
+  spec is_too_high = limits.upper() is some(upper) and income > upper.value()
+
+  claim limits.allow(income, 1) == not (is_too_low or is_too_high)
+}
+
 pub type Filers = Size where it > 0
 
 pub type Bracket {

@@ -21,6 +21,12 @@ pub spec fn scaled_top_income(incomes: [Int], percent: Percent) -> Int {
   incomes[cut..].sum() * everyone + if cut > 0 { incomes[cut - 1] * (size % everyone) } else { 0 }
 }
 
+// The claims below share `everyone` with the code, so this ties it to what a percentage means.
+pub proof fn percentages_count_filers(incomes: [Int]) {
+  claim scaled_top_income(incomes, 100) == incomes.sum() * everyone
+  claim if incomes.size == 100 { scaled_top_income(incomes, 1) == incomes[99] * everyone }
+}
+
 pub fn of(year: Year, percent: Percent) -> Range {
   // Whatever the filers really earned, their top share is in the range.
   claim every real: Reality {
