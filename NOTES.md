@@ -11,6 +11,16 @@
   no report or picture is made.
 - **Must incomes be whole cents?** No. The most equal version gives everyone their bracket's exact
   average, which can only widen a range.
+- **Should a missing row be noticed?** It isn't. A gap, or a top bracket with an upper limit, is taken
+  to mean that nobody earned that much, so a table that lost a row gives figures for those who are
+  left. Refusing gaps would also refuse "0 to 9,999" followed by "10,000 to 19,999".
+- **Should a Gini estimate match the drawn curve when brackets have few filers?** It needn't. For two
+  filers from 0 to 10 who average 5, it's 0.3333, and the curve's own Gini is 0.25. The difference
+  fades as brackets fill, and no bound or verdict depends on it.
+- **How long can a year's label be?** Any length, but the comparison's bars show 40 columns of it, so
+  two long labels can look the same there. They could be wrapped, or refused.
+- **Must rule 6 hold while another program writes to the picture's path?** A table that's put there
+  during the save is lost. Ruling that out would mean never replacing a file, even an earlier picture.
 
 ## Rules that must always hold
 1. The curve passes exactly through the published cumulative totals at every bracket boundary.

@@ -22,8 +22,9 @@ standard input, and `--svg -` prints the picture in place of the report.
 
     tmp/lorenz examples/brackets.csv --year 2024 --top 5 --top 0.01
 
-It exits with 1 if the table is rejected, 2 for a wrong command line or a table that can't be read,
-and 3 if output can't be written.
+It exits with 1 if the table is rejected, and 3 if output can't be written. It exits with 2 for a
+wrong command line, a table that can't be read, or a file that `--svg` won't replace. A closed pipe
+ends it quietly with 141, as it does other commands.
 
 ## The table
 It's CSV, with a row for each bracket of each year. `income` and `tax` are the bracket's totals, in
@@ -66,7 +67,8 @@ digits of each printed share or Gini, and whether one year ranks above another.
 
 ## What's only tested
 - Reading the CSV: that each row's numbers reach the check on its average, that a row which fails it
-  rejects the table, and that a good table is accepted.
+  rejects the table, that rows are grouped into the right years, that empty brackets overlap no
+  others, and that a good table is accepted.
 - Putting each figure under the right year and heading, with the chosen places, and turning rankings
   into sentences. Generated filers are taken from their CSV to the report, which is compared with
   their real figures and with a plain model.
