@@ -65,7 +65,7 @@ fn holds_picture(path: Path) -> Bool {
   claim never uses files except [files.read]
   claim every contents: List<u8> {
     if succeeds and io.holds(path.display(), contents) {
-      result == contents.starts_with(svg.opening)
+      result == contents.starts_with(`<svg xmlns="http://www.w3.org/2000/svg"`)
     }
   }
 
