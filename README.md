@@ -35,8 +35,12 @@ the same unit as its limits. An empty limit makes an open bracket. Losses and re
     2024,0,20000,500,5000000,400000
     2024,20000,,300,21000000,4000000
 
+Published figures are taken as exact. So the ranges don't allow for rounding in the table, and an
+average that rounding has put just outside its limits is rejected.
+
 ## The method
-- In the **most equal** version, everyone earns their bracket's average.
+- In the **most equal** version, everyone earns their bracket's average. Incomes needn't be whole
+  cents.
 - In the **least equal**, all but one of a bracket's filers sit on its limits, and that one has the
   rest.
 - The **estimate** assumes a shape that keeps each bracket's average. A closed bracket has one even
