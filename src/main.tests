@@ -281,3 +281,33 @@ test "a crash or a failing disk never leaves half a picture" with scenarios {
     scenarios.check_all_or_nothing("in.csv --year A --svg out.svg")
   })
 }
+
+const example: Str = embed "../examples/brackets.csv"
+
+test "the example is warned about when it loses its last two rows" with scenarios {
+  expected = """
+    2024: 1,293,025 filers, income 61,323,366,445, tax 10,133,119,319
+
+    Up to and including   Filers   Income      Tax
+    0 to 15,000           16.16%    3.48%    0.50%
+    15,000 to 40,000      56.09%   25.67%   11.37%
+    40,000 to 80,000      83.25%   57.96%   40.70%
+    80,000 to 200,000    100.00%  100.00%  100.00%
+
+    Measure         Estimate  At least  At most
+    Gini              0.4218    0.3862   0.4396
+    Top 10% share     29.00%    25.10%   30.67%
+    Top 1% share       4.06%     2.51%    4.22%
+    Top 0.1% share     0.42%     0.25%    0.43%
+
+    """
+
+  lines = example.lines()
+  shortened = lines[..lines.size - 2].join("\n")
+  with_tool(() => {
+    expect run_command("- --year 2024", input: shortened) == CommandResult {
+      stdout: expected,
+      stderr: "lorenz: warning: year 2024: no row covers incomes above 200,000\n",
+    }
+  })
+}
