@@ -12,11 +12,20 @@ pub data Draw {
 
 pub type Draws = List<Draw> where 1 <= it.size <= 4
 pub type DrawnBrackets = List<DrawnBracket> where it.size <= 5
-pub data DrawnBracket { follows_a_gap: Bool, width: Distance, filers: DrawnFilers }
+pub data DrawnBracket { gap_below: Gap?, width: Distance, filers: DrawnFilers }
 pub type DrawnFilers = List<DrawnFiler> where it.size <= 5
 pub data DrawnFiler { from_limit: Distance, tax: Signed }
 pub type Distance = Int where 0 <= it <= 30
 pub type Signed = Int where -20 <= it <= 20
+
+// A gap is warned about once it's more than 100 hundredths.
+pub table Gap | hundredths: Int {
+  tiny        | 1
+  under_one   | 99
+  one         | 100
+  over_one    | 101
+  wide        | 250
+}
 
 // Any bracket's filers can share this many equally.
 const shareable = 60
@@ -51,7 +60,7 @@ fn Draw.rows(self) -> List<Row> {
   var rows = List<Row>(), limit: Int = @lowest_limit
   for at, drawn in @brackets {
     would_repeat = at > 0 and drawn.width == 0 and @brackets[at - 1].width == 0
-    lower = limit + Int(drawn.follows_a_gap or would_repeat)
+    lower = limit + (drawn.gap_below?.hundredths else Int(would_repeat))
     limit = lower + drawn.width
     offsets = drawn.filers.map(filer => Int(filer.from_limit))
     tax = drawn.filers.sum(filer => Int(filer.tax))
@@ -96,6 +105,37 @@ fn pointed(units: Int, places: Int) -> Text {
 pub fn Census.occupied(self) -> List<Row> { @rows.filter(row => not row.incomes.is_empty()) }
 
 pub fn Census.tax(self) -> Int { @rows.sum(row => row.tax) }
+
+// The warnings that a year is owed. Instead of looking at neighbours, this tries every limit and
+// every pair of limits against all the rows.
+pub fn Census.warnings(self) -> Text {
+  (lowers, uppers) = (@rows.filter_map(row => row.lower), @rows.filter_map(row => row.upper))
+  var stretches = List<Text>()
+  for end in lowers {
+    if end > 100 and not @reaches_into(none, end) { stretches.push_unique("below {money(end)}") }
+  }
+
+  for start in uppers.sorted() {
+    for end in lowers {
+      if end - start > 100 and not @reaches_into(start, end) {
+        stretches.push_unique("between {money(start)} and {money(end)}")
+      }
+    }
+
+    if not @reaches_into(start, none) { stretches.push_unique("above {money(start)}") }
+  }
+
+  stretches.map(each => "lorenz: warning: year {@name}: no row covers incomes {each}\n").join("")
+}
+
+fn Census.reaches_into(self, start: Int?, end: Int?) -> Bool {
+  @rows.any(row => is_less(start, row.upper) and is_less(row.lower, end))
+}
+
+// A missing limit is endless.
+fn is_less(lower: Int?, upper: Int?) -> Bool {
+  if lower is some(low) and upper is some(high) { low < high } else { true }
+}
 
 // What the filers really earned, lowest first.
 pub fn Census.incomes(self) -> List<Int> { @rows.flat_map(row => row.incomes).sorted() }

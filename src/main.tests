@@ -311,3 +311,37 @@ test "the example is warned about when it loses its last two rows" with scenario
     }
   })
 }
+
+test "a run warns of just the uncovered stretches in the years that it shows" (
+  draws: Draws,
+  seed: u64,
+  picks: List<u8>,
+) with scenarios {
+  published = census.publish(draws, seed)
+  asked = picks.map(pick => "Y{Int(pick) % draws.size}")
+  shown = published.years.filter(year => asked.is_empty() or asked.has(year.name))
+  options = asked.map(name => "--year {name}").join(" ")
+  with_tool(() => {
+    ran = run_command("- {options}", input: published.csv)
+    expect ran.exit_code == 0
+    expect ran.stderr == shown.map(year => year.warnings()).join("")
+  })
+}
+
+test "whichever row the example loses, the warning gives that row's limits" with scenarios {
+  with_tool(() => {
+    expect run_command("-", input: example).stderr == ""
+    for lost in example.lines()[1..] {
+      [year, lower, upper, ..] = lost.split(',').list() else panic("a row has six cells")
+      stretch = match (lower.to_int(), upper.to_int()) {
+        (some(0), some(end)) => "below {end.with_commas()}"
+        (some(start), some(end)) => "between {start.with_commas()} and {end.with_commas()}"
+        (some(start), none) => "above {start.with_commas()}"
+        (none, _) => panic("the example has no open bottom bracket")
+      }
+
+      expect run_command("-", input: example.replace("{lost}\n", "")).stderr
+        == "lorenz: warning: year {year}: no row covers incomes {stretch}\n"
+    }
+  })
+}
