@@ -1,9 +1,9 @@
 # Notes
 
 ## Open questions about the spec
-- **Should a missing row be noticed?** It isn't. A gap, or a top bracket with an upper limit, is taken
-  to mean that nobody earned that much, so a table that lost a row gives figures for those who are
-  left. Refusing gaps would also refuse "0 to 9,999" followed by "10,000 to 19,999".
+- **Should a picture that's sent to standard error be followed by warnings?** With
+  `--svg /dev/stderr` it is, since rule 7 has no exception. The picture's own bytes don't change, but
+  that stream isn't a valid SVG until the warnings are ended.
 
 ## Rules that must always hold
 1. The curve passes exactly through the published cumulative totals at every bracket boundary.
@@ -15,6 +15,9 @@
 5. One year is called more unequal than another only when their Gini ranges don't overlap.
 6. Saving a picture never destroys my table. It needn't protect a file that another program puts at
    its path during the save.
+7. A run that succeeds warns me of every uncovered stretch in the years that it shows, and of nothing
+   else. No warning names a stretch that one of that year's rows reaches into.
+8. A warning never changes the report, the picture or the exit code.
 
 ## Other rules
 - Rows and columns may come in any order. Headers ignore case, and other columns are ignored, even
@@ -27,7 +30,9 @@
   one limit.
 - Both limits are inside a bracket, so an average that equals one is accepted.
 - One rejected bracket stops the whole run, even if its year wasn't asked for.
-- A bracket with no filers is left out. It's rejected if it has income or tax, or overlaps another.
+- A bracket with no filers is left out of the report and the picture. It's rejected if it has income
+  or tax, or overlaps another.
+- If standard error can't be written, the warnings are lost and the run still succeeds.
 - A year needs a total income above zero, and has at most 2^56 filers.
 - An amount has up to 100 digits and 6 decimals, and no thousands separators.
 - If a year's total tax isn't above zero, its tax shares are "n/a" and it has no tax curve.

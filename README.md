@@ -38,6 +38,28 @@ the same unit as its limits. An empty limit makes an open bracket. Losses and re
 Published figures are taken as exact. So the ranges don't allow for rounding in the table, and an
 average that rounding has put just outside its limits is rejected.
 
+## Warnings about lost rows
+A table can't show whether a row was lost or nobody earned that much, so one with gaps is accepted
+with a warning. Taking all of a year's rows in order of their limits, there's an uncovered stretch:
+- below the first row, if it has a lower limit above 1;
+- between two neighbours, if the second's lower limit is more than 1 above the first's upper limit,
+  so that "0 to 9,999" may be followed by "10,000 to 19,999";
+- above the last row, if it has an upper limit.
+
+Each stretch in a year that's shown gets a line on standard error, after all other output. Years come
+in the report's order, and their stretches from the lowest up. The exit code stays 0, and a run that
+fails gives its error alone.
+
+    lorenz: warning: year 2024: no row covers incomes above 200,000
+
+To end a warning, put back the lost row. If nobody earned that much, say so by a row with no filers,
+which covers its limits like any other.
+
+    2024,200000,,0,0,0
+
+A lost row goes unnoticed if it leaves no such stretch, as with a row of losses below a bracket that
+starts at 0.
+
 ## The method
 - In the **most equal** version, everyone earns their bracket's average. Incomes needn't be whole
   cents.

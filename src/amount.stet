@@ -3,6 +3,7 @@
 import big { Integer }
 
 pub const max_places = 6
+pub const one = 10.pow(max_places)
 
 // Keeps every ratio of two amounts within what a float can hold, for estimates and pictures.
 pub const max_digits = 100

@@ -18,11 +18,6 @@ type YearRows {
   brackets: List<Bracket> = [],  // Of the rows that have filers.
 }
 
-fn YearRows.to_year(self) -> Year {
-  year.check_limits(@limits)
-  Year(@name, @brackets)
-}
-
 // Returns the years in the order in which they first appear. One bad row rejects the whole table.
 pub fn read_years(bytes: [u8]) -> List<Year> {
   text = bytes.utf8() else fail Rejected { reason: "the table isn't UTF-8 text" }
@@ -33,7 +28,7 @@ pub fn read_years(bytes: [u8]) -> List<Year> {
   if rows.is_empty() { fail Rejected { reason: "the table has no brackets" } }
   var years = List<Year>()
   for _, found in rows {
-    years.push(found.to_year() catch e {
+    years.push(Year(found.name, found.brackets, found.limits) catch e {
       fail Rejected { reason: "year {found.name}: {explain_year(e)}" }
     })
   }

@@ -2,6 +2,7 @@
 import cli
 import io
 import system
+import ./coverage
 import ./input
 import ./picture
 import ./ranking { Measured }
@@ -87,10 +88,7 @@ fn save_picture(output: Path?, drawn: Str) {
   io.save_or_print(output, add => add(drawn))
 }
 
-fn run(options: Options) {
-  bytes = read_table(options.table.path()) catch e { fail Failure.cannot_start("{e}") }
-  all_years = input.read_years(bytes) catch e { fail Failure.rejected(e.reason) }
-  years = select(all_years, options.years)
+fn show(years: [Measured], options: Options) {
   tops = if options.tops.is_empty() { usual_tops[..] } else { options.tops[..] }
 
   if options.svg is some(output) {
@@ -106,6 +104,21 @@ fn run(options: Options) {
   io.with_stdout(add => add(report.text(years, tops))) catch e {
     fail Failure.write_failed("the report is incomplete: {e}")
   }
+}
+
+// This doesn't use the log, which would cut a long label short.
+fn warn(years: [Measured]) {
+  for warning in years.flat_map(each => coverage.warnings(each.year)) {
+    io.print_error("lorenz: warning: {warning}")
+  }
+}
+
+fn run(options: Options) {
+  bytes = read_table(options.table.path()) catch e { fail Failure.cannot_start("{e}") }
+  all_years = input.read_years(bytes) catch e { fail Failure.rejected(e.reason) }
+  years = select(all_years, options.years)
+  show(years, options)
+  warn(years)
 }
 
 fn main() -> u8 {

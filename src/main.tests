@@ -74,16 +74,17 @@ test "printed bounds are rounded outward, and show the gap behind a verdict" wit
 
 test "chosen years come out as if the table had no others" (draws: Draws, seed: u64)
     with scenarios {
-  csv = census.publish(draws + [draws[0]], seed).csv
-  without_y1 = csv.lines().filter(line => not line.starts_with("Y1,")).join("\n")
+  published = census.publish(draws + [draws[0]], seed)
+  without_y1 = published.csv.lines().filter(line => not line.starts_with("Y1,")).join("\n")
   years = input.read_years(without_y1).map(year => Measured(year))
+  warnings = published.years.filter(year => year.name != "Y1").map(year => year.warnings())
 
   // The order of the options makes no difference.
   options = years.reversed().map(chosen => "--year {chosen.year.name}").join(" ")
   tops: List<Percent> = [10, 1, 0.1]
   with_tool(() => {
-    expect run_command("- {options} --svg out.svg", input: csv)
-      == CommandResult { stdout: report.text(years, tops) }
+    expect run_command("- {options} --svg out.svg", input: published.csv)
+      == CommandResult { stdout: report.text(years, tops), stderr: warnings.join("") }
     expect read_file("out.svg") == picture.draw(years, tops)
   })
 }

@@ -18,7 +18,9 @@ pub fn open_bottom(upper: Int, filers: Int, income: Int, tax: Int = 0) -> Bracke
   Bracket(:at_most(whole(upper)), filers, whole(income), whole(tax))
 }
 
-pub fn year_of(brackets: [Bracket]) -> Year { Year("2020", brackets) }
+pub fn year_of(brackets: [Bracket]) -> Year {
+  Year("2020", brackets, brackets.map(each => each.limits))
+}
 
 // Generated filers, and limits to group them by. Values are small, so that they often tie.
 pub data Population {

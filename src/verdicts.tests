@@ -2,7 +2,8 @@ import ./samples { Population, plain_gaps }
 import ./year { Year }
 
 fn measured(name: Str, population: Population) -> Measured {
-  Measured(Year(name, population.published().brackets))
+  year = population.published()
+  Measured(Year(name, year.brackets, year.row_limits))
 }
 
 test "the year that's called more unequal really is" (a: Population, b: Population) {

@@ -13,6 +13,7 @@ pub type Year {
   pub readonly name: Text,
   pub readonly brackets: List<Bracket>,
   pub readonly boundaries: List<Totals>,
+  pub readonly row_limits: List<Limits>,  // Of every row, including those with no filers.
 }
   claim @brackets.size > 0 and @boundaries.size == @brackets.size + 1
   claim every i in 0..@boundaries.size { adds_up(@boundaries[i], @brackets[..i]) }
@@ -42,11 +43,16 @@ pub fn appearance(name: Str) -> Text {
 
 pub type InvalidYear = no_filers | too_many_filers | no_income | overlap(Limits, Limits)
 
-// The brackets may come in any order, and may leave gaps.
-pub fn Year.new(name: Str, published: [Bracket]) -> Year {
+// `published` has the rows with filers, and `all_limits` has every row's limits. Both may come in
+// any order, and may leave gaps.
+pub fn Year.new(name: Str, published: [Bracket], all_limits: [Limits]) -> Year {
   claim if succeeds {
     result.name == name and is_permutation(result.brackets, published)
   }
+
+  var row_limits = copy all_limits
+  row_limits.sort_with(starts_before)
+  refuse_overlaps(row_limits)
 
   if published.is_empty() { fail InvalidYear.no_filers }
   var brackets = copy published
@@ -58,7 +64,7 @@ pub fn Year.new(name: Str, published: [Bracket]) -> Year {
     fail InvalidYear.no_income
   }
 
-  Year { name, brackets, boundaries }
+  Year { name, brackets, boundaries, row_limits }
 }
 
 // Orders brackets by their lower limits, and then by their upper ones, so that "exactly 0" comes
@@ -70,13 +76,6 @@ fn starts_before(a: Limits, b: Limits) -> Bool {
   a_upper = a.upper() else return false
   b_upper = b.upper() else return true
   a_upper.compare(b_upper) < 0
-}
-
-// A Year has no empty brackets, so this checks all of the limits that were published for one.
-pub fn check_limits(published: [Limits]) {
-  var limits = copy published
-  limits.sort_with(starts_before)
-  refuse_overlaps(limits)
 }
 
 fn refuse_overlaps(limits: [Limits]) {

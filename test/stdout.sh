@@ -14,6 +14,10 @@ for output in /dev/stdout /dev/fd/1 link.svg; do
   { echo '<body>'; cat expected.svg; } | cmp - page.html
 done
 
-# Any other stream gets the picture as well as the report.
-"$PROGRAM" table.csv --svg /dev/stderr 2>&1 > report.txt | cmp - expected.svg
+# Any other stream gets the picture as well as the report. On standard error, warnings follow it.
+{ cat expected.svg; echo 'lorenz: warning: year y: no row covers incomes above 10'; } > warned.txt
+"$PROGRAM" table.csv --svg /dev/stderr 2>&1 > report.txt | cmp - warned.txt
 "$PROGRAM" table.csv | cmp - report.txt
+
+echo 'y,10,,0,0,0' >> table.csv
+"$PROGRAM" table.csv --svg /dev/stderr 2>&1 > report.txt | cmp - expected.svg
