@@ -346,3 +346,188 @@ test "whichever row the example loses, the warning gives that row's limits" with
     }
   })
 }
+
+test "a gap between two rows is warned about, whatever their order" with scenarios {
+  rows = "2024,20000,,1,30000,6000\n2024,0,10000,1,5000,0\n"
+  expected = """
+    2024: 2 filers, income 35,000, tax 6,000
+
+    Up to and including   Filers   Income      Tax
+    0 to 10,000           50.00%   14.29%    0.00%
+    20,000 or more       100.00%  100.00%  100.00%
+
+    Measure        Estimate  At least  At most
+    Gini             0.3571    0.3571   0.3572
+    Top 50% share    85.71%    85.71%   85.72%
+
+    """
+
+  with_tool(() => {
+    expect run_command("- --top 50", input: header + rows) == CommandResult {
+      stdout: expected,
+      stderr: "lorenz: warning: year 2024: no row covers incomes between 10,000 and 20,000\n",
+    }
+  })
+}
+
+test "a first row that starts above 1 is warned about" with scenarios {
+  rows = "2023/24,12570,50000,1,20000,1500\n2023/24,50000,,1,80000,18500\n"
+  expected = """
+    2023/24: 2 filers, income 100,000, tax 20,000
+
+    Up to and including   Filers   Income      Tax
+    12,570 to 50,000      50.00%   20.00%    7.50%
+    50,000 or more       100.00%  100.00%  100.00%
+
+    Measure        Estimate  At least  At most
+    Gini             0.3000    0.3000   0.3000
+    Top 50% share    80.00%    80.00%   80.00%
+
+    """
+
+  with_tool(() => {
+    expect run_command("- --top 50", input: header + rows) == CommandResult {
+      stdout: expected,
+      stderr: "lorenz: warning: year 2023/24: no row covers incomes below 12,570\n",
+    }
+  })
+}
+
+test "a first row may start at 1, and the next 1 above its end" with scenarios {
+  rows = "2024,1,9999,1,5000,0\n2024,10000,,1,15000,1000\n"
+  expected = """
+    2024: 2 filers, income 20,000, tax 1,000
+
+    Up to and including   Filers   Income      Tax
+    1 to 9,999            50.00%   25.00%    0.00%
+    10,000 or more       100.00%  100.00%  100.00%
+
+    Measure        Estimate  At least  At most
+    Gini             0.2500    0.2500   0.2500
+    Top 50% share    75.00%    75.00%   75.00%
+
+    """
+
+  with_tool(() => {
+    expect run_command("- --top 50", input: header + rows) == CommandResult { stdout: expected }
+  })
+}
+
+test "a gap of just over 1 is warned about among losses too" with scenarios {
+  rows = "2024,,-1.01,1,-10,0\n2024,0,,1,110,10\n"
+  expected = """
+    2024: 2 filers, income 100, tax 10
+
+    Up to and including   Filers   Income      Tax
+    -1.01 or less         50.00%  -10.00%    0.00%
+    0 or more            100.00%  100.00%  100.00%
+
+    Measure        Estimate  At least  At most
+    Gini             0.6000    0.6000   0.6000
+    Top 50% share   110.00%   110.00%  110.00%
+
+    """
+
+  with_tool(() => {
+    expect run_command("- --top 50", input: header + rows) == CommandResult {
+      stdout: expected,
+      stderr: "lorenz: warning: year 2024: no row covers incomes between -1.01 and 0\n",
+    }
+  })
+}
+
+test "rows with no filers cover their limits" with scenarios {
+  rows = "2024,0,100,0,0,0\n2024,100,200,1,150,10\n2024,200,300,0,0,0\n2024,300,400,1,350,40\n2024,400,,0,0,0\n"
+  expected = """
+    2024: 2 filers, income 500, tax 50
+
+    Up to and including   Filers   Income      Tax
+    100 to 200            50.00%   30.00%   20.00%
+    300 to 400           100.00%  100.00%  100.00%
+
+    Measure        Estimate  At least  At most
+    Gini             0.2000    0.2000   0.2000
+    Top 50% share    70.00%    70.00%   70.00%
+
+    """
+
+  with_tool(() => {
+    expect run_command("- --top 50", input: header + rows) == CommandResult { stdout: expected }
+  })
+}
+
+test "a year that isn't shown isn't warned about, but an empty last row is" with scenarios {
+  rows = "2023,50,100,2,150,10\n2024,0,100,2,100,10\n2024,100,500,0,0,0\n"
+  expected = """
+    2024: 2 filers, income 100, tax 10
+
+    Up to and including   Filers   Income      Tax
+    0 to 100             100.00%  100.00%  100.00%
+
+    Measure        Estimate  At least  At most
+    Gini             0.3333    0.0000   0.5000
+    Top 50% share    75.00%    50.00%  100.00%
+
+    """
+
+  with_tool(() => {
+    expect run_command("- --top 50 --year 2024", input: header + rows) == CommandResult {
+      stdout: expected,
+      stderr: "lorenz: warning: year 2024: no row covers incomes above 500\n",
+    }
+  })
+}
+
+test "a rejected table gives its error alone" with scenarios {
+  rows = "2023,0,100,2,100,10\n2024,0,10,2,100,1\n"
+  with_tool(() => {
+    expect run_command("-", input: header + rows) == CommandResult {
+      exit_code: 1,
+      stderr: "lorenz: line 3: the bracket's average income, 50, is above its upper limit of 10\n",
+    }
+  })
+}
+
+test "a millionth over 1 is enough for a warning" with scenarios {
+  rows = "y,1.000001,1999.50,1,5,0\ny,2000.500001,3000,1,3000,0\ny,3001,,0,0,0\n"
+  with_tool(() => {
+    expect run_command("-", input: header + rows).stderr.lines() == [
+      "lorenz: warning: year y: no row covers incomes below 1.000001",
+      "lorenz: warning: year y: no row covers incomes between 1,999.5 and 2,000.500001",
+    ]
+  })
+}
+
+test "an empty row ends a warning, and changes neither report nor picture" with scenarios {
+  command = each("-", "- --svg -", "- --svg out.svg")
+  table = header + "y,0,10,2,10,1\n"
+  with_tool(() => {
+    warned = run_command(command, input: table)
+    saved = read_file("out.svg")
+    expect warned.exit_code == 0
+    expect warned.stderr == "lorenz: warning: year y: no row covers incomes above 10\n"
+
+    expect run_command(command, input: table + "y,10,,0,0,0")
+      == CommandResult { stdout: warned.stdout }
+    expect read_file("out.svg") == saved
+  })
+}
+
+test "a run that fails after reading a table with gaps gives its error alone" with scenarios {
+  with_tool(() => {
+    expect run_command("in.csv").stderr.starts_with("lorenz: warning: year D: ")
+    failed = run_command("in.csv {each("-y D -y Z", "--svg in.csv", "--svg missing/out.svg")}")
+    expect failed.exit_code != 0
+    expect failed.stderr.lines().size == 1 and not failed.stderr.contains("warning")
+  })
+}
+
+test "a warning names its year as the report does" with scenarios {
+  name = each("tax year 2024", `a\x41`, "Anne\u{301}e\u{a0}1", "20\u{200b}24", "long".repeat(2000))
+  rows = "{name},0,5,1,5,0\n\u{2060}{name},5,10,1,5,0\n"
+  with_tool(() => {
+    ran = run_command("-", input: header + rows)
+    expect ran.stdout.starts_with("{name}: 2 filers")
+    expect ran.stderr == "lorenz: warning: year {name}: no row covers incomes above 10\n"
+  })
+}

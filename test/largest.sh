@@ -33,3 +33,9 @@ grep -q -E '^Top 10% share +19.00% +19.00% +19.00%$' report.txt
 awk 'BEGIN { for (i = 1; i <= 500; i++) print i ",0,1,1,1,0\n" i ",1,,1," i ",1" }' | run
 test "$(grep -c 'is more unequal than' report.txt)" = 499
 grep -q '^500 is more unequal than 1, 2, .*, 498 and 499.$' report.txt
+
+# 100,000 brackets with a gap on each side of every one.
+awk 'BEGIN { for (i = 3; i <= 300000; i += 3) print "y," i "," i + 1 ",1," i ",1" }' |
+  run 2> warnings.txt
+test "$(wc -l < warnings.txt)" = 100001
+test "$(tail -n 1 warnings.txt)" = 'lorenz: warning: year y: no row covers incomes above 300,001'
