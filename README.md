@@ -58,7 +58,7 @@ which covers its limits like any other.
     2024,200000,,0,0,0
 
 A lost row goes unnoticed if it leaves no such stretch, as with a row of losses below a bracket that
-starts at 0.
+starts at 0. So does a year that lost all of its rows.
 
 ## The method
 - In the **most equal** version, everyone earns their bracket's average. Incomes needn't be whole
@@ -90,6 +90,11 @@ digits of each printed share or Gini, and whether one year ranks above another.
 - No report or picture is made unless the table was accepted. The only way that the command writes a
   file is the picture's save, and only after that path was judged safe to replace. A file is taken
   for an earlier picture if, and only if, it starts with `<svg xmlns="http://www.w3.org/2000/svg"`.
+- The stretches that are found in a year's rows are just those of the rule above, each once and from
+  the lowest up, and none of those rows reaches into one. If a year lost a row that was more than 1
+  wide and reached above 1, and has other rows left, the lost one lies within a stretch.
+- The step that prints warnings runs once in a run that succeeds, for the years that were shown and
+  after they were shown. It never runs in one that fails.
 
 ## What's only tested
 - Reading the CSV: that each row's numbers reach the check on its average, that a row which fails it
@@ -98,6 +103,8 @@ digits of each printed share or Gini, and whether one year ranks above another.
 - Putting each figure under the right year and heading, with the chosen places, and turning rankings
   into sentences. Generated filers are taken from their CSV to the report, which is compared with
   their real figures and with a plain model.
+- That every row's limits reach the search for stretches, that each stretch is printed as one line
+  with the right year and limits, and that warnings change no report, picture or exit code.
 - The picture, which uses floats. It's read back, and its curves and bars are measured against the
   labels on their axes. Whether the words fit depends on the viewer's font, and isn't checked.
 - That the estimates follow the shapes above.

@@ -22,6 +22,10 @@ pub fn Limits.upper(self) -> Integer? {
   }
 }
 
+pub fn Limits.is_backwards(self) -> Bool {
+  self is :between(lower, upper) and lower.compare(upper) > 0
+}
+
 pub fn Limits.label(self) -> Text {
   match self {
     :between(lower, upper) => "{amount.text(lower)} to {amount.text(upper)}"

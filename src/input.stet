@@ -119,12 +119,12 @@ fn read_limits(row: Row) -> Limits {
     (true, false) => :at_most(read_amount(row, "upper"))
     (false, true) => :at_least(read_amount(row, "lower"))
     (false, false) => {
-      (lower, upper) = (read_amount(row, "lower"), read_amount(row, "upper"))
-      if lower.compare(upper) > 0 {
+      limits = Limits.between(read_amount(row, "lower"), read_amount(row, "upper"))
+      if limits.is_backwards() {
         fail Rejected { reason: "the lower limit is above the upper" }
       }
 
-      :between(lower, upper)
+      limits
     }
   }
 }

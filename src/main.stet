@@ -114,6 +114,12 @@ fn warn(years: [Measured]) {
 }
 
 fn run(options: Options) {
+  // Warnings are about the years that were shown, and come last. A run that fails gives none.
+  claim before warn(years) { last show(years: years) returned _ }
+  claim before show(_, _) { not warn called }
+  claim warn.calls.size == Int(succeeds)
+  claim never uses Stderr except [warn]
+
   bytes = read_table(options.table.path()) catch e { fail Failure.cannot_start("{e}") }
   all_years = input.read_years(bytes) catch e { fail Failure.rejected(e.reason) }
   years = select(all_years, options.years)

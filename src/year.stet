@@ -19,6 +19,8 @@ pub type Year {
   claim every i in 0..@boundaries.size { adds_up(@boundaries[i], @brackets[..i]) }
   claim every i in 1..@brackets.size { lies_below(@brackets[i - 1].limits, @brackets[i].limits) }
   claim @boundaries[@brackets.size].filers > 0 and @boundaries[@brackets.size].income.value() > 0
+  claim @row_limits.size > 0 and are_in_order(@row_limits)
+  claim every limits in @row_limits { not limits.is_backwards() }
 
 pub spec fn adds_up(totals: Totals, brackets: [Bracket]) -> Bool {
   totals.filers == brackets.sum(each => each.filers)
@@ -28,6 +30,10 @@ pub spec fn adds_up(totals: Totals, brackets: [Bracket]) -> Bool {
 
 pub spec fn lies_below(poorer: Limits, richer: Limits) -> Bool {
   poorer.upper() is some(top) and richer.lower() is some(bottom) and top.value() <= bottom.value()
+}
+
+pub spec fn are_in_order(limits: [Limits]) -> Bool {
+  every i in 1..limits.size { lies_below(limits[i - 1], limits[i]) }
 }
 
 // What a reader sees of a year's name. Names that look alike are the same year, or a stray
@@ -46,9 +52,13 @@ pub type InvalidYear = no_filers | too_many_filers | no_income | overlap(Limits,
 // `published` has the rows with filers, and `all_limits` has every row's limits. Both may come in
 // any order, and may leave gaps.
 pub fn Year.new(name: Str, published: [Bracket], all_limits: [Limits]) -> Year {
+  require all_limits.size >= published.size
+  require every limits in all_limits { not limits.is_backwards() }
   claim if succeeds {
     result.name == name and is_permutation(result.brackets, published)
   }
+
+  claim if succeeds { is_permutation(result.row_limits, all_limits) }
 
   var row_limits = copy all_limits
   row_limits.sort_with(starts_before)
