@@ -1,9 +1,7 @@
 # Notes
 
 ## Open questions about the spec
-- **Should a picture that's sent to standard error be followed by warnings?** With
-  `--svg /dev/stderr` it is, since rule 7 has no exception. The picture's own bytes don't change, but
-  that stream isn't a valid SVG until the warnings are ended.
+None.
 
 ## Rules that must always hold
 1. The curve passes exactly through the published cumulative totals at every bracket boundary.
@@ -18,6 +16,13 @@
 7. A run that succeeds warns me of every uncovered stretch in the years that it shows, and of nothing
    else. No warning names a stretch that one of that year's rows reaches into.
 8. A warning never changes the report, the picture or the exit code.
+9. Whatever the filers really earned, each group's share and lowest income lie inside the ranges that
+   I'm shown, and so does each estimate. Before rounding, each end is reached by incomes that the
+   brackets allow, also for a group that lies inside one bracket.
+10. A share is called larger in one year than another only if it really is, whatever the filers of
+    either year earned.
+11. Without `--group` or `--deciles`, the report and the picture have nothing about groups, and are
+    the same as before there were any.
 
 ## Other rules
 - Rows and columns may come in any order. Headers ignore case, and other columns are ignored, even
@@ -33,16 +38,25 @@
 - A bracket with no filers is left out of the report and the picture. It's rejected if it has income
   or tax, or overlaps another.
 - If standard error can't be written, the warnings are lost and the run still succeeds.
+- Warnings follow a picture that's sent to standard error, so with `--svg /dev/stderr` that stream
+  isn't a valid SVG until they're ended.
 - A year needs a total income above zero, and has at most 2^56 filers.
 - An amount has up to 100 digits and 6 decimals, and no thousands separators.
 - If a year's total tax isn't above zero, its tax shares are "n/a" and it has no tax curve.
-- Years are compared by the Gini coefficient, and ranges that just touch overlap.
+- "More unequal" goes by the Gini coefficient alone. A group's share is larger just when its exact
+  range is wholly above the other's. Ranges that just touch overlap.
 - A Gini estimate needn't match the drawn curve when brackets have few filers.
 - Losses take the curve below zero, and can take a Gini above 1 or a top share above 100%.
-- A top percentage that cuts through a filer takes that part of their income.
+- A top percentage or a group that cuts through a filer takes that part of their income.
+- Groups may overlap. The deciles come first, and then the others in the order given. A repeated
+  group is shown once, at its first place, however its numbers are written.
+- A group's estimated share is the estimated curve's rise across it, and its estimated lowest income
+  is what that curve gives the one filer.
 - An open bottom bracket is estimated with an exponential tail, and so is an open top one whose
   limit isn't above zero.
 - Printed bounds are rounded outward, and other figures to the nearest. Ginis have four places, or
   more if that's needed to show the gap behind a verdict.
+- A group's shares have two decimals wherever they appear, or the fewest more that show the gap
+  behind each of its verdicts. Lowest incomes have thousands separators and always two decimals.
 - `--svg` replaces an existing file only if it's empty, or starts as this command's pictures do. Any
   other has to be removed first, since it could be the table in some form.
