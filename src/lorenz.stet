@@ -117,7 +117,7 @@ spec fn encloses_lowest(income: Range, bracket: Bracket, count: Int) -> Bool {
 }
 
 // Finds a bracket whose two boundaries have `count` between them.
-fn bracket_at(year: Year, count: Size) -> Size {
+pub fn bracket_at(year: Year, count: Size) -> Size {
   proved require count <= year.total().filers
   claim result < year.brackets.size
   claim year.boundaries[result].filers <= count <= year.boundaries[result + 1].filers
