@@ -49,7 +49,8 @@ None.
 - Losses take the curve below zero, and can take a Gini above 1 or a top share above 100%.
 - A top percentage or a group that cuts through a filer takes that part of their income.
 - Groups may overlap. The deciles come first, and then the others in the order given. A repeated
-  group is shown once, at its first place, however its numbers are written.
+  group is shown once, at its first place, however its numbers are written. They're read as `--top`'s
+  are, so `.5` is 0.5.
 - A group's estimated share is the estimated curve's rise across it, and its estimated lowest income
   is what that curve gives the one filer.
 - An open bottom bracket is estimated with an exponential tail, and so is an open top one whose

@@ -185,6 +185,54 @@ pub fn top_share_of(incomes: [Int], thousandths: Int) -> Ratio {
   Ratio { part, whole: 1000 * incomes.sum() }
 }
 
+// A group, in thousandths of the filers.
+pub data Portion { from: Thousandths, to: Thousandths } where from < to
+pub type Thousandths = Int where 0 <= it <= 1000
+
+pub fn share_of(incomes: [Int], group: Portion) -> Ratio {
+  (wider, above) =
+    (top_share_of(incomes, 1000 - group.from), top_share_of(incomes, 1000 - group.to))
+  Ratio { part: wider.part - above.part, whole: wider.whole }
+}
+
+// The least and the most that a figure can be. It has to be a weighted sum of the sorted incomes,
+// so that each bracket can be searched alone, and only at the corners of what it allows.
+pub fn Census.extremes_of(self, figure: fn([Int]) -> Ratio) -> (Ratio, Ratio) {
+  var lowest = @most_equal(), highest = @most_equal(), start = 0
+  for row in @occupied() {
+    end = start + row.incomes.size
+    for corner in row.corners() {
+      lower = lowest[..start] + corner + lowest[end..]
+      if figure(lower).is_at_most(figure(lowest)) { lowest = lower }
+      higher = highest[..start] + corner + highest[end..]
+      if figure(highest).is_at_most(figure(higher)) { highest = higher }
+    }
+
+    start = end
+  }
+
+  (figure(lowest), figure(highest))
+}
+
+// Every way to put some filers on each limit and share the rest equally, in `most_equal`'s unit.
+fn Row.corners(self) -> List<List<Int>> {
+  (filers, lower, upper) = (@incomes.size, shareable * (@lower else 0), shareable * (@upper else 0))
+  var corners = List<List<Int>>()
+  for on_lower in 0..(if @lower is none { 1 } else { filers }) {
+    for on_upper in 0..(if @upper is none { 1 } else { filers - on_lower }) {
+      others = filers - on_lower - on_upper
+      middle = (shareable * @incomes.sum() - on_lower * lower - on_upper * upper) / others
+      if (@lower is none or lower <= middle) and (@upper is none or middle <= upper) {
+        corners.push(
+          List.filled(on_lower, lower) + List.filled(others, middle) + List.filled(on_upper, upper)
+        )
+      }
+    }
+  }
+
+  corners
+}
+
 pub fn Census.ranks_above(self, other: Census) -> Bool {
   not gini_of(@most_equal()).is_at_most(gini_of(other.least_equal()))
 }

@@ -3,6 +3,7 @@ import cli
 import io
 import system
 import ./coverage
+import ./group { Group }
 import ./input
 import ./picture
 import ./ranking { Measured }
@@ -17,11 +18,17 @@ data Options {
   table: cli.FileOrDash,
   svg: cli.FileOrDash?,  // draw a picture, which replaces the report if it's printed
   tops: List<Percent>,   // give the share of this top percent in place of 10, 1 and 0.1
+  groups: List<Group>,   // give the share and the lowest income of the filers between two percents
+  deciles: Bool,         // do that for the ten groups 0-10 to 90-100
   years: List<Text>,     // use only this year
 }
 
 Options is cli.Cli {
-  table as "TABLE", svg as "--svg FILE", tops as "-t --top PERCENT", years as "-y --year YEAR"
+  table as "TABLE",
+  svg as "--svg FILE",
+  tops as "-t --top PERCENT",
+  groups as "--group FROM-TO",
+  years as "-y --year YEAR"
 }
 
 const usual_tops: List<Percent> = [10, 1, 0.1]
@@ -38,7 +45,7 @@ claim before io.save_or_print(output, _) {
 
 // A table that's rejected gives no picture and no report.
 claim before picture.draw(_, _) { last input.read_years returned _ }
-claim before report.text(_, _) { last input.read_years returned _ }
+claim before report.text(_, _, _) { last input.read_years returned _ }
 
 fn select(years: [Year], wanted: [Text]) -> List<Measured> {
   names = wanted.map(appearance)
@@ -90,6 +97,7 @@ fn save_picture(output: Path?, drawn: Str) {
 
 fn show(years: [Measured], options: Options) {
   tops = if options.tops.is_empty() { usual_tops[..] } else { options.tops[..] }
+  groups = group.chosen(options.deciles, options.groups)
 
   if options.svg is some(output) {
     {
@@ -101,7 +109,7 @@ fn show(years: [Measured], options: Options) {
     }
   }
 
-  io.with_stdout(add => add(report.text(years, tops))) catch e {
+  io.with_stdout(add => add(report.text(years, tops, groups))) catch e {
     fail Failure.write_failed("the report is incomplete: {e}")
   }
 }

@@ -84,7 +84,7 @@ test "chosen years come out as if the table had no others" (draws: Draws, seed: 
   tops: List<Percent> = [10, 1, 0.1]
   with_tool(() => {
     expect run_command("- {options} --svg out.svg", input: published.csv)
-      == CommandResult { stdout: report.text(years, tops), stderr: warnings.join("") }
+      == CommandResult { stdout: report.text(years, tops, []), stderr: warnings.join("") }
     expect read_file("out.svg") == picture.draw(years, tops)
   })
 }
@@ -150,6 +150,14 @@ test "a mistake on the command line exits with 2" with scenarios {
     expect run_command("in.csv --year Z")
       == CommandResult { exit_code: 2, stderr: "lorenz: the table has no year Z\n" }
     expect run_command("in.csv --top {each("0", "100.1", "-1", "x")}").exit_code == 2
+  })
+}
+
+test "a group that isn't two rising percentages is a mistake on the command line" with scenarios {
+  message = "--group must be FROM-TO, where 0 <= FROM < TO <= 100 and each has up to 6 decimals"
+  with_tool(() => {
+    expect run_command("in.csv --group {each("50-50", "90-100.5", "-5-10", "50")}")
+      == CommandResult { exit_code: 2, stderr: "lorenz: {message} (see --help)\n" }
   })
 }
 

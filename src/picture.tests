@@ -80,7 +80,7 @@ test "losses and refunds stay on the plot" {
 
 fn check_words(csv: Str) {
   (years, sections) = (measured(csv), sections_for(csv))
-  printed = report.text(years, tops)
+  printed = report.text(years, tops, [])
   paragraphs = printed.split_text("\n\n").map(paragraph => paragraph.words().list().join(" "))
   for at, panel in sections.last_items(years.size) {
     words = panel.words()

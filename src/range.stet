@@ -1,5 +1,6 @@
 // A figure that the brackets only partly determine: its exact bounds, and an estimate between them.
 import big { Integer }
+import ./rational { Rational }
 
 // The three figures are fractions over the same denominator.
 pub type Range {
@@ -22,6 +23,26 @@ pub fn Range.exactly(part: Integer, whole: Integer) -> Range {
   claim result.is_exactly(part.value(), whole.value())
 
   Range(part, part, part, whole)
+}
+
+// For an estimate that comes from incomes which the brackets allow, but by way of floats. Their
+// rounding error can leave it just outside the bounds, and then it's put on the nearer one.
+pub fn Range.around(low: Rational, estimate: Rational, high: Rational) -> Range {
+  proved require low.is_at_most(high)
+
+  least = low.part.mul(high.whole).mul(estimate.whole)
+  most = high.part.mul(low.whole).mul(estimate.whole)
+  bounds_whole = low.whole.mul(high.whole)
+  guess = estimate.part.mul(bounds_whole)
+  inside = if guess.compare(least) < 0 {
+    least
+  } else if guess.compare(most) > 0 {
+    most
+  } else {
+    guess
+  }
+
+  Range(least, inside, most, bounds_whole.mul(estimate.whole))
 }
 
 // Whether `part / whole` lies in the range, for a positive `whole`.

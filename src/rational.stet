@@ -10,8 +10,18 @@ pub fn Rational.new(part: Integer, whole: Integer) -> Rational {
   Rational { part, whole }
 }
 
+pub spec fn Rational.is_at_most(self, other: Rational) -> Bool {
+  @part.value() * other.whole.value() <= other.part.value() * @whole.value()
+}
+
 pub fn Rational.minus(self, other: Rational) -> Rational {
   Rational(@part.mul(other.whole).sub(other.part.mul(@whole)), @whole.mul(other.whole))
+}
+
+pub fn Rational.share_of(self, total: Integer) -> Rational {
+  proved require total.value() > 0
+
+  Rational(@part, @whole.mul(total))
 }
 
 // The number that's `steps` out of `all_steps` of the way from this one to `next`.

@@ -1,18 +1,21 @@
 // The printed report: each year's figures, and then how the years compare.
 import unicode
 import ./figures { Figures }
+import ./group { Group }
+import ./group_share
 import ./ranking { Measured }
 import ./top_share { Percent }
 import ./verdicts
 import ./year { Year }
 
-pub fn text(years: [Measured], tops: [Percent]) -> Text {
+pub fn text(years: [Measured], tops: [Percent], groups: [Group]) -> Text {
   places = ranking.places_to_show(years)
   var sections = List<Text>()
   for measured in years {
     sections.push("{measured.year.name}: {measured.year.summary()}\n")
     sections.push(boundary_table(measured.year))
     sections.push(measure_table(measured, tops, places))
+    if not groups.is_empty() { sections.push(share_table(measured.year, groups)) }
   }
 
   if years.size > 1 {
@@ -47,6 +50,12 @@ fn measure_table(measured: Measured, tops: [Percent], places: Size) -> Text {
   }
 
   aligned(rows)
+}
+
+fn share_table(year: Year, groups: [Group]) -> Text {
+  rows =
+    groups.map(each => range_row(each.label(), figures.percentages(group_share.of(year, each))))
+  aligned([range_header("Share of income")] + rows)
 }
 
 fn gini_table(years: [Measured], places: Size) -> Text {

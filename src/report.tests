@@ -1,6 +1,10 @@
 // These tests take generated filers from their CSV to the printed report.
-import ./census { Census, Draws, Published, Ratio, Row, gini_of, money, read_figure, top_share_of }
+import ./census {
+  Census, Draws, Portion, Published, Ratio, Row, gini_of, money, read_figure, share_of,
+  top_share_of,
+}
 import ./input
+import ./top_share { SixPlaces }
 
 // Each with its label, and its size in thousandths of the filers.
 const tops: List<(Percent, Text, Int)> = [
@@ -11,9 +15,9 @@ const tops: List<(Percent, Text, Int)> = [
 ]
 
 // A year has three paragraphs: its heading, its boundaries and its measures.
-fn paragraphs_for(published: Published) -> List<Text> {
+fn paragraphs_for(published: Published, groups: [Group] = []) -> List<Text> {
   years = input.read_years(published.csv).map(year => Measured(year))
-  text(years, tops.map(top => top.0)).split_text("\n\n").map(paragraph => Text(paragraph))
+  text(years, tops.map(top => top.0), groups).split_text("\n\n").map(paragraph => Text(paragraph))
 }
 
 // The cells below a table's header.
@@ -130,4 +134,25 @@ test "years are ranked just when their printed ranges are apart" (draws: Draws, 
   }
 
   expect pairs_in(paragraphs[3 * years.size + 1]).sorted() == expected.sorted()
+}
+
+fn group_of(portion: Portion) -> Group {
+  Group { from: SixPlaces.units(100_000 * portion.from), to: SixPlaces.units(100_000 * portion.to) }
+}
+
+test "a group's share has the tightest bounds, around its real one" (
+  draw: census.Draw,
+  a: Portion,
+  b: Portion,
+) {
+  published = census.publish([draw], 0)
+  (year, portions) = (published.years[0], [a, b])
+  rows = cells_of(paragraphs_for(published, portions.map(group_of))[3])
+  expect rows.map(row => row[0]) == portions.map(portion => group_of(portion).label())
+  for i, portion in portions {
+    (least, most) = year.extremes_of(incomes => share_of(incomes, portion))
+    expect rows[i][2] == least.percentage(:floor) and rows[i][3] == most.percentage(:ceiling)
+    expect is_within(rows[i], share_of(year.incomes(), portion))
+    expect is_within(rows[i], read_figure(rows[i][1]))
+  }
 }
