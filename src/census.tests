@@ -195,6 +195,13 @@ pub fn share_of(incomes: [Int], group: Portion) -> Ratio {
   Ratio { part: wider.part - above.part, whole: wider.whole }
 }
 
+// The income of the first filer who has any part in a group, in the table's unit. `incomes` may be
+// in any unit, such as `most_equal`'s.
+pub fn Census.lowest_income(self, incomes: [Int], group: Portion) -> Ratio {
+  parts = incomes.sum() / @incomes().sum()
+  Ratio { part: incomes[incomes.size * group.from / 1000], whole: 100 * parts }
+}
+
 // The least and the most that a figure can be. It has to be a weighted sum of the sorted incomes,
 // so that each bracket can be searched alone, and only at the corners of what it allows.
 pub fn Census.extremes_of(self, figure: fn([Int]) -> Ratio) -> (Ratio, Ratio) {

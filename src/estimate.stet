@@ -4,10 +4,11 @@
 // - An open top bracket has a Pareto tail.
 // - Any other open bracket has an exponential tail, since a Pareto one needs a positive limit.
 //
-// Each answer is a weight between the bracket's two extremes. So the floats used here can't move an
-// estimate out of its range, or the curve off a boundary.
+// The curve and the Gini are weights between the bracket's two extremes. So the floats used here
+// can't move those out of their ranges, or the curve off a boundary.
 import big { Integer }
 import ./bracket { Bracket }
+import ./rational { Rational }
 
 // 0 is the most equal version of a bracket, and `full_weight` the least equal.
 pub const full_weight = 1 << 52
@@ -54,9 +55,66 @@ pub fn curve_weight(bracket: Bracket, count: Size) -> Weight {
 // `outer` is the share of filers who are further out along the tail, and `inner` is the rest. In a
 // Pareto tail they hold outer^(1 - heaviness) of the income.
 fn tail_weight(outer: F64, inner: F64, heaviness: F64) -> F64 {
+  growth(outer, inner, heaviness) * outer / inner
+}
+
+// How much further out the `outer` filers are on average than they and the `inner` ones together,
+// as a multiple of that whole tail's average distance from its start.
+fn growth(outer: F64, inner: F64, heaviness: F64) -> F64 {
   depth = (inner / outer).log1p()
-  growth = if heaviness == 0.0 { depth } else { (heaviness * depth).expm1() / heaviness }
-  growth * outer / inner
+  if heaviness == 0.0 { depth } else { (heaviness * depth).expm1() / heaviness }
+}
+
+// What the curve gives the filer who has `position` others below them in the bracket. Subtracting
+// two of its heights would leave mostly their rounding error if the bracket's total is large.
+pub fn income_at(bracket: Bracket, position: Size) -> Rational {
+  require position < bracket.filers
+
+  above = bracket.filers - 1 - position
+  match bracket.limits {
+    :between(lower, upper) => mean_split_income(bracket, lower, upper, position)
+    :at_least(lower) => tail_income(bracket, lower, above)
+    :at_most(upper) => tail_income(bracket, upper, position)
+  }
+}
+
+fn mean_split_income(bracket: Bracket, lower: Integer, upper: Integer, position: Size) -> Rational {
+  surplus = bracket.income.sub(lower.mul_int(bracket.filers))
+  headroom = upper.mul_int(bracket.filers).sub(bracket.income)
+  filers = Integer.from_int(bracket.filers)
+  if surplus.is_zero() or headroom.is_zero() { return Rational(bracket.income, filers) }
+
+  // The filer has the average, less what they add to the curve's sag below the most equal version.
+  scale = surplus.mul(headroom).mul_int(2)
+  sags = [position, position + 1].map(count => {
+    width = upper.sub(lower)
+    is_below_average = width.mul_int(count).compare(headroom) <= 0
+    (near, far, outer) = if is_below_average {
+      (surplus, headroom, count)
+    } else {
+      (headroom, surplus, bracket.filers - count)
+    }
+
+    near.mul(near).mul_int(outer).mul(far.mul_int(2).sub(width.mul_int(outer)))
+  })
+
+  Rational(bracket.income.mul(scale).sub(sags[1].sub(sags[0])), filers.mul(scale))
+}
+
+// For the filer who has `beyond` others further from the open bracket's `limit`.
+fn tail_income(bracket: Bracket, limit: Integer, beyond: Size) -> Rational {
+  heaviness = if shape_of(bracket) is :upper_tail(found) { found } else { 0.0 }
+  with_filer = growth(F64(beyond + 1), F64(bracket.filers - beyond - 1), heaviness)
+  left_to_others = if beyond == 0 { 0.0 } else { F64(beyond) * growth(F64(beyond), 1.0, heaviness) }
+  past_average = with_filer - (1.0 + heaviness * with_filer) * left_to_others
+  weight =
+    Integer.from_float(past_average * F64(full_weight)) else panic("a tail's growth is finite")
+
+  excess = bracket.income.sub(limit.mul_int(bracket.filers))
+  Rational(
+    bracket.income.mul_int(full_weight).add(excess.mul(weight)),
+    Integer.from_int(bracket.filers).mul_int(full_weight),
+  )
 }
 
 // The weight for the inequality within a bracket: its shape's Gini, over the largest that its

@@ -18,6 +18,16 @@ pub fn decimals(range: Range, places: Size) -> Figures {
   }
 }
 
+// Two places, and thousands separators.
+pub fn money(range: Range) -> Figures {
+  plain = decimals(range, 2)
+  Figures {
+    low: plain.low.with_commas(),
+    estimate: plain.estimate.with_commas(),
+    high: plain.high.with_commas(),
+  }
+}
+
 // Four places of a share are two of a percentage.
 pub fn percentages(range: Range) -> Figures {
   spec shown = range.to_places(4)

@@ -3,6 +3,7 @@ import unicode
 import ./figures { Figures }
 import ./group { Group }
 import ./group_share
+import ./lowest_income
 import ./ranking { Measured }
 import ./top_share { Percent }
 import ./verdicts
@@ -15,7 +16,10 @@ pub fn text(years: [Measured], tops: [Percent], groups: [Group]) -> Text {
     sections.push("{measured.year.name}: {measured.year.summary()}\n")
     sections.push(boundary_table(measured.year))
     sections.push(measure_table(measured, tops, places))
-    if not groups.is_empty() { sections.push(share_table(measured.year, groups)) }
+    if not groups.is_empty() {
+      sections.push(share_table(measured.year, groups))
+      sections.push(lowest_income_table(measured.year, groups))
+    }
   }
 
   if years.size > 1 {
@@ -56,6 +60,11 @@ fn share_table(year: Year, groups: [Group]) -> Text {
   rows =
     groups.map(each => range_row(each.label(), figures.percentages(group_share.of(year, each))))
   aligned([range_header("Share of income")] + rows)
+}
+
+fn lowest_income_table(year: Year, groups: [Group]) -> Text {
+  rows = groups.map(each => range_row(each.label(), figures.money(lowest_income.of(year, each))))
+  aligned([range_header("Lowest income")] + rows)
 }
 
 fn gini_table(years: [Measured], places: Size) -> Text {

@@ -156,3 +156,20 @@ test "a group's share has the tightest bounds, around its real one" (
     expect is_within(rows[i], read_figure(rows[i][1]))
   }
 }
+
+test "a group's lowest income has the tightest bounds, around its real one" (
+  draw: census.Draw,
+  a: Portion,
+  b: Portion,
+) {
+  published = census.publish([draw], 0)
+  (year, portions) = (published.years[0], [a, b])
+  rows = cells_of(paragraphs_for(published, portions.map(group_of))[4])
+  expect rows.map(row => row[0]) == portions.map(portion => group_of(portion).label())
+  for i, portion in portions {
+    (least, most) = year.extremes_of(incomes => year.lowest_income(incomes, portion))
+    expect rows[i][2] == least.decimal(2, :floor) and rows[i][3] == most.decimal(2, :ceiling)
+    expect is_within(rows[i], year.lowest_income(year.incomes(), portion))
+    expect is_within(rows[i], read_figure(rows[i][1]))
+  }
+}
