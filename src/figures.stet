@@ -29,20 +29,21 @@ pub fn money(range: Range) -> Figures {
 }
 
 // Four places of a share are two of a percentage.
-pub fn percentages(range: Range) -> Figures {
-  spec shown = range.to_places(4)
-  claim spells_percentage(result.low, shown.low.value())
-  claim spells_percentage(result.estimate, shown.estimate.value())
-  claim spells_percentage(result.high, shown.high.value())
+pub fn percentages(range: Range, places: Size = 4) -> Figures {
+  require places > 2
+  spec shown = range.to_places(places)
+  claim spells_percentage(result.low, shown.low.value(), places - 2)
+  claim spells_percentage(result.estimate, shown.estimate.value(), places - 2)
+  claim spells_percentage(result.high, shown.high.value(), places - 2)
 
-  rounded = range.to_places(4)
+  rounded = range.to_places(places)
   Figures {
-    low: "{amount.with_point(rounded.low, 2)}%",
-    estimate: "{amount.with_point(rounded.estimate, 2)}%",
-    high: "{amount.with_point(rounded.high, 2)}%",
+    low: "{amount.with_point(rounded.low, places - 2)}%",
+    estimate: "{amount.with_point(rounded.estimate, places - 2)}%",
+    high: "{amount.with_point(rounded.high, places - 2)}%",
   }
 }
 
-pub spec fn spells_percentage(text: [u8], hundredths: Int) -> Bool {
-  text.last() == '%' and amount.spells(text[..text.size - 1], hundredths, 2)
+pub spec fn spells_percentage(text: [u8], units: Int, places: Size) -> Bool {
+  text.last() == '%' and amount.spells(text[..text.size - 1], units, places)
 }

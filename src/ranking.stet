@@ -78,33 +78,45 @@ pub fn places_to_show(years: [Measured]) -> Size {
     }
   }
 
+  places_for(years.map(year => year.gini))
+}
+
+// The same for any figure's ranges.
+pub fn places_for(ranges: [Range]) -> Size {
+  claim result >= usual_places
+  claim every higher in ranges {
+    every lower in ranges {
+      higher.looks_above(lower, result) == higher.lies_above(lower)
+    }
+  }
+
   var places: Size = usual_places
-  for at, higher in years {
-    invariant shows_gaps(years[..at], years, places)
+  for at, higher in ranges {
+    invariant shows_gaps(ranges[..at], ranges, places)
 
-    for lower_at, lower in years {
-      invariant shows_gaps(years[..at], years, places)
-      invariant shows_gaps([higher], years[..lower_at], places)
+    for lower_at, lower in ranges {
+      invariant shows_gaps(ranges[..at], ranges, places)
+      invariant shows_gaps([higher], ranges[..lower_at], places)
 
-      if not higher.is_more_unequal_than(lower) { continue }
-      while not is_printed_above(higher.gini, lower.gini, places) {
-        invariant shows_gaps(years[..at], years, places)
-        invariant shows_gaps([higher], years[..lower_at], places)
+      if not higher.is_above(lower) { continue }
+      while not is_printed_above(higher, lower, places) {
+        invariant shows_gaps(ranges[..at], ranges, places)
+        invariant shows_gaps([higher], ranges[..lower_at], places)
 
         // A place that's added for this pair never hides the gap of an earlier one.
-        proof another_place_keeps_gaps(years[..at], years, places)
-        proof another_place_keeps_gaps([higher], years[..lower_at], places)
+        proof another_place_keeps_gaps(ranges[..at], ranges, places)
+        proof another_place_keeps_gaps([higher], ranges[..lower_at], places)
         places += 1
       }
     }
   }
 
-  prove every higher in years {
-    every lower in years {
-      higher.gini.looks_above(lower.gini, places) == higher.gini.lies_above(lower.gini)
+  prove every higher in ranges {
+    every lower in ranges {
+      higher.looks_above(lower, places) == higher.lies_above(lower)
     }
   } by {
-    range.a_gap_that_shows_is_real(higher.gini, lower.gini, places)
+    range.a_gap_that_shows_is_real(higher, lower, places)
   }
 
   places
@@ -118,24 +130,24 @@ fn is_printed_above(higher: Range, lower: Range, places: Size) -> Bool {
 }
 
 // Whether `places` shows every gap that has one of `highers` above one of `lowers`.
-spec fn shows_gaps(highers: [Measured], lowers: [Measured], places: Int) -> Bool {
+spec fn shows_gaps(highers: [Range], lowers: [Range], places: Int) -> Bool {
   every higher in highers {
     every lower in lowers {
-      if higher.gini.lies_above(lower.gini) { higher.gini.looks_above(lower.gini, places) }
+      if higher.lies_above(lower) { higher.looks_above(lower, places) }
     }
   }
 }
 
-proof fn another_place_keeps_gaps(highers: [Measured], lowers: [Measured], places: Size) {
+proof fn another_place_keeps_gaps(highers: [Range], lowers: [Range], places: Size) {
   require shows_gaps(highers, lowers, places)
 
   claim shows_gaps(highers, lowers, places + 1)
 
   prove every higher in highers {
     every lower in lowers {
-      if higher.gini.lies_above(lower.gini) { higher.gini.looks_above(lower.gini, places + 1) }
+      if higher.lies_above(lower) { higher.looks_above(lower, places + 1) }
     }
   } by {
-    range.another_place_keeps_the_gap(higher.gini, lower.gini, places)
+    range.another_place_keeps_the_gap(higher, lower, places)
   }
 }

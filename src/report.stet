@@ -2,7 +2,7 @@
 import unicode
 import ./figures { Figures }
 import ./group { Group }
-import ./group_share
+import ./group_share { Series }
 import ./lowest_income
 import ./ranking { Measured }
 import ./top_share { Percent }
@@ -11,13 +11,14 @@ import ./year { Year }
 
 pub fn text(years: [Measured], tops: [Percent], groups: [Group]) -> Text {
   places = ranking.places_to_show(years)
+  all_series = groups.map(group => Series(years, group))
   var sections = List<Text>()
-  for measured in years {
+  for at, measured in years {
     sections.push("{measured.year.name}: {measured.year.summary()}\n")
     sections.push(boundary_table(measured.year))
     sections.push(measure_table(measured, tops, places))
     if not groups.is_empty() {
-      sections.push(share_table(measured.year, groups))
+      sections.push(share_table(all_series, at))
       sections.push(lowest_income_table(measured.year, groups))
     }
   }
@@ -25,6 +26,10 @@ pub fn text(years: [Measured], tops: [Percent], groups: [Group]) -> Text {
   if years.size > 1 {
     sections.push(gini_table(years, places))
     sections.push("{verdicts.sentences(years).join("\n")}\n")
+    for series in all_series {
+      sections.push(series_table(years, series))
+      sections.push("{verdicts.share_sentences(years, series).join("\n")}\n")
+    }
   }
 
   sections.join("\n")
@@ -56,9 +61,8 @@ fn measure_table(measured: Measured, tops: [Percent], places: Size) -> Text {
   aligned(rows)
 }
 
-fn share_table(year: Year, groups: [Group]) -> Text {
-  rows =
-    groups.map(each => range_row(each.label(), figures.percentages(group_share.of(year, each))))
+fn share_table(all_series: [Series], year_at: Size) -> Text {
+  rows = all_series.map(each => range_row(each.group.label(), each.figures(year_at)))
   aligned([range_header("Share of income")] + rows)
 }
 
@@ -70,6 +74,11 @@ fn lowest_income_table(year: Year, groups: [Group]) -> Text {
 fn gini_table(years: [Measured], places: Size) -> Text {
   rows = years.map(each => range_row(each.year.name, figures.decimals(each.gini, places)))
   aligned([range_header("Gini by year")] + rows)
+}
+
+fn series_table(years: [Measured], series: Series) -> Text {
+  rows = List.filled_by(years.size, at => range_row(years[at].year.name, series.figures(at)))
+  aligned([range_header("{series.group.label()} by year")] + rows)
 }
 
 fn range_header(title: Str) -> List<Text> { [title, "Estimate", "At least", "At most"] }

@@ -108,7 +108,8 @@ test "the printed bounds are those of the extremes, rounded outward" (draws: Dra
 fn pairs_in(sentences: Str) -> List<Text> {
   sentences.lines().flat_map(line => {
     names = line.words().filter(word => word.starts_with("Y")).map(word => Text(word[..2]))
-    sign = if line.contains(" is more unequal than ") { ">" } else { "?" }
+    is_verdict = line.contains(" is more unequal than ") or line.contains(" is larger in ")
+    sign = if is_verdict { ">" } else { "?" }
     names[1..].map(other => "{names[0]} {sign} {other}")
   })
 }
@@ -171,5 +172,45 @@ test "a group's lowest income has the tightest bounds, around its real one" (
     expect rows[i][2] == least.decimal(2, :floor) and rows[i][3] == most.decimal(2, :ceiling)
     expect is_within(rows[i], year.lowest_income(year.incomes(), portion))
     expect is_within(rows[i], read_figure(rows[i][1]))
+  }
+}
+
+test "a share is larger just when its exact range is above the other's" (
+  draws: Draws,
+  seed: u64,
+  a: Portion,
+  b: Portion,
+) {
+  published = census.publish(draws + [draws[0]], seed)  // The repeat makes a tie.
+  (years, portions) = (published.years, [a, b])
+  paragraphs = paragraphs_for(published, portions.map(group_of))
+  expect paragraphs.size == 5 * years.size + 6
+
+  for i, portion in portions {
+    (table, sentences) =
+      (paragraphs[5 * years.size + 2 * i + 2], paragraphs[5 * years.size + 2 * i + 3])
+    (label, rows) = (group_of(portion).label(), cells_of(table))
+    expect table.starts_with("{label} by year ")
+    expect sentences.lines().all(line => line.starts_with("The share of {label} "))
+    expect rows.map(row => row[0]) == years.map(year => year.name)
+
+    ranges = years.map(year => year.extremes_of(incomes => share_of(incomes, portion)))
+    var expected = List<Text>()
+    for at, year in years {
+      expect rows[at][1..] == cells_of(paragraphs[5 * at + 3])[i][1..]
+      for other_at, other in years {
+        is_larger = not ranges[at].0.is_at_most(ranges[other_at].1)
+        expect is_larger == not read_figure(rows[at][2]).is_at_most(read_figure(rows[other_at][3]))
+        if is_larger {
+          expect not share_of(year.incomes(), portion)
+            .is_at_most(share_of(other.incomes(), portion))
+          expected.push("{year.name} > {other.name}")
+        } else if other_at < at and ranges[other_at].0.is_at_most(ranges[at].1) {
+          expected.push("{year.name} ? {other.name}")
+        }
+      }
+    }
+
+    expect pairs_in(sentences).sorted() == expected.sorted()
   }
 }
