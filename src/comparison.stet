@@ -5,7 +5,7 @@ import unicode/wrapping
 import ./axis { Axis }
 import ./figures
 import ./ranking { Measured }
-import ./svg { Section }
+import ./svg { Section, width_of }
 import ./trace { Span }
 import ./verdicts
 
@@ -16,8 +16,6 @@ const bars_top = 56.0
 const row_height = 26.0
 const line_height = 20.0
 
-// The viewer chooses the font, so this is a generous guess.
-const character_width = 8.0
 const max_name_characters = 40
 
 pub fn draw(years: [Measured], places: Size) -> Section {
@@ -88,5 +86,3 @@ fn wrapped(sentence: Str) -> List<Text> { wrapping.at_spaces(sentence, right - m
 fn short_name(measured: Measured) -> Text {
   unicode.truncate(measured.year.name, max_name_characters)
 }
-
-fn width_of(words: Str) -> F64 { character_width * F64(unicode.display_width(words)) }

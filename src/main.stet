@@ -44,7 +44,7 @@ claim before io.save_or_print(output, _) {
 }
 
 // A table that's rejected gives no picture and no report.
-claim before picture.draw(_, _) { last input.read_years returned _ }
+claim before picture.draw(_, _, _) { last input.read_years returned _ }
 claim before report.text(_, _, _) { last input.read_years returned _ }
 
 fn select(years: [Year], wanted: [Text]) -> List<Measured> {
@@ -102,7 +102,7 @@ fn show(years: [Measured], options: Options) {
   if options.svg is some(output) {
     {
       file = picture_file(output)
-      save_picture(file, picture.draw(years, tops))
+      save_picture(file, picture.draw(years, tops, groups))
       if file is none { return }
     } catch io.Error(e) {
       fail Failure.write_failed("the picture wasn't saved: {e}")

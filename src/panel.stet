@@ -1,12 +1,16 @@
 // One year's part of the picture.
 import markup
 import ./axis { Axis, Frame }
+import ./figure_table { Table }
 import ./figures { Figures }
+import ./group_share { Series }
+import ./lowest_income
 import ./ranking { Measured }
 import ./svg { Section }
 import ./top_share { Percent }
 import ./trace { Curves, Point }
 
+const margin = 32.0
 const left = 90.0
 const top = 64.0
 const side = 480.0
@@ -16,9 +20,17 @@ const column_left = 660.0
 const column_right = 1040.0
 const magnified_height = 200.0
 const table_top = 372.0
-const row_height = 30.0
 
-pub fn draw(measured: Measured, tops: [Percent], places: Size) -> Section {
+const table_gap = 48.0
+
+// `year_at` is this year's position in each series.
+pub fn draw(
+  measured: Measured,
+  tops: [Percent],
+  places: Size,
+  all_series: [Series],
+  year_at: Size,
+) -> Section {
   year = measured.year
   curves = trace.of(year)
   var rows: List<(Text, Figures)> = [("Gini", figures.decimals(measured.gini, places))]
@@ -29,15 +41,30 @@ pub fn draw(measured: Measured, tops: [Percent], places: Size) -> Section {
   }
 
   var shapes: List<Html> = [
-    svg.line("rule", 32.0, 0.0, column_right, 0.0),
-    svg.text("heading", 32.0, 36.0, year.name),
+    svg.line("rule", margin, 0.0, column_right, 0.0),
+    svg.text("heading", margin, 36.0, year.name),
     svg.text("quiet end", column_right, 30.0, year.summary()),
   ]
 
   shapes.append(lorenz_plot(curves))
   shapes.append(magnified_plot(curves))
-  shapes.append(measure_table(rows))
-  Section { height: max(top + side, table_top + row_height * F64(rows.size)) + 70.0, shapes }
+  measures = Table { title: "", rows }
+  shapes.append(
+    measures.draw(column_left, column_right, table_top, figure_table.usual_column_width)
+  )
+  height = max(top + side, table_top + measures.height()) + 70.0
+  if all_series.is_empty() { return Section { height, shapes } }
+
+  shares = all_series.map(each => (each.group.label(), each.figures(year_at)))
+  incomes =
+    all_series.map(each => (each.group.label(), figures.money(lowest_income.of(year, each.group))))
+  (tables, bottom) = group_tables(
+    Table { title: "Share of income", rows: shares },
+    Table { title: "Lowest income", rows: incomes },
+    height + 16.0,
+  )
+
+  Section { height: bottom + table_gap, shapes: shapes + tables }
 }
 
 fn lorenz_plot(curves: Curves) -> List<Html> {
@@ -102,24 +129,20 @@ fn extent(points: [Point], low: F64, high: F64) -> (F64, F64) {
   (bottom, peak)
 }
 
-fn measure_table(rows: [(Text, Figures)]) -> List<Html> {
-  titles = Figures { low: "At least", estimate: "Estimate", high: "At most" }
-  var shapes = table_row("quiet", table_top, "", titles)
-  for at, (name, range) in rows {
-    shapes.append(table_row("", table_top + row_height * F64(at + 1), name, range))
+// The two tables about groups, from `y` down, and where they end. They're side by side if they fit.
+fn group_tables(shares: Table, incomes: Table, y: F64) -> (List<Html>, F64) {
+  half = (column_right - margin - table_gap) / 2.0
+  if max(shares.width(), incomes.width()) <= half {
+    shapes = shares.draw(margin, margin + half, y, shares.column_width())
+      + incomes.draw(column_right - half, column_right, y, incomes.column_width())
+    return (shapes, y + shares.height())
   }
 
-  shapes
-}
-
-fn table_row(class: Str, y: F64, name: Str, range: Figures) -> List<Html> {
-  [
-    svg.text("strong", column_left, y, name),
-    svg.text("end {class}", column_right - 170.0, y, range.estimate),
-    svg.text("end {class}", column_right - 85.0, y, range.low),
-    svg.text("end {class}", column_right, y, range.high),
-    svg.line("grid", column_left, y + 10.0, column_right, y + 10.0),
-  ]
+  (column, second_y) =
+    (max(shares.column_width(), incomes.column_width()), y + shares.height() + table_gap)
+  shapes = shares.draw(margin, column_right, y, column)
+    + incomes.draw(margin, column_right, second_y, column)
+  (shapes, second_y + incomes.height())
 }
 
 // The shaded range with its two edges, and the estimate.

@@ -1,6 +1,8 @@
 // The whole SVG picture: a key, how the years compare, and a panel for each year.
 import markup
 import ./comparison
+import ./group { Group }
+import ./group_share { Series }
 import ./panel
 import ./ranking { Measured }
 import ./svg { Section }
@@ -10,11 +12,15 @@ import ./trace { Point }
 const width = 1080.0
 const title = "Lorenz curves from income brackets"
 
-pub fn draw(years: [Measured], tops: [Percent]) -> Text {
+pub fn draw(years: [Measured], tops: [Percent], groups: [Group]) -> Text {
   places = ranking.places_to_show(years)
+  all_series = groups.map(group => Series(years, group))
   var sections: List<Section> = [key()]
   if years.size > 1 { sections.push(comparison.draw(years, places)) }
-  for measured in years { sections.push(panel.draw(measured, tops, places)) }
+  for at, measured in years {
+    sections.push(panel.draw(measured, tops, places, all_series, at))
+  }
+
   svg.document(title, width, sections)
 }
 

@@ -1,15 +1,18 @@
 // These tests take generated filers from their CSV to the picture, and read that back.
-import ./census { Census, Draws, gini_of }
+import ./census { Census, Draws, Portion, gini_of }
 import ./drawing { Drawing }
 import ./input
 import ./report
+import ./samples { group_of }
 
 const tops: List<Percent> = [62.5, 10]
 
 fn measured(csv: Str) -> List<Measured> { input.read_years(csv).map(year => Measured(year)) }
 
 // Every section below the key.
-fn sections_for(csv: Str) -> List<Drawing> { drawing.sections_of(draw(measured(csv), tops))[1..] }
+fn sections_for(csv: Str, groups: [Group] = []) -> List<Drawing> {
+  drawing.sections_of(draw(measured(csv), tops, groups))[1..]
+}
 
 // A point for every number of filers.
 fn curve_of(incomes: [Int]) -> List<Point> {
@@ -119,8 +122,14 @@ test "each year's bar spans its own Gini range, beside its name" (draws: Draws, 
   }
 }
 
-test "no section runs into the next, or off the page" (draws: Draws, top_count: census.Distance) {
-  picture = draw(measured(census.publish(draws, 0).csv), List.filled(top_count, tops[0]))
+test "no section runs into the next, or off the page" (
+  draws: Draws,
+  top_count: census.Distance,
+  has_deciles: Bool,
+  given: Portion?,
+) {
+  groups = group.chosen(has_deciles, [given].filter_map(each => each.map(group_of)))
+  picture = draw(measured(census.publish(draws, 0).csv), List.filled(top_count, tops[0]), groups)
   var bottom = 0.0
   for section in drawing.sections_of(picture) {
     heights = section.shapes.flat_map(shape => shape.points.map(point => point.y))
@@ -132,7 +141,7 @@ test "no section runs into the next, or off the page" (draws: Draws, top_count: 
 }
 
 test "the key names each kind of line" {
-  key = drawing.sections_of(draw([], tops))[0].shapes[1..]
+  key = drawing.sections_of(draw([], tops, []))[0].shapes[1..]
   expect key.chunks(2).map(entry => "{entry[0].class}: {entry[1].words}") == [
     "boundary: Published total",
     "estimate: Estimated income",
@@ -142,4 +151,58 @@ test "the key names each kind of line" {
     "tax: Tax, known only at the rings",
     "equality: Perfect equality",
   ]
+}
+
+fn paragraphs_of(csv: Str, groups: [Group]) -> List<Text> {
+  printed = report.text(measured(csv), tops, groups)
+  printed.split_text("\n\n").map(paragraph => paragraph.words().list().join(" "))
+}
+
+test "each year's tables about groups are the report's" (
+  draws: Draws,
+  seed: u64,
+  a: Portion,
+  b: Portion,
+) {
+  (csv, groups) = (census.publish(draws, seed).csv, [a, b].map(group_of))
+  paragraphs = paragraphs_of(csv, groups)
+  for at, panel in sections_for(csv, groups).last_items(draws.size) {
+    tables = paragraphs[5 * at + 2..5 * at + 5].join(" ")
+    expect panel.words().join(" ").ends_with(tables.trim_prefix("Measure"))
+  }
+}
+
+// Whether the words on each line keep apart and on the page, at 8 pixels to a character.
+fn has_room(section: Drawing) -> Bool {
+  boxes = section.shapes.filter(shape => not shape.words.is_empty()).map(shape => {
+    (point, length) = (shape.points[0], 8.0 * F64(shape.words.size))
+    shift = if shape.class.contains("end") {
+      1.0
+    } else if shape.class.contains("middle") {
+      0.5
+    } else {
+      0.0
+    }
+
+    (point.y, point.x - shift * length, point.x + (1.0 - shift) * length)
+  })
+
+  boxes.all(((y, left, right)) => {
+    0.0 <= left
+      and right <= 1080.0
+      and boxes.count(other => (other.0 - y).abs() < 14.0 and other.1 < right and left < other.2)
+        == 1
+  })
+}
+
+test "the tables about groups make room for long labels and large incomes" {
+  income = each("50", "5000000", "5000000000000000000")
+  groups =
+    group.chosen(true, [each(Group { from: 0, to: 50 }, Group { from: 99.999998, to: 99.999999 })])
+  shapes = sections_for("year,lower,upper,filers,income,tax\nY,0,,2,{income},0", groups)[0].shapes
+  start = shapes.find_where(shape => shape.words == "Share of income") else panic("it has a title")
+  expect has_room(Drawing { shapes: shapes[start..] })
+  expect shapes[..start].all(
+    shape => shape.points.all(point => point.y < shapes[start].points[0].y - 20.0)
+  )
 }

@@ -4,7 +4,7 @@ import ./census {
   top_share_of,
 }
 import ./input
-import ./top_share { SixPlaces }
+import ./samples { group_of }
 
 // Each with its label, and its size in thousandths of the filers.
 const tops: List<(Percent, Text, Int)> = [
@@ -135,10 +135,6 @@ test "years are ranked just when their printed ranges are apart" (draws: Draws, 
   }
 
   expect pairs_in(paragraphs[3 * years.size + 1]).sorted() == expected.sorted()
-}
-
-fn group_of(portion: Portion) -> Group {
-  Group { from: SixPlaces.units(100_000 * portion.from), to: SixPlaces.units(100_000 * portion.to) }
 }
 
 test "a group's share has the tightest bounds, around its real one" (

@@ -1,7 +1,10 @@
 // Small brackets and years for tests. Amounts are given in the smallest unit.
 import big { Integer }
 import ./bracket { Bracket }
+import ./census { Portion }
+import ./group { Group }
 import ./range { Range }
+import ./top_share { SixPlaces }
 import ./year { Year }
 
 pub fn whole(n: Int) -> Integer { Integer.from_int(n) }
@@ -81,4 +84,8 @@ pub fn is_about(range: Range, low: F64, estimate: F64, high: F64) -> Bool {
 
 pub fn estimate_of(range: Range) -> F64 {
   range.estimate.divide_to_float(range.denominator) else panic("samples are small")
+}
+
+pub fn group_of(portion: Portion) -> Group {
+  Group { from: SixPlaces.units(100_000 * portion.from), to: SixPlaces.units(100_000 * portion.to) }
 }

@@ -1,5 +1,6 @@
 // The shapes that the picture is made of. Points here are in pixels, and classes are in style.html.
 import markup
+import unicode
 import ./trace { Point }
 
 const style: Html = embed "style.html"
@@ -32,6 +33,11 @@ pub fn document(title: Str, width: F64, sections: [Section]) -> Text {
 pub fn text(class: Str, x: F64, y: F64, words: Str) -> Html {
   "<text class=\"{class}\" x=\"{pixels(x)}\" y=\"{pixels(y)}\">{words}</text>\n"
 }
+
+// The viewer chooses the font, so this is a generous guess.
+const character_width = 8.0
+
+pub fn width_of(words: Str) -> F64 { character_width * F64(unicode.display_width(words)) }
 
 // Text that reads upward.
 pub fn turned_text(class: Str, x: F64, y: F64, words: Str) -> Html {
