@@ -1,9 +1,12 @@
-// The part of the picture that compares years: their Gini ranges on one scale, and the verdicts.
+// The parts of the picture that compare years, by the Gini or by a group's share. Each has the
+// years' ranges on one scale, and the verdicts.
 import markup
 import unicode
 import unicode/wrapping
 import ./axis { Axis }
-import ./figures
+import ./figures { Figures }
+import ./group_share { Series }
+import ./range { Range }
 import ./ranking { Measured }
 import ./svg { Section, width_of }
 import ./trace { Span }
@@ -12,40 +15,90 @@ import ./verdicts
 const margin = 32.0
 const right = 1040.0
 const bars_right = 800.0
+const shortest_bars_right = 560.0  // This is past the longest name.
 const bars_top = 56.0
 const row_height = 26.0
 const line_height = 20.0
 
 const max_name_characters = 40
 
+// One year's range, and its figures in words.
+data Bar { name: Text, span: Span, figures: Text }
+
+fn Bar.new(measured: Measured, range: Range, shown: Figures) -> Bar {
+  Bar {
+    name: unicode.truncate(measured.year.name, max_name_characters),
+    span: Span(range),
+    figures: "{shown.estimate} ({shown.low} to {shown.high})",
+  }
+}
+
+data Chart {
+  heading: Text,
+  caption: Text,
+  bars: List<Bar>,
+  scale: Axis,
+  is_share: Bool,
+  sentences: List<Text>,
+}
+
 pub fn draw(years: [Measured], places: Size) -> Section {
   require years.size > 0
 
-  scale = scale_for(years)
-  bars_bottom = bars_top + row_height * F64(years.size)
-  var shapes: List<Html> = [
-    svg.line("rule", margin, 0.0, right, 0.0),
-    svg.text("heading", margin, 36.0, "Years compared"),
-    svg.text(
-      "quiet end",
-      right,
-      30.0,
-      "Gini coefficient and its possible range. Higher is more unequal.",
-    ),
-  ]
-
-  for tick in scale.ticks() {
-    x = scale.place(tick)
-    shapes.push(svg.line("grid", x, bars_top, x, bars_bottom))
-    shapes.push(svg.text("quiet middle", x, bars_bottom + 18.0, scale.label(tick)))
+  bars = years.map(each => Bar(each, each.gini, figures.decimals(each.gini, places)))
+  chart = Chart {
+    heading: "Years compared",
+    caption: "Gini coefficient and its possible range. Higher is more unequal.",
+    bars,
+    scale: scale_for(bars, bars_right),
+    is_share: false,
+    sentences: verdicts.sentences(years),
   }
 
-  for at, measured in years {
-    shapes.append(row(measured, scale, bars_top + row_height * (F64(at) + 0.5), places))
+  chart.draw()
+}
+
+pub fn draw_shares(years: [Measured], series: Series) -> Section {
+  require years.size > 0
+
+  bars = List.filled_by(years.size, at => Bar(years[at], series.shares[at], series.figures(at)))
+
+  // Figures with many places take room from the bars.
+  var end = bars_right
+  for bar in bars { end = min(end, right - width_of(bar.figures) - 16.0) }
+  chart = Chart {
+    heading: "{series.group.label()} by year",
+    caption: "Share of income and its possible range.",
+    bars,
+    scale: scale_for(bars, max(end, shortest_bars_right)),
+    is_share: true,
+    sentences: verdicts.share_sentences(years, series),
+  }
+
+  chart.draw()
+}
+
+fn Chart.draw(self) -> Section {
+  bars_bottom = bars_top + row_height * F64(@bars.size)
+  var shapes: List<Html> = [
+    svg.line("rule", margin, 0.0, right, 0.0),
+    svg.text("heading", margin, 36.0, @heading),
+    svg.text("quiet end", right, 30.0, @caption),
+  ]
+
+  for tick in @scale.ticks() {
+    x = @scale.place(tick)
+    label = if @is_share { "{@scale.label(tick, 100.0)}%" } else { @scale.label(tick) }
+    shapes.push(svg.line("grid", x, bars_top, x, bars_bottom))
+    shapes.push(svg.text("quiet middle", x, bars_bottom + 18.0, label))
+  }
+
+  for at, bar in @bars {
+    shapes.append(row(bar, @scale, bars_top + row_height * (F64(at) + 0.5)))
   }
 
   var y = bars_bottom + 50.0
-  for line in verdicts.sentences(years).flat_map(sentence => wrapped(sentence)) {
+  for line in @sentences.flat_map(sentence => wrapped(sentence)) {
     shapes.push(svg.text("", margin, y, line))
     y += line_height
   }
@@ -54,35 +107,29 @@ pub fn draw(years: [Measured], places: Size) -> Section {
 }
 
 // Covers every range, with some room to spare, so it has a length even if they're all one point.
-fn scale_for(years: [Measured]) -> Axis {
-  require years.size > 0
+fn scale_for(bars: [Bar], end: F64) -> Axis {
+  require bars.size > 0
 
-  var low = F64.infinity(), high = 0.0, names_width = 0.0
-  for measured in years {
-    span = Span(measured.gini)
-    (low, high) = (min(low, span.low), max(high, span.high))
-    names_width = max(names_width, width_of(short_name(measured)))
+  var low = F64.infinity(), high = -F64.infinity(), names_width = 0.0
+  for bar in bars {
+    (low, high) = (min(low, bar.span.low), max(high, bar.span.high))
+    names_width = max(names_width, width_of(bar.name))
   }
 
-  // Losses can take a Gini far above 1, but never below 0.
-  room = 0.001 * max(high, 1.0)
-  Axis(max(low - room, 0.0), high + room, 10, margin + names_width + 16.0, bars_right)
+  // Losses can take a figure far above 1, and a share far below 0.
+  room = 0.001 * max(max(high, -low), 1.0)
+  first = if low < 0.0 { low - room } else { max(low - room, 0.0) }
+  Axis(first, high + room, 10, margin + names_width + 16.0, end)
 }
 
-fn row(measured: Measured, scale: Axis, y: F64, places: Size) -> List<Html> {
-  span = Span(measured.gini)
-  estimate = scale.place(span.estimate)
-  gini = figures.decimals(measured.gini, places)
+fn row(bar: Bar, scale: Axis, y: F64) -> List<Html> {
+  estimate = scale.place(bar.span.estimate)
   [
-    svg.text("strong", margin, y + 4.0, short_name(measured)),
-    svg.line("gini-range", scale.place(span.low), y, scale.place(span.high), y),
+    svg.text("strong", margin, y + 4.0, bar.name),
+    svg.line("gini-range", scale.place(bar.span.low), y, scale.place(bar.span.high), y),
     svg.line("gini-estimate", estimate, y - 9.0, estimate, y + 9.0),
-    svg.text("end", right, y + 4.0, "{gini.estimate} ({gini.low} to {gini.high})"),
+    svg.text("end", right, y + 4.0, bar.figures),
   ]
 }
 
 fn wrapped(sentence: Str) -> List<Text> { wrapping.at_spaces(sentence, right - margin, width_of) }
-
-fn short_name(measured: Measured) -> Text {
-  unicode.truncate(measured.year.name, max_name_characters)
-}

@@ -21,7 +21,8 @@ test "years with the same exact Gini still get a scale" {
   all_equal = year_of([closed(7, 7, 3, 21)])
   huge_loss = year_of([open_bottom(0, 1, -(1 << 60)), open_top(1, 1, (1 << 60) + 1)])
   measured = Measured(each(all_equal, huge_loss))
-  scale = scale_for([measured, measured])
+  bar = Bar(measured, measured.gini, figures.decimals(measured.gini, 4))
+  scale = scale_for([bar, bar], bars_right)
   expect scale.start <= scale.place(Span(measured.gini).estimate) <= scale.end
 }
 

@@ -16,7 +16,11 @@ pub fn draw(years: [Measured], tops: [Percent], groups: [Group]) -> Text {
   places = ranking.places_to_show(years)
   all_series = groups.map(group => Series(years, group))
   var sections: List<Section> = [key()]
-  if years.size > 1 { sections.push(comparison.draw(years, places)) }
+  if years.size > 1 {
+    sections.push(comparison.draw(years, places))
+    for series in all_series { sections.push(comparison.draw_shares(years, series)) }
+  }
+
   for at, measured in years {
     sections.push(panel.draw(measured, tops, places, all_series, at))
   }

@@ -206,3 +206,50 @@ test "the tables about groups make room for long labels and large incomes" {
     shape => shape.points.all(point => point.y < shapes[start].points[0].y - 20.0)
   )
 }
+
+test "each group's comparison has the report's figures and sentences" (
+  draws: Draws,
+  seed: u64,
+  a: Portion,
+  b: Portion,
+) {
+  (csv, groups) = (census.publish(draws + [draws[0]], seed).csv, [a, b].map(group_of))
+  sections = sections_for(csv, groups)
+  paragraphs = copy paragraphs_of(csv, groups).last_items(4)
+  expect sections.size == 3 + draws.size + 1
+  for i, compared in sections[1..3] {
+    (heading, some(rows)) =
+      paragraphs[2 * i].cut_text(" Estimate At least At most") else panic("a table has a header")
+    expect compared.words()[0] == heading
+    words = compared.words().join(" ").replace("(", "").replace(")", "")
+    expect words.replace("% to ", "% ")
+      .ends_with("{rows} {paragraphs[2 * i + 1]}".replace("% to ", "% "))
+  }
+}
+
+test "each year's bar spans its own range for the group's share" (
+  draws: Draws,
+  seed: u64,
+  portion: Portion,
+) {
+  published = census.publish(draws + [draws[0]], seed)
+  compared = sections_for(published.csv, [group_of(portion)])[1]
+  scale = compared.across(100.0)
+  for at, year in published.years {
+    (name, bar) = (compared.of_class("strong")[at], compared.of_class("gini-range")[at].points)
+    (least, most) = year.extremes_of(incomes => census.share_of(incomes, portion))
+    expect name.words == year.name and bar.all(end => end.y == name.points[0].y - 4.0)
+    expect scale.shows(bar[0].x, least.float()) and scale.shows(bar[1].x, most.float())
+    expect compared.of_class("gini-estimate")[at].points.all(end => bar[0].x <= end.x <= bar[1].x)
+  }
+}
+
+test "shares with many places keep clear of their bars and of the scale's labels" {
+  name = each("Y", "The year that ran from April 2023 to March 2024")
+  csv = "year,lower,upper,filers,income,tax\nX,0,1,1,1,0\nX,1,,1,2,0\n{name},0,1,1,1,0\n{name},1,,1,2.000001,0"
+  compared = sections_for(csv, [Group { from: 0, to: 50 }])[1]
+  figures = compared.of_class("end")[0].words
+  expect figures == "33.333333% (33.333333% to 33.333334%)"
+  expect compared.points_of("grid").all(point => point.x < 1040.0 - 8.0 * F64(figures.size))
+  expect has_room(compared)
+}
