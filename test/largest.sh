@@ -6,7 +6,7 @@ header=year,lower,upper,filers,income,tax
 
 # Reads rows from standard input, and leaves report.txt and a finished picture.
 run() {
-  { echo $header; cat; } | "$PROGRAM" - --svg picture.svg > report.txt
+  { echo $header; cat; } | "$PROGRAM" - "$@" --svg picture.svg > report.txt
   test "$(tail -n 1 picture.svg)" = "</svg>"
   if grep -q -i -E 'nan|inf' picture.svg; then exit 1; fi
 }
@@ -39,3 +39,24 @@ awk 'BEGIN { for (i = 3; i <= 300000; i += 3) print "y," i "," i + 1 ",1," i ",1
   run 2> warnings.txt
 test "$(wc -l < warnings.txt)" = 100001
 test "$(tail -n 1 warnings.txt)" = 'lorenz: warning: year y: no row covers incomes above 300,001'
+
+# The same sizes with groups, including the narrowest that there can be.
+groups='--deciles --group 0-0.000001 --group 50-50.000001 --group 99.999999-100'
+echo "y,0,,72057594037927936,$nines.999999,$nines" | run $groups
+grep -q -E '^40% to 50% +5.99% +0.00% +16.67%$' report.txt
+
+run $groups <<ROWS
+y,,0,1,-$nines,-$nines
+y,0,,72057594037927935,$nines.000001,$nines.000001
+z,1,1,1,1,1
+ROWS
+grep -q '^The share of 0% to 10% is larger in z than in y.$' report.txt
+
+awk 'BEGIN { for (i = 0; i < 100000; i++) print "y," i "," i + 1 ",10," 10 * i + 5 ",1" }' |
+  run $groups
+grep -q -E '^40% to 50% +9.00% +9.00% +9.00%$' report.txt
+grep -q -E '^40% to 50% +40,000.05 +40,000.00 +40,000.50$' report.txt
+
+awk 'BEGIN { for (i = 1; i <= 500; i++) print i ",0,1,1,1,0\n" i ",1,,1," i ",1" }' |
+  run --group 0-50 --group 50-90
+grep -q '^The share of 50% to 90% is larger in 500 than in 1, 2, .*, 498 and 499.$' report.txt

@@ -1,0 +1,17 @@
+#!/bin/sh
+# Without groups, the report and the picture are byte for byte what they were before there were any.
+set -e
+
+cat > table.csv <<ROWS
+year,lower,upper,filers,income,tax
+A,,0,2,-3,0
+A,0,10,2,10,1
+A,10,,2,40,8
+B,0,10,1,5,0
+B,10,,1,95,0
+C,0,10,5,24,-1
+C,10,,1,16,11
+ROWS
+
+test "$("$PROGRAM" table.csv | cksum)" = "4276248433 1469"
+test "$("$PROGRAM" table.csv --svg - | cksum)" = "2866986429 25673"
