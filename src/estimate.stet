@@ -79,6 +79,8 @@ pub fn income_at(bracket: Bracket, position: Size) -> Rational {
 }
 
 fn mean_split_income(bracket: Bracket, lower: Integer, upper: Integer, position: Size) -> Rational {
+  proved require bracket.limits == :between(lower, upper)
+
   surplus = bracket.income.sub(lower.mul_int(bracket.filers))
   headroom = upper.mul_int(bracket.filers).sub(bracket.income)
   filers = Integer.from_int(bracket.filers)

@@ -133,13 +133,13 @@ proof fn lowest_earn_at_most_the_average(incomes: [Int], count: Int) {
   }
 }
 
-proof fn sum_at_least(incomes: [Int], floor: Int) {
+pub proof fn sum_at_least(incomes: [Int], floor: Int) {
   require every earned in incomes { earned >= floor }
 
   claim incomes.sum() >= incomes.size * floor
 }
 
-proof fn sum_at_most(incomes: [Int], ceiling: Int) {
+pub proof fn sum_at_most(incomes: [Int], ceiling: Int) {
   require every earned in incomes { earned <= ceiling }
 
   claim incomes.sum() <= incomes.size * ceiling

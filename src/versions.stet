@@ -1,13 +1,19 @@
-// A year's two extreme versions, written out filer by filer. Only claims use them, to say that each
+// A year's extreme versions, written out filer by filer. Only claims use them, to say that each
 // end of a range is reached by incomes that the brackets allow.
 import ./bracket { Bracket, describes }
 import ./extremes { LeastEqual, Reality, ascending }
 import ./lorenz { could_be }
+import ./range
 import ./year { Year }
 
 part proofs/versions
 
-pub type Version = most_equal | least_equal
+pub type Version =
+  | most_equal
+  | least_equal
+  // The least equal version, once the filers from one position up to another have shared their
+  // incomes equally within each bracket.
+  | levelled(Size, Size)
 
 pub spec fn of(year: Year, version: Version) -> Reality {
   opaque
@@ -22,7 +28,17 @@ pub spec fn parts_for(year: Year, version: Version) -> Int {
   match version {
     :most_equal => product_of_filers(year.brackets, -1)
     :least_equal => 1
+    :levelled(_, _) => product_up_to(year.total().filers, 0)
   }
+}
+
+// Multiplies the numbers from 1 to `last`, but for `left_out`.
+spec fn product_up_to(last: Int, left_out: Int) -> Int {
+  claim result > 0
+
+  if last <= 0 { return 1 }
+  others = product_up_to(last - 1, left_out)
+  if left_out == last { others } else { others * last }
 }
 
 // Multiplies the filers of every bracket but the one at `left_out`.
@@ -54,7 +70,26 @@ pub spec fn members(year: Year, version: Version, at: Int) -> [Int] {
     :most_equal =>
       repeated(bracket.income.value() * product_of_filers(year.brackets, at), bracket.filers)
     :least_equal => spread_out(bracket, bracket.filers)
+    :levelled(from, to) => {
+      start = min(max(from - year.boundaries[at].filers, 0), bracket.filers)
+      end = min(max(to - year.boundaries[at].filers, start), bracket.filers)
+      shared = least_total(bracket, end) - least_total(bracket, start)
+      level = shared * product_up_to(year.total().filers, end - start)
+      with_level(spread_out(bracket, bracket.filers), parts_for(year, version), start, end, level)
+    }
   }
+}
+
+// Multiplies the incomes by `parts`, but puts `level` in place of those from `start` up to `end`.
+spec fn with_level(incomes: [Int], parts: Int, start: Int, end: Int, level: Int) -> [Int] {
+  claim result.size == incomes.size
+  claim every i in 0..incomes.size {
+    result[i] == if start <= i < end { level } else { incomes[i] * parts }
+  }
+
+  last = incomes.last() else return []
+  others = with_level(incomes[..incomes.size - 1], parts, start, end, level)
+  others + [if start <= others.size < end { level } else { last * parts }]
 }
 
 spec fn repeated(income: Int, count: Int) -> [Int] {

@@ -68,7 +68,7 @@ proof fn bracket_extends_to_year(year: Year, at: Int, count: Int, inside: Range,
   range.share_keeps(inside, lowest, real.parts, before.income, year.total().income)
 }
 
-proof fn version_adds_up(year: Year, version: versions.Version, at: Int, count: Int) {
+pub proof fn version_adds_up(year: Year, version: versions.Version, at: Int, count: Int) {
   require 0 <= at < year.brackets.size
   require year.boundaries[at].filers <= count <= year.boundaries[at + 1].filers
 

@@ -1,4 +1,4 @@
-// Why both versions fit a year's brackets, and what their lowest earners hold.
+// Why the versions fit a year's brackets, and what their lowest earners hold.
 part of versions
 
 proof fn filers_divide_the_product(brackets: [Bracket], at: Int) {
@@ -37,6 +37,7 @@ proof fn members_fit(year: Year, version: Version, at: Int) {
   match version {
     :most_equal => filers_divide_the_product(year.brackets, at)
     :least_equal => spread_out_fits(year.brackets[at])
+    :levelled(from, to) => levelled_members(year, from, to, at, 0)
   }
 }
 
@@ -135,4 +136,127 @@ pub proof fn lowest_members(year: Year, at: Int, count: Int) {
   filers_divide_the_product(year.brackets, at)
   average = bracket.income.value() * product_of_filers(year.brackets, at)
   prove members(year, :most_equal, at)[..count] == repeated(average, count)
+}
+
+proof fn smaller_numbers_divide_the_product(last: Int, factor: Int) {
+  require factor >= 0
+
+  claim product_up_to(last, 0)
+    == product_up_to(last, factor) * if 0 < factor <= last { factor } else { 1 }
+
+  if last > 0 { smaller_numbers_divide_the_product(last - 1, factor) }
+}
+
+// Whether `level` is the average of the incomes from `start` up to `end`, multiplied by `parts`.
+spec fn is_average(incomes: [Int], parts: Int, start: Int, end: Int, level: Int) -> Bool {
+  0 <= start <= end <= incomes.size
+    and level * (end - start) == (incomes[..end].sum() - incomes[..start].sum()) * parts
+}
+
+proof fn level_adds_up(incomes: [Int], parts: Int, start: Int, end: Int, level: Int, count: Int) {
+  require is_average(incomes, parts, start, end, level) and 0 <= count <= incomes.size
+
+  claim with_level(incomes, parts, start, end, level)[..count].sum()
+    == if start < count < end {
+      incomes[..start].sum() * parts + level * (count - start)
+    } else {
+      incomes[..count].sum() * parts
+    }
+
+  if count > 0 {
+    level_adds_up(incomes, parts, start, end, level, count - 1)
+    levelled = with_level(incomes, parts, start, end, level)
+    prove levelled[..count].sum() == levelled[..count - 1].sum() + levelled[count - 1]
+    prove incomes[..count].sum() == incomes[..count - 1].sum() + incomes[count - 1]
+  }
+}
+
+proof fn average_is_between(incomes: [Int], parts: Int, start: Int, end: Int, level: Int) {
+  require is_average(incomes, parts, start, end, level) and ascending(incomes) and parts > 0
+  require start < end
+
+  claim incomes[start] * parts <= level <= incomes[end - 1] * parts
+
+  shared = incomes[start..end].sum()
+  prove shared == incomes[..end].sum() - incomes[..start].sum()
+  extremes.sum_at_least(incomes[start..end], incomes[start])
+  extremes.sum_at_most(incomes[start..end], incomes[end - 1])
+  range.scale_both_sides((end - start) * incomes[start], shared, parts)
+  range.scale_both_sides(shared, (end - start) * incomes[end - 1], parts)
+}
+
+proof fn level_fits(
+  bracket: Bracket,
+  incomes: [Int],
+  parts: Int,
+  start: Int,
+  end: Int,
+  level: Int,
+) {
+  require is_average(incomes, parts, start, end, level) and parts > 0
+  require ascending(incomes) and describes(bracket, incomes, 1)
+
+  spec levelled = with_level(incomes, parts, start, end, level)
+
+  claim ascending(levelled) and describes(bracket, levelled, parts)
+
+  level_adds_up(incomes, parts, start, end, level, incomes.size)
+  if start < end { average_is_between(incomes, parts, start, end, level) }
+  prove every i in 0..levelled.size {
+    every j in i..levelled.size { levelled[i] <= levelled[j] }
+  } by {
+    range.scale_both_sides(incomes[i], incomes[j], parts)
+    if i < start < end { range.scale_both_sides(incomes[i], incomes[start], parts) }
+    if start < end <= j { range.scale_both_sides(incomes[end - 1], incomes[j], parts) }
+  }
+
+  prove every i in 0..levelled.size { bracket.limits.allow(levelled[i], parts) } by {
+    if start <= i < end {
+      allowed_between(bracket, incomes[start], level, incomes[end - 1], parts)
+    } else {
+      allowed_between(bracket, incomes[i], levelled[i], incomes[i], parts)
+    }
+  }
+}
+
+proof fn allowed_between(bracket: Bracket, low: Int, income: Int, high: Int, parts: Int) {
+  require bracket.limits.allow(low, 1) and bracket.limits.allow(high, 1)
+  require parts > 0 and low * parts <= income <= high * parts
+
+  claim bracket.limits.allow(income, parts)
+}
+
+// A levelled bracket's curve is the least equal one, with a straight line across the level part.
+pub proof fn levelled_members(year: Year, from: Size, to: Size, at: Int, count: Int) {
+  require 0 <= at < year.brackets.size and 0 <= count <= year.brackets[at].filers
+
+  spec bracket = year.brackets[at]
+  spec start = min(max(from - year.boundaries[at].filers, 0), bracket.filers)
+  spec end = min(max(to - year.boundaries[at].filers, start), bracket.filers)
+  spec incomes = members(year, :levelled(from, to), at)
+  spec parts = parts_for(year, :levelled(from, to))
+
+  claim ascending(incomes) and describes(bracket, incomes, parts)
+  claim every i in start..end { incomes[i] == incomes[start] }
+  claim if start < count < end {
+    incomes[..count].sum() * (end - start)
+      == (least_total(bracket, start) * (end - count) + least_total(bracket, end) * (count - start))
+        * parts
+  } else {
+    incomes[..count].sum() == least_total(bracket, count) * parts
+  }
+
+  least = spread_out(bracket, bracket.filers)
+  shared = least_total(bracket, end) - least_total(bracket, start)
+  level = shared * product_up_to(year.total().filers, end - start)
+  lorenz.boundaries_differ_by_a_bracket(year, at)
+  lorenz.boundaries_rise(year, at + 1, year.brackets.size)
+  smaller_numbers_divide_the_product(year.total().filers, end - start)
+  prove level * (end - start) == shared * parts
+  spread_out_fits(bracket)
+  spread_out_adds_up(bracket, start)
+  spread_out_adds_up(bracket, end)
+  spread_out_adds_up(bracket, count)
+  level_fits(bracket, least, parts, start, end, level)
+  level_adds_up(least, parts, start, end, level, count)
 }
