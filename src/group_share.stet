@@ -9,13 +9,9 @@ import ./rational { Rational }
 import ./year { Year }
 
 pub fn of(year: Year, group: Group) -> Range {
-  total = year.total()
-  members = group.among(total.filers)
-  Range.around(
-    band.least_income(year, members).share_of(total.income),
-    members.rise(count => estimated_curve(year, count)),
-    band.most_income(year, members).share_of(total.income),
-  )
+  members = group.among(year.total().filers)
+  estimate = members.rise(count => estimated_curve(year, count))
+  band.income_range(year, members, year.total().income, estimate)
 }
 
 fn estimated_curve(year: Year, count: Size) -> Rational {

@@ -116,11 +116,13 @@ spec fn encloses_lowest(income: Range, bracket: Bracket, count: Int) -> Bool {
   }
 }
 
-// Finds a bracket whose two boundaries have `count` between them.
+// Finds a bracket whose two boundaries have `count` between them. It holds the last of the `count`
+// lowest earners, if there are any.
 pub fn bracket_at(year: Year, count: Size) -> Size {
   proved require count <= year.total().filers
   claim result < year.brackets.size
   claim year.boundaries[result].filers <= count <= year.boundaries[result + 1].filers
+  claim if count > 0 { year.boundaries[result].filers < count }
 
   year.boundaries[1..].partition_point(boundary => boundary.filers < count)
 }

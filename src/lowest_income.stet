@@ -13,9 +13,6 @@ pub fn of(year: Year, group: Group) -> Range {
   filer = Band { start: position, end: position + 1, before: 0, after: 0 }
   at = lorenz.bracket_at(year, position + 1)
   unit = Integer.from_int(amount.one)
-  Range.around(
-    band.least_income(year, filer).share_of(unit),
-    estimate.income_at(year.brackets[at], position - year.boundaries[at].filers).share_of(unit),
-    band.most_income(year, filer).share_of(unit),
-  )
+  estimated = estimate.income_at(year.brackets[at], position - year.boundaries[at].filers)
+  band.income_range(year, filer, unit, estimated.share_of(unit))
 }

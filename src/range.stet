@@ -29,6 +29,8 @@ pub fn Range.exactly(part: Integer, whole: Integer) -> Range {
 // rounding error can leave it just outside the bounds, and then it's put on the nearer one.
 pub fn Range.around(low: Rational, estimate: Rational, high: Rational) -> Range {
   proved require low.is_at_most(high)
+  claim result.starts_at(low.part.value(), low.whole.value())
+  claim result.ends_at(high.part.value(), high.whole.value())
 
   least = low.part.mul(high.whole).mul(estimate.whole)
   most = high.part.mul(low.whole).mul(estimate.whole)
@@ -312,5 +314,37 @@ pub proof fn toward_keeps_ends(
 
   claim if start.ends_at(start_part, whole) and next.ends_at(next_part, whole) {
     between.ends_at(part, whole * all_steps)
+  }
+}
+
+// A range from `low` to `high`, in `unit`s, holds what's between them and ends at just those.
+pub proof fn around_keeps(
+  range: Range,
+  low: Rational,
+  high: Rational,
+  unit: Integer,
+  part: Int,
+  whole: Int,
+) {
+  require whole > 0 and unit.value() > 0
+  require range.starts_at(low.part.value(), low.whole.value() * unit.value())
+  require range.ends_at(high.part.value(), high.whole.value() * unit.value())
+  require low.part.value() * whole <= part * low.whole.value()
+  require part * high.whole.value() <= high.part.value() * whole
+
+  claim range.holds(part, whole * unit.value())
+  claim if low.equals(part, whole) { range.starts_at(part, whole * unit.value()) }
+  claim if high.equals(part, whole) { range.ends_at(part, whole * unit.value()) }
+
+  (start, end, size) =
+    (range.low.value() * unit.value(), range.high.value() * unit.value(), range.denominator.value())
+  order_is_transitive(start, size, low.part.value(), low.whole.value(), part, whole)
+  order_is_transitive(part, whole, high.part.value(), high.whole.value(), end, size)
+  if low.equals(part, whole) {
+    order_is_transitive(part, whole, low.part.value(), low.whole.value(), start, size)
+  }
+
+  if high.equals(part, whole) {
+    order_is_transitive(end, size, high.part.value(), high.whole.value(), part, whole)
   }
 }
