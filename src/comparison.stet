@@ -60,6 +60,7 @@ pub fn draw(years: [Measured], places: Size) -> Section {
 
 pub fn draw_shares(years: [Measured], series: Series) -> Section {
   require years.size > 0
+  proved require series.is_about(years)
 
   bars = List.filled_by(years.size, at => Bar(years[at], series.shares[at], series.figures(at)))
 

@@ -33,8 +33,45 @@ pub fn chosen(has_deciles: Bool, given: [Group]) -> List<Group> {
   Set.of(deciles + given).keys()
 }
 
+// The income of the lowest-earning `percent` of filers, multiplied by 100,000,000. If the cut falls
+// partway through a filer, that part of their income counts.
+spec fn scaled_income_below(incomes: [Int], percent: SixPlaces) -> Int {
+  require 0 <= percent <= 100
+
+  size = incomes.size * percent.units
+  (whole, part) = (size / 100_000_000, size % 100_000_000)
+  incomes[..whole].sum() * 100_000_000 + (incomes.get(whole) else 0) * part
+}
+
+// The group's share of these incomes is `scaled_income` over `scaled_total`.
+pub spec fn Group.scaled_income(self, incomes: [Int]) -> Int {
+  scaled_income_below(incomes, @to) - scaled_income_below(incomes, @from)
+}
+
+pub spec fn scaled_total(incomes: [Int]) -> Int { incomes.sum() * 100_000_000 }
+
+// The income of the lowest-earning filer who has any part in the group.
+pub spec fn Group.lowest_of(self, incomes: [Int]) -> Int {
+  incomes.get(incomes.size * @from.units / 100_000_000) else 0
+}
+
+// This ties those definitions to what the percentages mean.
+pub proof fn groups_count_filers(incomes: [Int]) {
+  require incomes.size == 10
+
+  claim Group { from: 0, to: 100 }.scaled_income(incomes) == scaled_total(incomes)
+  claim Group { from: 90, to: 100 }.scaled_income(incomes)
+    == top_share.scaled_top_income(incomes, 10)
+  claim Group { from: 25, to: 40 }.scaled_income(incomes)
+    == scaled_total([incomes[2]]) / 2 + scaled_total([incomes[3]])
+  claim Group { from: 50, to: 100 }.lowest_of(incomes) == incomes[5]
+  claim Group { from: 25, to: 75 }.lowest_of(incomes) == incomes[2]
+}
+
 // Where the group lies among this many filers.
 pub fn Group.among(self, filers: Filers) -> Band {
+  claim result.end <= filers and @lies_at(result, filers)
+
   below = i128(filers) * @from.units
   above = i128(filers) * (slivers - @to.units)
   Band {
@@ -42,5 +79,28 @@ pub fn Group.among(self, filers: Filers) -> Band {
     end: filers - Int(above / slivers),
     before: Int(below % slivers),
     after: Int(above % slivers),
+  }
+}
+
+pub spec fn Group.lies_at(self, members: Band, filers: Int) -> Bool {
+  members.start * slivers + members.before == filers * @from.units
+    and members.end * slivers - members.after == filers * @to.units
+}
+
+pub proof fn its_band_has_its_incomes(group: Group, members: Band, incomes: [Int]) {
+  require members.end <= incomes.size and group.lies_at(members, incomes.size)
+
+  claim members.income_in(incomes) == group.scaled_income(incomes)
+  claim incomes[members.start] == group.lowest_of(incomes)
+
+  band.income_is_a_rise(members, incomes)
+  (first, last) = (members.start, members.end - 1)
+  prove incomes[..first + 1].sum() == incomes[..first].sum() + incomes[first]
+  prove incomes[..last + 1].sum() == incomes[..last].sum() + incomes[last]
+  prove scaled_income_below(incomes, group.from)
+    == incomes[..first].sum() * slivers + incomes[first] * members.before
+  prove scaled_income_below(incomes, group.to)
+      == incomes[..last + 1].sum() * slivers - incomes[last] * members.after by {
+    cases members.after == 0
   }
 }

@@ -3,16 +3,44 @@ import big { Integer }
 import ./amount
 import ./band { Band }
 import ./estimate
-import ./group { Group }
-import ./lorenz
+import ./extremes { Reality }
+import ./group { Group, its_band_has_its_incomes }
+import ./lorenz { could_be }
 import ./range { Range }
 import ./year { Year }
 
 pub fn of(year: Year, group: Group) -> Range {
-  position = group.among(year.total().filers).start
+  // Whatever the filers really earned, it's in the range. Their incomes are in millionths.
+  claim every real: Reality {
+    if could_be(year, real) {
+      result.holds(group.lowest_of(real.incomes), real.parts * 1_000_000)
+    }
+  }
+
+  // Each end is reached by incomes that the brackets allow, so no narrower range would do.
+  claim any real: Reality {
+    could_be(year, real) and result.starts_at(group.lowest_of(real.incomes), real.parts * 1_000_000)
+  }
+
+  claim any real: Reality {
+    could_be(year, real) and result.ends_at(group.lowest_of(real.incomes), real.parts * 1_000_000)
+  }
+
+  members = group.among(year.total().filers)
+  position = members.start
   filer = Band { start: position, end: position + 1, before: 0, after: 0 }
   at = lorenz.bracket_at(year, position + 1)
   unit = Integer.from_int(amount.one)
   estimated = estimate.income_at(year.brackets[at], position - year.boundaries[at].filers)
-  band.income_range(year, filer, unit, estimated.share_of(unit))
+  income = band.income_range(year, filer, unit, estimated.share_of(unit))
+
+  prove every real: Reality {
+    if could_be(year, real) {
+      filer.income_in(real.incomes) == group.lowest_of(real.incomes) * band.slivers
+    }
+  } by {
+    its_band_has_its_incomes(group, members, real.incomes)
+  }
+
+  income
 }

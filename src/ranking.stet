@@ -90,17 +90,19 @@ pub fn places_for(ranges: [Range]) -> Size {
     }
   }
 
+  claim is_needed(ranges, result)
+
   var places: Size = usual_places
   for at, higher in ranges {
-    invariant shows_gaps(ranges[..at], ranges, places)
+    invariant shows_gaps(ranges[..at], ranges, places) and is_needed(ranges, places)
 
     for lower_at, lower in ranges {
-      invariant shows_gaps(ranges[..at], ranges, places)
+      invariant shows_gaps(ranges[..at], ranges, places) and is_needed(ranges, places)
       invariant shows_gaps([higher], ranges[..lower_at], places)
 
       if not higher.is_above(lower) { continue }
       while not is_printed_above(higher, lower, places) {
-        invariant shows_gaps(ranges[..at], ranges, places)
+        invariant shows_gaps(ranges[..at], ranges, places) and is_needed(ranges, places)
         invariant shows_gaps([higher], ranges[..lower_at], places)
 
         // A place that's added for this pair never hides the gap of an earlier one.
@@ -130,12 +132,17 @@ fn is_printed_above(higher: Range, lower: Range, places: Size) -> Bool {
 }
 
 // Whether `places` shows every gap that has one of `highers` above one of `lowers`.
-spec fn shows_gaps(highers: [Range], lowers: [Range], places: Int) -> Bool {
+pub spec fn shows_gaps(highers: [Range], lowers: [Range], places: Int) -> Bool {
   every higher in highers {
     every lower in lowers {
       if higher.lies_above(lower) { higher.looks_above(lower, places) }
     }
   }
+}
+
+// Whether there are only the usual places, or one fewer would hide a gap.
+spec fn is_needed(ranges: [Range], places: Int) -> Bool {
+  places == usual_places or not shows_gaps(ranges, ranges, places - 1)
 }
 
 proof fn another_place_keeps_gaps(highers: [Range], lowers: [Range], places: Size) {

@@ -11,8 +11,10 @@ pub fn sentences(years: [Measured]) -> List<Text> {
 }
 
 pub fn share_sentences(years: [Measured], series: Series) -> List<Text> {
+  proved require series.is_about(years)
+
   share = "The share of {series.group.label()}"
-  standings(years, (a, b) => series.shares[a].is_above(series.shares[b])).flat_map(year => {
+  standings(years, (a, b) => series.is_larger(a, b)).flat_map(year => {
     year.sentences("{share} in {year.name}", "{share} is larger in {year.name} than in")
   })
 }
