@@ -126,7 +126,6 @@ fn most_income(year: Year, band: Band) -> Rational {
   from = band.start + Int(is_set_apart(band.before, bracket_end - band.start - 1, beyond))
   most = levelled_income(year, from, year.total().filers, band)
 
-  spec version = versions.of(year, :levelled(from, year.total().filers))
   prove every real: Reality {
     if could_be(year, real) {
       band.income_in(real.incomes) * most.whole.value()
@@ -134,13 +133,6 @@ fn most_income(year: Year, band: Band) -> Rational {
     }
   } by {
     none_has_more(year, band, at, from, real)
-    rational.compares_alike(
-      most,
-      band.income_in(version.incomes),
-      version.parts * slivers,
-      band.income_in(real.incomes),
-      real.parts * slivers,
-    )
   }
 
   most
@@ -156,7 +148,6 @@ fn least_income(year: Year, band: Band) -> Rational {
   to = band.end - Int(is_set_apart(band.after, band.end - 1 - bracket_start, beyond))
   least = levelled_income(year, 0, to, band)
 
-  spec version = versions.of(year, :levelled(0, to))
   prove every real: Reality {
     if could_be(year, real) {
       least.part.value() * (real.parts * slivers)
@@ -164,13 +155,6 @@ fn least_income(year: Year, band: Band) -> Rational {
     }
   } by {
     none_has_less(year, band, at, to, real)
-    rational.compares_alike(
-      least,
-      band.income_in(version.incomes),
-      version.parts * slivers,
-      band.income_in(real.incomes),
-      real.parts * slivers,
-    )
   }
 
   least

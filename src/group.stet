@@ -95,12 +95,5 @@ pub proof fn its_band_has_its_incomes(group: Group, members: Band, incomes: [Int
 
   band.income_is_a_rise(members, incomes)
   (first, last) = (members.start, members.end - 1)
-  prove incomes[..first + 1].sum() == incomes[..first].sum() + incomes[first]
   prove incomes[..last + 1].sum() == incomes[..last].sum() + incomes[last]
-  prove scaled_income_below(incomes, group.from)
-    == incomes[..first].sum() * slivers + incomes[first] * members.before
-  prove scaled_income_below(incomes, group.to)
-      == incomes[..last + 1].sum() * slivers - incomes[last] * members.after by {
-    cases members.after == 0
-  }
 }

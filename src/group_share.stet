@@ -120,7 +120,6 @@ pub proof fn a_larger_share_really_is(
   lorenz.real_totals_are_published(year, ours, year.brackets.size)
   lorenz.real_totals_are_published(other, theirs, other.brackets.size)
   (higher, lower) = (series.shares[year_at], series.shares[other_at])
-  prove encloses_share(higher, year, series.group) and encloses_share(lower, other, series.group)
   range.all_values_are_above(
     higher,
     lower,

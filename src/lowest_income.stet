@@ -34,6 +34,7 @@ pub fn of(year: Year, group: Group) -> Range {
   estimated = estimate.income_at(year.brackets[at], position - year.boundaries[at].filers)
   income = band.income_range(year, filer, unit, estimated.share_of(unit))
 
+  // The band of that one filer earns just the group's lowest income.
   prove every real: Reality {
     if could_be(year, real) {
       filer.income_in(real.incomes) == group.lowest_of(real.incomes) * band.slivers

@@ -336,6 +336,7 @@ pub proof fn around_keeps(
   claim if low.equals(part, whole) { range.starts_at(part, whole * unit.value()) }
   claim if high.equals(part, whole) { range.ends_at(part, whole * unit.value()) }
 
+  // As fractions, start = low <= part / whole <= high = end.
   (start, end, size) =
     (range.low.value() * unit.value(), range.high.value() * unit.value(), range.denominator.value())
   order_is_transitive(start, size, low.part.value(), low.whole.value(), part, whole)

@@ -94,6 +94,7 @@ pub fn places_for(ranges: [Range]) -> Size {
 
   var places: Size = usual_places
   for at, higher in ranges {
+    // The gaps so far all show, and each added place was needed for one of them.
     invariant shows_gaps(ranges[..at], ranges, places) and is_needed(ranges, places)
 
     for lower_at, lower in ranges {

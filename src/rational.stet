@@ -64,14 +64,6 @@ pub proof fn toward_is_exact(
     .equals(start_part * (all_steps - steps) + next_part * steps, whole * all_steps)
 }
 
-// If this number is a/b, it compares with c/d as a/b does.
-pub proof fn compares_alike(number: Rational, a: Int, b: Int, c: Int, d: Int) {
-  require number.equals(a, b) and d > 0
-
-  claim if a * d <= c * b { number.part.value() * d <= c * number.whole.value() }
-  claim if c * b <= a * d { c * number.whole.value() <= number.part.value() * d }
-}
-
 // Two bounds that have `part / whole` between them are in order, in any unit.
 pub proof fn bounds_are_in_order(
   low: Rational,

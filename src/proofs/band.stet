@@ -45,11 +45,6 @@ pub proof fn income_is_a_rise(band: Band, incomes: [Int]) {
       + incomes[..band.end - 1].sum() * band.after
       - incomes[..band.start].sum() * (slivers - band.before)
       - incomes[..band.start + 1].sum() * band.before
-
-  prove incomes[..band.end].sum()
-    == incomes[..band.start].sum() + incomes[band.start..band.end].sum()
-  prove incomes[..band.end].sum() == incomes[..band.end - 1].sum() + incomes[band.end - 1]
-  prove incomes[..band.start + 1].sum() == incomes[..band.start].sum() + incomes[band.start]
 }
 
 // A levelled version's curve is the least equal one, with a straight line across each level part.
@@ -106,13 +101,7 @@ proof fn leads_add_up(ours: Reality, theirs: Reality, size: Int, count: Int) {
   claim all[..count].sum()
     == ours.incomes[..count].sum() * theirs.parts - theirs.incomes[..count].sum() * ours.parts
 
-  if count > 0 {
-    leads_add_up(ours, theirs, size, count - 1)
-    prove all[..count].sum() == all[..count - 1].sum() + all[count - 1]
-    prove ours.incomes[..count].sum() == ours.incomes[..count - 1].sum() + ours.incomes[count - 1]
-    prove theirs.incomes[..count].sum()
-      == theirs.incomes[..count - 1].sum() + theirs.incomes[count - 1]
-  }
+  if count > 0 { leads_add_up(ours, theirs, size, count - 1) }
 }
 
 proof fn leads_give_the_difference(band: Band, ours: Reality, theirs: Reality, size: Int) {
@@ -125,9 +114,7 @@ proof fn leads_give_the_difference(band: Band, ours: Reality, theirs: Reality, s
   income_is_a_rise(band, ours.incomes)
   income_is_a_rise(band, theirs.incomes)
   leads_add_up(ours, theirs, size, band.start)
-  leads_add_up(ours, theirs, size, band.start + 1)
   leads_add_up(ours, theirs, size, band.end - 1)
-  leads_add_up(ours, theirs, size, band.end)
 }
 
 spec fn falls(values: [Int], start: Int, end: Int) -> Bool {
@@ -163,17 +150,12 @@ proof fn leads_fall(
 
   (version, below) = (versions.of(year, :levelled(from, to)), year.boundaries[at].filers)
   members = versions.members(year, :levelled(from, to), at)
-  lorenz.boundaries_differ_by_a_bracket(year, at)
   versions.has_members(year, :levelled(from, to), at)
-  versions.levelled_members(year, from, to, at, 0)
-  prove every i in start..end { version.incomes[i] == members[start - below] } by {
-    prove version.incomes[i] == members[i - below]
-  }
+  prove every i in start..end { version.incomes[i] == members[start - below] }
 
   prove every i in start..end {
     every j in i..end { all[i] >= all[j] }
   } by {
-    prove version.incomes[i] == version.incomes[j]
     range.scale_both_sides(real.incomes[i], real.incomes[j], version.parts)
   }
 }
@@ -188,7 +170,6 @@ proof fn no_lead_at_a_boundary(year: Year, from: Size, to: Size, real: Reality, 
   version = versions.of(year, :levelled(from, to))
   lorenz.real_totals_are_published(year, real, at)
   lorenz.real_totals_are_published(year, version, at)
-  leads_add_up(version, real, year.total().filers, count)
 }
 
 // Outside its level part, the version's curve is as low as any can be.
@@ -206,7 +187,6 @@ proof fn trails_outside(year: Year, from: Size, to: Size, real: Reality, count: 
     real.incomes[..count].sum(),
     version.parts,
   )
-  leads_add_up(version, real, year.total().filers, count)
 }
 
 proof fn none_is_below_the_least(year: Year, real: Reality, at: Int, count: Int) {
@@ -219,10 +199,7 @@ proof fn none_is_below_the_least(year: Year, real: Reality, at: Int, count: Int)
   (bracket, below) = (year.brackets[at], year.boundaries[at].filers)
   members = Reality { ..real, incomes: real.incomes[below..year.boundaries[at + 1].filers] }
   lorenz.real_totals_are_published(year, real, at)
-  prove extremes.could_fill(bracket, members)
   lowest_hold_the_least_total(bracket, members, count - below)
-  prove real.incomes[..count].sum()
-    == real.incomes[..below].sum() + members.incomes[..count - below].sum()
 }
 
 proof fn lowest_hold_the_least_total(bracket: Bracket, real: Reality, count: Int) {
@@ -269,8 +246,6 @@ proof fn split_at(values: [Int], start: Int, end: Int, at: Int) {
 
   extremes.sum_at_least(values[start..at], values[at])
   extremes.sum_at_most(values[at + 1..end], values[at])
-  prove values[..at].sum() == values[..start].sum() + values[start..at].sum()
-  prove values[..end].sum() == values[..at + 1].sum() + values[at + 1..end].sum()
 }
 
 // This is why `is_set_apart` chooses well. `edge` is the cut filer's lead. The others in the
@@ -319,18 +294,13 @@ proof fn band_leads(band: Band, all: [Int], from: Int, end: Int) {
 
   (first, last) = (band.start, band.end - 1)
   if first == last {
-    prove from == first
+    // The band's one filer has the largest of some leads whose sum isn't negative.
     split_at(all, first, end, first)
-    prove all[first] >= 0
-    prove band.income_in(all) == all[first] * (slivers - band.before - band.after)
   } else {
-    income_is_a_rise(band, all)
-    prove all[..first + 1].sum() == all[..first].sum() + all[first]
     split_at(all, first + 1, end, last)
     inner = (all[..band.end].sum() - all[..first + 1].sum()) * slivers - all[last] * band.after
     outer = -all[..band.end].sum() * slivers + all[last] * band.after
     beyond = (end - band.end) * slivers + band.after
-    prove band.income_in(all) == all[first] * (slivers - band.before) + inner
     the_choice_is_best(band.before, end - first - 1, beyond, all[first], inner, outer, all[last])
   }
 }
@@ -347,18 +317,13 @@ proof fn band_trails(band: Band, all: [Int], start: Int, to: Int) {
 
   (first, last) = (band.start, band.end - 1)
   if first == last {
-    prove to == band.end
+    // The band's one filer has the smallest of some leads whose sum isn't positive.
     split_at(all, start, band.end, first)
-    prove all[first] <= 0
-    prove band.income_in(all) == all[first] * (slivers - band.before - band.after)
   } else {
-    income_is_a_rise(band, all)
-    prove all[..band.end].sum() == all[..last].sum() + all[last]
     split_at(all, start, last, first)
     inner = (all[..last].sum() - all[..first].sum()) * slivers - all[first] * band.before
     outer = all[..first].sum() * slivers + all[first] * band.before
     beyond = (first - start) * slivers + band.before
-    prove band.income_in(all) == all[last] * (slivers - band.after) + inner
     the_choice_is_best(band.after, last - start, beyond, -all[last], -inner, -outer, -all[first])
   }
 }
@@ -388,12 +353,8 @@ proof fn none_has_more(year: Year, band: Band, at: Int, from: Size, real: Realit
     prove from == band.start + 1
     last_at = lorenz.bracket_at(year, band.end)
     lorenz.boundaries_rise(year, last_at + 1, at + 1)
-    lorenz.boundaries_rise(year, at + 1, last_at)
-    lorenz.boundaries_rise(year, last_at + 1, year.brackets.size)
     leads_inside(year, from, to, real, last_at, band.end - 1)
     leads_inside(year, from, to, real, last_at, band.end)
-    prove all[..band.start + 1].sum() <= 0 and all[..band.start].sum() <= 0
-    prove all[..band.end - 1].sum() >= 0 and all[..band.end].sum() >= 0
     income_is_a_rise(band, all)
   }
 
@@ -424,8 +385,6 @@ proof fn none_has_less(year: Year, band: Band, at: Int, to: Size, real: Reality)
   } else {
     prove to == band.end - 1
     first_at = lorenz.bracket_at(year, band.start + 1)
-    lorenz.boundaries_rise(year, at, first_at)
-    lorenz.boundaries_rise(year, first_at + 1, at)
     leads_inside(year, 0, to, real, first_at, band.start)
     leads_inside(year, 0, to, real, first_at, band.start + 1)
     income_is_a_rise(band, all)

@@ -163,12 +163,7 @@ proof fn level_adds_up(incomes: [Int], parts: Int, start: Int, end: Int, level: 
       incomes[..count].sum() * parts
     }
 
-  if count > 0 {
-    level_adds_up(incomes, parts, start, end, level, count - 1)
-    levelled = with_level(incomes, parts, start, end, level)
-    prove levelled[..count].sum() == levelled[..count - 1].sum() + levelled[count - 1]
-    prove incomes[..count].sum() == incomes[..count - 1].sum() + incomes[count - 1]
-  }
+  if count > 0 { level_adds_up(incomes, parts, start, end, level, count - 1) }
 }
 
 proof fn average_is_between(incomes: [Int], parts: Int, start: Int, end: Int, level: Int) {
@@ -177,12 +172,8 @@ proof fn average_is_between(incomes: [Int], parts: Int, start: Int, end: Int, le
 
   claim incomes[start] * parts <= level <= incomes[end - 1] * parts
 
-  shared = incomes[start..end].sum()
-  prove shared == incomes[..end].sum() - incomes[..start].sum()
   extremes.sum_at_least(incomes[start..end], incomes[start])
   extremes.sum_at_most(incomes[start..end], incomes[end - 1])
-  range.scale_both_sides((end - start) * incomes[start], shared, parts)
-  range.scale_both_sides(shared, (end - start) * incomes[end - 1], parts)
 }
 
 proof fn level_fits(
@@ -204,14 +195,11 @@ proof fn level_fits(
   if start < end { average_is_between(incomes, parts, start, end, level) }
   prove every i in 0..levelled.size {
     every j in i..levelled.size { levelled[i] <= levelled[j] }
-  } by {
-    range.scale_both_sides(incomes[i], incomes[j], parts)
-    if i < start < end { range.scale_both_sides(incomes[i], incomes[start], parts) }
-    if start < end <= j { range.scale_both_sides(incomes[end - 1], incomes[j], parts) }
   }
 
   prove every i in 0..levelled.size { bracket.limits.allow(levelled[i], parts) } by {
     if start <= i < end {
+      // The level is between two incomes that the bracket allows.
       allowed_between(bracket, incomes[start], level, incomes[end - 1], parts)
     } else {
       allowed_between(bracket, incomes[i], levelled[i], incomes[i], parts)
@@ -249,13 +237,10 @@ pub proof fn levelled_members(year: Year, from: Size, to: Size, at: Int, count: 
   least = spread_out(bracket, bracket.filers)
   shared = least_total(bracket, end) - least_total(bracket, start)
   level = shared * product_up_to(year.total().filers, end - start)
-  lorenz.boundaries_differ_by_a_bracket(year, at)
-  lorenz.boundaries_rise(year, at + 1, year.brackets.size)
   smaller_numbers_divide_the_product(year.total().filers, end - start)
   prove level * (end - start) == shared * parts
   spread_out_fits(bracket)
   spread_out_adds_up(bracket, start)
-  spread_out_adds_up(bracket, end)
   spread_out_adds_up(bracket, count)
   level_fits(bracket, least, parts, start, end, level)
   level_adds_up(least, parts, start, end, level, count)
