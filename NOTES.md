@@ -59,5 +59,7 @@ None.
   more if that's needed to show the gap behind a verdict.
 - A group's shares have two decimals wherever they appear, or the fewest more that show the gap
   behind each of its verdicts. Lowest incomes have thousands separators and always two decimals.
+- In the picture, a year's two tables about groups are side by side, or one above the other if their
+  figures need the room. The picture never grows wider, so figures of over 30 characters can collide.
 - `--svg` replaces an existing file only if it's empty, or starts as this command's pictures do. Any
   other has to be removed first, since it could be the table in some form.

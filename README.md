@@ -1,8 +1,9 @@
 # lorenz
 
 Draws Lorenz curves from published income brackets, and shades the range of inequality that those
-grouped figures leave possible. It gives the Gini coefficient and top income shares, each as an
-estimate with bounds, and compares years. The SVG also shows how tax is spread over the same filers.
+grouped figures leave possible. It gives the Gini coefficient, top income shares, and the share and
+the lowest income of any group of filers, each as an estimate with bounds, and compares years. The
+SVG also shows how tax is spread over the same filers.
 
     stet build -o tmp/lorenz
     tmp/lorenz examples/brackets.csv --svg tmp/curves.svg
@@ -25,6 +26,28 @@ standard input, and `--svg -` prints the picture in place of the report.
 It exits with 1 if the table is rejected, and 3 if output can't be written. It exits with 2 for a
 wrong command line, a table that can't be read, or a file that `--svg` won't replace. A closed pipe
 ends it quietly with 141, as it does other commands.
+
+## Groups of filers
+`--group 50-90` is the filers above the lowest-earning 50% and within the lowest-earning 90%. Both
+numbers are from 0 to 100, with up to 6 decimals. It can be repeated, and `--deciles` gives the ten
+groups 0-10 to 90-100. Each year then has two more tables, in the report and in the picture:
+- **Share of income** is the group's share of the year's income, so 90-100 is the top 10% share.
+- **Lowest income** is that of the lowest-earning filer who has any part in the group.
+
+So the **median** is the lowest income of 50-100, and the **entry to the top 1%** is that of 99-100.
+With an even number of filers, that median is the higher of the two middle incomes.
+
+    tmp/lorenz examples/brackets.csv --year 2024 --group 50-100 --group 99-100
+
+That report ends like this.
+
+    Lowest income    Estimate    At least     At most
+    50% to 100%     37,090.17   24,895.06   40,000.00
+    99% to 100%    327,974.82  200,000.00  848,316.39
+
+If several years are shown, each group's shares are compared after the Ginis. Lowest incomes aren't
+compared, since prices change. Each range is for its own group, so those of several groups can't
+always reach their ends together.
 
 ## The table
 It's CSV, with a row for each bracket of each year. `income` and `tax` are the bracket's totals, in
@@ -65,6 +88,9 @@ starts at 0. So does a year that lost all of its rows.
   cents.
 - In the **least equal**, all but one of a bracket's filers sit on its limits, and that one has the
   rest.
+- A **group** has most when those below it have as little as they can, and everyone from it upward
+  shares equally within each bracket. It has least the other way round. Inside one bracket, that's
+  narrower than the difference of two top shares.
 - The **estimate** assumes a shape that keeps each bracket's average. A closed bracket has one even
   spread below its average and one above, and an open top bracket has a Pareto tail. The bounds and
   the verdicts don't depend on it.
@@ -72,7 +98,7 @@ starts at 0. So does a year that lost all of its rows.
 
 ## What's proved
 The proofs start from the numbers that were read from the table. They stop at exact fractions, the
-digits of each printed share or Gini, and whether one year ranks above another.
+digits of each printed share or Gini, and whether one year or share ranks above another.
 - A bracket with filers passes the check on its average if, and only if, that lies within its limits.
 - Both versions of the curve, and the estimate, pass exactly through the cumulative totals at every
   boundary. The shares of tax there are exact too. Every boundary is among the places that are chosen
@@ -87,6 +113,13 @@ digits of each printed share or Gini, and whether one year ranks above another.
   Gini is then the higher one, whatever the filers of either year earned.
 - At the number of places that's chosen for Ginis, two years' rounded ranges are apart if, and only
   if, one ranks above the other.
+- Whatever the filers really earned, each group's share and lowest income lie within their ranges.
+  Before rounding, each end is reached by incomes that fit every bracket, also for a group inside
+  one bracket. Each estimate is within its range too, since one that isn't is put on the nearer end.
+- A group's share is larger in one year if, and only if, its range is wholly above the other's. Its
+  real share is then the larger one, whatever the filers of either year earned.
+- At the number of places that's chosen for a group, two years' rounded shares are apart if, and
+  only if, one is larger. If that's more than two decimals, one fewer would hide a gap.
 - No report or picture is made unless the table was accepted. The only way that the command writes a
   file is the picture's save, and only after that path was judged safe to replace. A file is taken
   for an earlier picture if, and only if, it starts with `<svg xmlns="http://www.w3.org/2000/svg"`.
@@ -107,7 +140,10 @@ digits of each printed share or Gini, and whether one year ranks above another.
   with the right year and limits, and that warnings change no report, picture or exit code.
 - The picture, which uses floats. It's read back, and its curves and bars are measured against the
   labels on their axes. Whether the words fit depends on the viewer's font, and isn't checked.
-- That the estimates follow the shapes above.
+- That the estimates follow the shapes above, and that a group's are the estimated curve's, with
+  only the rounding error of floats ever moved into range.
+- Reading `--group`, the order of the groups, the separators in a lowest income, and that a run
+  without groups gives the same report and picture as before there were any.
 - That no file is judged safe to replace unless it's empty or an earlier picture, and that a picture
   is saved whole or not at all. A table that another program puts there between the check and the
   save isn't protected.
