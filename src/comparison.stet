@@ -20,6 +20,7 @@ const bars_top = 56.0
 const row_height = 26.0
 const line_height = 20.0
 
+const finest_room = 1e-12  // Figures can have more places than a float does.
 const max_name_characters = 40
 
 // One year's range, and its figures in words.
@@ -50,7 +51,7 @@ pub fn draw(years: [Measured], places: Size) -> Section {
     heading: "Years compared",
     caption: "Gini coefficient and its possible range. Higher is more unequal.",
     bars,
-    scale: scale_for(bars, bars_right),
+    scale: scale_for(bars, 0.001, 10, bars_right),
     is_share: false,
     sentences: verdicts.sentences(years),
   }
@@ -67,11 +68,15 @@ pub fn draw_shares(years: [Measured], series: Series) -> Section {
   // Figures with many places take room from the bars.
   var end = bars_right
   for bar in bars { end = min(end, right - width_of(bar.figures) - 16.0) }
+
+  // A narrow group's scale is as fine as its figures, and then has fewer but longer labels.
+  last_place = max(0.1.pow(F64(series.places)), finest_room)
+  steps = if series.places > 4 { 5 } else { 10 }
   chart = Chart {
     heading: "{series.group.label()} by year",
     caption: "Share of income and its possible range.",
     bars,
-    scale: scale_for(bars, max(end, shortest_bars_right)),
+    scale: scale_for(bars, last_place, steps, max(end, shortest_bars_right)),
     is_share: true,
     sentences: verdicts.share_sentences(years, series),
   }
@@ -108,8 +113,8 @@ fn Chart.draw(self) -> Section {
 }
 
 // Covers every range, with some room to spare, so it has a length even if they're all one point.
-fn scale_for(bars: [Bar], end: F64) -> Axis {
-  require bars.size > 0
+fn scale_for(bars: [Bar], least_room: F64, steps: Int, end: F64) -> Axis {
+  require bars.size > 0 and steps > 0
 
   var low = F64.infinity(), high = -F64.infinity(), names_width = 0.0
   for bar in bars {
@@ -118,9 +123,9 @@ fn scale_for(bars: [Bar], end: F64) -> Axis {
   }
 
   // Losses can take a figure far above 1, and a share far below 0.
-  room = 0.001 * max(max(high, -low), 1.0)
+  room = max(0.001 * max(high, -low), least_room)
   first = if low < 0.0 { low - room } else { max(low - room, 0.0) }
-  Axis(first, high + room, 10, margin + names_width + 16.0, end)
+  Axis(first, high + room, steps, margin + names_width + 16.0, end)
 }
 
 fn row(bar: Bar, scale: Axis, y: F64) -> List<Html> {

@@ -22,7 +22,7 @@ test "years with the same exact Gini still get a scale" {
   huge_loss = year_of([open_bottom(0, 1, -(1 << 60)), open_top(1, 1, (1 << 60) + 1)])
   measured = Measured(each(all_equal, huge_loss))
   bar = Bar(measured, measured.gini, figures.decimals(measured.gini, 4))
-  scale = scale_for([bar, bar], bars_right)
+  scale = scale_for([bar, bar], 0.001, 10, bars_right)
   expect scale.start <= scale.place(Span(measured.gini).estimate) <= scale.end
 }
 

@@ -246,10 +246,18 @@ test "each year's bar spans its own range for the group's share" (
 
 test "shares with many places keep clear of their bars and of the scale's labels" {
   name = each("Y", "The year that ran from April 2023 to March 2024")
-  csv = "year,lower,upper,filers,income,tax\nX,0,1,1,1,0\nX,1,,1,2,0\n{name},0,1,1,1,0\n{name},1,,1,2.000001,0"
+  rows = "X,0,1,1,1,0\nX,1,,1,2,0\n{name},0,1,1,1,0\n{name},1,,1,2.000001,0"
+  csv = "year,lower,upper,filers,income,tax\n{rows}"
   compared = sections_for(csv, [Group { from: 0, to: 50 }])[1]
   figures = compared.of_class("end")[0].words
   expect figures == "33.333333% (33.333333% to 33.333334%)"
   expect compared.points_of("grid").all(point => point.x < 1040.0 - 8.0 * F64(figures.size))
   expect has_room(compared)
+}
+
+test "a narrow group's bars are far enough apart to see its verdict" {
+  csv = "year,lower,upper,filers,income,tax\nX,0,1,1,1,0\nX,1,,1,2,0\nY,0,1,1,1,0\nY,1,,1,9,0"
+  compared = sections_for(csv, [Group { from: 0, to: 0.000001 }])[1]
+  bars = compared.of_class("gini-range")
+  expect bars[0].points[0].x - bars[1].points[1].x > 100.0 and has_room(compared)
 }
