@@ -1,7 +1,12 @@
 # Notes
 
 ## Open questions about the spec
-None.
+- What should `--population` do for a year with filers in a bracket that spans 0, such as "5,000 or
+  less"? The non-filers would stand somewhere among those filers, so their row has no place, and
+  treating them as above or below that bracket would break rules 1, 3 and 9. For now that population
+  is one that can't be used, unless it equals the filers.
+- If every population that's given is for a year that `--year` leaves out, do the shown years still
+  need one? For now they do, so that a run with `--population` never gives figures for filers alone.
 
 ## Rules that must always hold
 1. The curve passes exactly through the published cumulative totals at every bracket boundary.
@@ -23,6 +28,12 @@ None.
     either year earned.
 11. Without `--group` or `--deciles`, the report and the picture have nothing about groups, and are
     the same as before there were any.
+12. Non-filers never change a year's total income or tax.
+13. A population equal to a year's filers leaves its figures as they were.
+14. Without `--population`, every answer is as it was before there were populations.
+15. Either every year that's shown covers its whole population, or none does. Where they do, rules 3,
+    4, 9 and 10 are about the filers and the non-filers together. Rule 7 is still about the table's
+    own rows.
 
 ## Other rules
 - Rows and columns may come in any order. Headers ignore case, and other columns are ignored, even
@@ -30,7 +41,7 @@ None.
 - A year is any label on one line. Years are shown in the order in which they first appear.
 - A label may have any length, and is cut to 40 columns beside the comparison's bars.
 - Labels that differ only in invisible characters, in the kind or length of their spaces, or in how
-  an accent is encoded are one year, in `--year` too. Case counts.
+  an accent is encoded are one year, in `--year` and `--population` too. Case counts.
 - Brackets may share a limit or leave a gap, but may not overlap or be repeated. Each needs at least
   one limit.
 - Both limits are inside a bracket, so an average that equals one is accepted.
@@ -42,6 +53,9 @@ None.
   isn't a valid SVG until they're ended.
 - A year needs a total income above zero, and has at most 2^56 filers.
 - An amount has up to 100 digits and 6 decimals, and no thousands separators.
+- A population is written in digits alone. One for a year that `--year` leaves out still has to be
+  well formed, for a year that the table has, and that year's only one, even if the two are equal.
+- The row "Non-filers" comes after any brackets that end at or below 0, but before a "0 to 0" one.
 - If a year's total tax isn't above zero, its tax shares are "n/a" and it has no tax curve.
 - "More unequal" goes by the Gini coefficient alone. A group's share is larger just when its exact
   range is wholly above the other's. Ranges that just touch overlap.
