@@ -26,6 +26,14 @@ pub fn Limits.is_backwards(self) -> Bool {
   self is :between(lower, upper) and lower.compare(upper) > 0
 }
 
+// Whether the bracket holds no losses.
+pub fn Limits.is_from_zero_up(self) -> Bool { @lower() is some(lower) and lower.sign() >= 0 }
+
+// Whether it holds incomes on both sides of 0.
+pub fn Limits.spans_zero(self) -> Bool {
+  not @is_from_zero_up() and not (@upper() is some(upper) and upper.sign() <= 0)
+}
+
 pub fn Limits.label(self) -> Text {
   match self {
     :between(lower, upper) => "{amount.text(lower)} to {amount.text(upper)}"
@@ -83,6 +91,11 @@ pub fn Bracket.new(limits: Limits, filers: Filers, income: Integer, tax: Integer
   }
 
   Bracket { limits, filers, income, tax }
+}
+
+pub fn Bracket.of_non_filers(count: Filers) -> Bracket {
+  zero = Integer.from_int(0)
+  Bracket { limits: :between(zero, zero), filers: count, income: zero, tax: zero }
 }
 
 // Whether these, divided by `parts`, could be the real incomes of a bracket's filers.

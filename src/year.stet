@@ -8,12 +8,17 @@ import ./range { Range }
 // The totals of everyone below a boundary.
 pub data Totals { filers: Size, income: Integer, tax: Integer }
 
+// The people beyond a year's filers. If there are any, they're its bracket `at`, from 0 to 0. So
+// every total and figure counts them as it does filers who had no income and paid no tax.
+pub data NonFilers { count: Size, at: Size }
+
 // Bracket `i` lies between boundaries `i` and `i + 1`.
 pub type Year {
   pub readonly name: Text,
   pub readonly brackets: List<Bracket>,
   pub readonly boundaries: List<Totals>,
   pub readonly row_limits: List<Limits>,  // Of every row, including those with no filers.
+  pub readonly non_filers: NonFilers?,    // None unless the year was given a population.
 }
   claim @brackets.size > 0 and @boundaries.size == @brackets.size + 1
   claim every i in 0..@boundaries.size { adds_up(@boundaries[i], @brackets[..i]) }
@@ -74,7 +79,7 @@ pub fn Year.new(name: Str, published: [Bracket], all_limits: [Limits]) -> Year {
     fail InvalidYear.no_income
   }
 
-  Year { name, brackets, boundaries, row_limits }
+  Year { name, brackets, boundaries, row_limits, non_filers: none }
 }
 
 // Orders brackets by their lower limits, and then by their upper ones, so that "exactly 0" comes
@@ -125,6 +130,27 @@ fn cumulative_totals(brackets: [Bracket]) -> List<Totals> {
   }
 
   boundaries
+}
+
+pub type UnusablePopulation = below_filers | bracket_spans_zero(Limits)
+
+// The same year, with everyone who didn't file.
+pub fn Year.with_population(self, population: Size) -> Year {
+  require @non_filers is none
+
+  count = Size.of(population - @total().filers) else fail UnusablePopulation.below_filers
+  at = @brackets.find_where(each => each.limits.is_from_zero_up()) else @brackets.size
+  non_filers = NonFilers { count, at }
+  if count == 0 { return Year { ..self, non_filers } }
+
+  // Nothing says how many of such a bracket's filers earned less than the non-filers.
+  if @brackets.first_where(each => each.limits.spans_zero()) is some(spanning) {
+    fail UnusablePopulation.bracket_spans_zero(spanning.limits)
+  }
+
+  brackets = @brackets[..at] + [Bracket.of_non_filers(count)] + @brackets[at..]
+  boundaries = cumulative_totals(brackets) catch _ { panic("a population is at most 2^56") }
+  Year { name: @name, brackets, boundaries, row_limits: @row_limits, non_filers }
 }
 
 pub fn Year.total(self) -> read Totals {
