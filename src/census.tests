@@ -27,10 +27,31 @@ pub table Gap | hundredths: Int {
   wide        | 250
 }
 
+// One year and its non-filers, as they're generated.
+pub data DrawnPopulation { draw: Draw, non_filers: NonFilers }
+pub type NonFilers = Int where 0 <= it <= 8
+
+// The CSV has just the filers, and the year has everyone. A bracket that would span 0 is published
+// as two, since non-filers have no place beside it.
+pub fn DrawnPopulation.publish(self) -> Published {
+  filers = Census { name: "Y0", rows: @draw.rows().flat_map(row => row.split_at_zero()) }
+  Published { csv: publish_years([filers], 0).csv, years: [filers.with_non_filers(@non_filers)] }
+}
+
+fn Row.split_at_zero(self) -> List<Row> {
+  if not (is_less(@lower, 0) and is_less(0, @upper)) { return [self] }
+  (losses, gains) = (@incomes.filter(earned => earned < 0), @incomes.filter(earned => earned >= 0))
+  loss_tax = if gains.is_empty() { @tax } else { 0 }
+  [
+    Row { lower: @lower, upper: 0, incomes: losses, tax: loss_tax },
+    Row { lower: 0, upper: @upper, incomes: gains, tax: @tax - loss_tax },
+  ]
+}
+
 // Any bracket's filers can share this many equally.
 const shareable = 60
 
-pub data Row { lower: Int?, upper: Int?, incomes: List<Int>, tax: Int }
+pub data Row { lower: Int?, upper: Int?, incomes: List<Int>, tax: Int, has_filed: Bool = true }
 
 // A year's rows, poorest first. Some may have no filers.
 pub data Census { name: Text, rows: List<Row> }
@@ -103,6 +124,14 @@ fn pointed(units: Int, places: Int) -> Text {
 }
 
 pub fn Census.occupied(self) -> List<Row> { @rows.filter(row => not row.incomes.is_empty()) }
+
+// Adds people with no income and no tax, ahead of the brackets from 0 up. They aren't published.
+pub fn Census.with_non_filers(self, count: Int) -> Census {
+  added = Row { lower: 0, upper: 0, incomes: List.filled(count, 0), tax: 0, has_filed: false }
+  (losses, others) =
+    (@rows.filter(row => is_less(row.lower, 0)), @rows.filter(row => not is_less(row.lower, 0)))
+  Census { name: @name, rows: losses + [added] + others }
+}
 
 pub fn Census.tax(self) -> Int { @rows.sum(row => row.tax) }
 

@@ -46,7 +46,7 @@ pub fn draw(
     svg.text("quiet end", column_right, 30.0, year.summary()),
   ]
 
-  shapes.append(lorenz_plot(curves))
+  shapes.append(lorenz_plot(curves, if year.non_filers is none { "filers" } else { "people" }))
   shapes.append(magnified_plot(curves))
   measures = Table { title: "", rows }
   shapes.append(
@@ -67,7 +67,7 @@ pub fn draw(
   Section { height: bottom + table_gap, shapes: shapes + tables }
 }
 
-fn lorenz_plot(curves: Curves) -> List<Html> {
+fn lorenz_plot(curves: Curves, counted: Str) -> List<Html> {
   // Losses and refunds take a curve below 0, and a refund at the top takes tax above 1.
   (low, high) = extent(curves.least_equal + curves.tax, 0.0, 1.0)
   frame = Frame {
@@ -91,7 +91,7 @@ fn lorenz_plot(curves: Curves) -> List<Html> {
   for point in frame.place(curves.boundaries) { shapes.push(svg.dot("boundary", point)) }
   middle = side / 2.0
   shapes.push(
-    svg.text("middle", left + middle, top + side + 42.0, "Lowest-earning share of filers")
+    svg.text("middle", left + middle, top + side + 42.0, "Lowest-earning share of {counted}")
   )
   shapes.push(svg.turned_text("middle", 40.0, top + middle, "Their share of income, or of tax"))
   shapes

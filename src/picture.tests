@@ -1,5 +1,5 @@
 // These tests take generated filers from their CSV to the picture, and read that back.
-import ./census { Census, Draws, Portion, gini_of }
+import ./census { Census, DrawnPopulation, Draws, Portion, gini_of }
 import ./drawing { Drawing }
 import ./input
 import ./report
@@ -40,7 +40,8 @@ fn check_band(plot: Drawing, most: [Point], estimate: [Point], least: [Point]) {
 }
 
 fn check_plots(published: census.Published) {
-  (years, sections) = (measured(published.csv), sections_for(published.csv))
+  years = samples.measured(published)
+  sections = copy drawing.sections_of(draw(years, tops, []))[1..]
   expect sections.size == published.years.size + Int(published.years.size > 1)
 
   for at, year in published.years {
@@ -68,6 +69,20 @@ fn check_plots(published: census.Published) {
 
 test "each year's plots show its own curves, within their axes" (draws: Draws, seed: u64) {
   check_plots(census.publish(draws, seed))
+}
+
+test "the plots cover the whole population" (drawn: DrawnPopulation) {
+  check_plots(drawn.publish())
+}
+
+test "a year with a population says so, in its summary and on its axis" {
+  year = input.read_years("year,lower,upper,filers,income,tax\n2024,0,,8,1000,150")[0]
+  population = each(8, 10)
+  words =
+    drawing.sections_of(draw([Measured(year.with_population(population))], tops, []))[1].words()
+  expect words[1] == "8 filers in a population of {population}, income 1,000, tax 150"
+  expect words.has("Lowest-earning share of people")
+  expect not words[2..].any(each => each.contains("filers"))
 }
 
 test "losses and refunds stay on the plot" {

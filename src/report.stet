@@ -36,11 +36,12 @@ pub fn text(years: [Measured], tops: [Percent], groups: [Group]) -> Text {
 }
 
 fn boundary_table(year: Year) -> Text {
-  var rows: List<List<Text>> = [["Up to and including", "Filers", "Income", "Tax"]]
-  for at, bracket in year.brackets {
+  counted = if year.non_filers is none { "Filers" } else { "People" }
+  var rows: List<List<Text>> = [["Up to and including", counted, "Income", "Tax"]]
+  for at in 0..year.brackets.size {
     shares = year.shares_at(at + 1)
     rows.push([
-      bracket.limits.label(),
+      year.bracket_label(at),
       figures.percentages(shares.filers).estimate,
       figures.percentages(shares.income).estimate,
       if shares.tax is some(tax) { figures.percentages(tax).estimate } else { "n/a" },

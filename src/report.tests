@@ -1,9 +1,8 @@
 // These tests take generated filers from their CSV to the printed report.
 import ./census {
-  Census, Draws, Portion, Published, Ratio, Row, gini_of, money, read_figure, share_of,
-  top_share_of,
+  Census, DrawnPopulation, Draws, Portion, Published, Ratio, Row, gini_of, money, read_figure,
+  share_of, top_share_of,
 }
-import ./input
 import ./samples { group_of }
 
 // Each with its label, and its size in thousandths of the filers.
@@ -16,7 +15,7 @@ const tops: List<(Percent, Text, Int)> = [
 
 // A year has three paragraphs: its heading, its boundaries and its measures.
 fn paragraphs_for(published: Published, groups: [Group] = []) -> List<Text> {
-  years = input.read_years(published.csv).map(year => Measured(year))
+  years = samples.measured(published)
   text(years, tops.map(top => top.0), groups).split_text("\n\n").map(paragraph => Text(paragraph))
 }
 
@@ -28,6 +27,7 @@ fn cells_of(table: Str) -> List<List<Text>> {
 }
 
 fn label_of(row: Row) -> Text {
+  if not row.has_filed { return "Non-filers" }
   match (row.lower, row.upper) {
     (some(lower), some(upper)) => "{money(lower)} to {money(upper)}"
     (some(lower), none) => "{money(lower)} or more"
@@ -38,6 +38,24 @@ fn label_of(row: Row) -> Text {
 
 fn share(part: Int, whole: Int) -> Text {
   if whole > 0 { Ratio { part, whole }.percentage(:half_up) } else { "n/a" }
+}
+
+fn boundaries_of(year: Census) -> List<List<Text>> {
+  all = year.incomes()
+  var expected = List<List<Text>>(), filers = 0, tax = 0
+  for row in year.occupied() {
+    filers += row.incomes.size
+    tax += row.tax
+    income = all[..filers].sum()
+    expected.push([
+      label_of(row),
+      share(filers, all.size),
+      share(income, all.sum()),
+      share(tax, year.tax()),
+    ])
+  }
+
+  expected
 }
 
 test "each year has its own totals and boundaries" (draws: Draws, seed: u64) {
@@ -51,20 +69,7 @@ test "each year has its own totals and boundaries" (draws: Draws, seed: u64) {
       == "{year.name}: {all.size.with_noun("filer", "filers")}, "
         + "income {money(all.sum())}, tax {money(year.tax())}"
 
-    var expected = List<List<Text>>(), filers = 0, tax = 0
-    for row in year.occupied() {
-      filers += row.incomes.size
-      tax += row.tax
-      income = all[..filers].sum()
-      expected.push([
-        label_of(row),
-        share(filers, all.size),
-        share(income, all.sum()),
-        share(tax, year.tax()),
-      ])
-    }
-
-    expect cells_of(paragraphs[3 * at + 1]) == expected
+    expect cells_of(paragraphs[3 * at + 1]) == boundaries_of(year)
   }
 }
 
@@ -209,4 +214,41 @@ test "a share is larger just when its exact range is above the other's" (
 
     expect pairs_in(sentences).sorted() == expected.sorted()
   }
+}
+
+test "a population is in the summary, and its non-filers have a row" (drawn: DrawnPopulation) {
+  published = drawn.publish()
+  (year, paragraphs) = (published.years[0], paragraphs_for(published))
+  all = year.incomes()
+  expect paragraphs[0]
+    == "Y0: {(all.size - drawn.non_filers).with_noun("filer", "filers")} in a population of "
+      + "{all.size}, income {money(all.sum())}, tax {money(year.tax())}"
+  expect paragraphs[1].words().list()[4..7] == ["People", "Income", "Tax"]
+  expect cells_of(paragraphs[1]) == boundaries_of(year)
+}
+
+test "every figure has the tightest bounds, around the whole population's real one" (
+  drawn: DrawnPopulation,
+  portion: Portion,
+) {
+  published = drawn.publish()
+  (year, paragraphs) = (published.years[0], paragraphs_for(published, [group_of(portion)]))
+  (measures, everyone) = (cells_of(paragraphs[2]), year.incomes())
+  expect is_within(measures[0], gini_of(everyone))
+  expect measures[0][2] == gini_of(year.most_equal()).decimal(4, :floor)
+  expect measures[0][3] == gini_of(year.least_equal()).decimal(4, :ceiling)
+  for i, (_, _, size) in tops {
+    expect is_within(measures[i + 1], top_share_of(everyone, size))
+    expect measures[i + 1][2] == top_share_of(year.most_equal(), size).percentage(:floor)
+    expect measures[i + 1][3] == top_share_of(year.least_equal(), size).percentage(:ceiling)
+  }
+
+  (shares, incomes) = (cells_of(paragraphs[3])[0], cells_of(paragraphs[4])[0])
+  (least, most) = year.extremes_of(earned => share_of(earned, portion))
+  expect is_within(shares, share_of(everyone, portion))
+  expect shares[2..] == [least.percentage(:floor), most.percentage(:ceiling)]
+
+  (lowest, highest) = year.extremes_of(earned => year.lowest_income(earned, portion))
+  expect is_within(incomes, year.lowest_income(everyone, portion))
+  expect incomes[2..] == [lowest.decimal(2, :floor), highest.decimal(2, :ceiling)]
 }

@@ -1,9 +1,11 @@
 // Small brackets and years for tests. Amounts are given in the smallest unit.
 import big { Integer }
 import ./bracket { Bracket }
-import ./census { Portion }
+import ./census { Portion, Published }
 import ./group { Group }
+import ./input
 import ./range { Range }
+import ./ranking { Measured }
 import ./top_share { SixPlaces }
 import ./year { Year }
 
@@ -23,6 +25,18 @@ pub fn open_bottom(upper: Int, filers: Int, income: Int, tax: Int = 0) -> Bracke
 
 pub fn year_of(brackets: [Bracket]) -> Year {
   Year("2020", brackets, brackets.map(each => each.limits))
+}
+
+// The years as the program reads them, each with its population if the model gives it one.
+pub fn measured(published: Published) -> List<Measured> {
+  years = input.read_years(published.csv)
+  List.filled_by(years.size, at => {
+    model = published.years[at]
+    has_population = model.rows.any(row => not row.has_filed)
+    Measured(
+      if has_population { years[at].with_population(model.incomes().size) } else { years[at] }
+    )
+  })
 }
 
 // Generated filers, and limits to group them by. Values are small, so that they often tie.

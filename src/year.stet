@@ -161,8 +161,16 @@ pub fn Year.total(self) -> read Totals {
 
 pub fn Year.summary(self) -> Text {
   total = @total()
-  "{total.filers.with_noun("filer", "filers")}, "
-    + "income {amount.text(total.income)}, tax {amount.text(total.tax)}"
+  filers = (total.filers - (@non_filers?.count else 0)).with_noun("filer", "filers")
+  among = if @non_filers is none { "" } else { " in a population of {total.filers.with_commas()}" }
+  "{filers}{among}, income {amount.text(total.income)}, tax {amount.text(total.tax)}"
+}
+
+pub fn Year.bracket_label(self, at: Size) -> Text {
+  require at < @brackets.size
+
+  is_non_filers = @non_filers is some(added) and added.count > 0 and added.at == at
+  if is_non_filers { "Non-filers" } else { @brackets[at].limits.label() }
 }
 
 // The shares of the year's totals that lie below a boundary. Tax has no shares unless its total is
