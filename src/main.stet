@@ -6,6 +6,7 @@ import ./coverage
 import ./group { Group }
 import ./input
 import ./picture
+import ./population { Population }
 import ./ranking { Measured }
 import ./report
 import ./svg
@@ -21,6 +22,9 @@ data Options {
   groups: List<Group>,   // give the share and the lowest income of the filers between two percents
   deciles: Bool,         // do that for the ten groups 0-10 to 90-100
   years: List<Text>,     // use only this year
+
+  // count everyone in this year's population, whether they filed or not
+  populations: List<Population>,
 }
 
 Options is cli.Cli {
@@ -28,7 +32,8 @@ Options is cli.Cli {
   svg as "--svg FILE",
   tops as "-t --top PERCENT",
   groups as "--group FROM-TO",
-  years as "-y --year YEAR"
+  years as "-y --year YEAR",
+  populations as "--population YEAR=N"
 }
 
 const usual_tops: List<Percent> = [10, 1, 0.1]
@@ -47,15 +52,17 @@ claim before io.save_or_print(output, _) {
 claim before picture.draw(_, _, _) { last input.read_years returned _ }
 claim before report.text(_, _, _) { last input.read_years returned _ }
 
-fn select(years: [Year], wanted: [Text]) -> List<Measured> {
+fn select(years: [Year], wanted: [Text], populations: [Population]) -> List<Measured> {
   names = wanted.map(appearance)
   known = years.map(year => appearance(year.name))
-  if names.first_where(name => not known.has(name)) is some(missing) {
+  named = names + populations.map(each => appearance(each.year))
+  if named.first_where(name => not known.has(name)) is some(missing) {
     fail Failure.cannot_start("the table has no year {missing}")
   }
 
   chosen = years.filter(year => names.is_empty() or names.has(appearance(year.name)))
-  chosen.map(year => Measured(year))
+  shown = population.apply(chosen, populations) catch e { fail Failure.cannot_start(e.reason) }
+  shown.map(year => Measured(year))
 }
 
 fn read_table(path: Path?) -> List<u8> {
@@ -130,7 +137,7 @@ fn run(options: Options) {
 
   bytes = read_table(options.table.path()) catch e { fail Failure.cannot_start("{e}") }
   all_years = input.read_years(bytes) catch e { fail Failure.rejected(e.reason) }
-  years = select(all_years, options.years)
+  years = select(all_years, options.years, options.populations)
   show(years, options)
   warn(years)
 }

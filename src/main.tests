@@ -124,7 +124,7 @@ test "labels that look alike are one year" (poor: Spelling, rich: Spelling, aske
   rows = "{poor.of(1)},0,10,2,10,1\n{poor.of(2)},0,10,1,5,0\n{rich.of(1)},10,,2,40,8"
   years = input.read_years(header + rows)
   expect years.map(year => year.total().filers) == [4, 1]
-  expect select(years, [asked.of(1)]).map(chosen => chosen.year.total().filers) == [4]
+  expect select(years, [asked.of(1)], []).map(chosen => chosen.year.total().filers) == [4]
 }
 
 test "tax has no shares unless its total is above zero" with scenarios {
@@ -920,4 +920,93 @@ test "--year narrows the groups in the picture, and their places" with scenarios
     one = run_command("- --group 0-50 --year X --svg -", input: header + rows).stdout
     expect one.contains(">33.33%<") and not one.contains("33.333") and not one.contains("by year")
   })
+}
+
+const eight_filers = "{header}2024,0,100,5,230,10\n2024,100,300,2,370,50\n2024,300,,1,400,90\n"
+
+test "with 8 filers in a population of 10, the top 10% is one person" with scenarios {
+  expected = """
+    2024: 8 filers in a population of 10, income 1,000, tax 150
+
+    Up to and including   People   Income      Tax
+    Non-filers            20.00%    0.00%    0.00%
+    0 to 100              70.00%   23.00%    6.67%
+    100 to 300            90.00%   60.00%   40.00%
+    300 or more          100.00%  100.00%  100.00%
+
+    Measure        Estimate  At least  At most
+    Gini             0.6103    0.5590   0.6360
+    Top 10% share    40.00%    40.00%   40.00%
+    Top 50% share    92.30%    86.20%   97.00%
+
+    Share of income  Estimate  At least  At most
+    0% to 20%           0.00%     0.00%    0.00%
+    20% to 50%          7.70%     3.00%   13.80%
+
+    Lowest income  Estimate  At least  At most
+    0% to 20%          0.00      0.00     0.00
+    20% to 50%         8.52      0.00    46.00
+
+    """
+
+  command = "- --population 2024=10 --top 10 --top 50 --group 0-20 --group 20-50"
+  with_tool(() => {
+    expect run_command(command, input: eight_filers) == CommandResult { stdout: expected }
+  })
+}
+
+test "a population that isn't YEAR=N is a mistake on the command line" with scenarios {
+  message = "--population must be YEAR=N, where N is a whole number up to 2^56"
+  number = each("", "-4", "+4", "4.0", "4e1", "4,000", "x", "72057594037927937", "9".repeat(30))
+  with_tool(() => {
+    for value in ["A={number}", "B={number}", "A", "4", "=4"] {
+      expect run_command("in.csv --year A --population A=4 --population {value}")
+        == CommandResult { exit_code: 2, stderr: "lorenz: {message} (see --help)\n" }
+    }
+  })
+}
+
+test "populations that can't be used give no report, picture or warning" with scenarios {
+  missing = "needs a --population too, or has to be left out by --year"
+  (options, message) = each(
+    ("-y A --population A=3", "year A: a population of 3 is below its 4 filers"),
+    ("-y D --population D=0", "year D: a population of 0 is below its 3,000 filers"),
+    ("-y A -y D --population D=3000", "year A {missing}"),
+    ("-y D --population A=4", "year D {missing}"),
+    ("-y A --population A=4 --population Z=4", "the table has no year Z"),
+    ("-y A --population a=4", "the table has no year a"),
+    ("-y A --population A=4 --population A=4", "year A has more than one --population"),
+    ("-y A --population A=4 --population A\u{200b}=5", "year A has more than one --population"),
+    (
+      "-y A --population A=4 --population B=2 --population B=3",
+      "year B has more than one --population",
+    ),
+  )
+
+  with_tool(() => {
+    expect run_command("in.csv {options} --svg out.svg")
+      == CommandResult { exit_code: 2, stderr: "lorenz: {message}\n" }
+    expect read_file("out.svg") is none
+  })
+}
+
+test "non-filers are refused just where some filers are in a bracket that spans 0" with scenarios {
+  rows = "2024,,5000,3,6000,0\n2024,5000,,1,9000,900\nE,-5,5,0,0,0\nE,5,,1,9,0\n"
+  with_tool(() => {
+    expect run_command("- -y 2024 --population 2024=5", input: header + rows) == CommandResult {
+      exit_code: 2,
+      stderr: "lorenz: year 2024: the bracket 5,000 or less spans 0, so the non-filers have no known "
+        + "place among its filers (split it at 0, or start it at 0 if it has no losses)\n",
+    }
+
+    for options in ["--population 2024=4", "-y E --population 2024=5"] {
+      expect run_command("- --population E=2 {options}", input: header + rows).exit_code == 0
+    }
+  })
+}
+
+test "a population finds its year as --year does" (written: Spelling, asked: Spelling) {
+  years = input.read_years("{header}{written.of(1)},0,10,2,10,1\n{written.of(2)},0,10,1,5,0")
+  given = ["{asked.of(2)}=7", "{asked.of(1)}=72057594037927936"].filter_map(Population.read)
+  expect select(years, [], given).map(chosen => chosen.year.total().filers) == [1 << 56, 7]
 }
