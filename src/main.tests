@@ -1010,3 +1010,195 @@ test "a population finds its year as --year does" (written: Spelling, asked: Spe
   given = ["{asked.of(2)}=7", "{asked.of(1)}=72057594037927936"].filter_map(Population.read)
   expect select(years, [], given).map(chosen => chosen.year.total().filers) == [1 << 56, 7]
 }
+
+test "a population for a year that's left out is ignored" with scenarios {
+  expected = """
+    2024: 1,350,385 filers in a population of 1,600,000, income 83,691,297,411, tax 18,154,356,629
+
+    Up to and including    People   Income      Tax
+    Non-filers             15.60%    0.00%    0.00%
+    0 to 15,000            28.66%    2.55%    0.28%
+    15,000 to 40,000       60.93%   18.81%    6.34%
+    40,000 to 80,000       82.88%   42.47%   22.72%
+    80,000 to 200,000      96.42%   73.27%   55.82%
+    200,000 to 1,000,000   99.87%   95.37%   90.80%
+    1,000,000 or more     100.00%  100.00%  100.00%
+
+    Measure         Estimate  At least  At most
+    Gini              0.5985    0.5757   0.6100
+    Top 10% share     44.57%    41.32%   46.65%
+    Top 1% share      13.86%    10.20%   16.85%
+    Top 0.1% share     4.07%     3.62%    4.10%
+
+    Share of income  Estimate  At least  At most
+    50% to 100%        88.49%    86.69%   89.55%
+
+    Lowest income   Estimate   At least    At most
+    50% to 100%    29,832.87  19,373.99  40,000.00
+
+    """
+
+  command = "- --year 2024 --population 2024=1600000 --population 2014=5 --group 50-100"
+  with_tool(() => {
+    expect run_command(command, input: three_years) == CommandResult { stdout: expected }
+  })
+}
+
+test "a population that equals the filers adds no row, and can turn a verdict round"
+    with scenarios {
+  expected = """
+    2019: 1,296,660 filers in a population of 1,700,000, income 56,117,959,327, tax 9,186,382,976
+
+    Up to and including    People   Income      Tax
+    Non-filers             23.73%    0.00%    0.00%
+    0 to 15,000            37.40%    4.35%    0.66%
+    15,000 to 40,000       72.42%   31.97%   14.20%
+    40,000 to 80,000       91.26%   63.58%   42.84%
+    80,000 to 200,000      98.98%   90.27%   79.92%
+    200,000 to 1,000,000   99.99%   99.45%   98.57%
+    1,000,000 or more     100.00%  100.00%  100.00%
+
+    Measure       Estimate  At least  At most
+    Gini            0.5751    0.5487   0.5883
+    Top 1% share     9.62%     9.56%    9.62%
+
+    2024: 1,350,385 filers in a population of 1,350,385, income 83,691,297,411, tax 18,154,356,629
+
+    Up to and including    People   Income      Tax
+    0 to 15,000            15.47%    2.55%    0.28%
+    15,000 to 40,000       53.71%   18.81%    6.34%
+    40,000 to 80,000       79.72%   42.47%   22.72%
+    80,000 to 200,000      95.75%   73.27%   55.82%
+    200,000 to 1,000,000   99.85%   95.37%   90.80%
+    1,000,000 or more     100.00%  100.00%  100.00%
+
+    Measure       Estimate  At least  At most
+    Gini            0.5243    0.4973   0.5378
+    Top 1% share    12.89%     9.20%   16.25%
+
+    Gini by year  Estimate  At least  At most
+    2019            0.5751    0.5487   0.5883
+    2024            0.5243    0.4973   0.5378
+
+    2019 is more unequal than 2024.
+
+    """
+
+  command = "- --year 2019 --year 2024 --population 2019=1700000 --population 2024=1350385 --top 1"
+  with_tool(() => {
+    expect run_command(command, input: three_years) == CommandResult { stdout: expected }
+  })
+}
+
+// The same people in both years, but 150 more of those with no income filed in 2024.
+const more_filed = """
+  year,lower,upper,filers,income,tax
+  2023,0,10,400,2130,0
+  2023,10,30,350,6570,410
+  2023,30,60,200,8310,1270
+  2023,60,,50,4990,1320
+  2024,0,0,150,0,0
+  2024,0,10,400,2130,0
+  2024,10,30,350,6570,410
+  2024,30,60,200,8310,1270
+  2024,60,,50,4990,1320
+  """
+
+test "years that differ only in who filed have the same figures" with scenarios {
+  expected = """
+    2023: 1,000 filers in a population of 1,230, income 22,000, tax 3,000
+
+    Up to and including   People   Income      Tax
+    Non-filers            18.70%    0.00%    0.00%
+    0 to 10               51.22%    9.68%    0.00%
+    10 to 30              79.67%   39.55%   13.67%
+    30 to 60              95.93%   77.32%   56.00%
+    60 or more           100.00%  100.00%  100.00%
+
+    Measure        Estimate  At least  At most
+    Gini             0.6003    0.5663   0.6175
+    Top 10% share    39.69%    36.46%   42.60%
+
+    Share of income  Estimate  At least  At most
+    0% to 50%           9.01%     9.00%    9.32%
+
+    Lowest income  Estimate  At least  At most
+    0% to 50%          0.00      0.00     0.00
+
+    2024: 1,150 filers in a population of 1,230, income 22,000, tax 3,000
+
+    Up to and including   People   Income      Tax
+    Non-filers             6.50%    0.00%    0.00%
+    0 to 0                18.70%    0.00%    0.00%
+    0 to 10               51.22%    9.68%    0.00%
+    10 to 30              79.67%   39.55%   13.67%
+    30 to 60              95.93%   77.32%   56.00%
+    60 or more           100.00%  100.00%  100.00%
+
+    Measure        Estimate  At least  At most
+    Gini             0.6003    0.5663   0.6175
+    Top 10% share    39.69%    36.46%   42.60%
+
+    Share of income  Estimate  At least  At most
+    0% to 50%           9.01%     9.00%    9.32%
+
+    Lowest income  Estimate  At least  At most
+    0% to 50%          0.00      0.00     0.00
+
+    Gini by year  Estimate  At least  At most
+    2023            0.6003    0.5663   0.6175
+    2024            0.6003    0.5663   0.6175
+
+    2024 can't be ranked against 2023: the ranges overlap.
+
+    0% to 50% by year  Estimate  At least  At most
+    2023                  9.01%     9.00%    9.32%
+    2024                  9.01%     9.00%    9.32%
+
+    The share of 0% to 50% in 2024 can't be ranked against 2023: the ranges overlap.
+
+    """
+
+  command = "- --population 2024=1230 --population 2023=1230 --top 10 --group 0-50"
+  with_tool(() => {
+    expect run_command(command, input: more_filed) == CommandResult { stdout: expected }
+  })
+}
+
+test "a year ends at the last =, and non-filers don't end a warning" with scenarios {
+  rows = "rate=20%,10000,30000,610,11300000,700000\nrate=20%,30000,,190,10900000,2100000\n"
+  expected = """
+    rate=20%: 800 filers in a population of 1,000, income 22,200,000, tax 2,800,000
+
+    Up to and including   People   Income      Tax
+    Non-filers            20.00%    0.00%    0.00%
+    10,000 to 30,000      81.00%   50.90%   25.00%
+    30,000 or more       100.00%  100.00%  100.00%
+
+    Measure        Estimate  At least  At most
+    Gini             0.4865    0.4027   0.5291
+    Top 10% share    35.10%    25.84%   36.94%
+
+    """
+
+  command = "- --population rate=20%=1000 --top 10"
+  with_tool(() => {
+    expect run_command(command, input: header + rows) == CommandResult {
+      stdout: expected,
+      stderr: "lorenz: warning: year rate=20%: no row covers incomes below 10,000\n",
+    }
+  })
+}
+
+test "a population that's too small, missing or for no year is a mistake" with scenarios {
+  (table, options, year) = each(
+    (Text(eight_filers), "--population 2024=7", "2024"),
+    (Text(more_filed), "--population 2024=1230", "2023"),
+    (Text(eight_filers), "--population 2024=10 --population 1999=10", "1999"),
+  )
+
+  with_tool(() => {
+    ran = run_command("- {options}", input: table)
+    expect ran.exit_code == 2 and ran.stdout == "" and ran.stderr.contains("year {year}")
+  })
+}
