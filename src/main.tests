@@ -1202,3 +1202,31 @@ test "a population that's too small, missing or for no year is a mistake" with s
     expect ran.exit_code == 2 and ran.stdout == "" and ran.stderr.contains("year {year}")
   })
 }
+
+test "populations that equal the filers change only the words" (draws: Draws, seed: u64)
+    with scenarios {
+  published = census.publish(draws, seed)
+  options = published.years.map(year => "--population {year.name}={year.incomes().size}").join(" ")
+  with_tool(() => {
+    before = run_command("- --deciles --svg out.svg", input: published.csv)
+    drawn = read_file("out.svg")
+    after = run_command("- --deciles --svg out.svg {options}", input: published.csv)
+    expect CommandResult { ..after, stdout: as_filers(after.stdout) } == before
+    expect read_file("out.svg").map(svg => as_filers(svg)) == drawn
+  })
+}
+
+// Takes the population's words out of a report or a picture.
+fn as_filers(output: Str) -> Text {
+  pieces = output.split_text(" in a population of ").list()
+  rest = pieces[1..].map(piece => piece.cut_text(", ").1 else panic("the income comes next"))
+  ([pieces[0]] + rest).join(", ").replace("People", "Filers").replace("of people", "of filers")
+}
+
+test "a population changes no warning" (drawn: census.DrawnPopulation) with scenarios {
+  published = drawn.publish()
+  with_tool(() => {
+    ran = run_command("- --population Y0={published.years[0].incomes().size}", input: published.csv)
+    expect ran.exit_code == 0 and ran.stderr == run_command("-", input: published.csv).stderr
+  })
+}

@@ -60,3 +60,20 @@ grep -q -E '^40% to 50% +40,000.05 +40,000.00 +40,000.50$' report.txt
 awk 'BEGIN { for (i = 1; i <= 500; i++) print i ",0,1,1,1,0\n" i ",1,,1," i ",1" }' |
   run --group 0-50 --group 50-90
 grep -q '^The share of 50% to 90% is larger in 500 than in 1, 2, .*, 498 and 499.$' report.txt
+
+# The same sizes with populations. One filer among 2^56 people has everything.
+echo "y,0,,1,$nines.999999,$nines" | run $groups --population y=72057594037927936
+grep -q '^y: 1 filer in a population of 72,057,594,037,927,936, income ' report.txt
+grep -q -E '^Gini +1.0000 +0.9999 +1.0000$' report.txt
+grep -q -E '^99.999999% to 100% +100.00% +100.00% +100.00%$' report.txt
+
+# As many non-filers as filers take a Gini of a third to two thirds.
+awk 'BEGIN { for (i = 0; i < 100000; i++) print "y," i "," i + 1 ",10," 10 * i + 5 ",1" }' |
+  run $groups --population y=2000000
+grep -q -E '^Gini +0.6667 +0.6666 +0.6667$' report.txt
+grep -q -E '^Top 10% share +36.00% +36.00% +36.00%$' report.txt
+
+# 500 years with the same filers, and ever more non-filers.
+awk 'BEGIN { for (i = 1; i <= 500; i++) print i ",0,,1,1,1" }' |
+  run $(awk 'BEGIN { for (i = 1; i <= 500; i++) print "--population " i "=" i }')
+grep -q '^500 is more unequal than 1, 2, .*, 498 and 499.$' report.txt

@@ -15,3 +15,7 @@ ROWS
 
 test "$("$PROGRAM" table.csv | cksum)" = "4276248433 1469"
 test "$("$PROGRAM" table.csv --svg - | cksum)" = "2866986429 25673"
+
+# With groups, they're what they were before there were populations.
+test "$("$PROGRAM" table.csv --deciles | cksum)" = "2167107620 7909"
+test "$("$PROGRAM" table.csv --deciles --svg - | cksum)" = "2175563152 64073"
