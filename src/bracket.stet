@@ -27,11 +27,16 @@ pub fn Limits.is_backwards(self) -> Bool {
 }
 
 // Whether the bracket holds no losses.
-pub fn Limits.is_from_zero_up(self) -> Bool { @lower() is some(lower) and lower.sign() >= 0 }
+pub fn Limits.is_from_zero_up(self) -> Bool {
+  @lower() is some(lower) and lower.compare(Integer.from_int(0)) >= 0
+}
 
 // Whether it holds incomes on both sides of 0.
 pub fn Limits.spans_zero(self) -> Bool {
-  not @is_from_zero_up() and not (@upper() is some(upper) and upper.sign() <= 0)
+  claim result == (@allow(-1, 1) and @allow(1, 1))
+
+  not @is_from_zero_up()
+    and not (@upper() is some(upper) and upper.compare(Integer.from_int(0)) <= 0)
 }
 
 pub fn Limits.label(self) -> Text {

@@ -23,11 +23,20 @@ pub data Refused { reason: Text }
 // Gives every year its population, unless none was given at all. Those of other years are ignored.
 pub fn apply(take years: List<Year>, given: [Population]) -> List<Year> {
   require every year in years { year.non_filers is none }
+  claim if given.is_empty() { succeeds and result == old years }
+
+  // Unlike years are never compared: each has the one population that was given for it.
+  claim if succeeds and not given.is_empty() {
+    result.size == (old years).size
+      and every i, whole in result { is_given(whole, (old years)[i], given) }
+  }
 
   if given.is_empty() { return years }
   by_year = people_by_year(given)
   var whole = List<Year>()
-  for year in years {
+  for at, year in years {
+    invariant whole.size == at and every i, each in whole { is_given(each, years[i], given) }
+
     people = by_year.get(appearance(year.name)) else fail Refused {
       reason: "year {year.name} needs a --population too, or has to be left out by --year",
     }
@@ -40,7 +49,19 @@ pub fn apply(take years: List<Year>, given: [Population]) -> List<Year> {
   whole
 }
 
+spec fn is_given(whole: Year, filed: Year, given: [Population]) -> Bool {
+  any each in given {
+    appearance(each.year) == appearance(filed.name) and whole.is_population_of(filed, each.people)
+  }
+}
+
 fn people_by_year(given: [Population]) -> Map<Text, Size> {
+  claim if succeeds {
+    every name, people in result {
+      any each in given { appearance(each.year) == name and each.people == people }
+    }
+  }
+
   var by_year = Map<Text, Size>()
   for population in given {
     name = appearance(population.year)

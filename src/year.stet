@@ -5,6 +5,8 @@ import ./amount
 import ./bracket { Bracket, Limits }
 import ./range { Range }
 
+part proofs/year
+
 // The totals of everyone below a boundary.
 pub data Totals { filers: Size, income: Integer, tax: Integer }
 
@@ -134,9 +136,59 @@ fn cumulative_totals(brackets: [Bracket]) -> List<Totals> {
 
 pub type UnusablePopulation = below_filers | bracket_spans_zero(Limits)
 
+// Whether some filers are in a bracket that allows both a loss and a gain.
+pub spec fn Year.has_both_signs(self) -> Bool {
+  any each in @brackets { each.limits.allow(-1, 1) and each.limits.allow(1, 1) }
+}
+
+// Whether this is `filed` with non-filers added to make up the population, and no other change.
+pub spec fn Year.is_population_of(self, filed: Year, population: Int) -> Bool {
+  added = @non_filers else return false
+  @name == filed.name
+    and @row_limits == filed.row_limits
+    and @total().filers == population
+    and added.count == population - filed.total().filers
+    and if added.count == 0 {
+      @brackets == filed.brackets
+    } else {
+      adds_non_filers(filed.brackets, @brackets, added.at, added.count)
+    }
+}
+
+pub spec fn adds_non_filers(filed: [Bracket], all: [Bracket], at: Int, count: Int) -> Bool {
+  0 <= at <= filed.size
+    and all.size == filed.size + 1
+    and all[..at] == filed[..at]
+    and have_nothing(all[at], count)
+    and all[at + 1..] == filed[at..]
+}
+
+pub spec fn have_nothing(bracket: Bracket, count: Int) -> Bool {
+  bracket.filers == count
+    and bracket.income.value() == 0
+    and bracket.tax.value() == 0
+    and bracket.limits is :between(lower, upper)
+    and lower.value() == 0
+    and upper.value() == 0
+}
+
 // The same year, with everyone who didn't file.
 pub fn Year.with_population(self, population: Size) -> Year {
   require @non_filers is none
+  spec filers = @total().filers
+  claim succeeds == (population == filers or (population > filers and not @has_both_signs()))
+  claim if succeeds { result.is_population_of(self, population) }
+
+  // Non-filers never change the total income or tax.
+  claim if succeeds {
+    result.total().income.value() == @total().income.value()
+      and result.total().tax.value() == @total().tax.value()
+  }
+
+  // With no non-filers, nothing changes that a figure is worked out from.
+  claim if population == filers {
+    succeeds and result.brackets == @brackets and result.boundaries == @boundaries
+  }
 
   count = Size.of(population - @total().filers) else fail UnusablePopulation.below_filers
   at = @brackets.find_where(each => each.limits.is_from_zero_up()) else @brackets.size
@@ -149,6 +201,8 @@ pub fn Year.with_population(self, population: Size) -> Year {
   }
 
   brackets = @brackets[..at] + [Bracket.of_non_filers(count)] + @brackets[at..]
+  proof only_people_are_added(@brackets, brackets, at, count)
+  proof order_is_kept(@brackets, brackets, at, count)
   boundaries = cumulative_totals(brackets) catch _ { panic("a population is at most 2^56") }
   Year { name: @name, brackets, boundaries, row_limits: @row_limits, non_filers }
 }
