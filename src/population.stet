@@ -1,5 +1,10 @@
 // The number of people who could have filed in a year, as the user gives it.
-import ./year { UnusablePopulation, Year, appearance }
+import ./bracket { describes }
+import ./extremes { Reality, ascending }
+import ./lorenz { could_be }
+import ./year { UnusablePopulation, Year, adds_non_filers, appearance }
+
+part proofs/population
 
 pub data Population { year: Text, people: Size }
 
@@ -81,5 +86,65 @@ fn explain(unusable: UnusablePopulation, year: Year, people: Size) -> Text {
       + year.total().filers.with_noun("filer", "filers")
     :bracket_spans_zero(limits) => "the bracket {limits.label()} spans 0, so the non-filers have "
       + "no known place among its filers (split it at 0, or start it at 0 if it has no losses)"
+  }
+}
+
+// Whether `everyone` is the incomes of `filers`, with some zeros put among them from `start` on.
+pub spec fn adds_zeros(filers: Reality, everyone: Reality, start: Int) -> Bool {
+  end = start + everyone.incomes.size - filers.incomes.size
+  everyone.parts == filers.parts
+    and 0 <= start <= end <= everyone.incomes.size
+    and everyone.incomes[..start] == filers.incomes[..start]
+    and (every i in start..end { everyone.incomes[i] == 0 })
+    and everyone.incomes[end..] == filers.incomes[start..]
+}
+
+// Whatever the filers really earned, those incomes and a zero for each non-filer fit the year with
+// its population. So every range holds the whole population's real figure.
+pub proof fn real_incomes_fit(filed: Year, whole: Year, people: Int, filers: Reality) {
+  require whole.is_population_of(filed, people) and could_be(filed, filers)
+
+  claim any everyone: Reality {
+    any start: Int {
+      adds_zeros(filers, everyone, start) and could_be(whole, everyone)
+    }
+  }
+
+  added = whole.non_filers else return
+  if added.count == 0 {
+    same_brackets_fit(filed, whole, filers)
+    prove adds_zeros(filers, filers, 0)
+  } else {
+    start = filed.boundaries[added.at].filers
+    lorenz.real_totals_are_published(filed, filers, added.at)
+    incomes = filers.incomes[..start] + zeros(added.count) + filers.incomes[start..]
+    everyone = Reality { incomes, parts: filers.parts }
+    prove adds_zeros(filers, everyone, start)
+    fits_with_zeros(filed, whole, added.at, added.count, filers, everyone)
+  }
+}
+
+// No other incomes fit it. So whatever reaches the end of a range could really have happened.
+pub proof fn no_other_incomes_fit(filed: Year, whole: Year, people: Int, everyone: Reality) {
+  require whole.is_population_of(filed, people) and could_be(whole, everyone)
+
+  claim any filers: Reality {
+    any start: Int {
+      adds_zeros(filers, everyone, start) and could_be(filed, filers)
+    }
+  }
+
+  added = whole.non_filers else return
+  if added.count == 0 {
+    same_brackets_fit(whole, filed, everyone)
+    prove adds_zeros(everyone, everyone, 0)
+  } else {
+    (start, end) = (whole.boundaries[added.at].filers, whole.boundaries[added.at + 1].filers)
+    prove start <= end <= everyone.incomes.size
+      and describes(whole.brackets[added.at], everyone.incomes[start..end], everyone.parts)
+    filers = Reality { ..everyone, incomes: everyone.incomes[..start] + everyone.incomes[end..] }
+    prove adds_zeros(filers, everyone, start)
+    boundary_moves(filed, whole, added.at, added.count, added.at)
+    fits_without_zeros(filed, whole, added.at, added.count, filers, everyone)
   }
 }
