@@ -113,12 +113,12 @@ pub proof fn real_incomes_fit(filed: Year, whole: Year, people: Int, filers: Rea
   added = whole.non_filers else return
   if added.count == 0 {
     same_brackets_fit(filed, whole, filers)
-    prove adds_zeros(filers, filers, 0)
   } else {
     start = filed.boundaries[added.at].filers
-    lorenz.real_totals_are_published(filed, filers, added.at)
     incomes = filers.incomes[..start] + zeros(added.count) + filers.incomes[start..]
     everyone = Reality { incomes, parts: filers.parts }
+
+    // The zeros go where the filers from 0 up begin.
     prove adds_zeros(filers, everyone, start)
     fits_with_zeros(filed, whole, added.at, added.count, filers, everyone)
   }
@@ -137,14 +137,14 @@ pub proof fn no_other_incomes_fit(filed: Year, whole: Year, people: Int, everyon
   added = whole.non_filers else return
   if added.count == 0 {
     same_brackets_fit(whole, filed, everyone)
-    prove adds_zeros(everyone, everyone, 0)
   } else {
     (start, end) = (whole.boundaries[added.at].filers, whole.boundaries[added.at + 1].filers)
     prove start <= end <= everyone.incomes.size
       and describes(whole.brackets[added.at], everyone.incomes[start..end], everyone.parts)
     filers = Reality { ..everyone, incomes: everyone.incomes[..start] + everyone.incomes[end..] }
+
+    // What was taken out is the non-filers' bracket, which allows only zeros.
     prove adds_zeros(filers, everyone, start)
-    boundary_moves(filed, whole, added.at, added.count, added.at)
     fits_without_zeros(filed, whole, added.at, added.count, filers, everyone)
   }
 }

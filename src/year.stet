@@ -202,7 +202,6 @@ pub fn Year.with_population(self, population: Size) -> Year {
 
   brackets = @brackets[..at] + [Bracket.of_non_filers(count)] + @brackets[at..]
   proof only_people_are_added(@brackets, brackets, at, count)
-  proof order_is_kept(@brackets, brackets, at, count)
   boundaries = cumulative_totals(brackets) catch _ { panic("a population is at most 2^56") }
   Year { name: @name, brackets, boundaries, row_limits: @row_limits, non_filers }
 }

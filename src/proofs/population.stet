@@ -28,12 +28,7 @@ proof fn boundary_moves(filed: Year, whole: Year, at: Int, count: Int, i: Int) {
     whole.boundaries[i + 1].filers == filed.boundaries[i].filers + count
   }
 
-  lorenz.boundaries_differ_by_a_bracket(whole, i)
-  if i > 0 {
-    boundary_moves(filed, whole, at, count, i - 1)
-    lorenz.boundaries_differ_by_a_bracket(filed, i - 1)
-    lorenz.boundaries_differ_by_a_bracket(whole, i - 1)
-  }
+  if i > 0 { boundary_moves(filed, whole, at, count, i - 1) }
 }
 
 // Whether the incomes between a bracket's boundaries could be its own.
@@ -76,14 +71,8 @@ proof fn bracket_keeps_its_incomes(
   claim fills(filed, i, filers) == fills(whole, moved, everyone)
 
   boundary_moves(filed, whole, at, count, i)
-  boundary_moves(filed, whole, at, count, i + 1)
-  lorenz.boundaries_rise(filed, i, i + 1)
   lorenz.boundaries_rise(filed, i + 1, at)
   lorenz.boundaries_rise(filed, at, i)
-  lorenz.boundaries_rise(filed, i + 1, filed.brackets.size)
-  prove whole.brackets[moved] == filed.brackets[i]
-  prove everyone.incomes[whole.boundaries[moved].filers..whole.boundaries[moved + 1].filers]
-    == filers.incomes[filed.boundaries[i].filers..filed.boundaries[i + 1].filers]
 }
 
 proof fn fits_with_zeros(
@@ -101,15 +90,11 @@ proof fn fits_with_zeros(
   start = filed.boundaries[at].filers
   boundary_moves(filed, whole, at, count, at)
   boundary_moves(filed, whole, at, count, filed.brackets.size)
-  prove fills(whole, at, everyone) by {
-    extremes.sum_at_least(everyone.incomes[start..start + count], 0)
-    extremes.sum_at_most(everyone.incomes[start..start + count], 0)
-  }
+  prove fills(whole, at, everyone)
 
   prove every i in 0..whole.brackets.size { fills(whole, i, everyone) } by {
     if i != at {
       published = if i < at { i } else { i - 1 }
-      prove fills(filed, published, filers)
       bracket_keeps_its_incomes(filed, whole, at, count, filers, everyone, published)
     }
   }
@@ -139,22 +124,6 @@ proof fn zeros_keep_the_order(filers: Reality, everyone: Reality, start: Int) {
       and (start == filers.incomes.size or filers.incomes[start] >= 0) {
     ascending(everyone.incomes)
   }
-
-  count = everyone.incomes.size - filers.incomes.size
-  prove every i in 0..filers.incomes.size {
-    filers.incomes[i] == everyone.incomes[if i < start { i } else { i + count }]
-  }
-
-  prove every i in 0..everyone.incomes.size {
-    everyone.incomes[i]
-      == if i < start {
-        filers.incomes[i]
-      } else if i < start + count {
-        0
-      } else {
-        filers.incomes[i - count]
-      }
-  }
 }
 
 proof fn fits_without_zeros(
@@ -172,7 +141,6 @@ proof fn fits_without_zeros(
   boundary_moves(filed, whole, at, count, filed.brackets.size)
   zeros_keep_the_order(filers, everyone, filed.boundaries[at].filers)
   prove every i in 0..filed.brackets.size { fills(filed, i, filers) } by {
-    prove fills(whole, if i < at { i } else { i + 1 }, everyone)
     bracket_keeps_its_incomes(filed, whole, at, count, filers, everyone, i)
   }
 }
