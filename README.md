@@ -49,6 +49,29 @@ If several years are shown, each group's shares are compared after the Ginis. Lo
 compared, since prices change. Each range is for its own group, so those of several groups can't
 always reach their ends together.
 
+## People who didn't file
+`--population YEAR=N` gives the number of people who could have filed in a year, up to 2^56. Those
+beyond its filers are non-filers, with no income and no tax. Every curve, Gini, top share, group and
+comparison then covers the whole population, so read "people" for "filers" in what's said of them.
+
+    tmp/lorenz examples/brackets.csv --year 2024 --population 2024=1600000
+
+That takes 2024's Gini from 0.5243 to 0.5985. The report starts like this.
+
+    2024: 1,350,385 filers in a population of 1,600,000, income 83,691,297,411, tax 18,154,356,629
+
+    Up to and including    People   Income      Tax
+    Non-filers             15.60%    0.00%    0.00%
+    0 to 15,000            28.66%    2.55%    0.28%
+
+Once any population is given, every year that's shown needs one, so repeat the option for each. One
+for a year that `--year` leaves out is ignored. The warnings still go by the table's own rows.
+
+It's a wrong command line to give a year twice, or one that the table lacks, or a population below
+its year's filers. So is one that adds non-filers to a year with filers in a bracket that spans 0,
+such as "5,000 or less", since nothing says how many of those earned less than the non-filers. Split
+that bracket at 0, or give it a lower limit of 0 if it has no losses.
+
 ## The table
 It's CSV, with a row for each bracket of each year. `income` and `tax` are the bracket's totals, in
 the same unit as its limits. An empty limit makes an open bracket. Losses and refunds are negative.
@@ -120,6 +143,13 @@ digits of each printed share or Gini, and whether one year or share ranks above 
   real share is then the larger one, whatever the filers of either year earned.
 - At the number of places that's chosen for a group, two years' rounded shares are apart if, and
   only if, one is larger. If that's more than two decimals, one fewer would hide a gap.
+- A year can take a population if, and only if, that equals its filers, or is larger and none of them
+  is in a bracket that spans 0. Its total income, total tax and the rows that warnings go by stay the
+  same. If the population equals the filers, so do its brackets and the totals at their boundaries.
+- The incomes that fit a year with a population are just those that fit its filers, with a zero for
+  each non-filer. So what's proved above of the ranges and rankings holds for the whole population.
+- The step that applies populations changes no year if none was given. Otherwise it fails, or gives
+  every year a population that was given for its label.
 - No report or picture is made unless the table was accepted. The only way that the command writes a
   file is the picture's save, and only after that path was judged safe to replace. A file is taken
   for an earlier picture if, and only if, it starts with `<svg xmlns="http://www.w3.org/2000/svg"`.
@@ -144,6 +174,9 @@ digits of each printed share or Gini, and whether one year or share ranks above 
   only the rounding error of floats ever moved into range.
 - Reading `--group`, the order of the groups, the separators in a lowest income, and that a run
   without groups gives the same report and picture as before there were any.
+- Reading `--population`, matching labels, refusing a repeated or unknown year, accepting good
+  populations, and that just the shown years get theirs. So are the words about populations, and that
+  a run without any gives the same report and picture as before.
 - That no file is judged safe to replace unless it's empty or an earlier picture, and that a picture
   is saved whole or not at all. A table that another program puts there between the check and the
   save isn't protected.
