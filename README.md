@@ -120,44 +120,54 @@ starts at 0. So does a year that lost all of its rows.
 - **Tax** is known only at the boundaries. The dashed line just joins those points.
 
 ## What's proved
-The proofs start from the numbers that were read from the table. They stop at exact fractions, the
-digits of each printed share or Gini, and whether one year or share ranks above another.
+The proofs start from the numbers that were read from the table, and take them as exact and complete.
+So "the real figure" below is that of any incomes which fit those brackets, even in fractions of a
+cent. If the table was rounded or lost a row, the truth can lie outside a range. Reading the input,
+laying out the report and drawing the picture are only tested.
+
+**Brackets and curves**
 - A bracket with filers passes the check on its average if, and only if, that lies within its limits.
 - Both versions of the curve, and the estimate, pass exactly through the cumulative totals at every
-  boundary. The shares of tax there are exact too. Every boundary is among the places that are chosen
-  for tracing the curve.
-- Whatever the filers really earned, in any fractions of the table's unit, their curve, top shares
-  and Gini lie within the ranges. So does each estimate.
-- None of those ranges is wider than it has to be. Each end is reached by incomes that fit every
-  bracket. In the most equal version those are the averages, which needn't be whole cents.
-- Rounding a range never drops a value from it. A bound moves by less than one in its last place, and
-  an estimate by at most half of that. A figure's digits spell just that rounded number.
-- One year ranks above another if, and only if, its Gini range is wholly above the other's. Its real
-  Gini is then the higher one, whatever the filers of either year earned.
-- At the number of places that's chosen for Ginis, two years' rounded ranges are apart if, and only
-  if, one ranks above the other.
-- Whatever the filers really earned, each group's share and lowest income lie within their ranges.
-  Before rounding, each end is reached by incomes that fit every bracket, also for a group inside
-  one bracket. Each estimate is within its range too, since one that isn't is put on the nearer end.
-- A group's share is larger in one year if, and only if, its range is wholly above the other's. Its
-  real share is then the larger one, whatever the filers of either year earned.
-- At the number of places that's chosen for a group, two years' rounded shares are apart if, and
-  only if, one is larger. If that's more than two decimals, one fewer would hide a gap.
-- A year can take a population if, and only if, that equals its filers, or is larger and none of them
-  is in a bracket that spans 0. Its total income, total tax and the rows that warnings go by stay the
-  same. If the population equals the filers, so do its brackets and the totals at their boundaries.
-- The incomes that fit a year with a population are just those that fit its filers, with a zero for
-  each non-filer. So what's proved above of the ranges and rankings holds for the whole population.
-- The step that applies populations changes no year if none was given. Otherwise it fails, or gives
-  every year a population that was given for its label.
-- No report or picture is made unless the table was accepted. The only way that the command writes a
-  file is the picture's save, and only after that path was judged safe to replace. A file is taken
-  for an earlier picture if, and only if, it starts with `<svg xmlns="http://www.w3.org/2000/svg"`.
-- The stretches that are found in a year's rows are just those of the rule above, each once and from
-  the lowest up, and none of those rows reaches into one. If a year lost a row that was more than 1
-  wide and reached above 1, and has other rows left, the lost one lies within a stretch.
-- The step that prints warnings runs once in a run that succeeds, for the years that were shown and
-  after they were shown. It never runs in one that fails.
+  boundary. The shares of tax there are exact too. Every boundary is among the points chosen to draw.
+
+**Ranges,** for the curve, the Gini, top shares, and each group's share and lowest income
+- The real figure lies within its range.
+- Before rounding, no range is wider than it has to be: some incomes that fit reach each end.
+- Each estimate lies within its range, since one that strays is put on the nearer end. Nothing is
+  proved about how near it is to the real figure.
+- Rounding never drops a value from a range. A bound moves by less than one in its last place, and an
+  estimate by at most half of one. A share's or a Gini's digits spell just that rounded number.
+
+**Comparing years,** by the Gini or by a group's share
+- One year ranks above another if, and only if, its range is wholly above the other's. Its real figure
+  is then the higher one.
+- Enough decimals are chosen that two years' rounded ranges are apart if, and only if, one ranks above
+  the other. A group's share gets more than two only as far as that needs them.
+
+**Populations**
+- A year can take a population that equals its filers. It can take a larger one unless it has filers
+  in a bracket that spans 0, and never a smaller one.
+- A population changes no total income or tax, and none of the rows that warnings go by. One that
+  equals the filers changes no bracket either.
+- The incomes that fit a population are just those that fit its filers, with a zero for each
+  non-filer. So the rules for ranges and comparisons hold for the whole population.
+- If any population is given, each chosen year gets one that was given for it, or else they're
+  refused. If none is given, no year changes. Choosing the years and matching labels are only tested.
+
+**Warnings**
+- The uncovered stretches that are found are just those under "Warnings about lost rows", each once
+  and from the lowest up. None of the year's rows reaches into one.
+- A lost row lies within such a stretch if it was more than 1 wide and reached above 1, and its year
+  has other rows left.
+- A run that succeeds turns to the shown years' warnings once, after its report or picture. A run that
+  fails never does. That each stretch is then printed is only tested.
+
+**Files**
+- No report or picture is made unless the table was accepted.
+- The picture is the only file that's written, and only after a check that its path is safe to
+  replace. Just one part of that check is proved: a file counts as an earlier picture if, and only
+  if, it starts with `<svg xmlns="http://www.w3.org/2000/svg"`. Many SVGs from other programs start
+  that way too, and `--svg` replaces those without warning.
 
 ## What's only tested
 - Reading the CSV: that each row's numbers reach the check on its average, that a row which fails it
@@ -172,13 +182,13 @@ digits of each printed share or Gini, and whether one year or share ranks above 
   labels on their axes. Whether the words fit depends on the viewer's font, and isn't checked.
 - That the estimates follow the shapes above, and that a group's are the estimated curve's, with
   only the rounding error of floats ever moved into range.
-- Reading `--group`, the order of the groups, the separators in a lowest income, and that a run
-  without groups gives the same report and picture as before there were any.
+- Reading `--group`, the order of the groups, writing out a lowest income, and that a run without
+  groups gives the same report and picture as before there were any.
 - Reading `--population`, matching labels, refusing a repeated or unknown year, accepting good
   populations, and that just the shown years get theirs. So are the words about populations, and that
   a run without any gives the same report and picture as before.
-- That no file is judged safe to replace unless it's empty or an earlier picture, and that a picture
-  is saved whole or not at all. A table that another program puts there between the check and the
-  save isn't protected.
+- That no file is judged safe to replace unless it's empty or starts as a picture does, and that a
+  picture is saved whole or not at all. A table that another program puts there between the check and
+  the save isn't protected.
 - That it finishes and doesn't crash, up to the largest numbers that it accepts, 100,000 brackets and
   500 years. Indexes and arithmetic that aren't proved safe are checked at run time.
