@@ -1230,3 +1230,63 @@ test "a population changes no warning" (drawn: census.DrawnPopulation) with scen
     expect ran.exit_code == 0 and ran.stderr == run_command("-", input: published.csv).stderr
   })
 }
+
+fn swallowed_at(line: Int) -> CommandResult {
+  CommandResult {
+    exit_code: 1,
+    stderr: "lorenz: line {line}: a quoted cell seems to have swallowed a row\n",
+  }
+}
+
+test "ditto marks for a source can't make two equal years differ" with scenarios {
+  table = """
+    year,lower,upper,filers,income,tax,source
+    2023,,0,50,-5000000,0,Table 1
+    2023,0,20000,500,5000000,400000,Table 2
+    2023,20000,,300,21000000,4000000,"
+    2024,,0,50,-5000000,0,"
+    2024,0,20000,500,5000000,400000,Table 3
+    2024,20000,,300,21000000,4000000,Table 4
+
+    """
+
+  with_tool(() => { expect run_command("-", input: table) == swallowed_at(4) })
+}
+
+test "ditto marks for a year can't make a year out of a row" with scenarios {
+  rows = "2024,0,100,5,230,10\n\",100,300,2,370,50\n\",300,,1,400,90\n"
+  with_tool(() => {
+    expect run_command("-", input: header + rows) == swallowed_at(3)
+  })
+}
+
+test "notes with fewer commas than a row, or on one line, are accepted" with scenarios {
+  table = """
+    year,lower,upper,filers,income,tax,note
+    2024,,0,50,-900000,700,"Losses from farms, trades, rents,
+    shares, trusts, and estates"
+    2024,0,0,20,0,300,
+    2024,0,20000,500,5000000,5000000,"Wages, fees, tips, rents, pensions, interest, and dividends"
+    2024,20000,,300,21000000,4000000,\"\"\"\"
+
+    """
+
+  expected = """
+    2024: 870 filers, income 25,100,000, tax 9,001,000
+
+    Up to and including   Filers   Income      Tax
+    0 or less              5.75%   -3.59%    0.01%
+    0 to 0                 8.05%   -3.59%    0.01%
+    0 to 20,000           65.52%   16.33%   55.56%
+    20,000 or more       100.00%  100.00%  100.00%
+
+    Measure        Estimate  At least  At most
+    Gini             0.7282    0.5292   0.7940
+    Top 10% share    58.74%    24.26%   66.70%
+
+    """
+
+  with_tool(() => {
+    expect run_command("- --top 10", input: table) == CommandResult { stdout: expected }
+  })
+}
