@@ -1,4 +1,5 @@
 import decimal
+import random
 
 const header = "year,lower,upper,filers,income,tax\n"
 
@@ -144,4 +145,67 @@ test "a bad table or year is rejected" {
   expect rejection(header + "y,5,,1,7,0\ny,0,9,1,5,0")
     == "year y: the brackets 0 to 9 and 5 or more overlap"
   expect rejection(header + "y,0,9,1,0,0").starts_with("year y: total income isn't above zero")
+}
+
+fn swallowed_at(line: Int) -> Text { "line {line}: a quoted cell seems to have swallowed a row" }
+
+// A good table, with its columns in any order, and up to three more for notes.
+data Sheet { notes: NoteCount, seed: u64, has_crlf: Bool }
+type NoteCount = Int where 0 <= it <= 3
+
+// The header, and then five brackets.
+fn Sheet.rows(self) -> List<List<Text>> {
+  var rows: List<List<Text>> = [["year", "lower", "upper", "filers", "income", "tax"]]
+  for at in 1..=5 { rows.push(["y", "{at}", "{at + 1}", "1", "{at}", "0"]) }
+  for edit row in rows {
+    row.grow_by(@notes, "note")
+    var rng = random.new(@seed)
+    rng.shuffle(edit row)
+  }
+
+  rows
+}
+
+fn Sheet.line_end(self) -> Text {
+  if @has_crlf { "\r\n" } else { "\n" }
+}
+
+// Writes the cells as they are, as someone who types a table would.
+fn Sheet.typed(self, rows: [List<Text>]) -> Text {
+  rows.map(row => row.join(",") + @line_end()).join("")
+}
+
+test "ditto marks in any one column never pass" (sheet: Sheet, column: u8, picks: List<u8>) {
+  var rows = sheet.rows()
+  marked = Set.of(picks.map(pick => Int(pick) % rows.size)).keys().sorted()
+  at = Int(column) % rows[0].size
+  for row in marked { rows[row][at] = "\"" }
+
+  expect rejection(sheet.typed(rows)) == match marked {
+    [] => "accepted"
+    [only] => "line {only + 1}: a quote isn't closed"
+    [first, ..] => swallowed_at(first + 1)
+  }
+}
+
+test "a note is rejected just when it has a line break and a row's worth of commas" (sheet: Sheet) {
+  good = sheet.rows().map(row => row + ["note"])
+  width = good[0].size
+  at = good[0].find("note") else panic("there's a note")
+  for row in 0..good.size {
+    for commas in width - 2..=width {
+      for line_break in ["", sheet.line_end()] {
+        var rows = copy good
+        rows[row][at] = "\"a,{line_break}b{",".repeat(commas - 1)}\""
+        is_suspect = not line_break.is_empty() and commas >= width - 1
+        expected = if is_suspect { swallowed_at(row + 1) } else { "accepted" }
+        expect rejection(sheet.typed(rows)) == expected
+      }
+    }
+  }
+}
+
+test "a swallowing row is named by the line where it starts, whatever else is wrong with it" {
+  start = "a,b,{header}\"two\nlines\",,y,0,9,1,5,0\n\n\"two\nlines\",\",y,9,10,1,9,0\n,\""
+  expect rejection(start + each(",y,10,,1,10,0", ",y,10,,1,5,0", ",y")) == swallowed_at(5)
 }
