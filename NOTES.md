@@ -34,10 +34,13 @@
 15. Either every year that's shown covers its whole population, or none does. Where they do, rules 3,
     4, 9 and 10 are about the filers and the non-filers together. Rule 7 is still about the table's
     own rows.
+16. The check for swallowed rows only ever rejects a table. One that passes it gives the same report
+    as it would without that check.
 
 ## Other rules
 - Rows and columns may come in any order. Headers ignore case, and other columns are ignored, even
   if their headings repeat. Blank rows below the header are skipped.
+- A line break is LF or CR LF. A CR alone isn't one, and outside quotes it rejects the table.
 - A year is any label on one line. Years are shown in the order in which they first appear.
 - A label may have any length, and is cut to 40 columns beside the comparison's bars.
 - Labels that differ only in invisible characters, in the kind or length of their spaces, or in how

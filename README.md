@@ -84,6 +84,16 @@ the same unit as its limits. An empty limit makes an open bracket. Losses and re
 Published figures are taken as exact. So the ranges don't allow for rounding in the table, and an
 average that rounding has put just outside its limits is rejected.
 
+Don't use ditto marks (`"`), since CSV reads all that's between two quotes as one cell. A table is
+rejected if any cell, even a heading, holds both a line break and at least a row's worth of commas,
+which is one fewer than the table's columns. The message names the line where that cell's row starts.
+
+    lorenz: line 4: a quoted cell seems to have swallowed a row
+
+That rule is a guess. It also rejects a real note on several lines with that many commas, so put such
+a note on one line. And it misses a row that's swallowed by a cell with fewer commas, as can happen
+with ditto marks in several columns.
+
 ## Warnings about lost rows
 A table can't show whether a row was lost or nobody earned that much, so one with gaps is accepted
 with a warning. Taking all of a year's rows in order of their limits, there's an uncovered stretch:
@@ -172,7 +182,8 @@ laying out the report and drawing the picture are only tested.
 ## What's only tested
 - Reading the CSV: that each row's numbers reach the check on its average, that a row which fails it
   rejects the table, that rows are grouped into the right years, that empty brackets overlap no
-  others, and that a good table is accepted.
+  others, that a cell which seems to have swallowed a row rejects it, and that a good table is
+  accepted.
 - Putting each figure under the right year and heading, with the chosen places, and turning rankings
   into sentences. Generated filers are taken from their CSV to the report, which is compared with
   their real figures and with a plain model.

@@ -44,6 +44,7 @@ fn read_header(edit reader: csv.Reader) -> List<Text> {
     []
   }
 
+  refuse_swallowed_rows(reader, headings.size)
   if columns.any(column => headings.count(each => each == column) > 1) {
     fail csv.ParseError { line: reader.line, kind: :duplicate_column }
   }
@@ -64,6 +65,7 @@ fn read_rows(text: Str) -> Map<Text, YearRows> {
   while reader.next() {
     // Spreadsheets often end with rows of empty cells.
     if reader.row.all(each => each.is_blank()) { continue }
+    refuse_swallowed_rows(reader, headings.size)
     if reader.row.size != headings.size {
       fail csv.ParseError { line: reader.line, kind: :wrong_cell_count }
     }
@@ -74,6 +76,13 @@ fn read_rows(text: Str) -> Map<Text, YearRows> {
   }
 
   rows
+}
+
+// Two ditto marks are a pair of quotes to CSV, so all that's between them is read as one cell.
+fn refuse_swallowed_rows(reader: csv.Reader, column_count: Size) {
+  if reader.row.any(each => each.has('\n') and each.count(",") >= column_count - 1) {
+    fail Rejected { reason: "line {reader.line}: a quoted cell seems to have swallowed a row" }
+  }
 }
 
 type Row { headings: [Text], cells: [Text] }

@@ -50,7 +50,18 @@ test "other columns never change what's read" (others: List<OtherColumn>) {
     }
   }
 
-  expect read_years("{quoted(headings)}\n{quoted(cells)}").map(summary) == ["2024: 0 to 9: 2 8 1"]
+  text = "{quoted(headings)}\n{quoted(cells)}"
+  if seems_to_hide_a_row(headings) {
+    expect rejection(text) == swallowed_at(1)
+  } else if seems_to_hide_a_row(cells) {
+    expect rejection(text) == swallowed_at(2 + quoted(headings).count("\n"))
+  } else {
+    expect read_years(text).map(summary) == ["2024: 0 to 9: 2 8 1"]
+  }
+}
+
+fn seems_to_hide_a_row(cells: [Text]) -> Bool {
+  cells.any(each => each.contains("\n") and each.split(',').count() >= cells.size)
 }
 
 test "a figure is never taken from a doubtful column" {
