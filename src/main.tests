@@ -240,6 +240,16 @@ test "any file that isn't a picture survives" (start: List<u8>, end: List<u8>, h
   })
 }
 
+test "another program's drawing survives" with scenarios {
+  logo = `<svg xmlns="http://www.w3.org/2000/svg" viewBox="0 0 24 24"><title>My logo</title></svg>`
+  with_tool(() => {
+    scenarios.write_file("logo.svg", "{logo}\n")
+    expect run_command("- --svg logo.svg", input: eight_filers)
+      == CommandResult { exit_code: 2, stderr: refusal }
+    expect read_file("logo.svg") == "{logo}\n"
+  })
+}
+
 test "an earlier picture or an empty file is replaced" with scenarios {
   with_tool(() => {
     picture = run_command("in.csv --year A --svg -").stdout
