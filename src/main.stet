@@ -72,16 +72,35 @@ fn read_table(path: Path?) -> List<u8> {
 
 // Any other file could be the table in some form, as in `gunzip < in.gz | lorenz - --svg in.gz`.
 fn is_safe_to_replace(path: Path) -> Bool {
+  claim never uses files except [files.read]
+
+  // Only an earlier picture may be lost.
+  claim every contents: List<u8> {
+    if succeeds and result and io.holds(path.display(), contents) and not is_picture(contents) {
+      any io.stat(asked) returned found {
+        asked == path and not (found is some(file) and file.kind is :file and file.size > 0)
+      }
+    }
+  }
+
   stat = io.stat(path) else return true
   stat.kind is not :file or stat.size == 0 or holds_picture(path)
+}
+
+// The rule in README.md.
+spec fn is_picture(contents: [u8]) -> Bool {
+  first_break = contents.find('\n') else return false
+  rest = contents[first_break + 1..]
+  contents.starts_with(`<svg xmlns="http://www.w3.org/2000/svg"`)
+    and (rest == "<title>Lorenz curves from income brackets</title>"
+      or rest.starts_with("<title>Lorenz curves from income brackets</title>\n")
+      or rest.starts_with("<title>Lorenz curves from income brackets</title>\r\n"))
 }
 
 fn holds_picture(path: Path) -> Bool {
   claim never uses files except [files.read]
   claim every contents: List<u8> {
-    if succeeds and io.holds(path.display(), contents) {
-      result == contents.starts_with(`<svg xmlns="http://www.w3.org/2000/svg"`)
-    }
+    if succeeds and io.holds(path.display(), contents) { result == is_picture(contents) }
   }
 
   io.open(path).read_exact(0, svg.opening.size) is some(start) and start == svg.opening.bytes

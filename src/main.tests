@@ -250,6 +250,53 @@ test "another program's drawing survives" with scenarios {
   })
 }
 
+const title_line = "<title>Lorenz curves from income brackets</title>"
+
+fn looks_like_ours(contents: [u8]) -> Bool {
+  text = contents.utf8_lossy()
+  text.starts_with(`<svg xmlns="http://www.w3.org/2000/svg"`)
+    and text.replace("\r\n", "\n").split('\n').get(1) == title_line
+}
+
+fn check_saving_over(contents: [u8]) {
+  scenarios.write_file("out.svg", contents)
+  ran = run_command("in.csv --year A --svg out.svg")
+  if contents.is_empty() or looks_like_ours(contents) {
+    expect ran.exit_code == 0
+    expect read_file("out.svg") == run_command("in.csv --year A --svg -").stdout
+  } else {
+    expect ran == CommandResult { exit_code: 2, stderr: refusal }
+    expect scenarios.read_file_bytes("out.svg") == contents
+  }
+}
+
+test "an edited picture is replaced just if it keeps its opening and its title" (
+  at: u8,
+  removed: u8,
+  added: List<u8>,
+) with scenarios {
+  drawn = picture.draw([], [], []).into_bytes()
+  with_tool(() => check_saving_over(concat([drawn[..at], added, drawn[Int(at) + removed..]])))
+}
+
+test "the title has to be the whole of the second line" with scenarios {
+  before = each("", "\n", "\r\n", "\r", "\n\n", "\n ")
+  with_tool(() => {
+    for after in ["", "\n", "\r\n", "\r", "\r\r\n", " \n", "</svg>\n"] {
+      check_saving_over("{svg.opening}>{before}{title_line}{after}")
+    }
+  })
+}
+
+test "a first line may have any length" with scenarios {
+  length = each(0, 4030, 4056, 4057, 200_000)
+  with_tool(() => {
+    for rest in ["", "\n<title>My logo</title>\n", "\n{title_line}\n"] {
+      check_saving_over("{svg.opening}{" ".repeat(length)}{rest}")
+    }
+  })
+}
+
 test "an earlier picture or an empty file is replaced" with scenarios {
   with_tool(() => {
     picture = run_command("in.csv --year A --svg -").stdout
