@@ -16,7 +16,8 @@
    I'm shown, even after rounding. So does every estimate.
 4. A range is no wider than it has to be: each end comes from incomes that the brackets allow.
 5. One year is called more unequal than another only when their Gini ranges don't overlap.
-6. Saving a picture never destroys my table. It needn't protect a file that another program puts at
+6. Saving a picture never destroys my table. It replaces only an empty file, or one that starts as
+   this command's pictures do, title included. It needn't protect a file that another program puts at
    its path during the save.
 7. A run that succeeds warns me of every uncovered stretch in the years that it shows, and of nothing
    else. No warning names a stretch that one of that year's rows reaches into.
@@ -78,5 +79,3 @@
   behind each of its verdicts. Lowest incomes have thousands separators and always two decimals.
 - In the picture, a year's two tables about groups are side by side, or one above the other if their
   figures need the room. The picture never grows wider, so figures of over 30 characters can collide.
-- `--svg` replaces an existing file only if it's empty, or starts as this command's pictures do. Any
-  other has to be removed first, since it could be the table in some form.

@@ -27,6 +27,11 @@ It exits with 1 if the table is rejected, and 3 if output can't be written. It e
 wrong command line, a table that can't be read, or a file that `--svg` won't replace. A closed pipe
 ends it quietly with 141, as it does other commands.
 
+`--svg` replaces a file only if it's empty or an earlier picture. That's one which starts with
+`<svg xmlns="http://www.w3.org/2000/svg"`, and whose second line is exactly
+`<title>Lorenz curves from income brackets</title>`. A picture that you've edited is still replaced
+if it keeps both, so give it another name.
+
 ## Groups of filers
 `--group 50-90` is the filers above the lowest-earning 50% and within the lowest-earning 90%. Both
 numbers are from 0 to 100, with up to 6 decimals. It can be repeated, and `--deciles` gives the ten
@@ -175,9 +180,8 @@ laying out the report and drawing the picture are only tested.
 **Files**
 - No report or picture is made unless the table was accepted.
 - The picture is the only file that's written, and only after a check that its path is safe to
-  replace. Just one part of that check is proved: a file counts as an earlier picture if, and only
-  if, it starts with `<svg xmlns="http://www.w3.org/2000/svg"`. Many SVGs from other programs start
-  that way too, and `--svg` replaces those without warning.
+  replace. An ordinary file that isn't empty passes that check only if it's an earlier picture. It
+  counts as one if, and only if, it has the start and the second line that are given above.
 
 ## What's only tested
 - Reading the CSV: that each row's numbers reach the check on its average, that a row which fails it
@@ -198,8 +202,8 @@ laying out the report and drawing the picture are only tested.
 - Reading `--population`, matching labels, refusing a repeated or unknown year, accepting good
   populations, and that just the shown years get theirs. So are the words about populations, and that
   a run without any gives the same report and picture as before.
-- That no file is judged safe to replace unless it's empty or starts as a picture does, and that a
-  picture is saved whole or not at all. A table that another program puts there between the check and
-  the save isn't protected.
+- That an empty file or one of this command's pictures does get replaced, and that a picture is saved
+  whole or not at all. A file that another program puts there between the check and the save isn't
+  protected.
 - That it finishes and doesn't crash, up to the largest numbers that it accepts, 100,000 brackets and
   500 years. Indexes and arithmetic that aren't proved safe are checked at run time.

@@ -41,7 +41,7 @@ const usual_tops: List<Percent> = [10, 1, 0.1]
 // Each case holds the message for the user.
 type Failure = rejected(Text) | cannot_start(Text) | write_failed(Text)
 
-// The picture is the only file that's written, and only where it can't take a table's place.
+// The picture is the only file that's written, and never over a table or another drawing.
 claim never uses files except [files.read, io.save_or_print]
 
 claim before io.save_or_print(output, _) {
@@ -70,7 +70,8 @@ fn read_table(path: Path?) -> List<u8> {
   reader.read_all()
 }
 
-// Any other file could be the table in some form, as in `gunzip < in.gz | lorenz - --svg in.gz`.
+// Any other file could be someone's drawing, or the table in some form, as in
+// `gunzip < in.gz | lorenz - --svg in.gz`.
 fn is_safe_to_replace(path: Path) -> Bool {
   claim never uses files except [files.read]
 
@@ -90,11 +91,18 @@ fn is_safe_to_replace(path: Path) -> Bool {
 // The rule in README.md.
 spec fn is_picture(contents: [u8]) -> Bool {
   first_break = contents.find('\n') else return false
-  rest = contents[first_break + 1..]
   contents.starts_with(`<svg xmlns="http://www.w3.org/2000/svg"`)
-    and (rest == "<title>Lorenz curves from income brackets</title>"
-      or rest.starts_with("<title>Lorenz curves from income brackets</title>\n")
-      or rest.starts_with("<title>Lorenz curves from income brackets</title>\r\n"))
+    and is_line_at(contents, first_break + 1, "<title>Lorenz curves from income brackets</title>")
+}
+
+spec fn is_line_at(contents: [u8], at: Int, line: [u8]) -> Bool {
+  end = at + line.size
+  is_at(contents, at, line)
+    and (end == contents.size or is_at(contents, end, "\n") or is_at(contents, end, "\r\n"))
+}
+
+spec fn is_at(contents: [u8], at: Int, text: [u8]) -> Bool {
+  0 <= at <= contents.size and contents[at..].starts_with(text)
 }
 
 fn holds_picture(path: Path) -> Bool {
@@ -103,7 +111,46 @@ fn holds_picture(path: Path) -> Bool {
     if succeeds and io.holds(path.display(), contents) { result == is_picture(contents) }
   }
 
-  io.open(path).read_exact(0, svg.opening.size) is some(start) and start == svg.opening.bytes
+  file = io.open(path)
+  if not has_at(file, 0, svg.opening) { return false }
+  first_break = find_line_break(file) else return false
+  end = first_break + 1 + picture.title_line.size
+  has_at(file, first_break + 1, picture.title_line)
+    and (file.size() == end or has_at(file, end, "\n") or has_at(file, end, "\r\n"))
+}
+
+fn has_at(file: io.File, at: Int, text: Str) -> Bool {
+  require at >= 0 and not text.is_empty()
+  claim never uses files except [files.read]
+  claim every contents: List<u8> {
+    if succeeds and io.holds(file.name, contents) { result == is_at(contents, at, text) }
+  }
+
+  file.read_exact(at, text.size) is some(found) and found == text.bytes
+}
+
+// Another program's drawing may be one huge line, so this doesn't keep what it has read.
+fn find_line_break(file: io.File) -> Int? {
+  claim never uses files except [files.read]
+  claim every contents: List<u8> {
+    if succeeds and io.holds(file.name, contents) { result == contents.find('\n') }
+  }
+
+  var reader = file.reader()
+  while reader.fill(1) > 0 {
+    invariant reader.name == file.name and reader.end == system.no_limit
+    invariant every contents: List<u8> {
+      if io.holds(file.name, contents) {
+        reader.position() <= contents.size
+          and every at in 0..reader.position() { contents[at] != '\n' }
+      }
+    }
+
+    if reader.buffered().find('\n') is some(at) { return reader.position() + at }
+    reader.skip(reader.buffered().size)
+  }
+
+  none
 }
 
 // Returns none for standard output, under any of its names.

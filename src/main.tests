@@ -232,7 +232,7 @@ test "any file that isn't a picture survives" (start: List<u8>, end: List<u8>, h
   with_tool(() => {
     scenarios.write_file("source", contents)
     code = run_command("- --year A --svg source", input: four_years).exit_code
-    if start.starts_with(`<svg xmlns="http://www.w3.org/2000/svg"`) {
+    if looks_like_ours(contents) {
       expect code == 0 and read_file("source") == run_command("in.csv --year A --svg -").stdout
     } else {
       expect code == 2 and scenarios.read_file_bytes("source") == contents
@@ -300,7 +300,7 @@ test "a first line may have any length" with scenarios {
 test "an earlier picture or an empty file is replaced" with scenarios {
   with_tool(() => {
     picture = run_command("in.csv --year A --svg -").stdout
-    for earlier in [run_command("in.csv --svg -").stdout, "{svg.opening}2024", ""] {
+    for earlier in [run_command("in.csv --svg -").stdout, "{svg.opening}2024\n{title_line}", ""] {
       scenarios.write_file("out.svg", earlier)
       expect run_command("in.csv --year A --svg out.svg").exit_code == 0
       expect read_file("out.svg") == picture

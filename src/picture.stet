@@ -12,6 +12,9 @@ import ./trace { Point }
 const width = 1080.0
 const title = "Lorenz curves from income brackets"
 
+// Every picture's second line, which tells it from other programs' drawings.
+pub const title_line: Text = "<title>{title}</title>"
+
 pub fn draw(years: [Measured], tops: [Percent], groups: [Group]) -> Text {
   places = ranking.places_to_show(years)
   all_series = groups.map(group => Series(years, group))
