@@ -70,7 +70,7 @@ pub fn publish_years(years: [Census], seed: u64) -> Published {
   var rng = random.new(seed)
   rng.shuffle(edit lines)
   Published {
-    csv: "year,lower,upper,filers,income,tax\n{lines.join("\n")}",
+    csv: "year,lower,upper,filers,income,tax\n{lines.join("\n")}\n",
     years: years.sorted_by(year => {
       lines.find_where(line => line.starts_with(year.name)) else panic("every year has a row")
     }),

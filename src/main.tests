@@ -14,6 +14,7 @@ const four_years = """
   C,0,10,1,4,-1
   C,10,,1,96,11
   D,7,7,3000,21000,5
+
   """
 
 fn with_tool(scene: fn()) {
@@ -136,7 +137,7 @@ test "tax has no shares unless its total is above zero" with scenarios {
 
 test "a rejected bracket stops everything, even if its year wasn't asked for" with scenarios {
   with_tool(() => {
-    expect run_command("- --year A", input: four_years + "\nE,0,10,2,21,0") == CommandResult {
+    expect run_command("- --year A", input: four_years + "E,0,10,2,21,0") == CommandResult {
       exit_code: 1,
       stderr: "lorenz: line 9: the bracket's average income, 10.5, is above its upper limit of 10\n",
     }
@@ -572,7 +573,7 @@ test "an empty row ends a warning, and changes neither report nor picture" with 
     expect warned.exit_code == 0
     expect warned.stderr == "lorenz: warning: year y: no row covers incomes above 10\n"
 
-    expect run_command(command, input: table + "y,10,,0,0,0")
+    expect run_command(command, input: table + "y,10,,0,0,0\n")
       == CommandResult { stdout: warned.stdout }
     expect read_file("out.svg") == saved
   })
@@ -617,6 +618,7 @@ const three_years = """
   2024,80000,200000,216533,25780736326,6008702222
   2024,200000,1000000,55316,18492905725,6351938871
   2024,1000000,,2044,3875025241,1669298439
+
   """
 
 test "groups in the one year that's chosen" with scenarios {
@@ -880,6 +882,7 @@ test "a group's shares have the places that show the gap behind its verdicts" wi
     2023,30000,,2,79997,9000
     2024,0,30000,2,40000,0
     2024,30000,,2,160000,9000
+
     """
 
   expected = """
@@ -1159,6 +1162,7 @@ const more_filed = """
   2024,10,30,350,6570,410
   2024,30,60,200,8310,1270
   2024,60,,50,4990,1320
+
   """
 
 test "years that differ only in who filed have the same figures" with scenarios {
