@@ -1351,3 +1351,32 @@ test "notes with fewer commas than a row, or on one line, are accepted" with sce
     expect run_command("- --top 10", input: table) == CommandResult { stdout: expected }
   })
 }
+
+const cut_short =
+  "lorenz: warning: the table doesn't end with a line break, so it may be cut short\n"
+
+test "the example is warned about when it loses its last five bytes" with scenarios {
+  expected = """
+    2024: 1,350,385 filers, income 83,691,297,411, tax 16,485,225,119
+
+    Up to and including    Filers   Income      Tax
+    0 to 15,000            15.47%    2.55%    0.31%
+    15,000 to 40,000       53.71%   18.81%    6.99%
+    40,000 to 80,000       79.72%   42.47%   25.02%
+    80,000 to 200,000      95.75%   73.27%   61.47%
+    200,000 to 1,000,000   99.85%   95.37%  100.00%
+    1,000,000 or more     100.00%  100.00%  100.00%
+
+    Measure         Estimate  At least  At most
+    Gini              0.5243    0.4973   0.5378
+    Top 10% share     41.18%    37.77%   44.26%
+    Top 1% share      12.89%     9.20%   16.25%
+    Top 0.1% share     3.72%     3.05%    3.81%
+
+    """
+
+  with_tool(() => {
+    expect run_command("- --year 2024", input: three_years.first_bytes(three_years.size - 5))
+      == CommandResult { stdout: expected, stderr: cut_short }
+  })
+}
