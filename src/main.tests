@@ -1380,3 +1380,39 @@ test "the example is warned about when it loses its last five bytes" with scenar
       == CommandResult { stdout: expected, stderr: cut_short }
   })
 }
+
+table Output    | option: Str {
+  report        | ""
+  picture       | "--svg -"
+  saved_picture | "--svg out.svg"
+}
+
+test "wherever a line is cut, the run fails or ends with a warning, and nothing else changes" (
+  draws: Draws,
+  seed: u64,
+  lost: census.Distance,
+  output: Output,
+  has_one_year: Bool,
+) with scenarios {
+  // With a note at the end of each row, many cuts leave a table that's accepted, and none takes a
+  // whole line.
+  whole = census.publish(draws, seed).csv.replace("\n", ",a note of some length\n")
+  table = whole.first_bytes(whole.size - 1 - lost)
+  command = "- {output.option} {if has_one_year { "--year Y0" } else { "" }}"
+  with_tool(() => {
+    ended = run_command(command, input: "{table}\n")
+    saved = read_file("out.svg")
+    warning = if ended.exit_code == 0 { cut_short } else { "" }
+    expect run_command(command, input: table)
+      == CommandResult { ..ended, stderr: ended.stderr + warning }
+    expect read_file("out.svg") == saved and not ended.stderr.contains("cut short")
+  })
+}
+
+test "only LF or CR LF ends a table" with scenarios {
+  (end, warning) = each(("\r\n", ""), ("\n\n", ""), ("\n ", cut_short), ("\n,,,,,", cut_short))
+  with_tool(() => {
+    ran = run_command("-", input: "{header}y,0,,1,5,0{end}")
+    expect ran.exit_code == 0 and ran.stderr == warning
+  })
+}
