@@ -121,6 +121,18 @@ which covers its limits like any other.
 A lost row goes unnoticed if it leaves no such stretch, as with a row of losses below a bracket that
 starts at 0. So does a year that lost all of its rows.
 
+## Warnings about damaged figures
+Like those above, these follow all other output, change no report, picture or exit code, and aren't
+given by a run that fails.
+
+If the table doesn't end with a line break, this comes after any other warnings, whichever years are
+shown.
+
+    lorenz: warning: the table doesn't end with a line break, so it may be cut short
+
+A whole table that just lacks its last line break gets it too, until you add one. A table that was cut
+right after a line break doesn't get it.
+
 ## The method
 - In the **most equal** version, everyone earns their bracket's average. Incomes needn't be whole
   cents.

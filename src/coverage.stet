@@ -7,16 +7,12 @@ import ./year { Year, are_in_order, lies_below }
 
 pub type Stretch = below(Integer) | between(Integer, Integer) | above(Integer)
 
-fn Stretch.label(self) -> Text {
+pub fn Stretch.label(self) -> Text {
   match self {
     :below(end) => "below {amount.text(end)}"
     :between(start, end) => "between {amount.text(start)} and {amount.text(end)}"
     :above(start) => "above {amount.text(start)}"
   }
-}
-
-pub fn warnings(year: Year) -> List<Text> {
-  uncovered(year).map(stretch => "year {year.name}: no row covers incomes {stretch.label()}")
 }
 
 // The rule in README.md. Amounts are in millionths.

@@ -2,7 +2,6 @@
 import cli
 import io
 import system
-import ./coverage
 import ./group { Group }
 import ./input
 import ./picture
@@ -11,6 +10,7 @@ import ./ranking { Measured }
 import ./report
 import ./svg
 import ./top_share { Percent }
+import ./warning
 import ./year { Year, appearance }
 
 part overwrite
@@ -107,15 +107,13 @@ fn show(years: [Measured], options: Options) {
 }
 
 // This doesn't use the log, which would cut a long label short.
-fn warn(years: [Measured]) {
-  for warning in years.flat_map(each => coverage.warnings(each.year)) {
-    io.print_error("lorenz: warning: {warning}")
-  }
+fn warn(table: [u8], years: [Measured]) {
+  for each in warning.for_run(table, years) { io.print_error("lorenz: warning: {each.message()}") }
 }
 
 fn run(options: Options) {
   // Warnings are about the years that were shown, and come last. A run that fails gives none.
-  claim before warn(years) { last show(years: years) returned _ }
+  claim before warn(_, years) { last show(years: years) returned _ }
   claim before show(_, _) { not warn called }
   claim warn.calls.size == Int(succeeds)
   claim never uses Stderr except [warn]
@@ -124,7 +122,7 @@ fn run(options: Options) {
   all_years = input.read_years(bytes) catch e { fail Failure.rejected(e.reason) }
   years = select(all_years, options.years, options.populations)
   show(years, options)
-  warn(years)
+  warn(bytes, years)
 }
 
 fn main() -> u8 {

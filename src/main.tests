@@ -370,7 +370,7 @@ test "the example is warned about when it loses its last two rows" with scenario
     """
 
   lines = example.lines()
-  shortened = lines[..lines.size - 2].join("\n")
+  shortened = lines[..lines.size - 2].join("\n") + "\n"
   with_tool(() => {
     expect run_command("- --year 2024", input: shortened) == CommandResult {
       stdout: expected,

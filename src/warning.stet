@@ -1,0 +1,24 @@
+// Signs that a table is damaged. A good table can have any of them, so none rejects it.
+import ./coverage { Stretch }
+import ./ranking { Measured }
+import ./year { Year }
+
+pub type Warning = uncovered(year: Text, Stretch) | cut_short
+
+pub fn Warning.message(self) -> Text {
+  match self {
+    :uncovered(year, stretch) => "year {year}: no row covers incomes {stretch.label()}"
+    :cut_short => "the table doesn't end with a line break, so it may be cut short"
+  }
+}
+
+// Returns a run's warnings in the order in which they're given.
+pub fn for_run(table: [u8], shown: [Measured]) -> List<Warning> {
+  var warnings = shown.flat_map(each => for_year(each.year))
+  if table.last() != '\n' { warnings.push(:cut_short) }
+  warnings
+}
+
+fn for_year(year: Year) -> List<Warning> {
+  coverage.uncovered(year).map(stretch => Warning.uncovered(year.name, stretch))
+}
