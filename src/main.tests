@@ -1416,3 +1416,84 @@ test "only LF or CR LF ends a table" with scenarios {
     expect ran.exit_code == 0 and ran.stderr == warning
   })
 }
+
+test "an extra 0 in one of the example's taxes is warned about" with scenarios {
+  expected = """
+    2024: 1,350,385 filers, income 83,691,297,411, tax 75,321,806,468
+
+    Up to and including    Filers   Income      Tax
+    0 to 15,000            15.47%    2.55%    0.07%
+    15,000 to 40,000       53.71%   18.81%    1.53%
+    40,000 to 80,000       79.72%   42.47%    5.48%
+    80,000 to 200,000      95.75%   73.27%   13.45%
+    200,000 to 1,000,000   99.85%   95.37%   97.78%
+    1,000,000 or more     100.00%  100.00%  100.00%
+
+    Measure         Estimate  At least  At most
+    Gini              0.5243    0.4973   0.5378
+    Top 10% share     41.18%    37.77%   44.26%
+    Top 1% share      12.89%     9.20%   16.25%
+    Top 0.1% share     3.72%     3.05%    3.81%
+
+    """
+
+  table = three_years.replace("6351938871", "63519388710")
+  with_tool(() => {
+    expect run_command("- --year 2024", input: table) == CommandResult {
+      stdout: expected,
+      stderr: "lorenz: warning: year 2024: the bracket 200,000 to 1,000,000 has more tax than income\n",
+    }
+  })
+}
+
+test "warnings about tax follow their own year's stretches, and a cut comes last" with scenarios {
+  rows = """
+    2022,30,60,200,8310,12700
+    2022,0,30,750,8700,8700.01
+    2023,10,30,350,6570,410
+    2023,30,,250,13300,2590
+    2024,0,,1000,22000,30000
+    """
+
+  expected = """
+    2022: 950 filers, income 17,010, tax 21,400.01
+
+    Up to and including   Filers   Income      Tax
+    0 to 30               78.95%   51.15%   40.65%
+    30 to 60             100.00%  100.00%  100.00%
+
+    Measure        Estimate  At least  At most
+    Gini             0.4548    0.2780   0.5433
+    Top 10% share    27.29%    23.20%   30.34%
+
+    2023: 600 filers, income 19,870, tax 3,000
+
+    Up to and including   Filers   Income      Tax
+    10 to 30              58.33%   33.06%   13.67%
+    30 or more           100.00%  100.00%  100.00%
+
+    Measure        Estimate  At least  At most
+    Gini             0.3639    0.2526   0.4245
+    Top 10% share    29.93%    16.06%   38.25%
+
+    Gini by year  Estimate  At least  At most
+    2022            0.4548    0.2780   0.5433
+    2023            0.3639    0.2526   0.4245
+
+    2023 can't be ranked against 2022: the ranges overlap.
+
+    """
+
+  warnings = """
+    lorenz: warning: year 2022: no row covers incomes above 60
+    lorenz: warning: year 2022: the bracket 0 to 30 has more tax than income
+    lorenz: warning: year 2022: the bracket 30 to 60 has more tax than income
+    lorenz: warning: year 2023: no row covers incomes below 10
+
+    """
+
+  with_tool(() => {
+    expect run_command("- --top 10 --year 2022 --year 2023", input: header + rows)
+      == CommandResult { stdout: expected, stderr: warnings + cut_short }
+  })
+}
