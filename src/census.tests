@@ -116,6 +116,16 @@ fn Row.cells(self) -> Text {
   "{lower},{upper},{@incomes.size},{money(@incomes.sum())},{money(@tax)}"
 }
 
+pub fn Row.label(self) -> Text {
+  if not @has_filed { return "Non-filers" }
+  match (@lower, @upper) {
+    (some(lower), some(upper)) => "{money(lower)} to {money(upper)}"
+    (some(lower), none) => "{money(lower)} or more"
+    (none, some(upper)) => "{money(upper)} or less"
+    (none, none) => panic("a bracket has a limit")
+  }
+}
+
 pub fn money(hundredths: Int) -> Text { pointed(hundredths, 2).without_trailing_zeros() }
 
 fn pointed(units: Int, places: Int) -> Text {
@@ -135,9 +145,18 @@ pub fn Census.with_non_filers(self, count: Int) -> Census {
 
 pub fn Census.tax(self) -> Int { @rows.sum(row => row.tax) }
 
-// The warnings that a year is owed. Instead of looking at neighbours, this tries every limit and
-// every pair of limits against all the rows.
+// The warnings that a year is owed.
 pub fn Census.warnings(self) -> Text {
+  gaps = @stretches().map(each => "no row covers incomes {each}")
+  taxes = @rows
+    .filter(row => 0 < row.incomes.sum() < row.tax)
+    .map(row => "the bracket {row.label()} has more tax than income")
+  (gaps + taxes).map(each => "lorenz: warning: year {@name}: {each}\n").join("")
+}
+
+// Instead of looking at neighbours, this tries every limit and every pair of limits against all the
+// rows.
+fn Census.stretches(self) -> List<Text> {
   (lowers, uppers) = (@rows.filter_map(row => row.lower), @rows.filter_map(row => row.upper))
   var stretches = List<Text>()
   for end in lowers {
@@ -154,7 +173,7 @@ pub fn Census.warnings(self) -> Text {
     if not @reaches_into(start, none) { stretches.push_unique("above {money(start)}") }
   }
 
-  stretches.map(each => "lorenz: warning: year {@name}: no row covers incomes {each}\n").join("")
+  stretches
 }
 
 fn Census.reaches_into(self, start: Int?, end: Int?) -> Bool {

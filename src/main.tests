@@ -379,7 +379,7 @@ test "the example is warned about when it loses its last two rows" with scenario
   })
 }
 
-test "a run warns of just the uncovered stretches in the years that it shows" (
+test "a run gives just the warnings that its shown years are owed" (
   draws: Draws,
   seed: u64,
   picks: List<u8>,
@@ -1495,5 +1495,26 @@ test "warnings about tax follow their own year's stretches, and a cut comes last
   with_tool(() => {
     expect run_command("- --top 10 --year 2022 --year 2023", input: header + rows)
       == CommandResult { stdout: expected, stderr: warnings + cut_short }
+  })
+}
+
+test "a tax is warned about just when it's above an income that's above zero" with scenarios {
+  rising: List<Text> = [
+    "-1",
+    "-0.000001",
+    "0",
+    "0.000001",
+    "9".repeat(30),
+    "{"9".repeat(30)}.000001",
+  ]
+  zero = rising.find("0") else panic("it's in the list")
+  (income, tax) = (each(0..rising.size), each(0..rising.size))
+  top = "1{"0".repeat(30)}"
+  rows = "y,,{top},1,{rising[income]},{rising[tax]}\ny,{top},,1,{top},0\n"
+  warning =
+    "lorenz: warning: year y: the bracket {top.with_commas()} or less has more tax than income\n"
+  with_tool(() => {
+    ran = run_command("-", input: header + rows)
+    expect ran.exit_code == 0 and ran.stderr == if zero < income < tax { warning } else { "" }
   })
 }

@@ -26,16 +26,6 @@ fn cells_of(table: Str) -> List<List<Text>> {
   })
 }
 
-fn label_of(row: Row) -> Text {
-  if not row.has_filed { return "Non-filers" }
-  match (row.lower, row.upper) {
-    (some(lower), some(upper)) => "{money(lower)} to {money(upper)}"
-    (some(lower), none) => "{money(lower)} or more"
-    (none, some(upper)) => "{money(upper)} or less"
-    (none, none) => panic("a bracket has a limit")
-  }
-}
-
 fn share(part: Int, whole: Int) -> Text {
   if whole > 0 { Ratio { part, whole }.percentage(:half_up) } else { "n/a" }
 }
@@ -48,7 +38,7 @@ fn boundaries_of(year: Census) -> List<List<Text>> {
     tax += row.tax
     income = all[..filers].sum()
     expected.push([
-      label_of(row),
+      row.label(),
       share(filers, all.size),
       share(income, all.sum()),
       share(tax, year.tax()),
