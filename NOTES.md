@@ -19,9 +19,10 @@
 6. Saving a picture never destroys my table. It replaces only an empty file, or one that starts as
    this command's pictures do, title included. It needn't protect a file that another program puts at
    its path during the save.
-7. A run that succeeds warns me of every uncovered stretch in the years that it shows, of a table
-   that doesn't end with a line break, and of nothing else. No warning names a stretch that one of
-   that year's rows reaches into.
+7. A run that succeeds warns me of every uncovered stretch in the years that it shows, of each of
+   their brackets whose tax is above an income that's above zero, of a table that doesn't end with a
+   line break, and of nothing else. No warning names a stretch that one of that year's rows reaches
+   into.
 8. A warning never changes the report, the picture or the exit code.
 9. Whatever the filers really earned, each group's share and lowest income lie inside the ranges that
    I'm shown, and so does each estimate. Before rounding, each end is reached by incomes that the

@@ -125,6 +125,14 @@ starts at 0. So does a year that lost all of its rows.
 Like those above, these follow all other output, change no report, picture or exit code, and aren't
 given by a run that fails.
 
+Each bracket in a shown year gets a warning if its income is above zero, and its tax is above that
+income. These follow their own year's uncovered stretches, from the lowest bracket up.
+
+    lorenz: warning: year 2024: the bracket 200,000 to 1,000,000 has more tax than income
+
+A wrong tax goes unnoticed if it's no more than the income, or if the income isn't above zero. One
+that really is above the income is warned about all the same.
+
 If the table doesn't end with a line break, this comes after any other warnings, whichever years are
 shown.
 

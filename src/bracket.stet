@@ -103,6 +103,11 @@ pub fn Bracket.of_non_filers(count: Filers) -> Bracket {
   Bracket { limits: :between(zero, zero), filers: count, income: zero, tax: zero }
 }
 
+// Tax on losses or on no income doesn't count.
+pub fn Bracket.has_more_tax_than_income(self) -> Bool {
+  @income.compare(Integer.from_int(0)) > 0 and @tax.compare(@income) > 0
+}
+
 // Whether these, divided by `parts`, could be the real incomes of a bracket's filers.
 pub spec fn describes(bracket: Bracket, incomes: [Int], parts: Int) -> Bool {
   incomes.size == bracket.filers

@@ -1,13 +1,15 @@
 // Signs that a table is damaged. A good table can have any of them, so none rejects it.
+import ./bracket { Limits }
 import ./coverage { Stretch }
 import ./ranking { Measured }
 import ./year { Year }
 
-pub type Warning = uncovered(year: Text, Stretch) | cut_short
+pub type Warning = uncovered(year: Text, Stretch) | overtaxed(year: Text, Limits) | cut_short
 
 pub fn Warning.message(self) -> Text {
   match self {
     :uncovered(year, stretch) => "year {year}: no row covers incomes {stretch.label()}"
+    :overtaxed(year, limits) => "year {year}: the bracket {limits.label()} has more tax than income"
     :cut_short => "the table doesn't end with a line break, so it may be cut short"
   }
 }
@@ -20,5 +22,7 @@ pub fn for_run(table: [u8], shown: [Measured]) -> List<Warning> {
 }
 
 fn for_year(year: Year) -> List<Warning> {
+  overtaxed = year.brackets.filter(each => each.has_more_tax_than_income())
   coverage.uncovered(year).map(stretch => Warning.uncovered(year.name, stretch))
+    + overtaxed.map(each => Warning.overtaxed(year.name, each.limits))
 }
