@@ -1,6 +1,7 @@
 // These tests run the real main on a simulated machine.
 import server/scenarios { CommandResult, read_file, run_command }
 import ./census { Draws }
+import ./drawing
 
 const header = "year,lower,upper,filers,income,tax\n"
 
@@ -1516,5 +1517,84 @@ test "a tax is warned about just when it's above an income that's above zero" wi
   with_tool(() => {
     ran = run_command("-", input: header + rows)
     expect ran.exit_code == 0 and ran.stderr == if zero < income < tax { warning } else { "" }
+  })
+}
+
+test "long labels that differ at their ends give their bars different names" with scenarios {
+  first = "Income of individuals before tax in tax year 2014/15"
+  second = "Income of individuals before tax in tax year 2024/25"
+  lines = three_years.lines().filter(line => not line.starts_with("2019,"))
+  table = "{lines.join("\n")}\n".replace("\n2014", "\n{first}").replace("\n2024", "\n{second}")
+  edited_picture = """
+    <svg xmlns="http://www.w3.org/2000/svg" width="1080" height="710" viewBox="0 0 1080 710">
+    <title>Lorenz curves from income brackets</title>
+    <text x="32" y="46">My caption</text>
+    </svg>
+
+    """
+
+  expected = """
+    {first}: 1,213,867 filers, income 45,330,204,370, tax 6,710,042,631
+
+    Up to and including    Filers   Income      Tax
+    0 to 15,000            22.42%    6.21%    1.01%
+    15,000 to 40,000       70.13%   38.90%   18.55%
+    40,000 to 80,000       91.73%   70.66%   50.18%
+    80,000 to 200,000      99.16%   93.10%   84.40%
+    200,000 to 1,000,000   99.99%   99.71%   99.15%
+    1,000,000 or more     100.00%  100.00%  100.00%
+
+    Measure        Estimate  At least  At most
+    Gini             0.4343    0.3963   0.4533
+    Top 10% share    32.92%    31.88%   33.05%
+
+    Share of income  Estimate  At least  At most
+    0% to 50%          21.21%    17.34%   25.11%
+
+    Lowest income  Estimate  At least    At most
+    0% to 50%          0.06      0.00  10,336.08
+
+    {second}: 1,350,385 filers, income 83,691,297,411, tax 18,154,356,629
+
+    Up to and including    Filers   Income      Tax
+    0 to 15,000            15.47%    2.55%    0.28%
+    15,000 to 40,000       53.71%   18.81%    6.34%
+    40,000 to 80,000       79.72%   42.47%   22.72%
+    80,000 to 200,000      95.75%   73.27%   55.82%
+    200,000 to 1,000,000   99.85%   95.37%   90.80%
+    1,000,000 or more     100.00%  100.00%  100.00%
+
+    Measure        Estimate  At least  At most
+    Gini             0.5243    0.4973   0.5378
+    Top 10% share    41.18%    37.77%   44.26%
+
+    Share of income  Estimate  At least  At most
+    0% to 50%          16.50%    16.41%   17.24%
+
+    Lowest income  Estimate  At least    At most
+    0% to 50%          0.08      0.00  10,207.89
+
+    Gini by year                                          Estimate  At least  At most
+    {first}    0.4343    0.3963   0.4533
+    {second}    0.5243    0.4973   0.5378
+
+    {second} is more unequal than {first}.
+
+    0% to 50% by year                                     Estimate  At least  At most
+    {first}    21.21%    17.34%   25.11%
+    {second}    16.50%    16.41%   17.24%
+
+    The share of 0% to 50% is larger in {first} than in {second}.
+
+    """
+
+  with_tool(() => {
+    scenarios.write_file("p.svg", edited_picture)
+    expect run_command("- --top 10 --group 0-50 --svg p.svg", input: table)
+      == CommandResult { stdout: expected }
+    for compared in drawing.sections_of(read_file("p.svg") else "")[1..3] {
+      expect compared.of_class("strong").map(name => name.words)
+        == ["Income of individua… in tax year 2014/15", "Income of individua… in tax year 2024/25"]
+    }
   })
 }
