@@ -1,4 +1,5 @@
 // These tests take generated filers from their CSV to the picture, and read that back.
+import random
 import ./census { Census, DrawnPopulation, Draws, Portion, gini_of }
 import ./drawing { Drawing }
 import ./input
@@ -275,4 +276,38 @@ test "a narrow group's bars are far enough apart to see its verdict" {
   compared = sections_for(csv, [Group { from: 0, to: 0.000001 }])[1]
   bars = compared.of_class("gini-range")
   expect bars[0].points[0].x - bars[1].points[1].x > 100.0 and has_room(compared)
+}
+
+// What a reader sees as one character.
+table Glyph | characters: Str      | columns: Int {
+  letter    | "a"                  | 1
+  digit     | "7"                  | 1
+  accented  | "e\u{301}"           | 1
+  wide      | "\u{5e74}"           | 2
+  flag      | "\u{1f1ec}\u{1f1e7}" | 2
+  family    | "\u{1f468}\u{200d}\u{1f469}\u{200d}\u{1f467}" | 2
+}
+
+fn spelled(glyphs: [Glyph]) -> Text { glyphs.map(glyph => glyph.characters).join("") }
+
+fn columns_of(glyphs: [Glyph]) -> Int { glyphs.sum(glyph => glyph.columns) }
+
+fn bar_name(label: [Glyph]) -> Text {
+  if columns_of(label) <= 40 { return spelled(label) }
+  var start = label, end = label
+  while columns_of(start) > 19 { start = start[..start.size - 1] }
+  while columns_of(end) > 20 { end = end[1..] }
+  "{spelled(start)}…{spelled(end)}"
+}
+
+test "a bar's name keeps both ends of its label, and splits no character" (seed: u64) {
+  var rng = random.new(seed), label = List<Glyph>()
+  while columns_of(label) < 44 {
+    label.push(Glyph.all[rng.below(Glyph.all.size)])
+    if columns_of(label) < 39 { continue }
+    csv = "year,lower,upper,filers,income,tax\nX,0,,1,1,0\n{spelled(label)},0,,1,1,0\n"
+    for compared in sections_for(csv, [Group { from: 0, to: 50 }])[..2] {
+      expect compared.of_class("strong").map(name => name.words) == ["X", bar_name(label)]
+    }
+  }
 }
