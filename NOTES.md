@@ -45,7 +45,6 @@
   if their headings repeat. Blank rows below the header are skipped.
 - A line break is LF or CR LF. A CR alone isn't one, and outside quotes it rejects the table.
 - A year is any label on one line. Years are shown in the order in which they first appear.
-- A label may have any length, and is cut to 40 columns beside the comparison's bars.
 - Labels that differ only in invisible characters, in the kind or length of their spaces, or in how
   an accent is encoded are one year, in `--year` and `--population` too. Case counts.
 - Brackets may share a limit or leave a gap, but may not overlap or be repeated. Each needs at least

@@ -86,6 +86,10 @@ the same unit as its limits. An empty limit makes an open bracket. Losses and re
     2024,0,20000,500,5000000,400000
     2024,20000,,300,21000000,4000000
 
+A year's label may have any length. Beside the picture's bars, one of over 40 columns keeps its first
+19, then "…", then its last 20, or fewer where a character would be split. So labels that differ only
+in the middle may look alike there.
+
 Published figures are taken as exact. So the ranges don't allow for rounding in the table, and an
 average that rounding has put just outside its limits is rejected.
 

@@ -21,17 +21,27 @@ const row_height = 26.0
 const line_height = 20.0
 
 const finest_room = 1e-12  // Figures can have more places than a float does.
-const max_name_characters = 40
+const max_name_columns = 40
+const name_start_columns = 19
+const name_end_columns = 20
 
 // One year's range, and its figures in words.
 data Bar { name: Text, span: Span, figures: Text }
 
 fn Bar.new(measured: Measured, range: Range, shown: Figures) -> Bar {
   Bar {
-    name: unicode.truncate(measured.year.name, max_name_characters),
+    name: shortened(measured.year.name),
     span: Span(range),
     figures: "{shown.estimate} ({shown.low} to {shown.high})",
   }
+}
+
+// Long labels often differ only at their ends, so it's the middle that goes.
+fn shortened(label: Str) -> Text {
+  if unicode.display_width(label) <= max_name_columns { return label }
+  start = unicode.truncate(label, name_start_columns, ellipsis: "")
+  end = unicode.truncate_start(label, name_end_columns, ellipsis: "")
+  "{start}…{end}"
 }
 
 data Chart {
