@@ -198,8 +198,11 @@ laying out the report and drawing the picture are only tested.
   and from the lowest up. None of the year's rows reaches into one.
 - A lost row lies within such a stretch if it was more than 1 wide and reached above 1, and its year
   has other rows left.
-- A run that succeeds turns to the shown years' warnings once, after its report or picture. A run that
-  fails never does. That each stretch is then printed is only tested.
+- The warnings that are found are just those that the rules call for: the shown years' uncovered
+  stretches, their brackets whose tax is above an income that's above zero, and a missing last line
+  break.
+- A run that succeeds turns to those warnings once, after its report or picture. A run that fails
+  never does. That each is then printed once, and in order, is only tested.
 
 **Files**
 - No report or picture is made unless the table was accepted.
@@ -215,10 +218,11 @@ laying out the report and drawing the picture are only tested.
 - Putting each figure under the right year and heading, with the chosen places, and turning rankings
   into sentences. Generated filers are taken from their CSV to the report, which is compared with
   their real figures and with a plain model.
-- That every row's limits reach the search for stretches, that each stretch is printed as one line
-  with the right year and limits, and that warnings change no report, picture or exit code.
+- That every row's limits reach the search for stretches, that each warning is printed as one line
+  with the right words, and that warnings change no report, picture or exit code.
 - The picture, which uses floats. It's read back, and its curves and bars are measured against the
-  labels on their axes. Whether the words fit depends on the viewer's font, and isn't checked.
+  labels on their axes. The bars' names are read back too. Whether the words fit depends on the
+  viewer's font, and isn't checked.
 - That the estimates follow the shapes above, and that a group's are the estimated curve's, with
   only the rounding error of floats ever moved into range.
 - Reading `--group`, the order of the groups, writing out a lowest income, and that a run without

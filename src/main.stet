@@ -112,7 +112,9 @@ fn warn(table: [u8], years: [Measured]) {
 }
 
 fn run(options: Options) {
-  // Warnings are about the years that were shown, and come last. A run that fails gives none.
+  // Warnings are about the table that was read and the years that were shown, and come last. A run
+  // that fails gives none.
+  claim before warn(table, _) { last input.read_years(bytes: table) returned _ }
   claim before warn(_, years) { last show(years: years) returned _ }
   claim before show(_, _) { not warn called }
   claim warn.calls.size == Int(succeeds)
