@@ -1,12 +1,7 @@
 # Notes
 
 ## Open questions about the spec
-- What should `--population` do for a year with filers in a bracket that spans 0, such as "5,000 or
-  less"? The non-filers would stand somewhere among those filers, so their row has no place, and
-  treating them as above or below that bracket would break rules 1, 3 and 9. For now that population
-  is one that can't be used, unless it equals the filers.
-- If every population that's given is for a year that `--year` leaves out, do the shown years still
-  need one? For now they do, so that a run with `--population` never gives figures for filers alone.
+None.
 
 ## Rules that must always hold
 1. The curve passes exactly through the published cumulative totals at every bracket boundary.
@@ -30,10 +25,10 @@
 10. A share is called larger in one year than another only if it really is, whatever the filers of
     either year earned.
 11. Without `--group` or `--deciles`, the report and the picture have nothing about groups, and are
-    the same as before there were any.
+    the same as if the command had no groups.
 12. Non-filers never change a year's total income or tax.
 13. A population equal to a year's filers leaves its figures as they were.
-14. Without `--population`, every answer is as it was before there were populations.
+14. Without `--population`, every answer is the same as if the command had no populations.
 15. Either every year that's shown covers its whole population, or none does. Where they do, rules 3,
     4, 9 and 10 are about the filers and the non-filers together. Rule 7 is still about the table's
     own rows.
@@ -43,7 +38,8 @@
 ## Other rules
 - Rows and columns may come in any order. Headers ignore case, and other columns are ignored, even
   if their headings repeat. Blank rows below the header are skipped.
-- A line break is LF or CR LF. A CR alone isn't one, and outside quotes it rejects the table.
+- A line break is LF or CR LF, in a table and in an earlier picture. A CR alone isn't one, and rejects
+  a table unless it's inside quotes.
 - A year is any label on one line. Years are shown in the order in which they first appear.
 - Labels that differ only in invisible characters, in the kind or length of their spaces, or in how
   an accent is encoded are one year, in `--year` and `--population` too. Case counts.

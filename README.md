@@ -69,8 +69,9 @@ That takes 2024's Gini from 0.5243 to 0.5985. The report starts like this.
     Non-filers             15.60%    0.00%    0.00%
     0 to 15,000            28.66%    2.55%    0.28%
 
-Once any population is given, every year that's shown needs one, so repeat the option for each. One
-for a year that `--year` leaves out is ignored. The warnings still go by the table's own rows.
+Once any population is given, every year that's shown needs one, so repeat the option for each. That
+holds even if it's for a year that `--year` leaves out, which is otherwise ignored. The warnings still
+go by the table's own rows.
 
 It's a wrong command line to give a year twice, or one that the table lacks, or a population below
 its year's filers. So is one that adds non-filers to a year with filers in a bracket that spans 0,
