@@ -77,3 +77,27 @@ grep -q -E '^Top 10% share +36.00% +36.00% +36.00%$' report.txt
 awk 'BEGIN { for (i = 1; i <= 500; i++) print i ",0,,1,1,1" }' |
   run $(awk 'BEGIN { for (i = 1; i <= 500; i++) print "--population " i "=" i }')
 grep -q '^500 is more unequal than 1, 2, .*, 498 and 499.$' report.txt
+
+# 100,000 brackets with more tax than income, and no last line break.
+awk 'BEGIN { for (i = 1; i <= 100000; i++) printf "\ny,%d,%d,1,%d,%d", i, i + 1, i, i + 1 }' |
+  run 2> warnings.txt
+test "$(grep -c 'has more tax than income$' warnings.txt)" = 100000
+test "$(wc -l < warnings.txt)" = 100002
+tail -n 1 warnings.txt | grep -q 'so it may be cut short$'
+
+# Two ditto marks that are 100,000 rows apart.
+code=0
+{ echo $header; echo '",0,,1,1,1'; yes y,0,,1,1,1 | head -n 100000; echo '",0,,1,1,1'; } |
+  "$PROGRAM" - 2> error.txt || code=$?
+test $code = 1
+test "$(cat error.txt)" = 'lorenz: line 2: a quoted cell seems to have swallowed a row'
+
+# A drawing whose first line has 100 MB is kept, until the picture's title follows that line.
+{ printf '<svg xmlns="http://www.w3.org/2000/svg"'; head -c 100000000 /dev/zero; } > picture.svg
+before=$(cksum < picture.svg)
+code=0
+printf '%s\ny,0,,1,1,1\n' $header | "$PROGRAM" - --svg picture.svg 2> error.txt || code=$?
+test $code = 2
+test "$(cksum < picture.svg)" = "$before"
+printf '\n<title>Lorenz curves from income brackets</title>\n' >> picture.svg
+echo y,0,,1,1,1 | run
