@@ -40,6 +40,16 @@ fn quoted(cells: [Text]) -> Text {
 data OtherColumn { heading: Text, cell: Text, positions: List<u8> }
 
 test "other columns never change what's read" (others: List<OtherColumn>) {
+  check_other_columns(others)
+}
+
+test "another column's heading or cell can seem to have swallowed a row" {
+  row = "\ny,0,9,1,5,0,"
+  (heading, cell) = each((row, "a note"), ("two\nlines", row))
+  check_other_columns([OtherColumn { heading, cell, positions: [3] }])
+}
+
+fn check_other_columns(others: [OtherColumn]) {
   var headings: List<Text> = ["year", "lower", "upper", "filers", "income", "tax"]
   var cells: List<Text> = ["2024", "0", "9", "2", "8", "1"]
   for other in others.filter(each => not headings.has(each.heading.trim().lower_ascii())) {
