@@ -7,33 +7,24 @@ None.
 1. The curve passes exactly through the published cumulative totals at every bracket boundary.
 2. A bracket whose average lies outside its own limits is rejected, and one whose average lies
    inside them isn't.
-3. Whatever the filers really earned, their curve, top shares and Gini lie inside the ranges that
-   I'm shown, even after rounding. So does every estimate.
-4. A range is no wider than it has to be: each end comes from incomes that the brackets allow.
-5. One year is called more unequal than another only when their Gini ranges don't overlap.
-6. Saving a picture never destroys my table. It replaces only an empty file, or one that starts as
+3. Whatever the filers really earned, their curve, their Gini, their top shares, and each group's
+   share and lowest income lie inside the ranges that I'm shown, even after rounding. So does every
+   estimate. Before rounding, each end of a range is reached by incomes that the brackets allow, also
+   for a group that lies inside one bracket.
+4. One year is called more unequal than another only when their Gini ranges don't overlap, and a
+   group's share is called larger only when its ranges don't. So each verdict is true, whatever the
+   filers of either year earned.
+5. Saving a picture never destroys my table. It replaces only an empty file, or one that starts as
    this command's pictures do, title included. It needn't protect a file that another program puts at
    its path during the save.
-7. A run that succeeds warns me of every uncovered stretch in the years that it shows, of each of
+6. A run that succeeds warns me of every uncovered stretch in the years that it shows, of each of
    their brackets whose tax is above an income that's above zero, of a table that doesn't end with a
    line break, and of nothing else. No warning names a stretch that one of that year's rows reaches
-   into.
-8. A warning never changes the report, the picture or the exit code.
-9. Whatever the filers really earned, each group's share and lowest income lie inside the ranges that
-   I'm shown, and so does each estimate. Before rounding, each end is reached by incomes that the
-   brackets allow, also for a group that lies inside one bracket.
-10. A share is called larger in one year than another only if it really is, whatever the filers of
-    either year earned.
-11. Without `--group` or `--deciles`, the report and the picture have nothing about groups, and are
-    the same as if the command had no groups.
-12. Non-filers never change a year's total income or tax.
-13. A population equal to a year's filers leaves its figures as they were.
-14. Without `--population`, every answer is the same as if the command had no populations.
-15. Either every year that's shown covers its whole population, or none does. Where they do, rules 3,
-    4, 9 and 10 are about the filers and the non-filers together. Rule 7 is still about the table's
-    own rows.
-16. The check for swallowed rows only ever rejects a table. One that passes it gives the same report
-    as it would without that check.
+   into, and none changes the report, the picture or the exit code.
+7. Non-filers never change a year's total income or tax, and a population that equals its filers
+   changes none of its figures.
+8. Either every year that's shown covers its whole population, or none does. Where they do, rules 3
+   and 4 are about the filers and the non-filers together. Rule 6 is still about the table's own rows.
 
 ## Other rules
 - Rows and columns may come in any order. Headers ignore case, and other columns are ignored, even

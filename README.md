@@ -157,7 +157,8 @@ right after a line break doesn't get it.
 - The **estimate** assumes a shape that keeps each bracket's average. A closed bracket has one even
   spread below its average and one above, and an open top bracket has a Pareto tail. The bounds and
   the verdicts don't depend on it.
-- **Tax** is known only at the boundaries. The dashed line just joins those points.
+- **Tax** is known only at the boundaries. The dashed line just joins those points. Both curves
+  share an axis, so refunds that nearly cancel the total tax flatten the Lorenz curve.
 
 ## What's proved
 The proofs start from the numbers that were read from the table, and take them as exact and complete.
