@@ -74,6 +74,63 @@ test "printed bounds are rounded outward, and show the gap behind a verdict" wit
   })
 }
 
+test "a gap between two years adds a place to every year's Gini" with scenarios {
+  rows = """
+    2022,0,10,2,10,1
+    2022,10,,2,40,8
+    2023,0,10,1,5,0
+    2023,10,,1,95,9
+    2024,0,10,1,4.999,0
+    2024,10,,1,95.001,9
+
+    """
+
+  expected = """
+    2022: 4 filers, income 50, tax 9
+
+    Up to and including   Filers   Income      Tax
+    0 to 10               50.00%   20.00%   11.11%
+    10 or more           100.00%  100.00%  100.00%
+
+    Measure        Estimate  At least  At most
+    Gini            0.40000   0.30000  0.45000
+    Top 50% share    80.00%    80.00%   80.00%
+
+    2023: 2 filers, income 100, tax 9
+
+    Up to and including   Filers   Income      Tax
+    0 to 10               50.00%    5.00%    0.00%
+    10 or more           100.00%  100.00%  100.00%
+
+    Measure        Estimate  At least  At most
+    Gini            0.45000   0.45000  0.45000
+    Top 50% share    95.00%    95.00%   95.00%
+
+    2024: 2 filers, income 100, tax 9
+
+    Up to and including   Filers   Income      Tax
+    0 to 10               50.00%    5.00%    0.00%
+    10 or more           100.00%  100.00%  100.00%
+
+    Measure        Estimate  At least  At most
+    Gini            0.45001   0.45001  0.45001
+    Top 50% share    95.00%    95.00%   95.01%
+
+    Gini by year  Estimate  At least  At most
+    2022           0.40000   0.30000  0.45000
+    2023           0.45000   0.45000  0.45000
+    2024           0.45001   0.45001  0.45001
+
+    2023 can't be ranked against 2022: the ranges overlap.
+    2024 is more unequal than 2022 and 2023.
+
+    """
+
+  with_tool(() => {
+    expect run_command("- --top 50", input: header + rows) == CommandResult { stdout: expected }
+  })
+}
+
 test "chosen years come out as if the table had no others" (draws: Draws, seed: u64)
     with scenarios {
   published = census.publish(draws + [draws[0]], seed)
@@ -136,11 +193,72 @@ test "tax has no shares unless its total is above zero" with scenarios {
   })
 }
 
+test "refunds that cancel the tax leave it no shares in any row" with scenarios {
+  rows = """
+    2024,0,20000,530,5200000,-4100000
+    2024,20000,,310,21300000,4100000
+
+    """
+
+  expected = """
+    2024: 840 filers, income 26,500,000, tax 0
+
+    Up to and including   Filers   Income  Tax
+    0 to 20,000           63.10%   19.62%  n/a
+    20,000 or more       100.00%  100.00%  n/a
+
+    Measure        Estimate  At least  At most
+    Gini             0.6391    0.4347   0.7075
+    Top 10% share    54.96%    21.77%   63.33%
+
+    """
+
+  with_tool(() => {
+    expect run_command("- --top 10", input: header + rows) == CommandResult { stdout: expected }
+  })
+}
+
+test "a spreadsheet's export is read, with its own columns and blank rows" with scenarios {
+  table = "\u{feff}Tax,%,Income,%,Filers,Upper,Lower,YEAR\r\n"
+    + "4100000,91,21300000,80,310,,20000,2024\r\n"
+    + ",,,,,,,\r\n"
+    + "90,100,900,100,3,,0,2023\r\n"
+    + "410000,9,5200000,20,530,20000,0,2024\r\n"
+    + ",,,,,,,\r\n"
+
+  expected = """
+    2024: 840 filers, income 26,500,000, tax 4,510,000
+
+    Up to and including   Filers   Income      Tax
+    0 to 20,000           63.10%   19.62%    9.09%
+    20,000 or more       100.00%  100.00%  100.00%
+
+    Measure       Estimate  At least  At most
+    Gini            0.6391    0.4347   0.7075
+    Top 5% share    44.92%    10.88%   60.16%
+
+    """
+
+  with_tool(() => {
+    expect run_command("- -y 2024 -t 5", input: table) == CommandResult { stdout: expected }
+  })
+}
+
 test "a rejected bracket stops everything, even if its year wasn't asked for" with scenarios {
   with_tool(() => {
     expect run_command("- --year A", input: four_years + "E,0,10,2,21,0") == CommandResult {
       exit_code: 1,
       stderr: "lorenz: line 9: the bracket's average income, 10.5, is above its upper limit of 10\n",
+    }
+  })
+}
+
+test "an empty row that overlaps another stops everything too" with scenarios {
+  rows = "2023,0,,8,1000,150\n2023,500,,0,0,0\n2024,0,,8,1000,150\n"
+  with_tool(() => {
+    expect run_command("- --year 2024", input: header + rows) == CommandResult {
+      exit_code: 1,
+      stderr: "lorenz: year 2023: the brackets 0 or more and 500 or more overlap\n",
     }
   })
 }
@@ -195,6 +313,15 @@ test "a picture is saved beside the report, but never over the table" with scena
       == CommandResult { exit_code: 2, stderr: refusal }
     expect read_file("in.csv") == four_years
     expect run_command("in.csv --svg missing/out.svg").exit_code == 3
+  })
+}
+
+test "a table survives when --svg spells its path another way" with scenarios {
+  table = header + "2024,0,,8,1000,150\n"
+  with_tool(() => {
+    scenarios.write_file("t.csv", table)
+    expect run_command("t.csv --svg ./t.csv") == CommandResult { exit_code: 2, stderr: refusal }
+    expect read_file("t.csv") == table
   })
 }
 
@@ -1016,6 +1143,43 @@ test "with 8 filers in a population of 10, the top 10% is one person" with scena
   })
 }
 
+test "non-filers come after the losses, and a group may have some of each" with scenarios {
+  rows = """
+    2024,,0,50,-900000,0
+    2024,0,20000,500,5100000,400000
+    2024,20000,,300,21000000,4000000
+
+    """
+
+  expected = """
+    2024: 850 filers in a population of 1,000, income 25,200,000, tax 4,400,000
+
+    Up to and including   People   Income      Tax
+    0 or less              5.00%   -3.57%    0.00%
+    Non-filers            20.00%   -3.57%    0.00%
+    0 to 20,000           70.00%   16.67%    9.09%
+    20,000 or more       100.00%  100.00%  100.00%
+
+    Measure        Estimate  At least  At most
+    Gini             0.7694    0.5970   0.8264
+    Top 10% share    60.88%    27.77%   67.47%
+
+    Share of income  Estimate  At least  At most
+    0% to 10%          -3.57%    -3.58%   -3.57%
+    20% to 50%          7.42%     4.36%   12.15%
+
+    Lowest income    Estimate     At least     At most
+    0% to 10%      -88,416.41  -900,000.00  -18,000.00
+    20% to 50%          20.82         0.00   10,200.00
+
+    """
+
+  command = "- --population 2024=1000 --top 10 --group 0-10 --group 20-50"
+  with_tool(() => {
+    expect run_command(command, input: header + rows) == CommandResult { stdout: expected }
+  })
+}
+
 test "a population that isn't YEAR=N is a mistake on the command line" with scenarios {
   message = "--population must be YEAR=N, where N is a whole number up to 2^56"
   number = each("", "-4", "+4", "4.0", "4e1", "4,000", "x", "72057594037927937", "9".repeat(30))
@@ -1066,10 +1230,50 @@ test "non-filers are refused just where some filers are in a bracket that spans 
   })
 }
 
+test "a bracket of 1 or less spans 0, even if its total is a loss" with scenarios {
+  rows = """
+    2024,,1,50,-900000,0
+    2024,1,20000,500,5000000,400000
+    2024,20000,,300,21000000,4000000
+
+    """
+
+  with_tool(() => {
+    expect run_command("- --population 2024=1000", input: header + rows) == CommandResult {
+      exit_code: 2,
+      stderr: "lorenz: year 2024: the bracket 1 or less spans 0, so the non-filers have no known "
+        + "place among its filers (split it at 0, or start it at 0 if it has no losses)\n",
+    }
+  })
+}
+
 test "a population finds its year as --year does" (written: Spelling, asked: Spelling) {
   years = input.read_years("{header}{written.of(1)},0,10,2,10,1\n{written.of(2)},0,10,1,5,0")
   given = ["{asked.of(2)}=7", "{asked.of(1)}=72057594037927936"].filter_map(Population.read)
   expect select(years, [], given).map(chosen => chosen.year.total().filers) == [1 << 56, 7]
+}
+
+test "a year may be spelled differently in each row and each option" with scenarios {
+  rows = "FY 2024,0,100,5,230,10\nFY\u{a0}2024,100,300,2,370,50\nFY 20\u{200b}24,300,,1,400,90\n"
+  expected = """
+    FY 2024: 8 filers in a population of 12, income 1,000, tax 150
+
+    Up to and including   People   Income      Tax
+    Non-filers            33.33%    0.00%    0.00%
+    0 to 100              75.00%   23.00%    6.67%
+    100 to 300            91.67%   60.00%   40.00%
+    300 or more          100.00%  100.00%  100.00%
+
+    Measure        Estimate  At least  At most
+    Gini             0.6753    0.6325   0.6967
+    Top 25% share    77.00%    77.00%   77.00%
+
+    """
+
+  command = "- --year 'FY  2024' --population 'FY\u{a0}2024=12' --top 25"
+  with_tool(() => {
+    expect run_command(command, input: header + rows) == CommandResult { stdout: expected }
+  })
 }
 
 test "a population for a year that's left out is ignored" with scenarios {
