@@ -1,4 +1,4 @@
-// A band of filers who are next to each other in order of income, and the least and the most that
+// A band of people who are next to each other in order of income, and the least and the most that
 // they could earn between them.
 //
 // The most equal and least equal versions aren't enough here. A band earns most when those below it
@@ -15,12 +15,12 @@ import ./year { Year }
 
 part proofs/band
 
-// A filer is cut into this many slivers, so that a percentage with six places falls between two.
+// A person is cut into this many slivers, so that a percentage with six places falls between two.
 pub const slivers = 100_000_000
 pub type Slivers = Int where 0 <= it < slivers
 
-// The filers from `start` up to but not including `end`, counted from 0 for the lowest earner. The
-// band leaves out `before` slivers of its first filer, and `after` slivers of its last.
+// The people from `start` up to but not including `end`, counted from 0 for the lowest earner. The
+// band leaves out `before` slivers of its first person, and `after` slivers of its last.
 pub data Band { start: Size, end: Size, before: Slivers, after: Slivers }
   where start < end and (start + 1 < end or before + after < slivers)
 
@@ -55,7 +55,7 @@ spec fn earns_at_least(year: Year, band: Band, least: Rational) -> Bool {
   }
 }
 
-// How far a curve rises across the band, given its height after any number of whole filers.
+// How far a curve rises across the band, given its height after any number of whole people.
 pub fn Band.rise(self, height: fn(Size) -> Rational) -> Rational {
   bottom = height(@start).toward(height(@start + 1), @before, slivers)
   top = height(@end).toward(height(@end - 1), @after, slivers)
@@ -64,9 +64,9 @@ pub fn Band.rise(self, height: fn(Size) -> Rational) -> Rational {
 
 // The range of the band's income, measured in `unit`s. `estimate` is in those already.
 pub fn income_range(year: Year, band: Band, unit: Integer, estimate: Rational) -> Range {
-  proved require band.end <= year.total().filers and unit.value() > 0
+  proved require band.end <= year.total().people and unit.value() > 0
 
-  // Whatever the filers really earned, the band's income is in the range.
+  // Whatever people really earned, the band's income is in the range.
   claim every real: Reality {
     if could_be(year, real) {
       result.holds(band.income_in(real.incomes), real.parts * slivers * unit.value())
@@ -117,14 +117,14 @@ pub fn income_range(year: Year, band: Band, unit: Integer, estimate: Rational) -
 }
 
 fn most_income(year: Year, band: Band) -> Rational {
-  proved require band.end <= year.total().filers
+  proved require band.end <= year.total().people
   claim earns_at_most(year, band, result) and can_earn(year, band, result)
 
   at = lorenz.bracket_at(year, band.start + 1)
-  bracket_end = year.boundaries[at + 1].filers
+  bracket_end = year.boundaries[at + 1].people
   beyond = i128(bracket_end - band.end) * slivers + band.after
   from = band.start + Int(is_set_apart(band.before, bracket_end - band.start - 1, beyond))
-  most = levelled_income(year, from, year.total().filers, band)
+  most = levelled_income(year, from, year.total().people, band)
 
   prove every real: Reality {
     if could_be(year, real) {
@@ -139,11 +139,11 @@ fn most_income(year: Year, band: Band) -> Rational {
 }
 
 fn least_income(year: Year, band: Band) -> Rational {
-  proved require band.end <= year.total().filers
+  proved require band.end <= year.total().people
   claim earns_at_least(year, band, result) and can_earn(year, band, result)
 
   at = lorenz.bracket_at(year, band.end)
-  bracket_start = year.boundaries[at].filers
+  bracket_start = year.boundaries[at].people
   beyond = i128(band.start - bracket_start) * slivers + band.before
   to = band.end - Int(is_set_apart(band.after, band.end - 1 - bracket_start, beyond))
   least = levelled_income(year, 0, to, band)
@@ -160,7 +160,7 @@ fn least_income(year: Year, band: Band) -> Rational {
   least
 }
 
-// A filer who is cut by the band's edge could be level with `others` in their bracket, or go with
+// A person who is cut by the band's edge could be level with `others` in their bracket, or go with
 // those outside the band. They go outside if more of them is left out than of the others, on
 // average. `beyond` is how many of the others' slivers are left out, and it's negative if the band
 // runs on into another bracket.
@@ -168,10 +168,10 @@ fn is_set_apart(left_out: Slivers, others: Size, beyond: i128) -> Bool {
   beyond < i128(left_out) * others
 }
 
-// The band's income in the least equal version, once the filers from `from` up to `to` have shared
+// The band's income in the least equal version, once the people from `from` up to `to` have shared
 // theirs equally within each bracket.
 fn levelled_income(year: Year, from: Size, to: Size, band: Band) -> Rational {
-  proved require from <= to and band.end <= year.total().filers
+  proved require from <= to and band.end <= year.total().people
   spec version = versions.of(year, :levelled(from, to))
   claim result.equals(band.income_in(version.incomes), version.parts * slivers)
 
@@ -189,24 +189,24 @@ fn levelled_income(year: Year, from: Size, to: Size, band: Band) -> Rational {
 
 // The same for the `count` lowest earners. Levelling makes part of each bracket's curve straight.
 fn levelled_height(year: Year, from: Size, to: Size, count: Size) -> Rational {
-  proved require from <= to and count <= year.total().filers
+  proved require from <= to and count <= year.total().people
   claim is_height(result, versions.of(year, :levelled(from, to)), count)
 
   at = lorenz.bracket_at(year, count)
   (below, least) = (year.boundaries[at], extremes.least_equal(year.brackets[at]))
-  (start, end) = (max(from, below.filers), min(to, year.boundaries[at + 1].filers))
+  (start, end) = (max(from, below.people), min(to, year.boundaries[at + 1].people))
   proof lorenz.boundaries_differ_by_a_bracket(year, at)
   proof levelled_curve(year, from, to, at, count)
   if not (start < count < end) {
-    proof versions.least_equal_agrees(year.brackets[at], least, count - below.filers)
-    income = below.income.add(least.income_of_lowest(count - below.filers))
+    proof versions.least_equal_agrees(year.brackets[at], least, count - below.people)
+    income = below.income.add(least.income_of_lowest(count - below.people))
     return Rational(income, Integer.from_int(1))
   }
 
-  proof versions.least_equal_agrees(year.brackets[at], least, start - below.filers)
-  proof versions.least_equal_agrees(year.brackets[at], least, end - below.filers)
-  at_start = below.income.add(least.income_of_lowest(start - below.filers))
-  at_end = below.income.add(least.income_of_lowest(end - below.filers))
+  proof versions.least_equal_agrees(year.brackets[at], least, start - below.people)
+  proof versions.least_equal_agrees(year.brackets[at], least, end - below.people)
+  at_start = below.income.add(least.income_of_lowest(start - below.people))
+  at_end = below.income.add(least.income_of_lowest(end - below.people))
   weighted = at_start.mul_int(end - count).add(at_end.mul_int(count - start))
   Rational(weighted, Integer.from_int(end - start))
 }

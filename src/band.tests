@@ -39,7 +39,7 @@ fn all_incomes(count: Int, total: Int, lowest: Int, highest: Int) -> List<List<I
 // Tries every band that's cut at a fifth of a filer against all the incomes that fit the first
 // bracket. Those of any later one are known, and are in `richer`.
 fn check_every_band(year: Year, ways: [List<Int>], richer: [Int]) {
-  fifths = 5 * year.total().filers
+  fifths = 5 * year.total().people
   copies = ways.map(incomes => (incomes + richer).flat_map(earned => List.filled(5, earned)))
   for from in 0..fifths {
     for to in from + 1..=fifths {

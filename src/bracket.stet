@@ -1,4 +1,5 @@
-// One row of a published table: how many filers earned between two limits, and their totals.
+// How many people earned between two limits, and their totals. A bracket is either the filers of
+// one row of a published table, or a year's non-filers.
 import big { Integer }
 import ./amount
 
@@ -47,7 +48,7 @@ pub fn Limits.label(self) -> Text {
   }
 }
 
-// Whether `total`, shared equally among `count` filers, gives each an income within the limits.
+// Whether `total`, shared equally among `count` people, gives each an income within the limits.
 pub spec fn Limits.allow(self, total: Int, count: Int) -> Bool {
   match self {
     :between(lower, upper) => count * lower.value() <= total <= count * upper.value()
@@ -64,43 +65,43 @@ pub proof fn lower_and_upper_are_the_limits(limits: Limits, income: Int) {
   claim limits.allow(income, 1) == not (is_too_low or is_too_high)
 }
 
-pub type Filers = Size where it > 0
+pub type Headcount = Size where it > 0
 
 pub type Bracket {
   pub readonly limits: Limits,
-  pub readonly filers: Filers,
+  pub readonly people: Headcount,
   pub readonly income: Integer,
   pub readonly tax: Integer,
 }
   // No bracket's average lies outside its own limits.
-  claim @limits.allow(@income.value(), @filers)
+  claim @limits.allow(@income.value(), @people)
 
 // Each case holds the limit that the average is beyond.
 pub type AverageOutside = below(Integer) | above(Integer)
 
-pub fn Bracket.new(limits: Limits, filers: Filers, income: Integer, tax: Integer) -> Bracket {
-  claim succeeds == limits.allow(income.value(), filers)
+pub fn Bracket.new(limits: Limits, people: Headcount, income: Integer, tax: Integer) -> Bracket {
+  claim succeeds == limits.allow(income.value(), people)
   claim if succeeds {
     result.limits == limits
-      and result.filers == filers
+      and result.people == people
       and result.income == income
       and result.tax == tax
   }
 
-  if limits.lower() is some(lower) and income.compare(lower.mul_int(filers)) < 0 {
+  if limits.lower() is some(lower) and income.compare(lower.mul_int(people)) < 0 {
     fail AverageOutside.below(lower)
   }
 
-  if limits.upper() is some(upper) and income.compare(upper.mul_int(filers)) > 0 {
+  if limits.upper() is some(upper) and income.compare(upper.mul_int(people)) > 0 {
     fail AverageOutside.above(upper)
   }
 
-  Bracket { limits, filers, income, tax }
+  Bracket { limits, people: people, income, tax }
 }
 
-pub fn Bracket.of_non_filers(count: Filers) -> Bracket {
+pub fn Bracket.of_non_filers(count: Headcount) -> Bracket {
   zero = Integer.from_int(0)
-  Bracket { limits: :between(zero, zero), filers: count, income: zero, tax: zero }
+  Bracket { limits: :between(zero, zero), people: count, income: zero, tax: zero }
 }
 
 // Tax on losses or on no income doesn't count.
@@ -108,9 +109,9 @@ pub fn Bracket.has_more_tax_than_income(self) -> Bool {
   @income.compare(Integer.from_int(0)) > 0 and @tax.compare(@income) > 0
 }
 
-// Whether these, divided by `parts`, could be the real incomes of a bracket's filers.
+// Whether these, divided by `parts`, could be the real incomes of a bracket's people.
 pub spec fn describes(bracket: Bracket, incomes: [Int], parts: Int) -> Bool {
-  incomes.size == bracket.filers
+  incomes.size == bracket.people
     and incomes.sum() == bracket.income.value() * parts
     and every earned in incomes { bracket.limits.allow(earned, parts) }
 }

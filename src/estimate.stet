@@ -22,12 +22,12 @@ fn shape_of(bracket: Bracket) -> Shape {
     :between(lower, upper) => {
       // Everyone in a bracket with no width earns the same, so any shape will do.
       if lower == upper { return :mean_split(0.5) }
-      headroom = upper.mul_int(bracket.filers).sub(bracket.income)
-      :mean_split(fraction(headroom, upper.sub(lower).mul_int(bracket.filers)))
+      headroom = upper.mul_int(bracket.people).sub(bracket.income)
+      :mean_split(fraction(headroom, upper.sub(lower).mul_int(bracket.people)))
     }
     :at_least(lower) => {
       if lower.sign() <= 0 { return :upper_tail(0.0) }
-      :upper_tail(fraction(bracket.income.sub(lower.mul_int(bracket.filers)), bracket.income))
+      :upper_tail(fraction(bracket.income.sub(lower.mul_int(bracket.people)), bracket.income))
     }
     :at_most(_) => :lower_tail
   }
@@ -40,10 +40,10 @@ fn fraction(part: Integer, whole: Integer) -> F64 {
 // The weight for the total income of a bracket's `count` lowest earners.
 pub fn curve_weight(bracket: Bracket, count: Size) -> Weight {
   // The extremes meet at both ends of the bracket.
-  if count == 0 or count >= bracket.filers { return 0 }
+  if count == 0 or count >= bracket.people { return 0 }
 
-  below = F64(count) / F64(bracket.filers)
-  above = F64(bracket.filers - count) / F64(bracket.filers)
+  below = F64(count) / F64(bracket.people)
+  above = F64(bracket.people - count) / F64(bracket.people)
   to_weight(match shape_of(bracket) {
     :mean_split(split) if below <= split => 1.0 - below / (2.0 * split)
     :mean_split(split) => 1.0 - above / (2.0 * (1.0 - split))
@@ -52,25 +52,25 @@ pub fn curve_weight(bracket: Bracket, count: Size) -> Weight {
   })
 }
 
-// `outer` is the share of filers who are further out along the tail, and `inner` is the rest. In a
+// `outer` is the share of people who are further out along the tail, and `inner` is the rest. In a
 // Pareto tail they hold outer^(1 - heaviness) of the income.
 fn tail_weight(outer: F64, inner: F64, heaviness: F64) -> F64 {
   growth(outer, inner, heaviness) * outer / inner
 }
 
-// How much further out the `outer` filers are on average than they and the `inner` ones together,
+// How much further out the `outer` people are on average than they and the `inner` ones together,
 // as a multiple of that whole tail's average distance from its start.
 fn growth(outer: F64, inner: F64, heaviness: F64) -> F64 {
   depth = (inner / outer).log1p()
   if heaviness == 0.0 { depth } else { (heaviness * depth).expm1() / heaviness }
 }
 
-// What the curve gives the filer who has `position` others below them in the bracket. Subtracting
+// What the curve gives the person who has `position` others below them in the bracket. Subtracting
 // two of its heights would leave mostly their rounding error if the bracket's total is large.
 pub fn income_at(bracket: Bracket, position: Size) -> Rational {
-  require position < bracket.filers
+  require position < bracket.people
 
-  above = bracket.filers - 1 - position
+  above = bracket.people - 1 - position
   match bracket.limits {
     :between(lower, upper) => mean_split_income(bracket, lower, upper, position)
     :at_least(lower) => tail_income(bracket, lower, above)
@@ -81,12 +81,12 @@ pub fn income_at(bracket: Bracket, position: Size) -> Rational {
 fn mean_split_income(bracket: Bracket, lower: Integer, upper: Integer, position: Size) -> Rational {
   proved require bracket.limits == :between(lower, upper)
 
-  surplus = bracket.income.sub(lower.mul_int(bracket.filers))
-  headroom = upper.mul_int(bracket.filers).sub(bracket.income)
-  filers = Integer.from_int(bracket.filers)
-  if surplus.is_zero() or headroom.is_zero() { return Rational(bracket.income, filers) }
+  surplus = bracket.income.sub(lower.mul_int(bracket.people))
+  headroom = upper.mul_int(bracket.people).sub(bracket.income)
+  people = Integer.from_int(bracket.people)
+  if surplus.is_zero() or headroom.is_zero() { return Rational(bracket.income, people) }
 
-  // The filer has the average, less what they add to the curve's sag below the most equal version.
+  // The person has the average, less what they add to the curve's sag below the most equal version.
   scale = surplus.mul(headroom).mul_int(2)
   sags = [position, position + 1].map(count => {
     width = upper.sub(lower)
@@ -94,28 +94,28 @@ fn mean_split_income(bracket: Bracket, lower: Integer, upper: Integer, position:
     (near, far, outer) = if is_below_average {
       (surplus, headroom, count)
     } else {
-      (headroom, surplus, bracket.filers - count)
+      (headroom, surplus, bracket.people - count)
     }
 
     near.mul(near).mul_int(outer).mul(far.mul_int(2).sub(width.mul_int(outer)))
   })
 
-  Rational(bracket.income.mul(scale).sub(sags[1].sub(sags[0])), filers.mul(scale))
+  Rational(bracket.income.mul(scale).sub(sags[1].sub(sags[0])), people.mul(scale))
 }
 
-// For the filer who has `beyond` others further from the open bracket's `limit`.
+// For the person who has `beyond` others further from the open bracket's `limit`.
 fn tail_income(bracket: Bracket, limit: Integer, beyond: Size) -> Rational {
   heaviness = if shape_of(bracket) is :upper_tail(found) { found } else { 0.0 }
-  with_filer = growth(F64(beyond + 1), F64(bracket.filers - beyond - 1), heaviness)
+  with_person = growth(F64(beyond + 1), F64(bracket.people - beyond - 1), heaviness)
   left_to_others = if beyond == 0 { 0.0 } else { F64(beyond) * growth(F64(beyond), 1.0, heaviness) }
-  past_average = with_filer - (1.0 + heaviness * with_filer) * left_to_others
+  past_average = with_person - (1.0 + heaviness * with_person) * left_to_others
   weight =
     Integer.from_float(past_average * F64(full_weight)) else panic("a tail's growth is finite")
 
-  excess = bracket.income.sub(limit.mul_int(bracket.filers))
+  excess = bracket.income.sub(limit.mul_int(bracket.people))
   Rational(
     bracket.income.mul_int(full_weight).add(excess.mul(weight)),
-    Integer.from_int(bracket.filers).mul_int(full_weight),
+    Integer.from_int(bracket.people).mul_int(full_weight),
   )
 }
 

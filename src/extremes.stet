@@ -1,10 +1,10 @@
-// How unequal one bracket's filers could be. In the most equal version they all earn the average.
+// How unequal one bracket's people could be. In the most equal version they all earn the average.
 // In the least equal, all but one of them sit on the bracket's limits, and that one has the rest.
 import big { Integer }
 import ./bracket { Bracket, describes }
 import ./range { scale_both_sides }
 
-// `at_bottom` filers earn `bottom`, one earns `middle`, and `at_top` earn `top`.
+// `at_bottom` people earn `bottom`, one earns `middle`, and `at_top` earn `top`.
 pub data LeastEqual {
   at_bottom: Size,
   bottom: Integer,
@@ -16,7 +16,7 @@ pub data LeastEqual {
 // These are incomes that the bracket allows, so no bound that comes from them is looser than it
 // has to be.
 pub spec fn LeastEqual.fits(self, bracket: Bracket) -> Bool {
-  @at_bottom + 1 + @at_top == bracket.filers
+  @at_bottom + 1 + @at_top == bracket.people
     and @at_bottom * @bottom.value() + @middle.value() + @at_top * @top.value()
       == bracket.income.value()
     and @bottom.value() <= @middle.value() <= @top.value()
@@ -29,7 +29,7 @@ pub spec fn LeastEqual.fits(self, bracket: Bracket) -> Bool {
 pub fn least_equal(bracket: Bracket) -> LeastEqual {
   claim result.fits(bracket)
 
-  others = bracket.filers - 1
+  others = bracket.people - 1
   match bracket.limits {
     :at_least(bottom) => {
       richest = bracket.income.sub(bottom.mul_int(others))
@@ -40,7 +40,7 @@ pub fn least_equal(bracket: Bracket) -> LeastEqual {
       LeastEqual { at_bottom: 0, bottom: poorest, middle: poorest, at_top: others, top }
     }
     :between(bottom, top) => {
-      surplus = bracket.income.sub(bottom.mul_int(bracket.filers))
+      surplus = bracket.income.sub(bottom.mul_int(bracket.people))
       at_top = count_raised(surplus, top.sub(bottom), others)
       at_bottom = others - at_top
       middle = bracket.income.sub(bottom.mul_int(at_bottom)).sub(top.mul_int(at_top))
@@ -49,7 +49,7 @@ pub fn least_equal(bracket: Bracket) -> LeastEqual {
   }
 }
 
-// How many filers, up to `most`, a surplus can raise by a bracket's whole width.
+// How many people, up to `most`, a surplus can raise by a bracket's whole width.
 fn count_raised(surplus: Integer, width: Integer, most: Size) -> Size {
   proved require width.value() >= 0 and 0 <= surplus.value() <= (most + 1) * width.value()
   claim result <= most
@@ -74,22 +74,22 @@ pub spec fn LeastEqual.lowest_total(self, count: Int) -> Int {
 }
 
 pub proof fn least_is_below_most(bracket: Bracket, least: LeastEqual, count: Int) {
-  require least.fits(bracket) and 0 <= count <= bracket.filers
+  require least.fits(bracket) and 0 <= count <= bracket.people
 
-  claim least.lowest_total(count) * bracket.filers <= count * bracket.income.value()
+  claim least.lowest_total(count) * bracket.people <= count * bracket.income.value()
 
-  (filers, income) = (bracket.filers, bracket.income.value())
+  (people, income) = (bracket.people, bracket.income.value())
   if count <= least.at_bottom {
     // Everyone who's counted earns at most the average.
-    prove filers * least.bottom.value() <= income
+    prove people * least.bottom.value() <= income
   } else {
     // Everyone who's left out earns at least the average.
-    prove income <= filers * least.top.value()
-    scale_both_sides(income, filers * least.top.value(), filers - count)
+    prove income <= people * least.top.value()
+    scale_both_sides(income, people * least.top.value(), people - count)
   }
 }
 
-// What some filers really earned, for claims about every possibility. Its numbers have no limit.
+// What some people really earned, for claims about every possibility. Its numbers have no limit.
 // An amount's smallest unit is split into `parts`, so the incomes can be any fractions at all.
 pub spec data Reality { incomes: List<Int>, parts: Int }
 
@@ -99,18 +99,18 @@ pub spec fn ascending(incomes: [Int]) -> Bool {
   }
 }
 
-// Whether these could be the real incomes of a bracket's filers, lowest first.
+// Whether these could be the real incomes of a bracket's people, lowest first.
 pub spec fn could_fill(bracket: Bracket, real: Reality) -> Bool {
   real.parts > 0 and ascending(real.incomes) and describes(bracket, real.incomes, real.parts)
 }
 
-// Whatever a bracket's filers really earned, any number of its lowest earners hold at least what
+// Whatever a bracket's people really earned, any number of its lowest earners hold at least what
 // they do in the least equal version, and at most what they do in the most equal.
 pub proof fn extremes_enclose(bracket: Bracket, least: LeastEqual, real: Reality, count: Int) {
-  require least.fits(bracket) and 0 <= count <= bracket.filers and could_fill(bracket, real)
+  require least.fits(bracket) and 0 <= count <= bracket.people and could_fill(bracket, real)
 
   claim least.lowest_total(count) * real.parts <= real.incomes[..count].sum()
-  claim real.incomes[..count].sum() * bracket.filers <= count * bracket.income.value() * real.parts
+  claim real.incomes[..count].sum() * bracket.people <= count * bracket.income.value() * real.parts
 
   lowest_earn_at_most_the_average(real.incomes, count)
   if count <= least.at_bottom {

@@ -2,7 +2,7 @@ import ./samples { closed, open_bottom, open_top, whole }
 
 fn running_totals(bracket: Bracket) -> List<Integer> {
   least = least_equal(bracket)
-  List.filled_by(bracket.filers + 1, count => least.income_of_lowest(count))
+  List.filled_by(bracket.people + 1, count => least.income_of_lowest(count))
 }
 
 test "all but one filer sit on a closed bracket's limits" {

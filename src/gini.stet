@@ -1,5 +1,5 @@
-// The Gini coefficient: the sum of the income gaps between all pairs of filers, divided by the
-// number of filers and their total income. That's twice the area between the Lorenz curve and the
+// The Gini coefficient: the sum of the income gaps between all pairs of people, divided by the
+// number of people and their total income. That's twice the area between the Lorenz curve and the
 // line of equality.
 import big { Integer }
 import ./bracket { Bracket }
@@ -12,7 +12,7 @@ import ./year { Year }
 
 part proofs/gini
 
-// The sum of the income gaps between all pairs of filers.
+// The sum of the income gaps between all pairs of people.
 pub spec fn pair_gaps(incomes: [Int]) -> Int {
   last = incomes.last() else return 0
   others = incomes[..incomes.size - 1]
@@ -20,13 +20,13 @@ pub spec fn pair_gaps(incomes: [Int]) -> Int {
 }
 
 pub fn of(year: Year) -> Range {
-  // Whatever the filers really earned, their Gini is in the range.
+  // Whatever people really earned, their Gini is in the range.
   claim encloses_gini(result, year)
 
   // Each end is reached by incomes that the brackets allow, so no narrower range would do.
   claim spans_versions(result, year)
 
-  // The published totals fix the gaps between filers of different brackets. Only those within a
+  // The published totals fix the gaps between people of different brackets. Only those within a
   // bracket are unknown.
   var between = Integer.from_int(0)
   var most_within = Integer.from_int(0)
@@ -41,7 +41,7 @@ pub fn of(year: Year) -> Range {
     invariant reaches_gaps(year, at, between.value(), most_within.value())
 
     before = year.boundaries[at]
-    to_poorer = bracket.income.mul_int(before.filers).sub(before.income.mul_int(bracket.filers))
+    to_poorer = bracket.income.mul_int(before.people).sub(before.income.mul_int(bracket.people))
     least_equal = extremes.least_equal(bracket)
     within = gaps_in(least_equal)
     proof add_bracket(year, at, least_equal, between.value(), most_within.value())
@@ -54,7 +54,7 @@ pub fn of(year: Year) -> Range {
 
   low = between.mul_int(full_weight)
   high = between.add(most_within).mul_int(full_weight)
-  denominator = year.total().income.mul_int(year.total().filers).mul_int(full_weight)
+  denominator = year.total().income.mul_int(year.total().people).mul_int(full_weight)
   gini = Range(low, low.add(weighted_within), high, denominator)
   proof gaps_give_gini(year, gini, between.value(), most_within.value())
   proof gaps_give_ends(year, gini, between.value(), most_within.value())

@@ -63,7 +63,7 @@ fn every_way_to_fill(bracket: Bracket) -> List<List<Int>> {
   (low, high) =
     (bracket.limits.lower()?.to_int() else -50, bracket.limits.upper()?.to_int() else 50)
   total = bracket.income.to_int() else panic("samples are small")
-  every_way(bracket.filers, low, high, total)
+  every_way(bracket.people, low, high, total)
 }
 
 test "both ends are reached whichever kinds of bracket a year has" {

@@ -1,9 +1,9 @@
-// A group of filers that the user asks about, by its place in order of income.
+// A group of people that the user asks about, by its place in order of income.
 import ./band { Band, slivers }
-import ./bracket { Filers }
+import ./bracket { Headcount }
 import ./top_share { SixPlaces }
 
-// The filers above the lowest-earning `from` percent, and within the lowest-earning `to` percent.
+// The people above the lowest-earning `from` percent, and within the lowest-earning `to` percent.
 pub data Group { from: SixPlaces, to: SixPlaces } where 0 <= from < to <= 100
 
 pub Group is Shown {
@@ -33,8 +33,8 @@ pub fn chosen(has_deciles: Bool, given: [Group]) -> List<Group> {
   Set.of(deciles + given).keys()
 }
 
-// The income of the lowest-earning `percent` of filers, multiplied by 100,000,000. If the cut falls
-// partway through a filer, that part of their income counts.
+// The income of the lowest-earning `percent` of people, multiplied by 100,000,000. If the cut falls
+// partway through a person, that part of their income counts.
 spec fn scaled_income_below(incomes: [Int], percent: SixPlaces) -> Int {
   require 0 <= percent <= 100
 
@@ -50,13 +50,13 @@ pub spec fn Group.scaled_income(self, incomes: [Int]) -> Int {
 
 pub spec fn scaled_total(incomes: [Int]) -> Int { incomes.sum() * 100_000_000 }
 
-// The income of the lowest-earning filer who has any part in the group.
+// The income of the lowest-earning person who has any part in the group.
 pub spec fn Group.lowest_of(self, incomes: [Int]) -> Int {
   incomes.get(incomes.size * @from.units / 100_000_000) else 0
 }
 
 // This ties those definitions to what the percentages mean.
-pub proof fn groups_count_filers(incomes: [Int]) {
+pub proof fn groups_count_people(incomes: [Int]) {
   require incomes.size == 10
 
   claim Group { from: 0, to: 100 }.scaled_income(incomes) == scaled_total(incomes)
@@ -68,23 +68,23 @@ pub proof fn groups_count_filers(incomes: [Int]) {
   claim Group { from: 25, to: 75 }.lowest_of(incomes) == incomes[2]
 }
 
-// Where the group lies among this many filers.
-pub fn Group.among(self, filers: Filers) -> Band {
-  claim result.end <= filers and @lies_at(result, filers)
+// Where the group lies among this many people.
+pub fn Group.among(self, people: Headcount) -> Band {
+  claim result.end <= people and @lies_at(result, people)
 
-  below = i128(filers) * @from.units
-  above = i128(filers) * (slivers - @to.units)
+  below = i128(people) * @from.units
+  above = i128(people) * (slivers - @to.units)
   Band {
     start: Int(below / slivers),
-    end: filers - Int(above / slivers),
+    end: people - Int(above / slivers),
     before: Int(below % slivers),
     after: Int(above % slivers),
   }
 }
 
-pub spec fn Group.lies_at(self, members: Band, filers: Int) -> Bool {
-  members.start * slivers + members.before == filers * @from.units
-    and members.end * slivers - members.after == filers * @to.units
+pub spec fn Group.lies_at(self, members: Band, people: Int) -> Bool {
+  members.start * slivers + members.before == people * @from.units
+    and members.end * slivers - members.after == people * @to.units
 }
 
 pub proof fn its_band_has_its_incomes(group: Group, members: Band, incomes: [Int]) {

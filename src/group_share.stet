@@ -1,4 +1,4 @@
-// The share of a year's income that a group of its filers holds.
+// The share of a year's income that a group of its people holds.
 import ./band
 import ./extremes { Reality }
 import ./figures { Figures }
@@ -12,7 +12,7 @@ import ./year { Year }
 pub fn of(year: Year, group: Group) -> Range {
   claim encloses_share(result, year, group) and reaches_both_ends(result, year, group)
 
-  members = group.among(year.total().filers)
+  members = group.among(year.total().people)
   estimate = members.rise(count => estimated_curve(year, count))
   share = band.income_range(year, members, year.total().income, estimate)
 
@@ -29,7 +29,7 @@ pub fn of(year: Year, group: Group) -> Range {
   share
 }
 
-// Whatever the filers really earned, the group's share is in the range.
+// Whatever people really earned, the group's share is in the range.
 pub spec fn encloses_share(share: Range, year: Year, group: Group) -> Bool {
   every real: Reality {
     if could_be(year, real) {
@@ -51,7 +51,7 @@ pub spec fn reaches_both_ends(share: Range, year: Year, group: Group) -> Bool {
 }
 
 fn estimated_curve(year: Year, count: Size) -> Rational {
-  proved require count <= year.total().filers
+  proved require count <= year.total().people
 
   share = lorenz.share_of_lowest(year, count)
   Rational(share.estimate, share.denominator)
@@ -97,7 +97,7 @@ pub fn Series.figures(self, year_at: Size) -> Figures {
   figures.percentages(@shares[year_at], @places)
 }
 
-// A verdict is never wrong, whatever the filers of either year really earned.
+// A verdict is never wrong, whatever people really earned in either year.
 pub proof fn a_larger_share_really_is(
   years: [Measured],
   series: Series,

@@ -10,7 +10,7 @@ fn rejection(text: Str) -> Text {
 
 fn summary(year: Year) -> Text {
   brackets = year.brackets.map(each => {
-    "{each.limits.label()}: {each.filers} {amount.text(each.income)} {amount.text(each.tax)}"
+    "{each.limits.label()}: {each.people} {amount.text(each.income)} {amount.text(each.tax)}"
   })
 
   "{year.name}: {brackets.join("; ")}"

@@ -28,13 +28,13 @@ test "the real curve is in range, and the range closes at each boundary" (popula
   for count in 0..=incomes.size {
     share = share_of_lowest(year, count)
     expect holds(share, incomes[..count].sum(), incomes.sum())
-    if year.boundaries.any(boundary => boundary.filers == count) { expect share.low == share.high }
+    if year.boundaries.any(boundary => boundary.people == count) { expect share.low == share.high }
   }
 }
 
 test "the estimate never has a filer earn less than the one before" (population: Population) {
   year = population.published()
-  curve = List.filled_by(year.total().filers + 1, i => estimate_of(share_of_lowest(year, i)))
+  curve = List.filled_by(year.total().people + 1, i => estimate_of(share_of_lowest(year, i)))
   for i in 2..curve.size {
     expect curve[i] - curve[i - 1] >= curve[i - 1] - curve[i - 2] - 1e-9
   }

@@ -1,4 +1,4 @@
-// The income of the lowest-earning filer who has any part in a group, in the table's own unit.
+// The income of the lowest-earning person who has any part in a group, in the table's own unit.
 import big { Integer }
 import ./amount
 import ./band { Band }
@@ -10,7 +10,7 @@ import ./range { Range }
 import ./year { Year }
 
 pub fn of(year: Year, group: Group) -> Range {
-  // Whatever the filers really earned, it's in the range. Their incomes are in millionths.
+  // Whatever people really earned, it's in the range. Their incomes are in millionths.
   claim every real: Reality {
     if could_be(year, real) {
       result.holds(group.lowest_of(real.incomes), real.parts * 1_000_000)
@@ -26,18 +26,18 @@ pub fn of(year: Year, group: Group) -> Range {
     could_be(year, real) and result.ends_at(group.lowest_of(real.incomes), real.parts * 1_000_000)
   }
 
-  members = group.among(year.total().filers)
+  members = group.among(year.total().people)
   position = members.start
-  filer = Band { start: position, end: position + 1, before: 0, after: 0 }
+  person = Band { start: position, end: position + 1, before: 0, after: 0 }
   at = lorenz.bracket_at(year, position + 1)
   unit = Integer.from_int(amount.one)
-  estimated = estimate.income_at(year.brackets[at], position - year.boundaries[at].filers)
-  income = band.income_range(year, filer, unit, estimated.share_of(unit))
+  estimated = estimate.income_at(year.brackets[at], position - year.boundaries[at].people)
+  income = band.income_range(year, person, unit, estimated.share_of(unit))
 
-  // The band of that one filer earns just the group's lowest income.
+  // The band of that one person earns just the group's lowest income.
   prove every real: Reality {
     if could_be(year, real) {
-      filer.income_in(real.incomes) == group.lowest_of(real.incomes) * band.slivers
+      person.income_in(real.incomes) == group.lowest_of(real.incomes) * band.slivers
     }
   } by {
     its_band_has_its_incomes(group, members, real.incomes)

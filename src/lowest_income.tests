@@ -13,7 +13,7 @@ test "it's the income of the first filer with any part in the group" {
 
 test "each filer's estimate is the estimated curve's rise across them" (population: Population) {
   year = population.published()
-  (filers, income) = (year.total().filers, F64(population.incomes().sum()))
+  (filers, income) = (year.total().people, F64(population.incomes().sum()))
   curve = List.filled_by(filers + 1, count => estimate_of(lorenz.share_of_lowest(year, count)))
   for position in 0..filers {
     from = SixPlaces.units((band.slivers * position).ceil_div(filers))

@@ -83,7 +83,7 @@ fn people_by_year(given: [Population]) -> Map<Text, Size> {
 fn explain(unusable: UnusablePopulation, year: Year, people: Size) -> Text {
   match unusable {
     :below_filers => "a population of {people.with_commas()} is below its "
-      + year.total().filers.with_noun("filer", "filers")
+      + year.total().people.with_noun("filer", "filers")
     :bracket_spans_zero(limits) => "the bracket {limits.label()} spans 0, so the non-filers have "
       + "no known place among its filers (split it at 0, or start it at 0 if it has no losses)"
   }
@@ -114,7 +114,7 @@ pub proof fn real_incomes_fit(filed: Year, whole: Year, people: Int, filers: Rea
   if added.count == 0 {
     same_brackets_fit(filed, whole, filers)
   } else {
-    start = filed.boundaries[added.at].filers
+    start = filed.boundaries[added.at].people
     incomes = filers.incomes[..start] + zeros(added.count) + filers.incomes[start..]
     everyone = Reality { incomes, parts: filers.parts }
 
@@ -138,7 +138,7 @@ pub proof fn no_other_incomes_fit(filed: Year, whole: Year, people: Int, everyon
   if added.count == 0 {
     same_brackets_fit(whole, filed, everyone)
   } else {
-    (start, end) = (whole.boundaries[added.at].filers, whole.boundaries[added.at + 1].filers)
+    (start, end) = (whole.boundaries[added.at].people, whole.boundaries[added.at + 1].people)
     prove start <= end <= everyone.incomes.size
       and describes(whole.brackets[added.at], everyone.incomes[start..end], everyone.parts)
     filers = Reality { ..everyone, incomes: everyone.incomes[..start] + everyone.incomes[end..] }

@@ -19,7 +19,7 @@ pub fn Measured.new(year: Year) -> Measured {
 pub fn Measured.is_more_unequal_than(self, other: Measured) -> Bool {
   claim result == @gini.lies_above(other.gini)
 
-  // A verdict is never wrong, whatever the filers of either year really earned.
+  // A verdict is never wrong, whatever people really earned in either year.
   claim every ours: Reality {
     every theirs: Reality {
       if result and could_be(@year, ours) and could_be(other.year, theirs) {

@@ -42,7 +42,7 @@ fn boundary_table(year: Year) -> Text {
     shares = year.shares_at(at + 1)
     rows.push([
       year.bracket_label(at),
-      figures.percentages(shares.filers).estimate,
+      figures.percentages(shares.people).estimate,
       figures.percentages(shares.income).estimate,
       if shares.tax is some(tax) { figures.percentages(tax).estimate } else { "n/a" },
     ])

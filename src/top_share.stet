@@ -13,8 +13,8 @@ pub fn label(percent: Percent) -> Text { "Top {percent.text().without_trailing_z
 // 100%, in a Percent's units.
 const everyone = 100_000_000
 
-// The income of the top `percent` of filers, multiplied by `everyone`. If the cut falls partway
-// through a filer, that part of their income counts.
+// The income of the top `percent` of people, multiplied by `everyone`. If the cut falls partway
+// through a person, that part of their income counts.
 pub spec fn scaled_top_income(incomes: [Int], percent: Percent) -> Int {
   size = incomes.size * percent.units
   cut = incomes.size - size / everyone
@@ -22,13 +22,13 @@ pub spec fn scaled_top_income(incomes: [Int], percent: Percent) -> Int {
 }
 
 // The claims below share `everyone` with the code, so this ties it to what a percentage means.
-pub proof fn percentages_count_filers(incomes: [Int]) {
+pub proof fn percentages_count_people(incomes: [Int]) {
   claim scaled_top_income(incomes, 100) == incomes.sum() * everyone
   claim if incomes.size == 100 { scaled_top_income(incomes, 1) == incomes[99] * everyone }
 }
 
 pub fn of(year: Year, percent: Percent) -> Range {
-  // Whatever the filers really earned, their top share is in the range.
+  // Whatever people really earned, their top share is in the range.
   claim every real: Reality {
     if could_be(year, real) {
       result.holds(scaled_top_income(real.incomes, percent), real.incomes.sum() * everyone)
@@ -41,14 +41,14 @@ pub fn of(year: Year, percent: Percent) -> Range {
   claim result.starts_at(scaled_top_income(most, percent), most.sum() * everyone)
   claim result.ends_at(scaled_top_income(least, percent), least.sum() * everyone)
 
-  filers = year.total().filers
-  size = i128(filers) * percent.units
-  cut = filers - Int(size / everyone)
-  part_of_a_filer = Int(size % everyone)
+  people = year.total().people
+  size = i128(people) * percent.units
+  cut = people - Int(size / everyone)
+  part_of_a_person = Int(size % everyone)
 
   below_cut = lorenz.share_of_lowest(year, cut)
   one_fewer = lorenz.share_of_lowest(year, max(cut - 1, 0))  // It has no weight if the cut is 0.
-  share = below_cut.toward(one_fewer, part_of_a_filer, everyone).rest()
+  share = below_cut.toward(one_fewer, part_of_a_person, everyone).rest()
 
   prove every real: Reality {
     if could_be(year, real) {
@@ -56,11 +56,11 @@ pub fn of(year: Year, percent: Percent) -> Range {
     }
   } by {
     lorenz.real_totals_are_published(year, real, year.brackets.size)
-    top_is_the_rest(real.incomes, percent, cut, part_of_a_filer, below_cut, one_fewer)
+    top_is_the_rest(real.incomes, percent, cut, part_of_a_person, below_cut, one_fewer)
   }
 
-  proof ends_change_places(most, percent, cut, part_of_a_filer, below_cut, one_fewer)
-  proof ends_change_places(least, percent, cut, part_of_a_filer, below_cut, one_fewer)
+  proof ends_change_places(most, percent, cut, part_of_a_person, below_cut, one_fewer)
+  proof ends_change_places(least, percent, cut, part_of_a_person, below_cut, one_fewer)
   share
 }
 

@@ -21,7 +21,7 @@ const samples_across = 400
 pub fn of(year: Year) -> Curves {
   var curves = Curves {}
   for count in sample_counts(year) {
-    x = to_float(Integer.from_int(count), Integer.from_int(year.total().filers))
+    x = to_float(Integer.from_int(count), Integer.from_int(year.total().people))
     share = Span(lorenz.share_of_lowest(year, count))
     curves.most_equal.push(Point { x, y: share.high })
     curves.estimate.push(Point { x, y: share.estimate })
@@ -30,7 +30,7 @@ pub fn of(year: Year) -> Curves {
 
   for at in 0..year.boundaries.size {
     shares = year.shares_at(at)
-    x = estimate_of(shares.filers)
+    x = estimate_of(shares.people)
     curves.boundaries.push(Point { x, y: estimate_of(shares.income) })
     if shares.tax is some(tax) { curves.tax.push(Point { x, y: estimate_of(tax) }) }
   }
@@ -54,24 +54,24 @@ fn difference(curve: [Point], base: [Point]) -> List<Point> {
   List.filled_by(curve.size, i => Point { x: curve[i].x, y: curve[i].y - base[i].y })
 }
 
-// The numbers of filers at which to work out the curve. They include every boundary and every
+// The numbers of people at which to work out the curve. They include every boundary and every
 // corner of the least equal version, so that straight lines between them draw the range exactly.
 fn sample_counts(year: Year) -> List<Size> {
-  claim every count in result { count <= year.total().filers }
-  claim every boundary in year.boundaries { result.has(boundary.filers) }
+  claim every count in result { count <= year.total().people }
+  claim every boundary in year.boundaries { result.has(boundary.people) }
   claim result.is_sorted()
 
-  filers = year.total().filers
+  people = year.total().people
   var counts = List<Size>()
-  for step in 0..samples_across { counts.push(Int(i128(filers) * step / samples_across)) }
-  counts.push(filers)
+  for step in 0..samples_across { counts.push(Int(i128(people) * step / samples_across)) }
+  counts.push(people)
   for at, bracket in year.brackets {
     // Each bracket adds the boundary that it starts at, and the last boundary is there already.
-    invariant counts.has(filers) and every i in 0..at { counts.has(year.boundaries[i].filers) }
+    invariant counts.has(people) and every i in 0..at { counts.has(year.boundaries[i].people) }
 
-    // No bracket ends past the year's last filer.
+    // No bracket ends past the year's last person.
     proof lorenz.boundaries_rise(year, at + 1, year.brackets.size)
-    start = year.boundaries[at].filers
+    start = year.boundaries[at].people
     corner = start + extremes.least_equal(bracket).at_bottom
     counts.extend([start, corner, corner + 1])
   }

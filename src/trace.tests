@@ -16,13 +16,13 @@ test "each drawn curve passes through the real totals at every boundary" (popula
   expect curves.tax.is_empty() == (taxes.sum() <= 0)
 
   for at, boundary in year.boundaries {
-    x = F64(boundary.filers) / F64(incomes.size)
-    point = Point { x, y: F64(incomes[..boundary.filers].sum()) / F64(incomes.sum()) }
+    x = F64(boundary.people) / F64(incomes.size)
+    point = Point { x, y: F64(incomes[..boundary.people].sum()) / F64(incomes.sum()) }
     expect curves.boundaries[at] == point and curves.estimate.has(point)
     expect curves.most_equal.has(point) and curves.least_equal.has(point)
     if taxes.sum() > 0 {
       expect curves.tax[at]
-        == Point { x, y: F64(taxes[..boundary.filers].sum()) / F64(taxes.sum()) }
+        == Point { x, y: F64(taxes[..boundary.people].sum()) / F64(taxes.sum()) }
     }
   }
 }
@@ -42,7 +42,7 @@ test "the range is exact between the points too" (loss: u8, middle: u8, surplus:
     open_top(6, 283, 6 * 283 + Int(surplus)),
   ])
 
-  (curves, filers) = (of(year), year.total().filers)
+  (curves, filers) = (of(year), year.total().people)
   for count in 0..=filers {
     (x, exact) = (F64(count) / F64(filers), Span(lorenz.share_of_lowest(year, count)))
     expect (height_at(curves.least_equal, x) - exact.low).abs() < 1e-12

@@ -1,4 +1,4 @@
-// A year's extreme versions, written out filer by filer. Only claims use them, to say that each
+// A year's extreme versions, written out person by person. Only claims use them, to say that each
 // end of a range is reached by incomes that the brackets allow.
 import ./bracket { Bracket, describes }
 import ./extremes { LeastEqual, Reality, ascending }
@@ -11,7 +11,7 @@ part proofs/versions
 pub type Version =
   | most_equal
   | least_equal
-  // The least equal version, once the filers from one position up to another have shared their
+  // The least equal version, once the people from one position up to another have shared their
   // incomes equally within each bracket.
   | levelled(Size, Size)
 
@@ -26,9 +26,9 @@ pub spec fn of(year: Year, version: Version) -> Reality {
 
 pub spec fn parts_for(year: Year, version: Version) -> Int {
   match version {
-    :most_equal => product_of_filers(year.brackets, -1)
+    :most_equal => product_of_headcounts(year.brackets, -1)
     :least_equal => 1
-    :levelled(_, _) => product_up_to(year.total().filers, 0)
+    :levelled(_, _) => product_up_to(year.total().people, 0)
   }
 }
 
@@ -41,13 +41,13 @@ spec fn product_up_to(last: Int, left_out: Int) -> Int {
   if left_out == last { others } else { others * last }
 }
 
-// Multiplies the filers of every bracket but the one at `left_out`.
-spec fn product_of_filers(brackets: [Bracket], left_out: Int) -> Int {
+// Multiplies the headcounts of every bracket but the one at `left_out`.
+spec fn product_of_headcounts(brackets: [Bracket], left_out: Int) -> Int {
   claim result > 0
 
   last = brackets.last() else return 1
-  others = product_of_filers(brackets[..brackets.size - 1], left_out)
-  if left_out == brackets.size - 1 { others } else { others * last.filers }
+  others = product_of_headcounts(brackets[..brackets.size - 1], left_out)
+  if left_out == brackets.size - 1 { others } else { others * last.people }
 }
 
 // The incomes in the first `count` brackets.
@@ -68,14 +68,14 @@ pub spec fn members(year: Year, version: Version, at: Int) -> [Int] {
   bracket = year.brackets[at]
   match version {
     :most_equal =>
-      repeated(bracket.income.value() * product_of_filers(year.brackets, at), bracket.filers)
-    :least_equal => spread_out(bracket, bracket.filers)
+      repeated(bracket.income.value() * product_of_headcounts(year.brackets, at), bracket.people)
+    :least_equal => spread_out(bracket, bracket.people)
     :levelled(from, to) => {
-      start = min(max(from - year.boundaries[at].filers, 0), bracket.filers)
-      end = min(max(to - year.boundaries[at].filers, start), bracket.filers)
+      start = min(max(from - year.boundaries[at].people, 0), bracket.people)
+      end = min(max(to - year.boundaries[at].people, start), bracket.people)
       shared = least_total(bracket, end) - least_total(bracket, start)
-      level = shared * product_up_to(year.total().filers, end - start)
-      with_level(spread_out(bracket, bracket.filers), parts_for(year, version), start, end, level)
+      level = shared * product_up_to(year.total().people, end - start)
+      with_level(spread_out(bracket, bracket.people), parts_for(year, version), start, end, level)
     }
   }
 }
@@ -119,7 +119,7 @@ pub spec fn least_income(bracket: Bracket, position: Int) -> Int {
 // The least that the `count` lowest earners can hold. Either they're all on the lower limit, or
 // everyone else is on the upper.
 pub spec fn least_total(bracket: Bracket, count: Int) -> Int {
-  (income, others) = (bracket.income.value(), bracket.filers - count)
+  (income, others) = (bracket.income.value(), bracket.people - count)
   match bracket.limits {
     :between(lower, upper) => max(count * lower.value(), income - others * upper.value())
     :at_least(lower) => if others == 0 { income } else { count * lower.value() }

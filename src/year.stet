@@ -8,7 +8,7 @@ import ./range { Range }
 part proofs/year
 
 // The totals of everyone below a boundary.
-pub data Totals { filers: Size, income: Integer, tax: Integer }
+pub data Totals { people: Size, income: Integer, tax: Integer }
 
 // The people beyond a year's filers. If there are any, they're its bracket `at`, from 0 to 0. So
 // every total and figure counts them as it does filers who had no income and paid no tax.
@@ -25,12 +25,12 @@ pub type Year {
   claim @brackets.size > 0 and @boundaries.size == @brackets.size + 1
   claim every i in 0..@boundaries.size { adds_up(@boundaries[i], @brackets[..i]) }
   claim every i in 1..@brackets.size { lies_below(@brackets[i - 1].limits, @brackets[i].limits) }
-  claim @boundaries[@brackets.size].filers > 0 and @boundaries[@brackets.size].income.value() > 0
+  claim @boundaries[@brackets.size].people > 0 and @boundaries[@brackets.size].income.value() > 0
   claim @row_limits.size > 0 and are_in_order(@row_limits)
   claim every limits in @row_limits { not limits.is_backwards() }
 
 pub spec fn adds_up(totals: Totals, brackets: [Bracket]) -> Bool {
-  totals.filers == brackets.sum(each => each.filers)
+  totals.people == brackets.sum(each => each.people)
     and totals.income.value() == brackets.sum(each => each.income.value())
     and totals.tax.value() == brackets.sum(each => each.tax.value())
 }
@@ -113,21 +113,21 @@ fn refuse_overlaps(limits: [Limits]) {
 fn cumulative_totals(brackets: [Bracket]) -> List<Totals> {
   claim if succeeds {
     result.size == brackets.size + 1
-      and every i in 0..result.size { adds_up(result[i], brackets[..i]) and result[i].filers >= i }
+      and every i in 0..result.size { adds_up(result[i], brackets[..i]) and result[i].people >= i }
   }
 
-  var sum = Totals { filers: 0, income: Integer.from_int(0), tax: Integer.from_int(0) }
+  var sum = Totals { people: 0, income: Integer.from_int(0), tax: Integer.from_int(0) }
   var boundaries: List<Totals> = [sum]
   for at, bracket in brackets {
-    invariant boundaries.size == at + 1 and adds_up(sum, brackets[..at]) and sum.filers >= at
+    invariant boundaries.size == at + 1 and adds_up(sum, brackets[..at]) and sum.people >= at
 
     // Each boundary so far is the sum of the brackets below it.
     invariant every i in 0..=at {
-      adds_up(boundaries[i], brackets[..i]) and boundaries[i].filers >= i
+      adds_up(boundaries[i], brackets[..i]) and boundaries[i].people >= i
     }
 
-    filers = Size.of(sum.filers + bracket.filers) else fail InvalidYear.too_many_filers
-    sum = Totals { filers, income: sum.income.add(bracket.income), tax: sum.tax.add(bracket.tax) }
+    people = Size.of(sum.people + bracket.people) else fail InvalidYear.too_many_filers
+    sum = Totals { people, income: sum.income.add(bracket.income), tax: sum.tax.add(bracket.tax) }
     boundaries.push(sum)
   }
 
@@ -146,8 +146,8 @@ pub spec fn Year.is_population_of(self, filed: Year, population: Int) -> Bool {
   added = @non_filers else return false
   @name == filed.name
     and @row_limits == filed.row_limits
-    and @total().filers == population
-    and added.count == population - filed.total().filers
+    and @total().people == population
+    and added.count == population - filed.total().people
     and if added.count == 0 {
       @brackets == filed.brackets
     } else {
@@ -164,7 +164,7 @@ pub spec fn adds_non_filers(filed: [Bracket], all: [Bracket], at: Int, count: In
 }
 
 pub spec fn have_nothing(bracket: Bracket, count: Int) -> Bool {
-  bracket.filers == count
+  bracket.people == count
     and bracket.income.value() == 0
     and bracket.tax.value() == 0
     and bracket.limits is :between(lower, upper)
@@ -175,7 +175,7 @@ pub spec fn have_nothing(bracket: Bracket, count: Int) -> Bool {
 // The same year, with everyone who didn't file.
 pub fn Year.with_population(self, population: Size) -> Year {
   require @non_filers is none
-  spec filers = @total().filers
+  spec filers = @total().people
   claim succeeds == (population == filers or (population > filers and not @has_both_signs()))
   claim if succeeds { result.is_population_of(self, population) }
 
@@ -190,7 +190,7 @@ pub fn Year.with_population(self, population: Size) -> Year {
     succeeds and result.brackets == @brackets and result.boundaries == @boundaries
   }
 
-  count = Size.of(population - @total().filers) else fail UnusablePopulation.below_filers
+  count = Size.of(population - @total().people) else fail UnusablePopulation.below_filers
   at = @brackets.find_where(each => each.limits.is_from_zero_up()) else @brackets.size
   non_filers = NonFilers { count, at }
   if count == 0 { return Year { ..self, non_filers } }
@@ -214,8 +214,8 @@ pub fn Year.total(self) -> read Totals {
 
 pub fn Year.summary(self) -> Text {
   total = @total()
-  filers = (total.filers - (@non_filers?.count else 0)).with_noun("filer", "filers")
-  among = if @non_filers is none { "" } else { " in a population of {total.filers.with_commas()}" }
+  filers = (total.people - (@non_filers?.count else 0)).with_noun("filer", "filers")
+  among = if @non_filers is none { "" } else { " in a population of {total.people.with_commas()}" }
   "{filers}{among}, income {amount.text(total.income)}, tax {amount.text(total.tax)}"
 }
 
@@ -228,12 +228,12 @@ pub fn Year.bracket_label(self, at: Size) -> Text {
 
 // The shares of the year's totals that lie below a boundary. Tax has no shares unless its total is
 // above zero.
-pub data Shares { filers: Range, income: Range, tax: Range? }
+pub data Shares { people: Range, income: Range, tax: Range? }
 
 pub fn Year.shares_at(self, boundary: Size) -> Shares {
   require boundary < @boundaries.size
   spec below = @boundaries[boundary]
-  claim result.filers.is_exactly(below.filers, @total().filers)
+  claim result.people.is_exactly(below.people, @total().people)
   claim result.income.is_exactly(below.income.value(), @total().income.value())
   claim (result.tax is none) == (@total().tax.value() <= 0)
   claim if result.tax is some(tax) { tax.is_exactly(below.tax.value(), @total().tax.value()) }
@@ -241,7 +241,7 @@ pub fn Year.shares_at(self, boundary: Size) -> Shares {
   (part, whole) = (@boundaries[boundary], @total())
   has_tax = whole.tax.compare(Integer.from_int(0)) > 0
   Shares {
-    filers: Range.exactly(Integer.from_int(part.filers), Integer.from_int(whole.filers)),
+    people: Range.exactly(Integer.from_int(part.people), Integer.from_int(whole.people)),
     income: Range.exactly(part.income, whole.income),
     tax: if has_tax { Range.exactly(part.tax, whole.tax) } else { none },
   }

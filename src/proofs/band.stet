@@ -50,11 +50,11 @@ pub proof fn income_is_a_rise(band: Band, incomes: [Int]) {
 // A levelled version's curve is the least equal one, with a straight line across each level part.
 proof fn levelled_curve(year: Year, from: Size, to: Size, at: Int, count: Int) {
   require 0 <= at < year.brackets.size
-  require year.boundaries[at].filers <= count <= year.boundaries[at + 1].filers
+  require year.boundaries[at].people <= count <= year.boundaries[at + 1].people
 
   spec below = year.boundaries[at]
-  spec start = max(from, below.filers)
-  spec end = min(to, year.boundaries[at + 1].filers)
+  spec start = max(from, below.people)
+  spec end = min(to, year.boundaries[at + 1].people)
   spec real = versions.of(year, :levelled(from, to))
 
   claim count <= real.incomes.size
@@ -70,17 +70,17 @@ proof fn levelled_curve(year: Year, from: Size, to: Size, at: Int, count: Int) {
 
   lorenz.boundaries_differ_by_a_bracket(year, at)
   lorenz.version_adds_up(year, :levelled(from, to), at, count)
-  versions.levelled_members(year, from, to, at, count - below.filers)
+  versions.levelled_members(year, from, to, at, count - below.people)
 }
 
 spec fn least_height(year: Year, at: Int, count: Int) -> Int {
   require 0 <= at < year.brackets.size
 
   below = year.boundaries[at]
-  below.income.value() + versions.least_total(year.brackets[at], count - below.filers)
+  below.income.value() + versions.least_total(year.brackets[at], count - below.people)
 }
 
-// How much more each filer has in `ours` than in `theirs`, in a unit that suits both.
+// How much more each person has in `ours` than in `theirs`, in a unit that suits both.
 spec fn leads(ours: Reality, theirs: Reality, count: Int) -> [Int] {
   require 0 <= count <= min(ours.incomes.size, theirs.incomes.size)
   claim result.size == count
@@ -127,7 +127,7 @@ spec fn falls(values: [Int], start: Int, end: Int) -> Bool {
 spec fn level_leads(year: Year, from: Size, to: Size, real: Reality) -> [Int] {
   require could_be(year, real)
 
-  leads(versions.of(year, :levelled(from, to)), real, year.total().filers)
+  leads(versions.of(year, :levelled(from, to)), real, year.total().people)
 }
 
 // Real incomes rise where the version's are level, so its lead falls.
@@ -141,14 +141,14 @@ proof fn leads_fall(
   end: Int,
 ) {
   require could_be(year, real) and 0 <= at < year.brackets.size
-  require max(from, year.boundaries[at].filers) == start and start <= end
-  require end == min(to, year.boundaries[at + 1].filers)
+  require max(from, year.boundaries[at].people) == start and start <= end
+  require end == min(to, year.boundaries[at + 1].people)
 
   spec all = level_leads(year, from, to, real)
 
   claim falls(all, start, end)
 
-  (version, below) = (versions.of(year, :levelled(from, to)), year.boundaries[at].filers)
+  (version, below) = (versions.of(year, :levelled(from, to)), year.boundaries[at].people)
   members = versions.members(year, :levelled(from, to), at)
   versions.has_members(year, :levelled(from, to), at)
   prove every i in start..end { version.incomes[i] == members[start - below] }
@@ -163,9 +163,9 @@ proof fn leads_fall(
 proof fn no_lead_at_a_boundary(year: Year, from: Size, to: Size, real: Reality, at: Int) {
   require could_be(year, real) and 0 <= at <= year.brackets.size
 
-  spec count = year.boundaries[at].filers
+  spec count = year.boundaries[at].people
 
-  claim count <= year.total().filers and level_leads(year, from, to, real)[..count].sum() == 0
+  claim count <= year.total().people and level_leads(year, from, to, real)[..count].sum() == 0
 
   version = versions.of(year, :levelled(from, to))
   lorenz.real_totals_are_published(year, real, at)
@@ -174,7 +174,7 @@ proof fn no_lead_at_a_boundary(year: Year, from: Size, to: Size, real: Reality, 
 
 // Outside its level part, the version's curve is as low as any can be.
 proof fn trails_outside(year: Year, from: Size, to: Size, real: Reality, count: Size) {
-  require could_be(year, real) and count <= year.total().filers and (count <= from or to <= count)
+  require could_be(year, real) and count <= year.total().people and (count <= from or to <= count)
 
   claim level_leads(year, from, to, real)[..count].sum() <= 0
 
@@ -191,19 +191,19 @@ proof fn trails_outside(year: Year, from: Size, to: Size, real: Reality, count: 
 
 proof fn none_is_below_the_least(year: Year, real: Reality, at: Int, count: Int) {
   require could_be(year, real) and 0 <= at < year.brackets.size
-  require year.boundaries[at].filers <= count <= year.boundaries[at + 1].filers
+  require year.boundaries[at].people <= count <= year.boundaries[at + 1].people
 
   claim count <= real.incomes.size
   claim least_height(year, at, count) * real.parts <= real.incomes[..count].sum()
 
-  (bracket, below) = (year.brackets[at], year.boundaries[at].filers)
-  members = Reality { ..real, incomes: real.incomes[below..year.boundaries[at + 1].filers] }
+  (bracket, below) = (year.brackets[at], year.boundaries[at].people)
+  members = Reality { ..real, incomes: real.incomes[below..year.boundaries[at + 1].people] }
   lorenz.real_totals_are_published(year, real, at)
   lowest_hold_the_least_total(bracket, members, count - below)
 }
 
 proof fn lowest_hold_the_least_total(bracket: Bracket, real: Reality, count: Int) {
-  require extremes.could_fill(bracket, real) and 0 <= count <= bracket.filers
+  require extremes.could_fill(bracket, real) and 0 <= count <= bracket.people
 
   claim versions.least_total(bracket, count) * real.parts <= real.incomes[..count].sum()
 
@@ -222,8 +222,8 @@ proof fn lowest_hold_the_least_total(bracket: Bracket, real: Reality, count: Int
 proof fn leads_inside(year: Year, from: Size, to: Size, real: Reality, at: Int, count: Int) {
   require could_be(year, real) and 0 <= at < year.brackets.size
 
-  spec start = year.boundaries[at].filers
-  spec end = year.boundaries[at + 1].filers
+  spec start = year.boundaries[at].people
+  spec end = year.boundaries[at + 1].people
   spec all = level_leads(year, from, to, real)
 
   require from <= start <= count <= end <= to
@@ -248,7 +248,7 @@ proof fn split_at(values: [Int], start: Int, end: Int, at: Int) {
   extremes.sum_at_most(values[at + 1..end], values[at])
 }
 
-// This is why `is_set_apart` chooses well. `edge` is the cut filer's lead. The others in the
+// This is why `is_set_apart` chooses well. `edge` is the cut person's lead. The others in the
 // bracket have the leads `inner` within the band, each at least `pivot`, and `outer` beyond it,
 // each at most `pivot`. The band is then in the lead too.
 proof fn the_choice_is_best(
@@ -282,7 +282,7 @@ proof fn the_choice_is_best(
   }
 }
 
-// For a band inside a bracket that ends at `end`, with the filers from `from` on levelled.
+// For a band inside a bracket that ends at `end`, with the people from `from` on levelled.
 proof fn band_leads(band: Band, all: [Int], from: Int, end: Int) {
   require band.end <= end and falls(all, from, end)
   require from
@@ -294,7 +294,7 @@ proof fn band_leads(band: Band, all: [Int], from: Int, end: Int) {
 
   (first, last) = (band.start, band.end - 1)
   if first == last {
-    // The band's one filer has the largest of some leads whose sum isn't negative.
+    // The band's one person has the largest of some leads whose sum isn't negative.
     split_at(all, first, end, first)
   } else {
     split_at(all, first + 1, end, last)
@@ -305,7 +305,7 @@ proof fn band_leads(band: Band, all: [Int], from: Int, end: Int) {
   }
 }
 
-// For a band inside a bracket that starts at `start`, with the filers up to `to` levelled.
+// For a band inside a bracket that starts at `start`, with the people up to `to` levelled.
 proof fn band_trails(band: Band, all: [Int], start: Int, to: Int) {
   require start <= band.start and band.end <= all.size and falls(all, start, to)
   require to
@@ -317,7 +317,7 @@ proof fn band_trails(band: Band, all: [Int], start: Int, to: Int) {
 
   (first, last) = (band.start, band.end - 1)
   if first == last {
-    // The band's one filer has the smallest of some leads whose sum isn't positive.
+    // The band's one person has the smallest of some leads whose sum isn't positive.
     split_at(all, start, band.end, first)
   } else {
     split_at(all, start, last, first)
@@ -329,13 +329,13 @@ proof fn band_trails(band: Band, all: [Int], start: Int, to: Int) {
 }
 
 proof fn none_has_more(year: Year, band: Band, at: Int, from: Size, real: Reality) {
-  require could_be(year, real) and band.end <= year.total().filers and 0 <= at < year.brackets.size
+  require could_be(year, real) and band.end <= year.total().people and 0 <= at < year.brackets.size
 
-  spec end = year.boundaries[at + 1].filers
-  spec to = year.total().filers
+  spec end = year.boundaries[at + 1].people
+  spec to = year.total().people
   spec version = versions.of(year, :levelled(from, to))
 
-  require year.boundaries[at].filers <= band.start < end
+  require year.boundaries[at].people <= band.start < end
   require from
     == band.start
       + Int((end - band.end) * slivers + band.after < band.before * (end - band.start - 1))
@@ -363,12 +363,12 @@ proof fn none_has_more(year: Year, band: Band, at: Int, from: Size, real: Realit
 }
 
 proof fn none_has_less(year: Year, band: Band, at: Int, to: Size, real: Reality) {
-  require could_be(year, real) and band.end <= year.total().filers and 0 <= at < year.brackets.size
+  require could_be(year, real) and band.end <= year.total().people and 0 <= at < year.brackets.size
 
-  spec start = year.boundaries[at].filers
+  spec start = year.boundaries[at].people
   spec version = versions.of(year, :levelled(0, to))
 
-  require start < band.end <= year.boundaries[at + 1].filers
+  require start < band.end <= year.boundaries[at + 1].people
   require to
     == band.end
       - Int((band.start - start) * slivers + band.before < band.after * (band.end - 1 - start))
@@ -391,5 +391,5 @@ proof fn none_has_less(year: Year, band: Band, at: Int, to: Size, real: Reality)
   }
 
   prove band.income_in(all) <= 0
-  leads_give_the_difference(band, version, real, year.total().filers)
+  leads_give_the_difference(band, version, real, year.total().people)
 }

@@ -9,18 +9,18 @@ spec fn widest_gaps(least: LeastEqual) -> Int {
     + (top - middle) * least.at_top
 }
 
-// Whether the gaps among the filers below boundary `at` come to `between`, plus at most `within`.
+// Whether the gaps among the people below boundary `at` come to `between`, plus at most `within`.
 spec fn encloses_gaps(year: Year, at: Int, between: Int, within: Int) -> Bool {
   0 <= at <= year.brackets.size and every real: Reality {
-    if could_be(year, real) and year.boundaries[at].filers <= real.incomes.size {
-      gaps = pair_gaps(real.incomes[..year.boundaries[at].filers])
+    if could_be(year, real) and year.boundaries[at].people <= real.incomes.size {
+      gaps = pair_gaps(real.incomes[..year.boundaries[at].people])
       between * real.parts <= gaps <= (between + within) * real.parts
     }
   }
 }
 
-// The next filer earns at least as much as each of the first `count`.
-proof fn next_filer(incomes: [Int], count: Int) {
+// The next person earns at least as much as each of the first `count`.
+proof fn next_person(incomes: [Int], count: Int) {
   require ascending(incomes) and 0 <= count < incomes.size
 
   claim pair_gaps(incomes[..count + 1])
@@ -29,7 +29,7 @@ proof fn next_filer(incomes: [Int], count: Int) {
   claim incomes[..count + 1].sum() == incomes[..count].sum() + incomes[count]
 }
 
-// The gaps between the first `start` filers and the next `count` depend only on their totals.
+// The gaps between the first `start` people and the next `count` depend only on their totals.
 proof fn gaps_split(incomes: [Int], start: Int, count: Int) {
   require ascending(incomes) and 0 <= start and 0 <= count and start + count <= incomes.size
 
@@ -42,12 +42,12 @@ proof fn gaps_split(incomes: [Int], start: Int, count: Int) {
 
   if count > 0 {
     gaps_split(incomes, start, count - 1)
-    next_filer(incomes, start + count - 1)
-    next_filer(incomes[start..], count - 1)
+    next_person(incomes, start + count - 1)
+    next_person(incomes[start..], count - 1)
   }
 }
 
-// The left side is twice the sum of each income times its filer's distance above position `pivot`.
+// The left side is twice the sum of each income times its person's distance above position `pivot`.
 // That's largest when those below the pivot earn `bottom`, and those above it earn `top`.
 proof fn gaps_about_a_pivot(incomes: [Int], count: Int, pivot: Int, bottom: Int, top: Int) {
   require ascending(incomes) and 0 <= count <= incomes.size and 0 <= pivot
@@ -66,7 +66,7 @@ proof fn gaps_about_a_pivot(incomes: [Int], count: Int, pivot: Int, bottom: Int,
   if count > 0 {
     last = count - 1
     gaps_about_a_pivot(incomes, last, pivot, bottom, top)
-    next_filer(incomes, last)
+    next_person(incomes, last)
   }
 }
 
@@ -91,17 +91,17 @@ proof fn add_bracket(year: Year, at: Int, least: LeastEqual, between: Int, withi
   claim encloses_gaps(year, at + 1, between + gaps_to_poorer(year, at), within + widest_gaps(least))
 
   prove every real: Reality {
-    if could_be(year, real) and year.boundaries[at + 1].filers <= real.incomes.size {
-      gaps = pair_gaps(real.incomes[..year.boundaries[at + 1].filers])
+    if could_be(year, real) and year.boundaries[at + 1].people <= real.incomes.size {
+      gaps = pair_gaps(real.incomes[..year.boundaries[at + 1].people])
       0
         <= gaps - (between + gaps_to_poorer(year, at)) * real.parts
         <= (within + widest_gaps(least)) * real.parts
     }
   } by {
-    (start, bracket) = (year.boundaries[at].filers, year.brackets[at])
+    (start, bracket) = (year.boundaries[at].people, year.brackets[at])
     lorenz.real_totals_are_published(year, real, at)
-    members = Reality { ..real, incomes: real.incomes[start..][..bracket.filers] }
-    gaps_split(real.incomes, start, bracket.filers)
+    members = Reality { ..real, incomes: real.incomes[start..][..bracket.people] }
+    gaps_split(real.incomes, start, bracket.people)
     least_equal_has_the_widest_gaps(bracket, least, members)
   }
 }
@@ -110,7 +110,7 @@ spec fn gaps_to_poorer(year: Year, at: Int) -> Int {
   require 0 <= at < year.brackets.size
 
   (bracket, before) = (year.brackets[at], year.boundaries[at])
-  bracket.income.value() * before.filers - before.income.value() * bracket.filers
+  bracket.income.value() * before.people - before.income.value() * bracket.people
 }
 
 proof fn gaps_give_gini(year: Year, gini: Range, between: Int, within: Int) {
@@ -118,7 +118,7 @@ proof fn gaps_give_gini(year: Year, gini: Range, between: Int, within: Int) {
   require gini.low.value() == between * full_weight
   require gini.high.value() == (between + within) * full_weight
   require gini.denominator.value()
-    == year.total().income.value() * year.total().filers * full_weight
+    == year.total().income.value() * year.total().people * full_weight
 
   claim encloses_gini(gini, year)
 
@@ -128,17 +128,17 @@ proof fn gaps_give_gini(year: Year, gini: Range, between: Int, within: Int) {
     }
   } by {
     lorenz.real_totals_are_published(year, real, year.brackets.size)
-    whole = year.total().income.value() * year.total().filers
+    whole = year.total().income.value() * year.total().people
     range.scale_both_sides(between * real.parts, pair_gaps(real.incomes), whole)
     range.scale_both_sides(pair_gaps(real.incomes), (between + within) * real.parts, whole)
   }
 }
 
-// The gaps among a version's filers below boundary `at`.
+// The gaps among a version's people below boundary `at`.
 spec fn gaps_below(year: Year, version: Version, at: Int) -> Int {
   require 0 <= at <= year.brackets.size
 
-  pair_gaps(versions.of(year, version).incomes.first_items(year.boundaries[at].filers))
+  pair_gaps(versions.of(year, version).incomes.first_items(year.boundaries[at].people))
 }
 
 spec fn reaches_gaps(year: Year, at: Int, between: Int, within: Int) -> Bool {
@@ -154,9 +154,9 @@ proof fn equal_incomes_have_no_gaps(incomes: [Int]) {
 }
 
 proof fn gaps_when_spread_out(bracket: Bracket, least: LeastEqual, count: Int) {
-  require least.fits(bracket) and 0 <= count <= bracket.filers
+  require least.fits(bracket) and 0 <= count <= bracket.people
 
-  spec incomes = versions.spread_out(bracket, bracket.filers)
+  spec incomes = versions.spread_out(bracket, bracket.people)
   spec to_middle = (least.middle.value() - least.bottom.value()) * least.at_bottom
   spec to_each_at_top = (least.top.value() - least.bottom.value()) * least.at_bottom
     + least.top.value()
@@ -176,7 +176,7 @@ proof fn gaps_when_spread_out(bracket: Bracket, least: LeastEqual, count: Int) {
       versions.least_equal_agrees(bracket, least, count)
     }
 
-    next_filer(incomes, count - 1)
+    next_person(incomes, count - 1)
   }
 }
 
@@ -189,12 +189,12 @@ proof fn version_gains_a_bracket(year: Year, version: Version, at: Int) {
       + gaps_to_poorer(year, at) * versions.parts_for(year, version)
 
   real = versions.of(year, version)
-  (start, filers) = (year.boundaries[at].filers, year.brackets[at].filers)
+  (start, people) = (year.boundaries[at].people, year.brackets[at].people)
   lorenz.boundaries_differ_by_a_bracket(year, at)
   lorenz.real_totals_are_published(year, real, at)
   versions.has_members(year, version, at)
-  prove real.incomes[start..][..filers] == versions.members(year, version, at)
-  gaps_split(real.incomes, start, filers)
+  prove real.incomes[start..][..people] == versions.members(year, version, at)
+  gaps_split(real.incomes, start, people)
 }
 
 proof fn add_bracket_to_versions(
@@ -214,7 +214,7 @@ proof fn add_bracket_to_versions(
 
   version_gains_a_bracket(year, :least_equal, at)
   prove pair_gaps(versions.members(year, :least_equal, at)) == widest_gaps(least) by {
-    gaps_when_spread_out(year.brackets[at], least, year.brackets[at].filers)
+    gaps_when_spread_out(year.brackets[at], least, year.brackets[at].people)
   }
 }
 
@@ -223,7 +223,7 @@ proof fn gaps_give_ends(year: Year, gini: Range, between: Int, within: Int) {
   require gini.low.value() == between * full_weight
   require gini.high.value() == (between + within) * full_weight
   require gini.denominator.value()
-    == year.total().income.value() * year.total().filers * full_weight
+    == year.total().income.value() * year.total().people * full_weight
 
   claim spans_versions(gini, year)
 

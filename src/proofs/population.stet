@@ -14,7 +14,7 @@ proof fn same_brackets_fit(year: Year, other: Year, real: Reality) {
   claim could_be(other, real)
 
   prove every i in 0..year.boundaries.size {
-    year.boundaries[i].filers == other.boundaries[i].filers
+    year.boundaries[i].people == other.boundaries[i].people
   }
 }
 
@@ -23,9 +23,9 @@ proof fn boundary_moves(filed: Year, whole: Year, at: Int, count: Int, i: Int) {
   require adds_non_filers(filed.brackets, whole.brackets, at, count)
   require 0 <= i <= filed.brackets.size
 
-  claim if i <= at { whole.boundaries[i].filers == filed.boundaries[i].filers }
+  claim if i <= at { whole.boundaries[i].people == filed.boundaries[i].people }
   claim if i >= at {
-    whole.boundaries[i + 1].filers == filed.boundaries[i].filers + count
+    whole.boundaries[i + 1].people == filed.boundaries[i].people + count
   }
 
   if i > 0 { boundary_moves(filed, whole, at, count, i - 1) }
@@ -35,7 +35,7 @@ proof fn boundary_moves(filed: Year, whole: Year, at: Int, count: Int, i: Int) {
 spec fn fills(year: Year, at: Int, real: Reality) -> Bool {
   require 0 <= at < year.brackets.size
 
-  (start, end) = (year.boundaries[at].filers, year.boundaries[at + 1].filers)
+  (start, end) = (year.boundaries[at].people, year.boundaries[at + 1].people)
   start <= end <= real.incomes.size
     and describes(year.brackets[at], real.incomes[start..end], real.parts)
 }
@@ -49,7 +49,7 @@ spec fn are_matched(
   everyone: Reality,
 ) -> Bool {
   adds_non_filers(filed.brackets, whole.brackets, at, count)
-    and adds_zeros(filers, everyone, filed.boundaries[at].filers)
+    and adds_zeros(filers, everyone, filed.boundaries[at].people)
     and everyone.incomes.size == filers.incomes.size + count
 }
 
@@ -64,7 +64,7 @@ proof fn bracket_keeps_its_incomes(
   i: Int,
 ) {
   require are_matched(filed, whole, at, count, filers, everyone) and 0 <= i < filed.brackets.size
-  require filers.incomes.size == filed.total().filers
+  require filers.incomes.size == filed.total().people
 
   spec moved = if i < at { i } else { i + 1 }
 
@@ -87,7 +87,7 @@ proof fn fits_with_zeros(
 
   claim could_be(whole, everyone)
 
-  start = filed.boundaries[at].filers
+  start = filed.boundaries[at].people
   boundary_moves(filed, whole, at, count, at)
   boundary_moves(filed, whole, at, count, filed.brackets.size)
   prove fills(whole, at, everyone)
@@ -139,7 +139,7 @@ proof fn fits_without_zeros(
   claim could_be(filed, filers)
 
   boundary_moves(filed, whole, at, count, filed.brackets.size)
-  zeros_keep_the_order(filers, everyone, filed.boundaries[at].filers)
+  zeros_keep_the_order(filers, everyone, filed.boundaries[at].people)
   prove every i in 0..filed.brackets.size { fills(filed, i, filers) } by {
     bracket_keeps_its_incomes(filed, whole, at, count, filers, everyone, i)
   }

@@ -1,28 +1,31 @@
 // Why the versions fit a year's brackets, and what their lowest earners hold.
 part of versions
 
-proof fn filers_divide_the_product(brackets: [Bracket], at: Int) {
+proof fn headcounts_divide_the_product(brackets: [Bracket], at: Int) {
   require at >= 0
 
-  claim product_of_filers(brackets, -1)
-    == product_of_filers(brackets, at) * if at < brackets.size { brackets[at].filers } else { 1 }
+  claim product_of_headcounts(brackets, -1)
+    == product_of_headcounts(brackets, at)
+      * if at < brackets.size { brackets[at].people } else { 1 }
 
-  if brackets.size > 0 { filers_divide_the_product(brackets[..brackets.size - 1], at) }
+  if brackets.size > 0 {
+    headcounts_divide_the_product(brackets[..brackets.size - 1], at)
+  }
 }
 
 proof fn spread_out_adds_up(bracket: Bracket, count: Int) {
-  require 0 <= count <= bracket.filers
+  require 0 <= count <= bracket.people
 
-  claim spread_out(bracket, bracket.filers)[..count].sum() == least_total(bracket, count)
+  claim spread_out(bracket, bracket.people)[..count].sum() == least_total(bracket, count)
 
   if count > 0 { spread_out_adds_up(bracket, count - 1) }
 }
 
 proof fn spread_out_fits(bracket: Bracket) {
-  spec incomes = spread_out(bracket, bracket.filers)
+  spec incomes = spread_out(bracket, bracket.people)
   claim ascending(incomes) and describes(bracket, incomes, 1)
 
-  spread_out_adds_up(bracket, bracket.filers)
+  spread_out_adds_up(bracket, bracket.people)
   prove every i in 0..incomes.size {
     every j in i..incomes.size { incomes[i] <= incomes[j] }
   }
@@ -35,7 +38,7 @@ proof fn members_fit(year: Year, version: Version, at: Int) {
   claim describes(year.brackets[at], members(year, version, at), parts_for(year, version))
 
   match version {
-    :most_equal => filers_divide_the_product(year.brackets, at)
+    :most_equal => headcounts_divide_the_product(year.brackets, at)
     :least_equal => spread_out_fits(year.brackets[at])
     :levelled(from, to) => levelled_members(year, from, to, at, 0)
   }
@@ -44,7 +47,7 @@ proof fn members_fit(year: Year, version: Version, at: Int) {
 proof fn joined_size(year: Year, version: Version, count: Int) {
   require 0 <= count <= year.brackets.size
 
-  claim joined(year, version, count).size == year.boundaries[count].filers
+  claim joined(year, version, count).size == year.boundaries[count].people
 
   if count > 0 { joined_size(year, version, count - 1) }
 }
@@ -52,8 +55,8 @@ proof fn joined_size(year: Year, version: Version, count: Int) {
 proof fn joined_has_members(year: Year, version: Version, count: Int, at: Int) {
   require 0 <= at < count <= year.brackets.size
 
-  spec start = year.boundaries[at].filers
-  spec end = year.boundaries[at + 1].filers
+  spec start = year.boundaries[at].people
+  spec end = year.boundaries[at + 1].people
 
   claim start <= end <= joined(year, version, count).size
   claim joined(year, version, count)[start..end] == members(year, version, at)
@@ -96,7 +99,7 @@ proof fn version_fits(year: Year, version: Version) {
   joined_size(year, version, year.brackets.size)
   joined_ascends(year, version, year.brackets.size)
   prove every at, bracket in year.brackets {
-    (start, end) = (year.boundaries[at].filers, year.boundaries[at + 1].filers)
+    (start, end) = (year.boundaries[at].people, year.boundaries[at + 1].people)
     start <= end <= incomes.size and describes(bracket, incomes[start..end], parts)
   } by {
     joined_has_members(year, version, year.brackets.size, at)
@@ -107,8 +110,8 @@ proof fn version_fits(year: Year, version: Version) {
 pub proof fn has_members(year: Year, version: Version, at: Int) {
   require 0 <= at < year.brackets.size
 
-  spec start = year.boundaries[at].filers
-  spec end = year.boundaries[at + 1].filers
+  spec start = year.boundaries[at].people
+  spec end = year.boundaries[at + 1].people
 
   claim start <= end <= of(year, version).incomes.size
   claim of(year, version).incomes[start..end] == members(year, version, at)
@@ -116,25 +119,25 @@ pub proof fn has_members(year: Year, version: Version, at: Int) {
   joined_has_members(year, version, year.brackets.size, at)
 }
 
-// The code's three groups of filers are the least equal version that's written out here.
+// The code's three groups of people are the least equal version that's written out here.
 pub proof fn least_equal_agrees(bracket: Bracket, least: LeastEqual, count: Int) {
-  require least.fits(bracket) and 0 <= count <= bracket.filers
+  require least.fits(bracket) and 0 <= count <= bracket.people
 
   claim least.lowest_total(count) == least_total(bracket, count)
 }
 
 pub proof fn lowest_members(year: Year, at: Int, count: Int) {
-  require 0 <= at < year.brackets.size and 0 <= count <= year.brackets[at].filers
+  require 0 <= at < year.brackets.size and 0 <= count <= year.brackets[at].people
 
   spec bracket = year.brackets[at]
 
   claim members(year, :least_equal, at)[..count].sum() == least_total(bracket, count)
-  claim members(year, :most_equal, at)[..count].sum() * bracket.filers
+  claim members(year, :most_equal, at)[..count].sum() * bracket.people
     == count * bracket.income.value() * parts_for(year, :most_equal)
 
   spread_out_adds_up(bracket, count)
-  filers_divide_the_product(year.brackets, at)
-  average = bracket.income.value() * product_of_filers(year.brackets, at)
+  headcounts_divide_the_product(year.brackets, at)
+  average = bracket.income.value() * product_of_headcounts(year.brackets, at)
   prove members(year, :most_equal, at)[..count] == repeated(average, count)
 }
 
@@ -216,11 +219,11 @@ proof fn allowed_between(bracket: Bracket, low: Int, income: Int, high: Int, par
 
 // A levelled bracket's curve is the least equal one, with a straight line across the level part.
 pub proof fn levelled_members(year: Year, from: Size, to: Size, at: Int, count: Int) {
-  require 0 <= at < year.brackets.size and 0 <= count <= year.brackets[at].filers
+  require 0 <= at < year.brackets.size and 0 <= count <= year.brackets[at].people
 
   spec bracket = year.brackets[at]
-  spec start = min(max(from - year.boundaries[at].filers, 0), bracket.filers)
-  spec end = min(max(to - year.boundaries[at].filers, start), bracket.filers)
+  spec start = min(max(from - year.boundaries[at].people, 0), bracket.people)
+  spec end = min(max(to - year.boundaries[at].people, start), bracket.people)
   spec incomes = members(year, :levelled(from, to), at)
   spec parts = parts_for(year, :levelled(from, to))
 
@@ -234,10 +237,10 @@ pub proof fn levelled_members(year: Year, from: Size, to: Size, at: Int, count: 
     incomes[..count].sum() == least_total(bracket, count) * parts
   }
 
-  least = spread_out(bracket, bracket.filers)
+  least = spread_out(bracket, bracket.people)
   shared = least_total(bracket, end) - least_total(bracket, start)
-  level = shared * product_up_to(year.total().filers, end - start)
-  smaller_numbers_divide_the_product(year.total().filers, end - start)
+  level = shared * product_up_to(year.total().people, end - start)
+  smaller_numbers_divide_the_product(year.total().people, end - start)
   prove level * (end - start) == shared * parts
   spread_out_fits(bracket)
   spread_out_adds_up(bracket, start)

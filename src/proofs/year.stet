@@ -4,7 +4,7 @@ part of year
 proof fn only_people_are_added(filed: [Bracket], all: [Bracket], at: Int, count: Int) {
   require adds_non_filers(filed, all, at, count)
 
-  claim all.sum(each => each.filers) == filed.sum(each => each.filers) + count
+  claim all.sum(each => each.people) == filed.sum(each => each.people) + count
   claim all.sum(each => each.income.value()) == filed.sum(each => each.income.value())
   claim all.sum(each => each.tax.value()) == filed.sum(each => each.tax.value())
 
