@@ -4,7 +4,8 @@ import csv
 import unicode
 import ./amount
 import ./bracket { AverageOutside, Bracket, Limits }
-import ./year { InvalidYear, Year, appearance }
+import ./label { appearance }
+import ./year { InvalidYear, Year }
 
 const columns: List<Text> = ["year", "lower", "upper", "filers", "income", "tax"]
 

@@ -4,6 +4,7 @@ import io
 import system
 import ./group { Group }
 import ./input
+import ./label { appearance }
 import ./picture
 import ./population { Population }
 import ./ranking { Measured }
@@ -11,7 +12,7 @@ import ./report
 import ./svg
 import ./top_share { Percent }
 import ./warning
-import ./year { Year, appearance }
+import ./year { Year }
 
 part overwrite
 

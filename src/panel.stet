@@ -9,6 +9,7 @@ import ./ranking { Measured }
 import ./svg { Section }
 import ./top_share { Percent }
 import ./trace { Curves, Point }
+import ./wording
 
 const margin = 32.0
 const left = 90.0
@@ -43,10 +44,10 @@ pub fn draw(
   var shapes: List<Html> = [
     svg.line("rule", margin, 0.0, column_right, 0.0),
     svg.text("heading", margin, 36.0, year.name),
-    svg.text("quiet end", column_right, 30.0, year.summary()),
+    svg.text("quiet end", column_right, 30.0, wording.summary(year)),
   ]
 
-  shapes.append(lorenz_plot(curves, if year.non_filers is none { "filers" } else { "people" }))
+  shapes.append(lorenz_plot(curves, wording.counted(year).noun))
   shapes.append(magnified_plot(curves))
   measures = Table { title: "", rows }
   shapes.append(

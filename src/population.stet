@@ -1,8 +1,9 @@
 // The number of people who could have filed in a year, as the user gives it.
 import ./bracket { describes }
 import ./extremes { Reality, ascending }
+import ./label { appearance }
 import ./lorenz { could_be }
-import ./year { UnusablePopulation, Year, adds_non_filers, appearance }
+import ./year { UnusablePopulation, Year, adds_non_filers }
 
 part proofs/population
 

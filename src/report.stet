@@ -7,6 +7,7 @@ import ./lowest_income
 import ./ranking { Measured }
 import ./top_share { Percent }
 import ./verdicts
+import ./wording
 import ./year { Year }
 
 pub fn text(years: [Measured], tops: [Percent], groups: [Group]) -> Text {
@@ -14,7 +15,7 @@ pub fn text(years: [Measured], tops: [Percent], groups: [Group]) -> Text {
   all_series = groups.map(group => Series(years, group))
   var sections = List<Text>()
   for at, measured in years {
-    sections.push("{measured.year.name}: {measured.year.summary()}\n")
+    sections.push("{measured.year.name}: {wording.summary(measured.year)}\n")
     sections.push(boundary_table(measured.year))
     sections.push(measure_table(measured, tops, places))
     if not groups.is_empty() {
@@ -36,12 +37,12 @@ pub fn text(years: [Measured], tops: [Percent], groups: [Group]) -> Text {
 }
 
 fn boundary_table(year: Year) -> Text {
-  counted = if year.non_filers is none { "Filers" } else { "People" }
+  counted = wording.counted(year).heading
   var rows: List<List<Text>> = [["Up to and including", counted, "Income", "Tax"]]
   for at in 0..year.brackets.size {
     shares = year.shares_at(at + 1)
     rows.push([
-      year.bracket_label(at),
+      wording.bracket_label(year, at),
       figures.percentages(shares.people).estimate,
       figures.percentages(shares.income).estimate,
       if shares.tax is some(tax) { figures.percentages(tax).estimate } else { "n/a" },

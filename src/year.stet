@@ -1,7 +1,5 @@
 // One year's brackets in order of income, with the cumulative totals at each boundary.
 import big { Integer }
-import unicode
-import ./amount
 import ./bracket { Bracket, Limits }
 import ./range { Range }
 
@@ -41,17 +39,6 @@ pub spec fn lies_below(poorer: Limits, richer: Limits) -> Bool {
 
 pub spec fn are_in_order(limits: [Limits]) -> Bool {
   every i in 1..limits.size { lies_below(limits[i - 1], limits[i]) }
-}
-
-// What a reader sees of a year's name. Names that look alike are the same year, or a stray
-// character would quietly take a bracket out of it.
-pub fn appearance(name: Str) -> Text {
-  var visible = ""
-  for each in name.chars {
-    if not unicode.is_default_ignorable(each) { visible.push_char(each) }
-  }
-
-  unicode.nfc(unicode.words(visible).join(" "))
 }
 
 pub type InvalidYear = no_filers | too_many_filers | no_income | overlap(Limits, Limits)
@@ -210,20 +197,6 @@ pub fn Year.total(self) -> read Totals {
   claim adds_up(result, @brackets)
 
   @boundaries[@brackets.size]
-}
-
-pub fn Year.summary(self) -> Text {
-  total = @total()
-  filers = (total.people - (@non_filers?.count else 0)).with_noun("filer", "filers")
-  among = if @non_filers is none { "" } else { " in a population of {total.people.with_commas()}" }
-  "{filers}{among}, income {amount.text(total.income)}, tax {amount.text(total.tax)}"
-}
-
-pub fn Year.bracket_label(self, at: Size) -> Text {
-  require at < @brackets.size
-
-  is_non_filers = @non_filers is some(added) and added.count > 0 and added.at == at
-  if is_non_filers { "Non-filers" } else { @brackets[at].limits.label() }
 }
 
 // The shares of the year's totals that lie below a boundary. Tax has no shares unless its total is
