@@ -3,6 +3,7 @@ import random
 import ./census { Census, DrawnPopulation, Draws, Portion, gini_of }
 import ./drawing { Drawing }
 import ./input
+import ./population
 import ./report
 import ./samples { group_of }
 
@@ -78,10 +79,10 @@ test "the plots cover the whole population" (drawn: DrawnPopulation) {
 
 test "a year with a population says so, in its summary and on its axis" {
   year = input.read_years("year,lower,upper,filers,income,tax\n2024,0,,8,1000,150")[0]
-  population = each(8, 10)
+  people = each(8, 10)
   words =
-    drawing.sections_of(draw([Measured(year.with_population(population))], tops, []))[1].words()
-  expect words[1] == "8 filers in a population of {population}, income 1,000, tax 150"
+    drawing.sections_of(draw([Measured(population.add_to(year, people))], tops, []))[1].words()
+  expect words[1] == "8 filers in a population of {people}, income 1,000, tax 150"
   expect words.has("Lowest-earning share of people")
   expect not words[2..].any(each => each.contains("filers"))
 }

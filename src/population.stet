@@ -1,12 +1,14 @@
-// The number of people who could have filed in a year, as the user gives it.
-import ./bracket { describes }
+// A year's population is everyone who could have filed. Those beyond its filers become one more
+// bracket, from 0 to 0, so every total and figure counts them as people with no income and no tax.
+import ./bracket { Bracket, Limits, describes }
 import ./extremes { Reality, ascending }
 import ./label { appearance }
 import ./lorenz { could_be }
-import ./year { UnusablePopulation, Year, adds_non_filers }
+import ./year { Year }
 
 part proofs/population
 
+// One `--population`, as the user gives it.
 pub data Population { year: Text, people: Size }
 
 pub Population is Shown {
@@ -28,7 +30,7 @@ pub data Refused { reason: Text }
 
 // Gives every year its population, unless none was given at all. Those of other years are ignored.
 pub fn apply(take years: List<Year>, given: [Population]) -> List<Year> {
-  require every year in years { year.non_filers is none }
+  require every year in years { year.scope is :filers }
   claim if given.is_empty() { succeeds and result == old years }
 
   // Unlike years are never compared: each has the one population that was given for it.
@@ -47,7 +49,7 @@ pub fn apply(take years: List<Year>, given: [Population]) -> List<Year> {
       reason: "year {year.name} needs a --population too, or has to be left out by --year",
     }
 
-    whole.push(year.with_population(people) catch e {
+    whole.push(add_to(year, people) catch e {
       fail Refused { reason: "year {year.name}: {explain(e, year, people)}" }
     })
   }
@@ -57,7 +59,7 @@ pub fn apply(take years: List<Year>, given: [Population]) -> List<Year> {
 
 spec fn is_given(whole: Year, filed: Year, given: [Population]) -> Bool {
   any each in given {
-    appearance(each.year) == appearance(filed.name) and whole.is_population_of(filed, each.people)
+    appearance(each.year) == appearance(filed.name) and is_population_of(whole, filed, each.people)
   }
 }
 
@@ -79,6 +81,78 @@ fn people_by_year(given: [Population]) -> Map<Text, Size> {
   }
 
   by_year
+}
+
+pub type UnusablePopulation = below_filers | bracket_spans_zero(Limits)
+
+// The same year, with everyone who didn't file.
+pub fn add_to(filed: Year, people: Size) -> Year {
+  require filed.scope is :filers
+  spec published = filed.total()
+  claim succeeds
+    == (people == published.people or (people > published.people and not has_both_signs(filed)))
+  claim if succeeds { is_population_of(result, filed, people) }
+
+  // Non-filers never change the total income or tax.
+  claim if succeeds {
+    result.total().income.value() == published.income.value()
+      and result.total().tax.value() == published.tax.value()
+  }
+
+  // With no non-filers, nothing changes that a figure is worked out from.
+  claim if people == published.people {
+    succeeds and result.brackets == filed.brackets and result.boundaries == filed.boundaries
+  }
+
+  filers = filed.total().people
+  count = Size.of(people - filers) else fail UnusablePopulation.below_filers
+  if count == 0 { return filed.with_scope(:population(filers, none)) }
+
+  // Nothing says how many of such a bracket's filers earned less than the non-filers.
+  if filed.brackets.first_where(each => each.limits.spans_zero()) is some(spanning) {
+    fail UnusablePopulation.bracket_spans_zero(spanning.limits)
+  }
+
+  at = filed.brackets.find_where(each => each.limits.is_from_zero_up()) else filed.brackets.size
+  brackets = filed.brackets[..at] + [Bracket.of_non_filers(count)] + filed.brackets[at..]
+  proof only_people_are_added(filed.brackets, brackets, at, count)
+  filed.with_brackets(brackets, :population(filers, at))
+}
+
+// Whether some filers are in a bracket that allows both a loss and a gain.
+pub spec fn has_both_signs(year: Year) -> Bool {
+  any each in year.brackets { each.limits.allow(-1, 1) and each.limits.allow(1, 1) }
+}
+
+// Whether `whole` is `filed` with non-filers added to make up `people`, and no other change.
+pub spec fn is_population_of(whole: Year, filed: Year, people: Int) -> Bool {
+  :population(filers, non_filers_at) = whole.scope else return false
+  whole.name == filed.name
+    and whole.row_limits == filed.row_limits
+    and whole.total().people == people
+    and filers == filed.total().people
+    and if non_filers_at is some(at) {
+      adds_non_filers(filed.brackets, whole.brackets, at, people - filers)
+    } else {
+      whole.brackets == filed.brackets
+    }
+}
+
+spec fn adds_non_filers(filed: [Bracket], all: [Bracket], at: Int, count: Int) -> Bool {
+  0 <= at <= filed.size
+    and all.size == filed.size + 1
+    and all[..at] == filed[..at]
+    and have_nothing(all[at], count)
+    and all[at + 1..] == filed[at..]
+}
+
+spec fn have_nothing(bracket: Bracket, count: Int) -> Bool {
+  bracket.people == count
+    and bracket.income.value() == 0
+    and bracket.tax.value() == 0
+    and bracket.limits is :between(lower, upper)
+    and lower.value() == 0
+    and upper.value() == 0
 }
 
 fn explain(unusable: UnusablePopulation, year: Year, people: Size) -> Text {
@@ -103,7 +177,7 @@ pub spec fn adds_zeros(filers: Reality, everyone: Reality, start: Int) -> Bool {
 // Whatever the filers really earned, those incomes and a zero for each non-filer fit the year with
 // its population. So every range holds the whole population's real figure.
 pub proof fn real_incomes_fit(filed: Year, whole: Year, people: Int, filers: Reality) {
-  require whole.is_population_of(filed, people) and could_be(filed, filers)
+  require is_population_of(whole, filed, people) and could_be(filed, filers)
 
   claim any everyone: Reality {
     any start: Int {
@@ -111,23 +185,23 @@ pub proof fn real_incomes_fit(filed: Year, whole: Year, people: Int, filers: Rea
     }
   }
 
-  added = whole.non_filers else return
-  if added.count == 0 {
-    same_brackets_fit(filed, whole, filers)
-  } else {
-    start = filed.boundaries[added.at].people
-    incomes = filers.incomes[..start] + zeros(added.count) + filers.incomes[start..]
+  if whole.scope is :population(_, some(at)) {
+    count = people - filed.total().people
+    start = filed.boundaries[at].people
+    incomes = filers.incomes[..start] + zeros(count) + filers.incomes[start..]
     everyone = Reality { incomes, parts: filers.parts }
 
     // The zeros go where the filers from 0 up begin.
     prove adds_zeros(filers, everyone, start)
-    fits_with_zeros(filed, whole, added.at, added.count, filers, everyone)
+    fits_with_zeros(filed, whole, at, count, filers, everyone)
+  } else {
+    same_brackets_fit(filed, whole, filers)
   }
 }
 
 // No other incomes fit it. So whatever reaches the end of a range could really have happened.
 pub proof fn no_other_incomes_fit(filed: Year, whole: Year, people: Int, everyone: Reality) {
-  require whole.is_population_of(filed, people) and could_be(whole, everyone)
+  require is_population_of(whole, filed, people) and could_be(whole, everyone)
 
   claim any filers: Reality {
     any start: Int {
@@ -135,17 +209,17 @@ pub proof fn no_other_incomes_fit(filed: Year, whole: Year, people: Int, everyon
     }
   }
 
-  added = whole.non_filers else return
-  if added.count == 0 {
-    same_brackets_fit(whole, filed, everyone)
-  } else {
-    (start, end) = (whole.boundaries[added.at].people, whole.boundaries[added.at + 1].people)
+  if whole.scope is :population(_, some(at)) {
+    count = people - filed.total().people
+    (start, end) = (whole.boundaries[at].people, whole.boundaries[at + 1].people)
     prove start <= end <= everyone.incomes.size
-      and describes(whole.brackets[added.at], everyone.incomes[start..end], everyone.parts)
+      and describes(whole.brackets[at], everyone.incomes[start..end], everyone.parts)
     filers = Reality { ..everyone, incomes: everyone.incomes[..start] + everyone.incomes[end..] }
 
     // What was taken out is the non-filers' bracket, which allows only zeros.
     prove adds_zeros(filers, everyone, start)
-    fits_without_zeros(filed, whole, added.at, added.count, filers, everyone)
+    fits_without_zeros(filed, whole, at, count, filers, everyone)
+  } else {
+    same_brackets_fit(whole, filed, everyone)
   }
 }

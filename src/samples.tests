@@ -4,6 +4,7 @@ import ./bracket { Bracket }
 import ./census { Portion, Published }
 import ./group { Group }
 import ./input
+import ./population
 import ./range { Range }
 import ./ranking { Measured }
 import ./top_share { SixPlaces }
@@ -34,7 +35,7 @@ pub fn measured(published: Published) -> List<Measured> {
     model = published.years[at]
     has_population = model.rows.any(row => not row.has_filed)
     Measured(
-      if has_population { years[at].with_population(model.incomes().size) } else { years[at] }
+      if has_population { population.add_to(years[at], model.incomes().size) } else { years[at] }
     )
   })
 }

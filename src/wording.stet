@@ -9,24 +9,28 @@ pub table Counted | heading: Str | noun: Str {
 }
 
 pub fn counted(year: Year) -> Counted {
-  if year.non_filers is none { :filers } else { :people }
+  match year.scope {
+    :filers => :filers
+    :population(_, _) => :people
+  }
 }
 
 pub fn summary(year: Year) -> Text {
   total = year.total()
-  filers = (total.people - (year.non_filers?.count else 0)).with_noun("filer", "filers")
-  among = if year.non_filers is none {
-    ""
-  } else {
-    " in a population of {total.people.with_commas()}"
+  who = match year.scope {
+    :filers => count_of_filers(total.people)
+    :population(filers, _) =>
+      "{count_of_filers(filers)} in a population of {total.people.with_commas()}"
   }
 
-  "{filers}{among}, income {amount.text(total.income)}, tax {amount.text(total.tax)}"
+  "{who}, income {amount.text(total.income)}, tax {amount.text(total.tax)}"
 }
+
+fn count_of_filers(count: Size) -> Text { count.with_noun("filer", "filers") }
 
 pub fn bracket_label(year: Year, at: Size) -> Text {
   require at < year.brackets.size
 
-  is_non_filers = year.non_filers is some(added) and added.count > 0 and added.at == at
+  is_non_filers = year.scope is :population(_, non_filers_at) and non_filers_at == at
   if is_non_filers { "Non-filers" } else { year.brackets[at].limits.label() }
 }

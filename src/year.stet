@@ -3,14 +3,14 @@ import big { Integer }
 import ./bracket { Bracket, Limits }
 import ./range { Range }
 
-part proofs/year
-
 // The totals of everyone below a boundary.
 pub data Totals { people: Size, income: Integer, tax: Integer }
 
-// The people beyond a year's filers. If there are any, they're its bracket `at`, from 0 to 0. So
-// every total and figure counts them as it does filers who had no income and paid no tax.
-pub data NonFilers { count: Size, at: Size }
+// Whom a year's brackets count. Only the words in the report and the picture depend on this.
+pub type Scope =
+  | filers  // Just those in the table.
+  // The table's `filers`, and any non-filers, who are in the bracket at `non_filers_at`.
+  | population(filers: Size, non_filers_at: Size?)
 
 // Bracket `i` lies between boundaries `i` and `i + 1`.
 pub type Year {
@@ -18,7 +18,7 @@ pub type Year {
   pub readonly brackets: List<Bracket>,
   pub readonly boundaries: List<Totals>,
   pub readonly row_limits: List<Limits>,  // Of every row, including those with no filers.
-  pub readonly non_filers: NonFilers?,    // None unless the year was given a population.
+  pub readonly scope: Scope,
 }
   claim @brackets.size > 0 and @boundaries.size == @brackets.size + 1
   claim every i in 0..@boundaries.size { adds_up(@boundaries[i], @brackets[..i]) }
@@ -68,7 +68,7 @@ pub fn Year.new(name: Str, published: [Bracket], all_limits: [Limits]) -> Year {
     fail InvalidYear.no_income
   }
 
-  Year { name, brackets, boundaries, row_limits, non_filers: none }
+  Year { name, brackets, boundaries, row_limits, scope: :filers }
 }
 
 // Orders brackets by their lower limits, and then by their upper ones, so that "exactly 0" comes
@@ -121,76 +121,20 @@ fn cumulative_totals(brackets: [Bracket]) -> List<Totals> {
   boundaries
 }
 
-pub type UnusablePopulation = below_filers | bracket_spans_zero(Limits)
+pub fn Year.with_scope(self, scope: Scope) -> Year { Year { ..self, scope } }
 
-// Whether some filers are in a bracket that allows both a loss and a gain.
-pub spec fn Year.has_both_signs(self) -> Bool {
-  any each in @brackets { each.limits.allow(-1, 1) and each.limits.allow(1, 1) }
-}
-
-// Whether this is `filed` with non-filers added to make up the population, and no other change.
-pub spec fn Year.is_population_of(self, filed: Year, population: Int) -> Bool {
-  added = @non_filers else return false
-  @name == filed.name
-    and @row_limits == filed.row_limits
-    and @total().people == population
-    and added.count == population - filed.total().people
-    and if added.count == 0 {
-      @brackets == filed.brackets
-    } else {
-      adds_non_filers(filed.brackets, @brackets, added.at, added.count)
-    }
-}
-
-pub spec fn adds_non_filers(filed: [Bracket], all: [Bracket], at: Int, count: Int) -> Bool {
-  0 <= at <= filed.size
-    and all.size == filed.size + 1
-    and all[..at] == filed[..at]
-    and have_nothing(all[at], count)
-    and all[at + 1..] == filed[at..]
-}
-
-pub spec fn have_nothing(bracket: Bracket, count: Int) -> Bool {
-  bracket.people == count
-    and bracket.income.value() == 0
-    and bracket.tax.value() == 0
-    and bracket.limits is :between(lower, upper)
-    and lower.value() == 0
-    and upper.value() == 0
-}
-
-// The same year, with everyone who didn't file.
-pub fn Year.with_population(self, population: Size) -> Year {
-  require @non_filers is none
-  spec filers = @total().people
-  claim succeeds == (population == filers or (population > filers and not @has_both_signs()))
-  claim if succeeds { result.is_population_of(self, population) }
-
-  // Non-filers never change the total income or tax.
-  claim if succeeds {
-    result.total().income.value() == @total().income.value()
-      and result.total().tax.value() == @total().tax.value()
+// The same year and rows, with other brackets in order of income.
+pub fn Year.with_brackets(self, take brackets: List<Bracket>, scope: Scope) -> Year {
+  proved require every i in 1..brackets.size {
+    lies_below(brackets[i - 1].limits, brackets[i].limits)
   }
 
-  // With no non-filers, nothing changes that a figure is worked out from.
-  claim if population == filers {
-    succeeds and result.brackets == @brackets and result.boundaries == @boundaries
-  }
+  proved require brackets.size > 0 and brackets.sum(each => each.income.value()) > 0
+  claim result.brackets == old brackets and result.scope == scope
+  claim result.name == @name and result.row_limits == @row_limits
 
-  count = Size.of(population - @total().people) else fail UnusablePopulation.below_filers
-  at = @brackets.find_where(each => each.limits.is_from_zero_up()) else @brackets.size
-  non_filers = NonFilers { count, at }
-  if count == 0 { return Year { ..self, non_filers } }
-
-  // Nothing says how many of such a bracket's filers earned less than the non-filers.
-  if @brackets.first_where(each => each.limits.spans_zero()) is some(spanning) {
-    fail UnusablePopulation.bracket_spans_zero(spanning.limits)
-  }
-
-  brackets = @brackets[..at] + [Bracket.of_non_filers(count)] + @brackets[at..]
-  proof only_people_are_added(@brackets, brackets, at, count)
-  boundaries = cumulative_totals(brackets) catch _ { panic("a population is at most 2^56") }
-  Year { name: @name, brackets, boundaries, row_limits: @row_limits, non_filers }
+  boundaries = cumulative_totals(brackets) catch _ { panic("a year has at most 2^56 people") }
+  Year { name: @name, brackets, boundaries, row_limits: @row_limits, scope }
 }
 
 pub fn Year.total(self) -> read Totals {

@@ -1,5 +1,16 @@
-// Lemmas that compare the incomes which fit a year, with and without its non-filers.
+// Lemmas that compare a year's totals, and the incomes which fit it, with and without its
+// non-filers.
 part of population
+
+proof fn only_people_are_added(filed: [Bracket], all: [Bracket], at: Int, count: Int) {
+  require adds_non_filers(filed, all, at, count)
+
+  claim all.sum(each => each.people) == filed.sum(each => each.people) + count
+  claim all.sum(each => each.income.value()) == filed.sum(each => each.income.value())
+  claim all.sum(each => each.tax.value()) == filed.sum(each => each.tax.value())
+
+  prove all == filed[..at] + [all[at]] + filed[at..]
+}
 
 spec fn zeros(count: Int) -> [Int] {
   require count >= 0
