@@ -5,9 +5,8 @@ import unicode
 import unicode/wrapping
 import ./axis { Axis }
 import ./figures { Figures }
-import ./group_share { Series }
 import ./range { Range }
-import ./ranking { Measured }
+import ./ranking { Series }
 import ./svg { Section, width_of }
 import ./trace { Span }
 import ./verdicts
@@ -28,9 +27,9 @@ const name_end_columns = 20
 // One year's range, and its figures in words.
 data Bar { name: Text, span: Span, figures: Text }
 
-fn Bar.new(measured: Measured, range: Range, shown: Figures) -> Bar {
+fn Bar.new(label: Str, range: Range, shown: Figures) -> Bar {
   Bar {
-    name: shortened(measured.year.name),
+    name: shortened(label),
     span: Span(range),
     figures: "{shown.estimate} ({shown.low} to {shown.high})",
   }
@@ -53,45 +52,47 @@ data Chart {
   sentences: List<Text>,
 }
 
-pub fn draw(years: [Measured], places: Size) -> Section {
-  require years.size > 0
+pub fn draw(series: Series) -> Section {
+  require series.years.size > 0
 
-  bars = years.map(each => Bar(each, each.gini, figures.decimals(each.gini, places)))
-  chart = Chart {
-    heading: "Years compared",
-    caption: "Gini coefficient and its possible range. Higher is more unequal.",
-    bars,
-    scale: scale_for(bars, 0.001, 10, bars_right),
-    is_share: false,
-    sentences: verdicts.sentences(years),
+  bars = List.filled_by(
+    series.years.size,
+    at => Bar(series.years[at].name, series.ranges[at], series.figures(at)),
+  )
+  sentences = verdicts.sentences(series)
+  chart = match series.measure {
+    :gini => Chart {
+      heading: "Years compared",
+      caption: "Gini coefficient and its possible range. Higher is more unequal.",
+      bars,
+      scale: scale_for(bars, 0.001, 10, bars_right),
+      is_share: false,
+      sentences,
+    }
+    :share(group) => Chart {
+      heading: "{group.label()} by year",
+      caption: "Share of income and its possible range.",
+      bars,
+      scale: share_scale(bars, series.places),
+      is_share: true,
+      sentences,
+    }
   }
 
   chart.draw()
 }
 
-pub fn draw_shares(years: [Measured], series: Series) -> Section {
-  require years.size > 0
-  proved require series.is_about(years)
-
-  bars = List.filled_by(years.size, at => Bar(years[at], series.shares[at], series.figures(at)))
+fn share_scale(bars: [Bar], places: Size) -> Axis {
+  require bars.size > 0
 
   // Figures with many places take room from the bars.
   var end = bars_right
   for bar in bars { end = min(end, right - width_of(bar.figures) - 16.0) }
 
   // A narrow group's scale is as fine as its figures, and then has fewer but longer labels.
-  last_place = max(0.1.pow(F64(series.places)), finest_room)
-  steps = if series.places > 4 { 5 } else { 10 }
-  chart = Chart {
-    heading: "{series.group.label()} by year",
-    caption: "Share of income and its possible range.",
-    bars,
-    scale: scale_for(bars, last_place, steps, max(end, shortest_bars_right)),
-    is_share: true,
-    sentences: verdicts.share_sentences(years, series),
-  }
-
-  chart.draw()
+  last_place = max(0.1.pow(F64(places)), finest_room)
+  steps = if places > 4 { 5 } else { 10 }
+  scale_for(bars, last_place, steps, max(end, shortest_bars_right))
 }
 
 fn Chart.draw(self) -> Section {

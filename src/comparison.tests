@@ -1,9 +1,8 @@
+import ./gini
 import ./samples { closed, open_bottom, open_top, year_of }
 import ./year { Year }
 
-fn drawn(years: [Year]) -> Text {
-  svg.document("", 1080.0, [draw(years.map(year => Measured(year)), 4)])
-}
+fn drawn(years: [Year]) -> Text { svg.document("", 1080.0, [draw(Series(:gini, years))]) }
 
 test "bars share one scale, so ranges that touch are seen to" {
   // The Ginis are 0.3 to 0.45, and exactly 0.45. The scale puts 0.28 at pixel 80, and 0.46 at 800.
@@ -20,10 +19,10 @@ test "bars share one scale, so ranges that touch are seen to" {
 test "years with the same exact Gini still get a scale" {
   all_equal = year_of([closed(7, 7, 3, 21)])
   huge_loss = year_of([open_bottom(0, 1, -(1 << 60)), open_top(1, 1, (1 << 60) + 1)])
-  measured = Measured(each(all_equal, huge_loss))
-  bar = Bar(measured, measured.gini, figures.decimals(measured.gini, 4))
+  range = gini.of(each(all_equal, huge_loss))
+  bar = Bar("2020", range, figures.decimals(range, 4))
   scale = scale_for([bar, bar], 0.001, 10, bars_right)
-  expect scale.start <= scale.place(Span(measured.gini).estimate) <= scale.end
+  expect scale.start <= scale.place(Span(range).estimate) <= scale.end
 }
 
 test "a long verdict is wrapped, and loses no year" {

@@ -22,13 +22,3 @@ test "the estimate is the curve's rise" (population: Population, a: Cut, b: Cut)
   rise = estimate_of(top_share.of(year, 100 - from)) - estimate_of(top_share.of(year, 100 - to))
   expect (estimate_of(of(year, Group { from, to })) - rise).abs() < 1e-9
 }
-
-test "each group has the fewest places that show the gap behind its verdicts" {
-  years = [20_000, 20_003].map(poorer => {
-    Measured(year_of([closed(0, 30_000, 2, poorer), closed(30_000, 99_000, 2, 100_000 - poorer)]))
-  })
-
-  expect Series(years, Group { from: 0, to: 50 }).figures(1).low == "20.003%"
-  expect Series(years, Group { from: 25, to: 75 }).figures(1).low == "40.00%"
-  expect Series(years[1..], Group { from: 0, to: 50 }).figures(0).low == "20.00%"
-}

@@ -7,7 +7,6 @@ import ./input
 import ./label { appearance }
 import ./picture
 import ./population { Population }
-import ./ranking { Measured }
 import ./report
 import ./svg
 import ./top_share { Percent }
@@ -55,7 +54,7 @@ claim before io.save_or_print(output, _) {
 claim before picture.draw(_, _, _) { last input.read_years returned _ }
 claim before report.text(_, _, _) { last input.read_years returned _ }
 
-fn select(years: [Year], wanted: [Text], populations: [Population]) -> List<Measured> {
+fn select(years: [Year], wanted: [Text], populations: [Population]) -> List<Year> {
   names = wanted.map(appearance)
   known = years.map(year => appearance(year.name))
   named = names + populations.map(each => appearance(each.year))
@@ -64,8 +63,7 @@ fn select(years: [Year], wanted: [Text], populations: [Population]) -> List<Meas
   }
 
   chosen = years.filter(year => names.is_empty() or names.has(appearance(year.name)))
-  shown = population.apply(chosen, populations) catch e { fail Failure.cannot_start(e.reason) }
-  shown.map(year => Measured(year))
+  population.apply(chosen, populations) catch e { fail Failure.cannot_start(e.reason) }
 }
 
 fn read_table(path: Path?) -> List<u8> {
@@ -88,7 +86,7 @@ fn save_picture(output: Path?, drawn: Str) {
   io.save_or_print(output, add => add(drawn))
 }
 
-fn show(years: [Measured], options: Options) {
+fn show(years: [Year], options: Options) {
   tops = if options.tops.is_empty() { usual_tops[..] } else { options.tops[..] }
   groups = group.chosen(options.deciles, options.groups)
 
@@ -108,7 +106,7 @@ fn show(years: [Measured], options: Options) {
 }
 
 // This doesn't use the log, which would cut a long label short.
-fn warn(table: [u8], years: [Measured]) {
+fn warn(table: [u8], years: [Year]) {
   for each in warning.for_run(table, years) { io.print_error("lorenz: warning: {each.message()}") }
 }
 

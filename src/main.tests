@@ -135,11 +135,11 @@ test "chosen years come out as if the table had no others" (draws: Draws, seed: 
     with scenarios {
   published = census.publish(draws + [draws[0]], seed)
   without_y1 = published.csv.lines().filter(line => not line.starts_with("Y1,")).join("\n")
-  years = input.read_years(without_y1).map(year => Measured(year))
+  years = input.read_years(without_y1)
   warnings = published.years.filter(year => year.name != "Y1").map(year => year.warnings())
 
   // The order of the options makes no difference.
-  options = years.reversed().map(chosen => "--year {chosen.year.name}").join(" ")
+  options = years.reversed().map(chosen => "--year {chosen.name}").join(" ")
   tops: List<Percent> = [10, 1, 0.1]
   with_tool(() => {
     expect run_command("- {options} --svg out.svg", input: published.csv)
@@ -183,7 +183,7 @@ test "labels that look alike are one year" (poor: Spelling, rich: Spelling, aske
   rows = "{poor.of(1)},0,10,2,10,1\n{poor.of(2)},0,10,1,5,0\n{rich.of(1)},10,,2,40,8"
   years = input.read_years(header + rows)
   expect years.map(year => year.total().people) == [4, 1]
-  expect select(years, [asked.of(1)], []).map(chosen => chosen.year.total().people) == [4]
+  expect select(years, [asked.of(1)], []).map(chosen => chosen.total().people) == [4]
 }
 
 test "tax has no shares unless its total is above zero" with scenarios {
@@ -1250,7 +1250,7 @@ test "a bracket of 1 or less spans 0, even if its total is a loss" with scenario
 test "a population finds its year as --year does" (written: Spelling, asked: Spelling) {
   years = input.read_years("{header}{written.of(1)},0,10,2,10,1\n{written.of(2)},0,10,1,5,0")
   given = ["{asked.of(2)}=7", "{asked.of(1)}=72057594037927936"].filter_map(Population.read)
-  expect select(years, [], given).map(chosen => chosen.year.total().people) == [1 << 56, 7]
+  expect select(years, [], given).map(chosen => chosen.total().people) == [1 << 56, 7]
 }
 
 test "a year may be spelled differently in each row and each option" with scenarios {

@@ -3,9 +3,9 @@ import markup
 import ./axis { Axis, Frame }
 import ./figure_table { Table }
 import ./figures { Figures }
-import ./group_share { Series }
+import ./group { Group }
 import ./lowest_income
-import ./ranking { Measured }
+import ./ranking { Series }
 import ./svg { Section }
 import ./top_share { Percent }
 import ./trace { Curves, Point }
@@ -26,15 +26,15 @@ const table_gap = 48.0
 
 // `year_at` is this year's position in each series.
 pub fn draw(
-  measured: Measured,
   tops: [Percent],
-  places: Size,
+  groups: [Group],
+  ginis: Series,
   all_series: [Series],
   year_at: Size,
 ) -> Section {
-  year = measured.year
+  year = ginis.years[year_at]
   curves = trace.of(year)
-  var rows: List<(Text, Figures)> = [("Gini", figures.decimals(measured.gini, places))]
+  var rows: List<(Text, Figures)> = [("Gini", ginis.figures(year_at))]
   for percent in tops {
     rows.push(
       ("{top_share.label(percent)} share", figures.percentages(top_share.of(year, percent)))
@@ -56,9 +56,8 @@ pub fn draw(
   height = max(top + side, table_top + measures.height()) + 70.0
   if all_series.is_empty() { return Section { height, shapes } }
 
-  shares = all_series.map(each => (each.group.label(), each.figures(year_at)))
-  incomes =
-    all_series.map(each => (each.group.label(), figures.money(lowest_income.of(year, each.group))))
+  shares = all_series.map(each => (each.measure.label(), each.figures(year_at)))
+  incomes = groups.map(each => (each.label(), figures.money(lowest_income.of(year, each))))
   (tables, bottom) = group_tables(
     Table { title: "Share of income", rows: shares },
     Table { title: "Lowest income", rows: incomes },

@@ -2,12 +2,12 @@
 import markup
 import ./comparison
 import ./group { Group }
-import ./group_share { Series }
 import ./panel
-import ./ranking { Measured }
+import ./ranking { Series }
 import ./svg { Section }
 import ./top_share { Percent }
 import ./trace { Point }
+import ./year { Year }
 
 const width = 1080.0
 const title = "Lorenz curves from income brackets"
@@ -15,19 +15,15 @@ const title = "Lorenz curves from income brackets"
 // Every picture's second line, which tells it from other programs' drawings.
 pub const title_line: Text = "<title>{title}</title>"
 
-pub fn draw(years: [Measured], tops: [Percent], groups: [Group]) -> Text {
-  places = ranking.places_to_show(years)
-  all_series = groups.map(group => Series(years, group))
+pub fn draw(years: [Year], tops: [Percent], groups: [Group]) -> Text {
+  ginis = Series(:gini, years)
+  shares = groups.map(group => Series(:share(group), years))
   var sections: List<Section> = [key()]
   if years.size > 1 {
-    sections.push(comparison.draw(years, places))
-    for series in all_series { sections.push(comparison.draw_shares(years, series)) }
+    for series in [ginis] + shares { sections.push(comparison.draw(series)) }
   }
 
-  for at, measured in years {
-    sections.push(panel.draw(measured, tops, places, all_series, at))
-  }
-
+  for at in 0..years.size { sections.push(panel.draw(tops, groups, ginis, shares, at)) }
   svg.document(title, width, sections)
 }
 

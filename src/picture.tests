@@ -9,11 +9,9 @@ import ./samples { group_of }
 
 const tops: List<Percent> = [62.5, 10]
 
-fn measured(csv: Str) -> List<Measured> { input.read_years(csv).map(year => Measured(year)) }
-
 // Every section below the key.
 fn sections_for(csv: Str, groups: [Group] = []) -> List<Drawing> {
-  drawing.sections_of(draw(measured(csv), tops, groups))[1..]
+  drawing.sections_of(draw(input.read_years(csv), tops, groups))[1..]
 }
 
 // A point for every number of filers.
@@ -42,14 +40,14 @@ fn check_band(plot: Drawing, most: [Point], estimate: [Point], least: [Point]) {
 }
 
 fn check_plots(published: census.Published) {
-  years = samples.measured(published)
+  years = samples.years_of(published)
   sections = copy drawing.sections_of(draw(years, tops, []))[1..]
   expect sections.size == published.years.size + Int(published.years.size > 1)
 
   for at, year in published.years {
     (plot, magnified) = sections.last_items(years.size)[at].plots()
     (most, least) = (curve_of(year.most_equal()), curve_of(year.least_equal()))
-    estimate = trace.of(years[at].year).estimate  // Its shape is tested in lorenz.tests.
+    estimate = trace.of(years[at]).estimate  // Its shape is tested in lorenz.tests.
     for i, real in curve_of(year.incomes()) {
       expect least[i].y <= real.y <= most[i].y and least[i].y <= estimate[i].y <= most[i].y
     }
@@ -80,8 +78,7 @@ test "the plots cover the whole population" (drawn: DrawnPopulation) {
 test "a year with a population says so, in its summary and on its axis" {
   year = input.read_years("year,lower,upper,filers,income,tax\n2024,0,,8,1000,150")[0]
   people = each(8, 10)
-  words =
-    drawing.sections_of(draw([Measured(population.add_to(year, people))], tops, []))[1].words()
+  words = drawing.sections_of(draw([population.add_to(year, people)], tops, []))[1].words()
   expect words[1] == "8 filers in a population of {people}, income 1,000, tax 150"
   expect words.has("Lowest-earning share of people")
   expect not words[2..].any(each => each.contains("filers"))
@@ -99,7 +96,7 @@ test "losses and refunds stay on the plot" {
 }
 
 fn check_words(csv: Str) {
-  (years, sections) = (measured(csv), sections_for(csv))
+  (years, sections) = (input.read_years(csv), sections_for(csv))
   printed = report.text(years, tops, [])
   paragraphs = printed.split_text("\n\n").map(paragraph => paragraph.words().list().join(" "))
   for at, panel in sections.last_items(years.size) {
@@ -146,7 +143,8 @@ test "no section runs into the next, or off the page" (
   given: Portion?,
 ) {
   groups = group.chosen(has_deciles, [given].filter_map(each => each.map(group_of)))
-  picture = draw(measured(census.publish(draws, 0).csv), List.filled(top_count, tops[0]), groups)
+  picture =
+    draw(input.read_years(census.publish(draws, 0).csv), List.filled(top_count, tops[0]), groups)
   var bottom = 0.0
   for section in drawing.sections_of(picture) {
     heights = section.shapes.flat_map(shape => shape.points.map(point => point.y))
@@ -171,7 +169,7 @@ test "the key names each kind of line" {
 }
 
 fn paragraphs_of(csv: Str, groups: [Group]) -> List<Text> {
-  printed = report.text(measured(csv), tops, groups)
+  printed = report.text(input.read_years(csv), tops, groups)
   printed.split_text("\n\n").map(paragraph => paragraph.words().list().join(" "))
 }
 

@@ -1,88 +1,134 @@
-// Which years are known to be more unequal than which.
+// Which years are known to be above which, by their Ginis or by a group's share.
 import ./extremes { Reality }
+import ./figures { Figures }
 import ./gini { encloses_gini, pair_gaps, spans_versions }
+import ./group { Group, scaled_total }
+import ./group_share { encloses_share, reaches_both_ends }
 import ./lorenz { could_be }
 import ./range { Range }
 import ./year { Year }
 
-// A year with the range of its Gini coefficient.
-pub type Measured { pub readonly year: Year, pub readonly gini: Range }
-  claim encloses_gini(@gini, @year)
-  claim spans_versions(@gini, @year)
+// A figure that years can be compared by.
+pub type Measure = gini | share(Group)
 
-pub fn Measured.new(year: Year) -> Measured {
-  claim result.year == year
-
-  Measured { year, gini: gini.of(year) }
+pub fn Measure.label(self) -> Text {
+  match self {
+    :gini => "Gini"
+    :share(group) => group.label()
+  }
 }
 
-pub fn Measured.is_more_unequal_than(self, other: Measured) -> Bool {
-  claim result == @gini.lies_above(other.gini)
+fn Measure.range_in(self, year: Year) -> Range {
+  claim @has_range(result, year)
 
-  // A verdict is never wrong, whatever people really earned in either year.
-  claim every ours: Reality {
-    every theirs: Reality {
-      if result and could_be(@year, ours) and could_be(other.year, theirs) {
-        has_higher_gini(ours.incomes, theirs.incomes)
-      }
+  match self {
+    :gini => gini.of(year)
+    :share(group) => group_share.of(year, group)
+  }
+}
+
+// Whether the range holds the year's real figure, and no narrower one would do.
+pub spec fn Measure.has_range(self, range: Range, year: Year) -> Bool {
+  match self {
+    :gini => encloses_gini(range, year) and spans_versions(range, year)
+    :share(group) => encloses_share(range, year, group) and reaches_both_ends(range, year, group)
+  }
+}
+
+// Whether the figure is higher for one set of real incomes than for another.
+pub spec fn Measure.is_higher(self, ours: [Int], theirs: [Int]) -> Bool {
+  match self {
+    :gini =>
+      pair_gaps(ours) * (theirs.size * theirs.sum()) > pair_gaps(theirs) * (ours.size * ours.sum())
+    :share(group) => group.scaled_income(ours) * scaled_total(theirs)
+      > group.scaled_income(theirs) * scaled_total(ours)
+  }
+}
+
+// One measure's range in each of the years that are shown, and the places to show them all with.
+pub type Series {
+  pub readonly measure: Measure,
+  pub readonly years: [Year],
+  pub readonly ranges: List<Range>,
+  pub readonly places: Size,
+}
+  claim @ranges.size == @years.size
+    and every at, range in @ranges { @measure.has_range(range, @years[at]) }
+
+  // Two years' printed ranges are apart if, and only if, there's a verdict.
+  claim every higher in @ranges {
+    every lower in @ranges {
+      higher.looks_above(lower, @places) == higher.lies_above(lower)
     }
   }
 
-  is_above = @gini.is_above(other.gini)
-  prove every ours: Reality {
-    every theirs: Reality {
-      if is_above and could_be(@year, ours) and could_be(other.year, theirs) {
-        has_higher_gini(ours.incomes, theirs.incomes)
-      }
-    }
-  } by {
-    verdict_is_sound(self, other, ours, theirs)
+  // Any place beyond a Gini's four, or a percentage's two, is needed for that.
+  claim @places == 4 or (@places > 4 and not shows_gaps(@ranges, @ranges, @places - 1))
+
+pub fn Series.new(measure: Measure, years: [Year]) -> Series {
+  claim result.measure == measure and result.years == years
+
+  ranges = years.map(year => measure.range_in(year))
+  Series { measure, years, ranges, places: places_for(ranges) }
+}
+
+pub fn Series.figures(self, at: Size) -> Figures {
+  match @measure {
+    :gini => figures.decimals(@ranges[at], @places)
+    :share(_) => figures.percentages(@ranges[at], @places)
   }
-
-  is_above
 }
 
-pub spec fn has_higher_gini(ours: [Int], theirs: [Int]) -> Bool {
-  pair_gaps(ours) * (theirs.size * theirs.sum()) > pair_gaps(theirs) * (ours.size * ours.sum())
+// Whether the year at `at` ranks above the one at `other_at`.
+pub fn Series.is_above(self, at: Size, other_at: Size) -> Bool {
+  claim result == @ranges[at].lies_above(@ranges[other_at])
+
+  @ranges[at].is_above(@ranges[other_at])
 }
 
-proof fn verdict_is_sound(higher: Measured, lower: Measured, ours: Reality, theirs: Reality) {
-  require higher.gini.lies_above(lower.gini)
-  require could_be(higher.year, ours) and could_be(lower.year, theirs)
+// A verdict is never wrong, whatever people really earned in either year.
+pub proof fn verdict_is_sound(
+  series: Series,
+  at: Size,
+  other_at: Size,
+  ours: Reality,
+  theirs: Reality,
+) {
+  require at < series.years.size and could_be(series.years[at], ours)
+  require other_at < series.years.size and could_be(series.years[other_at], theirs)
+  require series.is_above(at, other_at)
 
-  claim has_higher_gini(ours.incomes, theirs.incomes)
+  claim series.measure.is_higher(ours.incomes, theirs.incomes)
 
-  lorenz.real_totals_are_published(higher.year, ours, higher.year.brackets.size)
-  lorenz.real_totals_are_published(lower.year, theirs, lower.year.brackets.size)
-  range.all_values_are_above(
-    higher.gini,
-    lower.gini,
-    pair_gaps(ours.incomes),
-    ours.incomes.size * ours.incomes.sum(),
-    pair_gaps(theirs.incomes),
-    theirs.incomes.size * theirs.incomes.sum(),
-  )
+  (year, other) = (series.years[at], series.years[other_at])
+  lorenz.real_totals_are_published(year, ours, year.brackets.size)
+  lorenz.real_totals_are_published(other, theirs, other.brackets.size)
+  (higher, lower) = (series.ranges[at], series.ranges[other_at])
+  match series.measure {
+    :gini => range.all_values_are_above(
+      higher,
+      lower,
+      pair_gaps(ours.incomes),
+      ours.incomes.size * ours.incomes.sum(),
+      pair_gaps(theirs.incomes),
+      theirs.incomes.size * theirs.incomes.sum(),
+    )
+    :share(group) => range.all_values_are_above(
+      higher,
+      lower,
+      group.scaled_income(ours.incomes),
+      scaled_total(ours.incomes),
+      group.scaled_income(theirs.incomes),
+      scaled_total(theirs.incomes),
+    )
+  }
 }
 
 const usual_places = 4
 
-// How many decimal places to print Ginis with. It's more than usual if rounding would otherwise
-// make two ranges seem to overlap when they don't.
-pub fn places_to_show(years: [Measured]) -> Size {
-  claim result >= usual_places
-
-  // Two years' printed ranges are apart if, and only if, there's a verdict.
-  claim every higher in years {
-    every lower in years {
-      higher.gini.looks_above(lower.gini, result) == higher.gini.lies_above(lower.gini)
-    }
-  }
-
-  places_for(years.map(year => year.gini))
-}
-
-// The same for any figure's ranges.
-pub fn places_for(ranges: [Range]) -> Size {
+// How many decimal places to print the ranges with. It's more than usual if rounding would
+// otherwise make two of them seem to overlap when they don't.
+fn places_for(ranges: [Range]) -> Size {
   claim result >= usual_places
   claim every higher in ranges {
     every lower in ranges {

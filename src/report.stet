@@ -2,34 +2,31 @@
 import unicode
 import ./figures { Figures }
 import ./group { Group }
-import ./group_share { Series }
 import ./lowest_income
-import ./ranking { Measured }
+import ./ranking { Series }
 import ./top_share { Percent }
 import ./verdicts
 import ./wording
 import ./year { Year }
 
-pub fn text(years: [Measured], tops: [Percent], groups: [Group]) -> Text {
-  places = ranking.places_to_show(years)
-  all_series = groups.map(group => Series(years, group))
+pub fn text(years: [Year], tops: [Percent], groups: [Group]) -> Text {
+  ginis = Series(:gini, years)
+  shares = groups.map(group => Series(:share(group), years))
   var sections = List<Text>()
-  for at, measured in years {
-    sections.push("{measured.year.name}: {wording.summary(measured.year)}\n")
-    sections.push(boundary_table(measured.year))
-    sections.push(measure_table(measured, tops, places))
+  for at, year in years {
+    sections.push("{year.name}: {wording.summary(year)}\n")
+    sections.push(boundary_table(year))
+    sections.push(measure_table(year, tops, ginis.figures(at)))
     if not groups.is_empty() {
-      sections.push(share_table(all_series, at))
-      sections.push(lowest_income_table(measured.year, groups))
+      sections.push(share_table(shares, at))
+      sections.push(lowest_income_table(year, groups))
     }
   }
 
   if years.size > 1 {
-    sections.push(gini_table(years, places))
-    sections.push("{verdicts.sentences(years).join("\n")}\n")
-    for series in all_series {
-      sections.push(series_table(years, series))
-      sections.push("{verdicts.share_sentences(years, series).join("\n")}\n")
+    for series in [ginis] + shares {
+      sections.push(series_table(series))
+      sections.push("{verdicts.sentences(series).join("\n")}\n")
     }
   }
 
@@ -52,11 +49,11 @@ fn boundary_table(year: Year) -> Text {
   aligned(rows)
 }
 
-fn measure_table(measured: Measured, tops: [Percent], places: Size) -> Text {
+fn measure_table(year: Year, tops: [Percent], gini: Figures) -> Text {
   var rows: List<List<Text>> = [range_header("Measure")]
-  rows.push(range_row("Gini", figures.decimals(measured.gini, places)))
+  rows.push(range_row("Gini", gini))
   for top in tops {
-    share = top_share.of(measured.year, top)
+    share = top_share.of(year, top)
     rows.push(range_row("{top_share.label(top)} share", figures.percentages(share)))
   }
 
@@ -64,7 +61,7 @@ fn measure_table(measured: Measured, tops: [Percent], places: Size) -> Text {
 }
 
 fn share_table(all_series: [Series], year_at: Size) -> Text {
-  rows = all_series.map(each => range_row(each.group.label(), each.figures(year_at)))
+  rows = all_series.map(each => range_row(each.measure.label(), each.figures(year_at)))
   aligned([range_header("Share of income")] + rows)
 }
 
@@ -73,14 +70,10 @@ fn lowest_income_table(year: Year, groups: [Group]) -> Text {
   aligned([range_header("Lowest income")] + rows)
 }
 
-fn gini_table(years: [Measured], places: Size) -> Text {
-  rows = years.map(each => range_row(each.year.name, figures.decimals(each.gini, places)))
-  aligned([range_header("Gini by year")] + rows)
-}
-
-fn series_table(years: [Measured], series: Series) -> Text {
-  rows = List.filled_by(years.size, at => range_row(years[at].year.name, series.figures(at)))
-  aligned([range_header("{series.group.label()} by year")] + rows)
+fn series_table(series: Series) -> Text {
+  rows =
+    List.filled_by(series.years.size, at => range_row(series.years[at].name, series.figures(at)))
+  aligned([range_header("{series.measure.label()} by year")] + rows)
 }
 
 fn range_header(title: Str) -> List<Text> { [title, "Estimate", "At least", "At most"] }

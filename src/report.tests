@@ -15,7 +15,7 @@ const tops: List<(Percent, Text, Int)> = [
 
 // A year has three paragraphs: its heading, its boundaries and its measures.
 fn paragraphs_for(published: Published, groups: [Group] = []) -> List<Text> {
-  years = samples.measured(published)
+  years = samples.years_of(published)
   text(years, tops.map(top => top.0), groups).split_text("\n\n").map(paragraph => Text(paragraph))
 }
 

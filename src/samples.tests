@@ -6,7 +6,6 @@ import ./group { Group }
 import ./input
 import ./population
 import ./range { Range }
-import ./ranking { Measured }
 import ./top_share { SixPlaces }
 import ./year { Year }
 
@@ -29,14 +28,12 @@ pub fn year_of(brackets: [Bracket]) -> Year {
 }
 
 // The years as the program reads them, each with its population if the model gives it one.
-pub fn measured(published: Published) -> List<Measured> {
+pub fn years_of(published: Published) -> List<Year> {
   years = input.read_years(published.csv)
   List.filled_by(years.size, at => {
     model = published.years[at]
     has_population = model.rows.any(row => not row.has_filed)
-    Measured(
-      if has_population { population.add_to(years[at], model.incomes().size) } else { years[at] }
-    )
+    if has_population { population.add_to(years[at], model.incomes().size) } else { years[at] }
   })
 }
 

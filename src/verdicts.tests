@@ -1,9 +1,9 @@
 import ./samples { Population, plain_gaps }
 import ./year { Year }
 
-fn measured(name: Str, population: Population) -> Measured {
+fn named(name: Str, population: Population) -> Year {
   year = population.published()
-  Measured(Year(name, year.brackets, year.row_limits))
+  Year(name, year.brackets, year.row_limits)
 }
 
 test "the year that's called more unequal really is" (a: Population, b: Population) {
@@ -11,7 +11,8 @@ test "the year that's called more unequal really is" (a: Population, b: Populati
   a_gini = plain_gaps(a.incomes()) * b.incomes().size * b.incomes().sum()
   b_gini = plain_gaps(b.incomes()) * a.incomes().size * a.incomes().sum()
 
-  said = sentences([measured("A", a), measured("B", b)]).join(" ")
+  years = [named("A", a), named("B", b)]
+  said = sentences(Series(:gini, years)).join(" ")
   match said {
     "A is more unequal than B." => expect a_gini > b_gini
     "B is more unequal than A." => expect b_gini > a_gini

@@ -1,7 +1,6 @@
 // Signs that a table is damaged. A good table can have any of them, so none rejects it.
 import ./bracket { Limits }
 import ./coverage { Stretch, is_uncovered }
-import ./ranking { Measured }
 import ./year { Year }
 
 pub type Warning = uncovered(year: Text, Stretch) | overtaxed(year: Text, Limits) | cut_short
@@ -15,9 +14,9 @@ pub fn Warning.message(self) -> Text {
 }
 
 // The rules in README.md.
-pub spec fn Warning.is_called_for(self, table: [u8], shown: [Measured]) -> Bool {
+pub spec fn Warning.is_called_for(self, table: [u8], shown: [Year]) -> Bool {
   if self is :cut_short { return not table.ends_with("\n") }
-  any each in shown { @is_true_of(each.year) }
+  any year in shown { @is_true_of(year) }
 }
 
 pub spec fn Warning.is_true_of(self, year: Year) -> Bool {
@@ -31,10 +30,10 @@ pub spec fn Warning.is_true_of(self, year: Year) -> Bool {
 }
 
 // Returns a run's warnings in the order in which they're given.
-pub fn for_run(table: [u8], shown: [Measured]) -> List<Warning> {
+pub fn for_run(table: [u8], shown: [Year]) -> List<Warning> {
   claim every warning: Warning { result.has(warning) == warning.is_called_for(table, shown) }
 
-  var warnings = shown.flat_map(each => for_year(each.year))
+  var warnings = shown.flat_map(year => for_year(year))
   if table.last() != '\n' { warnings.push(:cut_short) }
   warnings
 }
