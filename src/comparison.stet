@@ -4,12 +4,9 @@ import markup
 import unicode
 import unicode/wrapping
 import ./axis { Axis }
-import ./figures { Figures }
-import ./range { Range }
-import ./ranking { Series }
+import ./findings { Comparison, Row }
 import ./svg { Section, width_of }
 import ./trace { Span }
-import ./verdicts
 
 const margin = 32.0
 const right = 1040.0
@@ -27,11 +24,11 @@ const name_end_columns = 20
 // One year's range, and its figures in words.
 data Bar { name: Text, span: Span, figures: Text }
 
-fn Bar.new(label: Str, range: Range, shown: Figures) -> Bar {
+fn Bar.new(row: Row) -> Bar {
   Bar {
-    name: shortened(label),
-    span: Span(range),
-    figures: "{shown.estimate} ({shown.low} to {shown.high})",
+    name: shortened(row.name),
+    span: Span(row.range),
+    figures: "{row.figures.estimate} ({row.figures.low} to {row.figures.high})",
   }
 }
 
@@ -49,33 +46,29 @@ data Chart {
   bars: List<Bar>,
   scale: Axis,
   is_share: Bool,
-  sentences: List<Text>,
+  sentences: [Text],
 }
 
-pub fn draw(series: Series) -> Section {
-  require series.years.size > 0
+pub fn draw(compared: Comparison) -> Section {
+  require compared.table.rows.size > 0
 
-  bars = List.filled_by(
-    series.years.size,
-    at => Bar(series.years[at].name, series.ranges[at], series.figures(at)),
-  )
-  sentences = verdicts.sentences(series)
-  chart = match series.measure {
+  bars = compared.table.rows.map(row => Bar(row))
+  chart = match compared.measure {
     :gini => Chart {
       heading: "Years compared",
       caption: "Gini coefficient and its possible range. Higher is more unequal.",
       bars,
       scale: scale_for(bars, 0.001, 10, bars_right),
       is_share: false,
-      sentences,
+      sentences: compared.verdicts,
     }
-    :share(group) => Chart {
-      heading: "{group.label()} by year",
+    :share(_) => Chart {
+      heading: compared.table.title,
       caption: "Share of income and its possible range.",
       bars,
-      scale: share_scale(bars, series.places),
+      scale: share_scale(bars, compared.places),
       is_share: true,
-      sentences,
+      sentences: compared.verdicts,
     }
   }
 
@@ -111,7 +104,7 @@ fn Chart.draw(self) -> Section {
   }
 
   for at, bar in @bars {
-    shapes.append(row(bar, @scale, bars_top + row_height * (F64(at) + 0.5)))
+    shapes.append(bar_shapes(bar, @scale, bars_top + row_height * (F64(at) + 0.5)))
   }
 
   var y = bars_bottom + 50.0
@@ -139,7 +132,7 @@ fn scale_for(bars: [Bar], least_room: F64, steps: Int, end: F64) -> Axis {
   Axis(first, high + room, steps, margin + names_width + 16.0, end)
 }
 
-fn row(bar: Bar, scale: Axis, y: F64) -> List<Html> {
+fn bar_shapes(bar: Bar, scale: Axis, y: F64) -> List<Html> {
   estimate = scale.place(bar.span.estimate)
   [
     svg.text("strong", margin, y + 4.0, bar.name),

@@ -1,8 +1,10 @@
-import ./gini
+import ./findings { Findings }
 import ./samples { closed, open_bottom, open_top, year_of }
 import ./year { Year }
 
-fn drawn(years: [Year]) -> Text { svg.document("", 1080.0, [draw(Series(:gini, years))]) }
+fn drawn(years: [Year]) -> Text {
+  svg.document("", 1080.0, [draw(Findings(years, [], []).comparisons[0])])
+}
 
 test "bars share one scale, so ranges that touch are seen to" {
   // The Ginis are 0.3 to 0.45, and exactly 0.45. The scale puts 0.28 at pixel 80, and 0.46 at 800.
@@ -19,10 +21,10 @@ test "bars share one scale, so ranges that touch are seen to" {
 test "years with the same exact Gini still get a scale" {
   all_equal = year_of([closed(7, 7, 3, 21)])
   huge_loss = year_of([open_bottom(0, 1, -(1 << 60)), open_top(1, 1, (1 << 60) + 1)])
-  range = gini.of(each(all_equal, huge_loss))
-  bar = Bar("2020", range, figures.decimals(range, 4))
-  scale = scale_for([bar, bar], 0.001, 10, bars_right)
-  expect scale.start <= scale.place(Span(range).estimate) <= scale.end
+  year = each(all_equal, huge_loss)
+  bars = Findings([year, year], [], []).comparisons[0].table.rows.map(row => Bar(row))
+  scale = scale_for(bars, 0.001, 10, bars_right)
+  expect scale.start <= scale.place(bars[0].span.estimate) <= scale.end
 }
 
 test "a long verdict is wrapped, and loses no year" {

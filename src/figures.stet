@@ -1,4 +1,4 @@
-// Ranges as people read them. The report and the picture both use these, so they always agree.
+// Ranges as people read them.
 import ./amount
 import ./range { Range }
 

@@ -2,6 +2,7 @@
 import cli
 import io
 import system
+import ./findings { Findings }
 import ./group { Group }
 import ./input
 import ./label { appearance }
@@ -51,8 +52,8 @@ claim before io.save_or_print(output, _) {
 }
 
 // A table that's rejected gives no picture and no report.
-claim before picture.draw(_, _, _) { last input.read_years returned _ }
-claim before report.text(_, _, _) { last input.read_years returned _ }
+claim before picture.draw(_) { last input.read_years returned _ }
+claim before report.text(_) { last input.read_years returned _ }
 
 fn select(years: [Year], wanted: [Text], populations: [Population]) -> List<Year> {
   names = wanted.map(appearance)
@@ -88,19 +89,19 @@ fn save_picture(output: Path?, drawn: Str) {
 
 fn show(years: [Year], options: Options) {
   tops = if options.tops.is_empty() { usual_tops[..] } else { options.tops[..] }
-  groups = group.chosen(options.deciles, options.groups)
+  found = Findings(years, tops, group.chosen(options.deciles, options.groups))
 
   if options.svg is some(output) {
     {
       file = picture_file(output)
-      save_picture(file, picture.draw(years, tops, groups))
+      save_picture(file, picture.draw(found))
       if file is none { return }
     } catch io.Error(e) {
       fail Failure.write_failed("the picture wasn't saved: {e}")
     }
   }
 
-  io.with_stdout(add => add(report.text(years, tops, groups))) catch e {
+  io.with_stdout(add => add(report.text(found))) catch e {
     fail Failure.write_failed("the report is incomplete: {e}")
   }
 }

@@ -143,8 +143,8 @@ test "chosen years come out as if the table had no others" (draws: Draws, seed: 
   tops: List<Percent> = [10, 1, 0.1]
   with_tool(() => {
     expect run_command("- {options} --svg out.svg", input: published.csv)
-      == CommandResult { stdout: report.text(years, tops, []), stderr: warnings.join("") }
-    expect read_file("out.svg") == picture.draw(years, tops, [])
+      == CommandResult { stdout: report.text(Findings(years, tops, [])), stderr: warnings.join("") }
+    expect read_file("out.svg") == picture.draw(Findings(years, tops, []))
   })
 }
 
@@ -357,7 +357,8 @@ test "a table survives even if it was converted on its way in" with scenarios {
 // A pipe can make a table out of anything, such as an archive or a page with a picture in it.
 test "any file that isn't a picture survives" (start: List<u8>, end: List<u8>, has_picture: Bool)
     with scenarios {
-  contents = concat([start, "2024", if has_picture { picture.draw([], [], []) } else { "" }, end])
+  contents =
+    concat([start, "2024", if has_picture { picture.draw(Findings([], [], [])) } else { "" }, end])
   with_tool(() => {
     scenarios.write_file("source", contents)
     code = run_command("- --year A --svg source", input: four_years).exit_code
@@ -404,7 +405,7 @@ test "an edited picture is replaced just if it keeps its opening and its title" 
   removed: u8,
   added: List<u8>,
 ) with scenarios {
-  drawn = picture.draw([], [], []).into_bytes()
+  drawn = picture.draw(Findings([], [], [])).into_bytes()
   with_tool(() => check_saving_over(concat([drawn[..at], added, drawn[Int(at) + removed..]])))
 }
 
@@ -472,7 +473,7 @@ test "the picture compares years as the report does, if there are several" with 
 
 test "a crash or a failing disk never leaves half a picture" with scenarios {
   with_tool(() => {
-    scenarios.write_file("out.svg", picture.draw([], [], []))
+    scenarios.write_file("out.svg", picture.draw(Findings([], [], [])))
     scenarios.check_all_or_nothing("in.csv --year A --svg out.svg")
   })
 }

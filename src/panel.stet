@@ -1,13 +1,9 @@
 // One year's part of the picture.
 import markup
 import ./axis { Axis, Frame }
-import ./figure_table { Table }
-import ./figures { Figures }
-import ./group { Group }
-import ./lowest_income
-import ./ranking { Series }
+import ./figure_table { column_width_of, height_of, least_width_of, usual_column_width }
+import ./findings { GroupTables, Table, YearTables }
 import ./svg { Section }
-import ./top_share { Percent }
 import ./trace { Curves, Point }
 import ./wording
 
@@ -24,23 +20,9 @@ const table_top = 372.0
 
 const table_gap = 48.0
 
-// `year_at` is this year's position in each series.
-pub fn draw(
-  tops: [Percent],
-  groups: [Group],
-  ginis: Series,
-  all_series: [Series],
-  year_at: Size,
-) -> Section {
-  year = ginis.years[year_at]
+pub fn draw(tables: YearTables) -> Section {
+  year = tables.year
   curves = trace.of(year)
-  var rows: List<(Text, Figures)> = [("Gini", ginis.figures(year_at))]
-  for percent in tops {
-    rows.push(
-      ("{top_share.label(percent)} share", figures.percentages(top_share.of(year, percent)))
-    )
-  }
-
   var shapes: List<Html> = [
     svg.line("rule", margin, 0.0, column_right, 0.0),
     svg.text("heading", margin, 36.0, year.name),
@@ -49,22 +31,17 @@ pub fn draw(
 
   shapes.append(lorenz_plot(curves, wording.counted(year).noun))
   shapes.append(magnified_plot(curves))
-  measures = Table { title: "", rows }
+
+  // Unlike the report's, this table has no title.
+  measures = Table { title: "", rows: tables.measures.rows }
   shapes.append(
-    measures.draw(column_left, column_right, table_top, figure_table.usual_column_width)
-  )
-  height = max(top + side, table_top + measures.height()) + 70.0
-  if all_series.is_empty() { return Section { height, shapes } }
-
-  shares = all_series.map(each => (each.measure.label(), each.figures(year_at)))
-  incomes = groups.map(each => (each.label(), figures.money(lowest_income.of(year, each))))
-  (tables, bottom) = group_tables(
-    Table { title: "Share of income", rows: shares },
-    Table { title: "Lowest income", rows: incomes },
-    height + 16.0,
+    figure_table.draw(measures, column_left, column_right, table_top, usual_column_width)
   )
 
-  Section { height: bottom + table_gap, shapes: shapes + tables }
+  height = max(top + side, table_top + height_of(measures)) + 70.0
+  groups = tables.groups else return Section { height, shapes }
+  (below, bottom) = group_tables(groups, height + 16.0)
+  Section { height: bottom + table_gap, shapes: shapes + below }
 }
 
 fn lorenz_plot(curves: Curves, counted: Str) -> List<Html> {
@@ -130,19 +107,20 @@ fn extent(points: [Point], low: F64, high: F64) -> (F64, F64) {
 }
 
 // The two tables about groups, from `y` down, and where they end. They're side by side if they fit.
-fn group_tables(shares: Table, incomes: Table, y: F64) -> (List<Html>, F64) {
+fn group_tables(groups: GroupTables, y: F64) -> (List<Html>, F64) {
+  (shares, incomes) = (groups.shares, groups.lowest_incomes)
   half = (column_right - margin - table_gap) / 2.0
-  if max(shares.width(), incomes.width()) <= half {
-    shapes = shares.draw(margin, margin + half, y, shares.column_width())
-      + incomes.draw(column_right - half, column_right, y, incomes.column_width())
-    return (shapes, y + shares.height())
+  if max(least_width_of(shares), least_width_of(incomes)) <= half {
+    shapes = figure_table.draw(shares, margin, margin + half, y, column_width_of(shares))
+      + figure_table.draw(incomes, column_right - half, column_right, y, column_width_of(incomes))
+    return (shapes, y + height_of(shares))
   }
 
-  (column, second_y) =
-    (max(shares.column_width(), incomes.column_width()), y + shares.height() + table_gap)
-  shapes = shares.draw(margin, column_right, y, column)
-    + incomes.draw(margin, column_right, second_y, column)
-  (shapes, second_y + incomes.height())
+  column = max(column_width_of(shares), column_width_of(incomes))
+  second_y = y + height_of(shares) + table_gap
+  shapes = figure_table.draw(shares, margin, column_right, y, column)
+    + figure_table.draw(incomes, margin, column_right, second_y, column)
+  (shapes, second_y + height_of(incomes))
 }
 
 // The shaded range with its two edges, and the estimate.

@@ -1,13 +1,10 @@
 // The whole SVG picture: a key, how the years compare, and a panel for each year.
 import markup
 import ./comparison
-import ./group { Group }
+import ./findings { Findings }
 import ./panel
-import ./ranking { Series }
 import ./svg { Section }
-import ./top_share { Percent }
 import ./trace { Point }
-import ./year { Year }
 
 const width = 1080.0
 const title = "Lorenz curves from income brackets"
@@ -15,15 +12,10 @@ const title = "Lorenz curves from income brackets"
 // Every picture's second line, which tells it from other programs' drawings.
 pub const title_line: Text = "<title>{title}</title>"
 
-pub fn draw(years: [Year], tops: [Percent], groups: [Group]) -> Text {
-  ginis = Series(:gini, years)
-  shares = groups.map(group => Series(:share(group), years))
+pub fn draw(found: Findings) -> Text {
   var sections: List<Section> = [key()]
-  if years.size > 1 {
-    for series in [ginis] + shares { sections.push(comparison.draw(series)) }
-  }
-
-  for at in 0..years.size { sections.push(panel.draw(tops, groups, ginis, shares, at)) }
+  for compared in found.comparisons { sections.push(comparison.draw(compared)) }
+  for tables in found.years { sections.push(panel.draw(tables)) }
   svg.document(title, width, sections)
 }
 

@@ -2,16 +2,18 @@
 import random
 import ./census { Census, DrawnPopulation, Draws, Portion, gini_of }
 import ./drawing { Drawing }
+import ./group { Group }
 import ./input
 import ./population
 import ./report
 import ./samples { group_of }
+import ./top_share { Percent }
 
 const tops: List<Percent> = [62.5, 10]
 
 // Every section below the key.
 fn sections_for(csv: Str, groups: [Group] = []) -> List<Drawing> {
-  drawing.sections_of(draw(input.read_years(csv), tops, groups))[1..]
+  drawing.sections_of(draw(Findings(input.read_years(csv), tops, groups)))[1..]
 }
 
 // A point for every number of filers.
@@ -41,7 +43,7 @@ fn check_band(plot: Drawing, most: [Point], estimate: [Point], least: [Point]) {
 
 fn check_plots(published: census.Published) {
   years = samples.years_of(published)
-  sections = copy drawing.sections_of(draw(years, tops, []))[1..]
+  sections = copy drawing.sections_of(draw(Findings(years, tops, [])))[1..]
   expect sections.size == published.years.size + Int(published.years.size > 1)
 
   for at, year in published.years {
@@ -78,7 +80,8 @@ test "the plots cover the whole population" (drawn: DrawnPopulation) {
 test "a year with a population says so, in its summary and on its axis" {
   year = input.read_years("year,lower,upper,filers,income,tax\n2024,0,,8,1000,150")[0]
   people = each(8, 10)
-  words = drawing.sections_of(draw([population.add_to(year, people)], tops, []))[1].words()
+  words =
+    drawing.sections_of(draw(Findings([population.add_to(year, people)], tops, [])))[1].words()
   expect words[1] == "8 filers in a population of {people}, income 1,000, tax 150"
   expect words.has("Lowest-earning share of people")
   expect not words[2..].any(each => each.contains("filers"))
@@ -97,7 +100,7 @@ test "losses and refunds stay on the plot" {
 
 fn check_words(csv: Str) {
   (years, sections) = (input.read_years(csv), sections_for(csv))
-  printed = report.text(years, tops, [])
+  printed = report.text(Findings(years, tops, []))
   paragraphs = printed.split_text("\n\n").map(paragraph => paragraph.words().list().join(" "))
   for at, panel in sections.last_items(years.size) {
     words = panel.words()
@@ -143,8 +146,13 @@ test "no section runs into the next, or off the page" (
   given: Portion?,
 ) {
   groups = group.chosen(has_deciles, [given].filter_map(each => each.map(group_of)))
-  picture =
-    draw(input.read_years(census.publish(draws, 0).csv), List.filled(top_count, tops[0]), groups)
+  picture = draw(
+    Findings(
+      input.read_years(census.publish(draws, 0).csv),
+      List.filled(top_count, tops[0]),
+      groups,
+    )
+  )
   var bottom = 0.0
   for section in drawing.sections_of(picture) {
     heights = section.shapes.flat_map(shape => shape.points.map(point => point.y))
@@ -156,7 +164,7 @@ test "no section runs into the next, or off the page" (
 }
 
 test "the key names each kind of line" {
-  key = drawing.sections_of(draw([], tops, []))[0].shapes[1..]
+  key = drawing.sections_of(draw(Findings([], tops, [])))[0].shapes[1..]
   expect key.chunks(2).map(entry => "{entry[0].class}: {entry[1].words}") == [
     "boundary: Published total",
     "estimate: Estimated income",
@@ -169,7 +177,7 @@ test "the key names each kind of line" {
 }
 
 fn paragraphs_of(csv: Str, groups: [Group]) -> List<Text> {
-  printed = report.text(input.read_years(csv), tops, groups)
+  printed = report.text(Findings(input.read_years(csv), tops, groups))
   printed.split_text("\n\n").map(paragraph => paragraph.words().list().join(" "))
 }
 

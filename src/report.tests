@@ -3,7 +3,9 @@ import ./census {
   Census, DrawnPopulation, Draws, Portion, Published, Ratio, Row, gini_of, money, read_figure,
   share_of, top_share_of,
 }
+import ./group { Group }
 import ./samples { group_of }
+import ./top_share { Percent }
 
 // Each with its label, and its size in thousandths of the filers.
 const tops: List<(Percent, Text, Int)> = [
@@ -15,8 +17,8 @@ const tops: List<(Percent, Text, Int)> = [
 
 // A year has three paragraphs: its heading, its boundaries and its measures.
 fn paragraphs_for(published: Published, groups: [Group] = []) -> List<Text> {
-  years = samples.years_of(published)
-  text(years, tops.map(top => top.0), groups).split_text("\n\n").map(paragraph => Text(paragraph))
+  found = Findings(samples.years_of(published), tops.map(top => top.0), groups)
+  text(found).split_text("\n\n").map(paragraph => Text(paragraph))
 }
 
 // The cells below a table's header.

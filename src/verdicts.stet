@@ -1,4 +1,4 @@
-// How the years compare, in words. The report and the picture both use these.
+// How the years compare, in words.
 import ./ranking { Series }
 
 // The years that one year is above, and the earlier ones that it can't be ranked against.
