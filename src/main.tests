@@ -1,26 +1,8 @@
 // These tests run the real main on a simulated machine.
 import server/scenarios { CommandResult, read_file, run_command }
 import ./census { Draws }
+import ./command { eight_filers, example, four_years, header, with_tool }
 import ./drawing
-
-const header = "year,lower,upper,filers,income,tax\n"
-
-// A's Gini is from 0.3 to 0.45. B's is exactly 0.45, C's 0.46 and D's 0.
-const four_years = """
-  year,lower,upper,filers,income,tax
-  A,0,10,2,10,1
-  A,10,,2,40,8
-  B,0,10,1,5,0
-  B,10,,1,95,0
-  C,0,10,1,4,-1
-  C,10,,1,96,11
-  D,7,7,3000,21000,5
-
-  """
-
-fn with_tool(scene: fn()) {
-  scenarios.run(main, autostart: false, files: [("in.csv", four_years)], scene)
-}
 
 test "one year's report" with scenarios {
   expected = """
@@ -478,8 +460,6 @@ test "a crash or a failing disk never leaves half a picture" with scenarios {
   })
 }
 
-const example: Str = embed "../examples/brackets.csv"
-
 test "the example is warned about when it loses its last two rows" with scenarios {
   expected = """
     2024: 1,293,025 filers, income 61,323,366,445, tax 10,133,119,319
@@ -727,29 +707,6 @@ test "a warning names its year as the report does" with scenarios {
   })
 }
 
-const three_years = """
-  year,lower,upper,filers,income,tax
-  2014,0,15000,272199,2813469183,68015180
-  2014,15000,40000,579058,14820250711,1176454910
-  2014,40000,80000,262170,14394841949,2122693387
-  2014,80000,200000,90222,10173135083,2296343425
-  2014,200000,1000000,10132,2994946323,989566205
-  2014,1000000,,86,133561121,56969524
-  2019,0,15000,232384,2443529357,61087073
-  2019,15000,40000,595497,15498037954,1243233839
-  2019,40000,80000,320241,17736987979,2631290165
-  2019,80000,200000,131213,14976442942,3405746098
-  2019,200000,1000000,17124,5153874759,1713259380
-  2019,1000000,,201,309086336,131766421
-  2024,0,15000,208930,2132733615,51169253
-  2024,15000,40000,516304,13609287027,1100678015
-  2024,40000,80000,351258,19800609477,2972569829
-  2024,80000,200000,216533,25780736326,6008702222
-  2024,200000,1000000,55316,18492905725,6351938871
-  2024,1000000,,2044,3875025241,1669298439
-
-  """
-
 test "groups in the one year that's chosen" with scenarios {
   expected = """
     2024: 1,350,385 filers, income 83,691,297,411, tax 18,154,356,629
@@ -784,7 +741,7 @@ test "groups in the one year that's chosen" with scenarios {
 
   command = "- --year 2024 --group 0-50 --group 50-90 --group 30-40 --group 99.9-100"
   with_tool(() => {
-    expect run_command(command, input: three_years) == CommandResult { stdout: expected }
+    expect run_command(command, input: example) == CommandResult { stdout: expected }
   })
 }
 
@@ -999,7 +956,7 @@ test "each group's comparison follows the Gini's" with scenarios {
 
   command = "- --top 1 --group 0-50 --group 50-90"
   with_tool(() => {
-    expect run_command(command, input: three_years) == CommandResult { stdout: expected }
+    expect run_command(command, input: example) == CommandResult { stdout: expected }
   })
 }
 
@@ -1110,8 +1067,6 @@ test "--year narrows the groups in the picture, and their places" with scenarios
     expect one.contains(">33.33%<") and not one.contains("33.333") and not one.contains("by year")
   })
 }
-
-const eight_filers = "{header}2024,0,100,5,230,10\n2024,100,300,2,370,50\n2024,300,,1,400,90\n"
 
 test "with 8 filers in a population of 10, the top 10% is one person" with scenarios {
   expected = """
@@ -1306,7 +1261,7 @@ test "a population for a year that's left out is ignored" with scenarios {
 
   command = "- --year 2024 --population 2024=1600000 --population 2014=5 --group 50-100"
   with_tool(() => {
-    expect run_command(command, input: three_years) == CommandResult { stdout: expected }
+    expect run_command(command, input: example) == CommandResult { stdout: expected }
   })
 }
 
@@ -1352,7 +1307,7 @@ test "a population that equals the filers adds no row, and can turn a verdict ro
 
   command = "- --year 2019 --year 2024 --population 2019=1700000 --population 2024=1350385 --top 1"
   with_tool(() => {
-    expect run_command(command, input: three_years) == CommandResult { stdout: expected }
+    expect run_command(command, input: example) == CommandResult { stdout: expected }
   })
 }
 
@@ -1582,7 +1537,7 @@ test "the example is warned about when it loses its last five bytes" with scenar
     """
 
   with_tool(() => {
-    expect run_command("- --year 2024", input: three_years.first_bytes(three_years.size - 5))
+    expect run_command("- --year 2024", input: example.first_bytes(example.size - 5))
       == CommandResult { stdout: expected, stderr: cut_short }
   })
 }
@@ -1643,7 +1598,7 @@ test "an extra 0 in one of the example's taxes is warned about" with scenarios {
 
     """
 
-  table = three_years.replace("6351938871", "63519388710")
+  table = example.replace("6351938871", "63519388710")
   with_tool(() => {
     expect run_command("- --year 2024", input: table) == CommandResult {
       stdout: expected,
@@ -1728,7 +1683,7 @@ test "a tax is warned about just when it's above an income that's above zero" wi
 test "long labels that differ at their ends give their bars different names" with scenarios {
   first = "Income of individuals before tax in tax year 2014/15"
   second = "Income of individuals before tax in tax year 2024/25"
-  lines = three_years.lines().filter(line => not line.starts_with("2019,"))
+  lines = example.lines().filter(line => not line.starts_with("2019,"))
   table = "{lines.join("\n")}\n".replace("\n2014", "\n{first}").replace("\n2024", "\n{second}")
   edited_picture = """
     <svg xmlns="http://www.w3.org/2000/svg" width="1080" height="710" viewBox="0 0 1080 710">
