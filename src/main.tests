@@ -2,7 +2,6 @@
 import server/scenarios { CommandResult, read_file, run_command }
 import ./census { Draws }
 import ./command { eight_filers, example, four_years, header, with_tool }
-import ./drawing
 
 test "one year's report" with scenarios {
   expected = """
@@ -255,60 +254,6 @@ test "a mistake on the command line exits with 2" with scenarios {
   })
 }
 
-// The points of a picture's first line of this class.
-fn points_of(svg: Str, class: Str) -> List<Text> {
-  (_, some(rest)) = svg.cut_text("class=\"{class}\" points=\"90,") else return []
-  "90,{rest.cut('"').0}".split(' ').map(point => Text(point))
-}
-
-test "the picture draws income and tax through the published totals" with scenarios {
-  with_tool(() => {
-    // The plot is 480 pixels square, with its origin at 90,544. Half of A's filers hold a fifth of
-    // its income, and pay a ninth of its tax.
-    svg = run_command("in.csv --year A --svg -").stdout
-    expect svg.starts_with("<svg ") and svg.ends_with("</svg>\n")
-    expect points_of(svg, "tax") == ["90,544", "330,490.67", "570,64"]
-    expect points_of(svg, "most-equal") == ["90,544", "210,496", "330,448", "450,256", "570,64"]
-    expect points_of(svg, "least-equal") == ["90,544", "210,544", "330,448", "450,352", "570,64"]
-    expect points_of(svg, "estimate") == ["90,544", "210,520", "330,448", "450,335.53", "570,64"]
-    expect points_of(svg, "range")
-      == points_of(svg, "most-equal") + points_of(svg, "least-equal").reversed()
-  })
-}
-
-test "a year's name can't add markup to the picture" with scenarios {
-  with_tool(() => {
-    svg = run_command("- --svg -", input: header + "<b>&,0,9,1,5,0").stdout
-    expect svg.contains("&lt;b&gt;&amp;") and not svg.contains("<b>")
-  })
-}
-
-// A picture's words, in order.
-fn words_of(svg: Str) -> Text {
-  pieces = svg.split_text("</text>").map(piece => Text(piece.cut_last('>').1 else ""))
-  pieces.join("|").replace("&#39;", "'")
-}
-
-test "the picture gives the same figures as the report" with scenarios {
-  with_tool(() => {
-    expect words_of(run_command("in.csv --year A --top 12.5 --svg -").stdout).contains(
-      "Estimate|At least|At most|Gini|0.4000|0.3000|0.4500|Top 12.5% share|28.28%|20.00%|30.00%"
-    )
-  })
-}
-
-test "the picture compares years as the report does, if there are several" with scenarios {
-  with_tool(() => {
-    words = words_of(run_command("in.csv --svg -").stdout)
-    expect words.contains("|A|0.4000 (0.3000 to 0.4500)|B|0.4500 (0.4500 to 0.4500)|")
-    expect words.contains(
-      "|A is more unequal than D.|B is more unequal than D."
-        + "|B can't be ranked against A: the ranges overlap.|C is more unequal than A, B and D.|"
-    )
-    expect not run_command("in.csv --year A --svg -").stdout.contains("Years compared")
-  })
-}
-
 test "a population finds its year as --year does" (written: Spelling, asked: Spelling) {
   years = input.read_years("{header}{written.of(1)},0,10,2,10,1\n{written.of(2)},0,10,1,5,0")
   given = ["{asked.of(2)}=7", "{asked.of(1)}=72057594037927936"].filter_map(Population.read)
@@ -395,84 +340,5 @@ test "notes with fewer commas than a row, or on one line, are accepted" with sce
 
   with_tool(() => {
     expect run_command("- --top 10", input: table) == CommandResult { stdout: expected }
-  })
-}
-
-test "long labels that differ at their ends give their bars different names" with scenarios {
-  first = "Income of individuals before tax in tax year 2014/15"
-  second = "Income of individuals before tax in tax year 2024/25"
-  lines = example.lines().filter(line => not line.starts_with("2019,"))
-  table = "{lines.join("\n")}\n".replace("\n2014", "\n{first}").replace("\n2024", "\n{second}")
-  edited_picture = """
-    <svg xmlns="http://www.w3.org/2000/svg" width="1080" height="710" viewBox="0 0 1080 710">
-    <title>Lorenz curves from income brackets</title>
-    <text x="32" y="46">My caption</text>
-    </svg>
-
-    """
-
-  expected = """
-    {first}: 1,213,867 filers, income 45,330,204,370, tax 6,710,042,631
-
-    Up to and including    Filers   Income      Tax
-    0 to 15,000            22.42%    6.21%    1.01%
-    15,000 to 40,000       70.13%   38.90%   18.55%
-    40,000 to 80,000       91.73%   70.66%   50.18%
-    80,000 to 200,000      99.16%   93.10%   84.40%
-    200,000 to 1,000,000   99.99%   99.71%   99.15%
-    1,000,000 or more     100.00%  100.00%  100.00%
-
-    Measure        Estimate  At least  At most
-    Gini             0.4343    0.3963   0.4533
-    Top 10% share    32.92%    31.88%   33.05%
-
-    Share of income  Estimate  At least  At most
-    0% to 50%          21.21%    17.34%   25.11%
-
-    Lowest income  Estimate  At least    At most
-    0% to 50%          0.06      0.00  10,336.08
-
-    {second}: 1,350,385 filers, income 83,691,297,411, tax 18,154,356,629
-
-    Up to and including    Filers   Income      Tax
-    0 to 15,000            15.47%    2.55%    0.28%
-    15,000 to 40,000       53.71%   18.81%    6.34%
-    40,000 to 80,000       79.72%   42.47%   22.72%
-    80,000 to 200,000      95.75%   73.27%   55.82%
-    200,000 to 1,000,000   99.85%   95.37%   90.80%
-    1,000,000 or more     100.00%  100.00%  100.00%
-
-    Measure        Estimate  At least  At most
-    Gini             0.5243    0.4973   0.5378
-    Top 10% share    41.18%    37.77%   44.26%
-
-    Share of income  Estimate  At least  At most
-    0% to 50%          16.50%    16.41%   17.24%
-
-    Lowest income  Estimate  At least    At most
-    0% to 50%          0.08      0.00  10,207.89
-
-    Gini by year                                          Estimate  At least  At most
-    {first}    0.4343    0.3963   0.4533
-    {second}    0.5243    0.4973   0.5378
-
-    {second} is more unequal than {first}.
-
-    0% to 50% by year                                     Estimate  At least  At most
-    {first}    21.21%    17.34%   25.11%
-    {second}    16.50%    16.41%   17.24%
-
-    The share of 0% to 50% is larger in {first} than in {second}.
-
-    """
-
-  with_tool(() => {
-    scenarios.write_file("p.svg", edited_picture)
-    expect run_command("- --top 10 --group 0-50 --svg p.svg", input: table)
-      == CommandResult { stdout: expected }
-    for compared in drawing.sections_of(read_file("p.svg") else "")[1..3] {
-      expect compared.of_class("strong").map(name => name.words)
-        == ["Income of individua… in tax year 2014/15", "Income of individua… in tax year 2024/25"]
-    }
   })
 }

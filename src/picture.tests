@@ -1,6 +1,8 @@
-// These tests take generated filers from their CSV to the picture, and read that back.
+// These tests take tables from their CSV to the picture, and read that back. Most are generated.
 import random
+import server/scenarios { CommandResult, read_file, run_command }
 import ./census { Census, DrawnPopulation, Draws, Portion, gini_of }
+import ./command { example, header, with_tool }
 import ./drawing { Drawing }
 import ./group { Group }
 import ./input
@@ -69,6 +71,33 @@ fn check_plots(published: census.Published) {
   }
 }
 
+// Pixels on the page, for a panel that's just below the key.
+fn in_first_panel(pixels: [(F64, F64)]) -> List<Point> {
+  pixels.map(((x, y)) => Point { x, y: 96.0 + y })
+}
+
+test "the picture draws income and tax through the published totals" with scenarios {
+  with_tool(() => {
+    drawn = run_command("in.csv --year A --svg -").stdout
+    expect drawn.starts_with("<svg ") and drawn.ends_with("</svg>\n")
+
+    // The plot is 480 pixels square, with its origin at 90,544. Half of A's filers hold a fifth of
+    // its income, and pay a ninth of its tax.
+    (plot, _) = drawing.sections_of(drawn)[1].plots()
+    start = (90.0, 544.0)
+    half = (330.0, 448.0)
+    end = (570.0, 64.0)
+    most = in_first_panel([start, (210.0, 496.0), half, (450.0, 256.0), end])
+    least = in_first_panel([start, (210.0, 544.0), half, (450.0, 352.0), end])
+    estimate = in_first_panel([start, (210.0, 520.0), half, (450.0, 335.53), end])
+    expect plot.points_of("tax") == in_first_panel([start, (330.0, 490.67), end])
+    expect plot.points_of("most-equal") == most
+    expect plot.points_of("least-equal") == least
+    expect plot.points_of("estimate") == estimate
+    expect plot.points_of("range") == most + least.reversed()
+  })
+}
+
 test "each year's plots show its own curves, within their axes" (draws: Draws, seed: u64) {
   check_plots(census.publish(draws, seed))
 }
@@ -78,7 +107,7 @@ test "the plots cover the whole population" (drawn: DrawnPopulation) {
 }
 
 test "a year with a population says so, in its summary and on its axis" {
-  year = input.read_years("year,lower,upper,filers,income,tax\n2024,0,,8,1000,150")[0]
+  year = input.read_years("{header}2024,0,,8,1000,150")[0]
   people = each(8, 10)
   words =
     drawing.sections_of(draw(Findings([population.add_to(year, people)], tops, [])))[1].words()
@@ -96,6 +125,34 @@ test "losses and refunds stay on the plot" {
   ]
 
   check_plots(census.publish_years([Census { name: "Y0", rows }], 0))
+}
+
+test "the picture gives the same figures as the report" with scenarios {
+  with_tool(() => {
+    words = drawing.sections_of(run_command("in.csv --year A --top 12.5 --svg -").stdout)[1].words()
+    expect words.join("|").contains(
+      "Estimate|At least|At most|Gini|0.4000|0.3000|0.4500|Top 12.5% share|28.28%|20.00%|30.00%"
+    )
+  })
+}
+
+test "the picture compares years as the report does, if there are several" with scenarios {
+  with_tool(() => {
+    words = drawing.sections_of(run_command("in.csv --svg -").stdout)[1].words().join("|")
+    expect words.contains("|A|0.4000 (0.3000 to 0.4500)|B|0.4500 (0.4500 to 0.4500)|")
+    expect words.ends_with(
+      "|A is more unequal than D.|B is more unequal than D."
+        + "|B can't be ranked against A: the ranges overlap.|C is more unequal than A, B and D."
+    )
+    expect not run_command("in.csv --year A --svg -").stdout.contains("Years compared")
+  })
+}
+
+test "a year's name can't add markup to the picture" with scenarios {
+  with_tool(() => {
+    drawn = run_command("- --svg -", input: header + "<b>&,0,9,1,5,0").stdout
+    expect drawn.contains("&lt;b&gt;&amp;") and not drawn.contains("<b>")
+  })
 }
 
 fn check_words(csv: Str) {
@@ -119,7 +176,7 @@ test "every year's figures and verdicts are the report's" (draws: Draws, seed: u
 }
 
 test "the comparison has enough places to show the gap behind a verdict" {
-  csv = "year,lower,upper,filers,income,tax\nX,0,1,1,1,0\nX,1,,1,2,0\nY,0,1,1,1,0\nY,1,,1,2.0001,0"
+  csv = "{header}X,0,1,1,1,0\nX,1,,1,2,0\nY,0,1,1,1,0\nY,1,,1,2.0001,0"
   check_words(csv)
   expect sections_for(csv)[0].words().last_items(5).join("|")
     == "X|0.166667 (0.166666 to 0.166667)|Y|0.166678 (0.166677 to 0.166678)"
@@ -222,7 +279,7 @@ test "the tables about groups make room for long labels and large incomes" {
   income = each("50", "5000000", "5000000000000000000")
   groups =
     group.chosen(true, [each(Group { from: 0, to: 50 }, Group { from: 99.999998, to: 99.999999 })])
-  shapes = sections_for("year,lower,upper,filers,income,tax\nY,0,,2,{income},0", groups)[0].shapes
+  shapes = sections_for("{header}Y,0,,2,{income},0", groups)[0].shapes
   start = shapes.find_where(shape => shape.words == "Share of income") else panic("it has a title")
   expect has_room(Drawing { shapes: shapes[start..] })
   expect shapes[..start].all(
@@ -270,7 +327,7 @@ test "each year's bar spans its own range for the group's share" (
 test "shares with many places keep clear of their bars and of the scale's labels" {
   name = each("Y", "The year that ran from April 2023 to March 2024")
   rows = "X,0,1,1,1,0\nX,1,,1,2,0\n{name},0,1,1,1,0\n{name},1,,1,2.000001,0"
-  csv = "year,lower,upper,filers,income,tax\n{rows}"
+  csv = "{header}{rows}"
   compared = sections_for(csv, [Group { from: 0, to: 50 }])[1]
   figures = compared.of_class("end")[0].words
   expect figures == "33.333333% (33.333333% to 33.333334%)"
@@ -279,7 +336,7 @@ test "shares with many places keep clear of their bars and of the scale's labels
 }
 
 test "a narrow group's bars are far enough apart to see its verdict" {
-  csv = "year,lower,upper,filers,income,tax\nX,0,1,1,1,0\nX,1,,1,2,0\nY,0,1,1,1,0\nY,1,,1,9,0"
+  csv = "{header}X,0,1,1,1,0\nX,1,,1,2,0\nY,0,1,1,1,0\nY,1,,1,9,0"
   compared = sections_for(csv, [Group { from: 0, to: 0.000001 }])[1]
   bars = compared.of_class("gini-range")
   expect bars[0].points[0].x - bars[1].points[1].x > 100.0 and has_room(compared)
@@ -312,9 +369,88 @@ test "a bar's name keeps both ends of its label, and splits no character" (seed:
   while columns_of(label) < 44 {
     label.push(Glyph.all[rng.below(Glyph.all.size)])
     if columns_of(label) < 39 { continue }
-    csv = "year,lower,upper,filers,income,tax\nX,0,,1,1,0\n{spelled(label)},0,,1,1,0\n"
+    csv = "{header}X,0,,1,1,0\n{spelled(label)},0,,1,1,0\n"
     for compared in sections_for(csv, [Group { from: 0, to: 50 }])[..2] {
       expect compared.of_class("strong").map(name => name.words) == ["X", bar_name(label)]
     }
   }
+}
+
+test "long labels that differ at their ends give their bars different names" with scenarios {
+  first = "Income of individuals before tax in tax year 2014/15"
+  second = "Income of individuals before tax in tax year 2024/25"
+  lines = example.lines().filter(line => not line.starts_with("2019,"))
+  table = "{lines.join("\n")}\n".replace("\n2014", "\n{first}").replace("\n2024", "\n{second}")
+  edited_picture = """
+    <svg xmlns="http://www.w3.org/2000/svg" width="1080" height="710" viewBox="0 0 1080 710">
+    <title>Lorenz curves from income brackets</title>
+    <text x="32" y="46">My caption</text>
+    </svg>
+
+    """
+
+  expected = """
+    {first}: 1,213,867 filers, income 45,330,204,370, tax 6,710,042,631
+
+    Up to and including    Filers   Income      Tax
+    0 to 15,000            22.42%    6.21%    1.01%
+    15,000 to 40,000       70.13%   38.90%   18.55%
+    40,000 to 80,000       91.73%   70.66%   50.18%
+    80,000 to 200,000      99.16%   93.10%   84.40%
+    200,000 to 1,000,000   99.99%   99.71%   99.15%
+    1,000,000 or more     100.00%  100.00%  100.00%
+
+    Measure        Estimate  At least  At most
+    Gini             0.4343    0.3963   0.4533
+    Top 10% share    32.92%    31.88%   33.05%
+
+    Share of income  Estimate  At least  At most
+    0% to 50%          21.21%    17.34%   25.11%
+
+    Lowest income  Estimate  At least    At most
+    0% to 50%          0.06      0.00  10,336.08
+
+    {second}: 1,350,385 filers, income 83,691,297,411, tax 18,154,356,629
+
+    Up to and including    Filers   Income      Tax
+    0 to 15,000            15.47%    2.55%    0.28%
+    15,000 to 40,000       53.71%   18.81%    6.34%
+    40,000 to 80,000       79.72%   42.47%   22.72%
+    80,000 to 200,000      95.75%   73.27%   55.82%
+    200,000 to 1,000,000   99.85%   95.37%   90.80%
+    1,000,000 or more     100.00%  100.00%  100.00%
+
+    Measure        Estimate  At least  At most
+    Gini             0.5243    0.4973   0.5378
+    Top 10% share    41.18%    37.77%   44.26%
+
+    Share of income  Estimate  At least  At most
+    0% to 50%          16.50%    16.41%   17.24%
+
+    Lowest income  Estimate  At least    At most
+    0% to 50%          0.08      0.00  10,207.89
+
+    Gini by year                                          Estimate  At least  At most
+    {first}    0.4343    0.3963   0.4533
+    {second}    0.5243    0.4973   0.5378
+
+    {second} is more unequal than {first}.
+
+    0% to 50% by year                                     Estimate  At least  At most
+    {first}    21.21%    17.34%   25.11%
+    {second}    16.50%    16.41%   17.24%
+
+    The share of 0% to 50% is larger in {first} than in {second}.
+
+    """
+
+  with_tool(() => {
+    scenarios.write_file("p.svg", edited_picture)
+    expect run_command("- --top 10 --group 0-50 --svg p.svg", input: table)
+      == CommandResult { stdout: expected }
+    for compared in drawing.sections_of(read_file("p.svg") else "")[1..3] {
+      expect compared.of_class("strong").map(name => name.words)
+        == ["Income of individua… in tax year 2014/15", "Income of individua… in tax year 2024/25"]
+    }
+  })
 }
