@@ -1,11 +1,16 @@
 import decimal
 import random
-
-const header = "year,lower,upper,filers,income,tax\n"
+import server/scenarios { CommandResult, run_command }
+import ./command { four_years, header, with_tool }
 
 fn rejection(text: Str) -> Text {
   _ = read_years(text) catch e { return e.reason }
   "accepted"
+}
+
+// How the command ends when its table is rejected.
+fn rejected(reason: Str) -> CommandResult {
+  CommandResult { exit_code: 1, stderr: "lorenz: {reason}\n" }
 }
 
 fn summary(year: Year) -> Text {
@@ -26,6 +31,32 @@ test "a spreadsheet's habits are accepted" {
   text =
     "\u{feff}Tax, Note,Income,Filers ,Upper,Lower,YEAR\r\n1,\"a, b\", 8 ,2,9,0,2024\r\n,,,,,,\r\n"
   expect read_years(text).map(summary) == ["2024: 0 to 9: 2 8 1"]
+}
+
+test "a spreadsheet's export is read, with its own columns and blank rows" with scenarios {
+  table = "\u{feff}Tax,%,Income,%,Filers,Upper,Lower,YEAR\r\n"
+    + "4100000,91,21300000,80,310,,20000,2024\r\n"
+    + ",,,,,,,\r\n"
+    + "90,100,900,100,3,,0,2023\r\n"
+    + "410000,9,5200000,20,530,20000,0,2024\r\n"
+    + ",,,,,,,\r\n"
+
+  expected = """
+    2024: 840 filers, income 26,500,000, tax 4,510,000
+
+    Up to and including   Filers   Income      Tax
+    0 to 20,000           63.10%   19.62%    9.09%
+    20,000 or more       100.00%  100.00%  100.00%
+
+    Measure       Estimate  At least  At most
+    Gini            0.6391    0.4347   0.7075
+    Top 5% share    44.92%    10.88%   60.16%
+
+    """
+
+  with_tool(() => {
+    expect run_command("- -y 2024 -t 5", input: table) == CommandResult { stdout: expected }
+  })
 }
 
 test "other columns may share a heading" {
@@ -168,6 +199,21 @@ test "a bad table or year is rejected" {
   expect rejection(header + "y,0,9,1,0,0").starts_with("year y: total income isn't above zero")
 }
 
+test "a rejected bracket stops everything, even if its year wasn't asked for" with scenarios {
+  with_tool(() => {
+    expect run_command("- --year A", input: four_years + "E,0,10,2,21,0")
+      == rejected("line 9: the bracket's average income, 10.5, is above its upper limit of 10")
+  })
+}
+
+test "an empty row that overlaps another stops everything too" with scenarios {
+  rows = "2023,0,,8,1000,150\n2023,500,,0,0,0\n2024,0,,8,1000,150\n"
+  with_tool(() => {
+    expect run_command("- --year 2024", input: header + rows)
+      == rejected("year 2023: the brackets 0 or more and 500 or more overlap")
+  })
+}
+
 fn swallowed_at(line: Int) -> Text { "line {line}: a quoted cell seems to have swallowed a row" }
 
 // A good table, with its columns in any order, and up to three more for notes.
@@ -229,4 +275,59 @@ test "a note is rejected just when it has a line break and a row's worth of comm
 test "a swallowing row is named by the line where it starts, whatever else is wrong with it" {
   start = "a,b,{header}\"two\nlines\",,y,0,9,1,5,0\n\n\"two\nlines\",\",y,9,10,1,9,0\n,\""
   expect rejection(start + each(",y,10,,1,10,0", ",y,10,,1,5,0", ",y")) == swallowed_at(5)
+}
+
+test "ditto marks for a source can't make two equal years differ" with scenarios {
+  table = """
+    year,lower,upper,filers,income,tax,source
+    2023,,0,50,-5000000,0,Table 1
+    2023,0,20000,500,5000000,400000,Table 2
+    2023,20000,,300,21000000,4000000,"
+    2024,,0,50,-5000000,0,"
+    2024,0,20000,500,5000000,400000,Table 3
+    2024,20000,,300,21000000,4000000,Table 4
+
+    """
+
+  with_tool(() => {
+    expect run_command("-", input: table) == rejected(swallowed_at(4))
+  })
+}
+
+test "ditto marks for a year can't make a year out of a row" with scenarios {
+  rows = "2024,0,100,5,230,10\n\",100,300,2,370,50\n\",300,,1,400,90\n"
+  with_tool(() => {
+    expect run_command("-", input: header + rows) == rejected(swallowed_at(3))
+  })
+}
+
+test "notes with fewer commas than a row, or on one line, are accepted" with scenarios {
+  table = """
+    year,lower,upper,filers,income,tax,note
+    2024,,0,50,-900000,700,"Losses from farms, trades, rents,
+    shares, trusts, and estates"
+    2024,0,0,20,0,300,
+    2024,0,20000,500,5000000,5000000,"Wages, fees, tips, rents, pensions, interest, and dividends"
+    2024,20000,,300,21000000,4000000,\"\"\"\"
+
+    """
+
+  expected = """
+    2024: 870 filers, income 25,100,000, tax 9,001,000
+
+    Up to and including   Filers   Income      Tax
+    0 or less              5.75%   -3.59%    0.01%
+    0 to 0                 8.05%   -3.59%    0.01%
+    0 to 20,000           65.52%   16.33%   55.56%
+    20,000 or more       100.00%  100.00%  100.00%
+
+    Measure        Estimate  At least  At most
+    Gini             0.7282    0.5292   0.7940
+    Top 10% share    58.74%    24.26%   66.70%
+
+    """
+
+  with_tool(() => {
+    expect run_command("- --top 10", input: table) == CommandResult { stdout: expected }
+  })
 }

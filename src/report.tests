@@ -1,11 +1,156 @@
-// These tests take generated filers from their CSV to the printed report.
+// These tests take tables from their CSV to the printed report.
+import server/scenarios { CommandResult, run_command }
 import ./census {
   Census, DrawnPopulation, Draws, Portion, Published, Ratio, Row, gini_of, money, read_figure,
   share_of, top_share_of,
 }
+import ./command { four_years, header, with_tool }
 import ./group { Group }
 import ./samples { group_of }
 import ./top_share { Percent }
+
+test "one year's report" with scenarios {
+  expected = """
+    A: 4 filers, income 50, tax 9
+
+    Up to and including   Filers   Income      Tax
+    0 to 10               50.00%   20.00%   11.11%
+    10 or more           100.00%  100.00%  100.00%
+
+    Measure          Estimate  At least  At most
+    Gini               0.4000    0.3000   0.4500
+    Top 50% share      80.00%    80.00%   80.00%
+    Top 12.5% share    28.28%    20.00%   30.00%
+
+    """
+
+  with_tool(() => {
+    expect run_command("in.csv --year A --top 50 --top 12.5") == CommandResult { stdout: expected }
+    expect run_command("- -y A -t 50 -t 12.5", input: four_years).stdout == expected
+  })
+}
+
+test "every pair of years gets one verdict" with scenarios {
+  expected = """
+    Gini by year  Estimate  At least  At most
+    A               0.4000    0.3000   0.4500
+    B               0.4500    0.4500   0.4500
+    C               0.4600    0.4600   0.4600
+    D               0.0000    0.0000   0.0000
+
+    A is more unequal than D.
+    B is more unequal than D.
+    B can't be ranked against A: the ranges overlap.
+    C is more unequal than A, B and D.
+
+    """
+
+  with_tool(() => {
+    expect run_command("in.csv").stdout.last_bytes(expected.size) == expected
+  })
+}
+
+test "printed bounds are rounded outward, and show the gap behind a verdict" with scenarios {
+  rows = "X,0,1,1,1,0\nX,1,,1,2,0\nY,0,1,1,1,0\nY,1,,1,2.0001,0\n"
+  with_tool(() => {
+    report = run_command("- --top 50", input: header + rows).stdout
+    expect report.contains("Top 50% share    66.67%    66.66%    66.67%\n")
+    expect report.contains("X             0.166667  0.166666  0.166667\n")
+    expect report.contains("Y             0.166678  0.166677  0.166678\n")
+    expect report.ends_with("\n\nY is more unequal than X.\n")
+  })
+}
+
+test "a gap between two years adds a place to every year's Gini" with scenarios {
+  rows = """
+    2022,0,10,2,10,1
+    2022,10,,2,40,8
+    2023,0,10,1,5,0
+    2023,10,,1,95,9
+    2024,0,10,1,4.999,0
+    2024,10,,1,95.001,9
+
+    """
+
+  expected = """
+    2022: 4 filers, income 50, tax 9
+
+    Up to and including   Filers   Income      Tax
+    0 to 10               50.00%   20.00%   11.11%
+    10 or more           100.00%  100.00%  100.00%
+
+    Measure        Estimate  At least  At most
+    Gini            0.40000   0.30000  0.45000
+    Top 50% share    80.00%    80.00%   80.00%
+
+    2023: 2 filers, income 100, tax 9
+
+    Up to and including   Filers   Income      Tax
+    0 to 10               50.00%    5.00%    0.00%
+    10 or more           100.00%  100.00%  100.00%
+
+    Measure        Estimate  At least  At most
+    Gini            0.45000   0.45000  0.45000
+    Top 50% share    95.00%    95.00%   95.00%
+
+    2024: 2 filers, income 100, tax 9
+
+    Up to and including   Filers   Income      Tax
+    0 to 10               50.00%    5.00%    0.00%
+    10 or more           100.00%  100.00%  100.00%
+
+    Measure        Estimate  At least  At most
+    Gini            0.45001   0.45001  0.45001
+    Top 50% share    95.00%    95.00%   95.01%
+
+    Gini by year  Estimate  At least  At most
+    2022           0.40000   0.30000  0.45000
+    2023           0.45000   0.45000  0.45000
+    2024           0.45001   0.45001  0.45001
+
+    2023 can't be ranked against 2022: the ranges overlap.
+    2024 is more unequal than 2022 and 2023.
+
+    """
+
+  with_tool(() => {
+    expect run_command("- --top 50", input: header + rows) == CommandResult { stdout: expected }
+  })
+}
+
+test "tax has no shares unless its total is above zero" with scenarios {
+  with_tool(() => {
+    report = run_command("-", input: "{header}X,0,9,1,5,{each(0, -1)}").stdout
+    expect report.contains("100.00%  100.00%  n/a\n")
+  })
+}
+
+test "refunds that cancel the tax leave it no shares in any row" with scenarios {
+  rows = """
+    2024,0,20000,530,5200000,-4100000
+    2024,20000,,310,21300000,4100000
+
+    """
+
+  expected = """
+    2024: 840 filers, income 26,500,000, tax 0
+
+    Up to and including   Filers   Income  Tax
+    0 to 20,000           63.10%   19.62%  n/a
+    20,000 or more       100.00%  100.00%  n/a
+
+    Measure        Estimate  At least  At most
+    Gini             0.6391    0.4347   0.7075
+    Top 10% share    54.96%    21.77%   63.33%
+
+    """
+
+  with_tool(() => {
+    expect run_command("- --top 10", input: header + rows) == CommandResult { stdout: expected }
+  })
+}
+
+// The rest generate filers, and compare the report with the plain model in census.tests.
 
 // Each with its label, and its size in thousandths of the filers.
 const tops: List<(Percent, Text, Int)> = [
