@@ -1,4 +1,4 @@
-import ./samples { closed, open_bottom, open_top, year_of }
+import ./samples { closed, every_way, open_bottom, open_top, year_of }
 
 fn is_just(number: Rational, part: Int, whole: Int) -> Bool {
   number.part.mul_int(whole) == number.whole.mul_int(part)
@@ -22,20 +22,6 @@ test "a band across brackets takes an extreme from each" {
   expect is_just(least_income(year, whole_filers(1, 8)), -15 + 100 + 50, 1)
 }
 
-// Every way for `count` filers to earn `total`, in whole amounts from `lowest` to `highest`.
-fn all_incomes(count: Int, total: Int, lowest: Int, highest: Int) -> List<List<Int>> {
-  if count == 0 {
-    return if total == 0 { [[]] } else { [] }
-  }
-
-  var ways = List<List<Int>>()
-  for first in lowest..=min(highest, total.floor_div(count)) {
-    for rest in all_incomes(count - 1, total - first, first, highest) { ways.push([first] + rest) }
-  }
-
-  ways
-}
-
 // Tries every band that's cut at a fifth of a filer against all the incomes that fit the first
 // bracket. Those of any later one are known, and are in `richer`.
 fn check_every_band(year: Year, ways: [List<Int>], richer: [Int]) {
@@ -57,21 +43,19 @@ test "the bounds are the least and the most of all the incomes that fit" {
   filers = each(1..=4)
   total = 12 * each(0..=filers)
   rich = closed(99, 99, 1, 99)
-  check_every_band(
-    year_of([closed(0, 12, filers, total), rich]),
-    all_incomes(filers, total, 0, 12),
-    [99],
-  )
+  check_every_band(year_of([closed(0, 12, filers, total), rich]), every_way(filers, 0, 12, total), [
+    99,
+  ])
 
   check_every_band(
     year_of([open_bottom(0, filers, -total), rich]),
-    all_incomes(filers, -total, -total, 0),
+    every_way(filers, -total, 0, -total),
     [99],
   )
 
   check_every_band(
     year_of([open_top(1, filers, filers + total)]),
-    all_incomes(filers, filers + total, 1, 1 + total),
+    every_way(filers, 1, 1 + total, filers + total),
     [],
   )
 }

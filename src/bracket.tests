@@ -1,4 +1,4 @@
-fn whole(n: Int) -> Integer { Integer.from_int(n) }
+import ./samples { whole }
 
 fn three_filers(limits: Limits, income: Int) -> Bracket {
   Bracket(limits, 3, whole(income), whole(0))

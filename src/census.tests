@@ -3,6 +3,9 @@
 import random
 
 // One year, as it's generated. Values are small, so that they often tie or land on a limit.
+//
+// Unlike `samples.Earners`, this draws the rows first and then their filers, and is published as
+// CSV. So it has what only a table can, such as gaps, empty rows and any tax.
 pub data Draw {
   lowest_limit: Signed,
   brackets: DrawnBrackets,

@@ -1,7 +1,7 @@
 import ./census
 import ./samples {
-  Population, closed, estimate_of, holds, is_about, open_bottom, open_top, plain_gaps, whole,
-  year_of,
+  Earners, closed, estimate_of, every_way, holds, is_about, open_bottom, open_top, plain_gaps,
+  whole, year_of,
 }
 import ./top_share
 
@@ -15,23 +15,9 @@ test "brackets of one filer leave no doubt" {
   expect is_about(of(year_of([closed(0, 50, 1, 20), open_top(50, 1, 80)])), 0.3, 0.3, 0.3)
 }
 
-test "the real Gini is in range" (population: Population) {
-  incomes = population.incomes()
-  expect holds(of(population.published()), plain_gaps(incomes), incomes.size * incomes.sum())
-}
-
-// Every way for `filers` to earn whole amounts from `low` to `high` that come to `total`.
-fn every_way(filers: Int, low: Int, high: Int, total: Int) -> List<List<Int>> {
-  if filers == 0 {
-    return if total == 0 { [[]] } else { [] }
-  }
-
-  var ways = List<List<Int>>()
-  for first in low..=high {
-    for rest in every_way(filers - 1, first, high, total - first) { ways.push([first] + rest) }
-  }
-
-  ways
+test "the real Gini is in range" (earners: Earners) {
+  incomes = earners.incomes()
+  expect holds(of(earners.published()), plain_gaps(incomes), incomes.size * incomes.sum())
 }
 
 test "both ends of the ranges are reached by incomes that the brackets allow" {

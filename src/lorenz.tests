@@ -1,6 +1,4 @@
-import ./samples {
-  Population, closed, estimate_of, holds, is_about, open_bottom, open_top, year_of,
-}
+import ./samples { Earners, closed, estimate_of, holds, is_about, open_bottom, open_top, year_of }
 
 test "a closed bracket's estimate is a mean-split histogram" {
   // The average is 25, so 75 filers spread evenly over 0 to 25, and 25 over 25 to 100.
@@ -23,8 +21,8 @@ test "other open brackets have exponential tails" {
   expect is_about(share_of_lowest(with_losses, 50), -1.0, half - 1.0, -0.5)
 }
 
-test "the real curve is in range, and the range closes at each boundary" (population: Population) {
-  (year, incomes) = (population.published(), population.incomes())
+test "the real curve is in range, and the range closes at each boundary" (earners: Earners) {
+  (year, incomes) = (earners.published(), earners.incomes())
   for count in 0..=incomes.size {
     share = share_of_lowest(year, count)
     expect holds(share, incomes[..count].sum(), incomes.sum())
@@ -32,8 +30,8 @@ test "the real curve is in range, and the range closes at each boundary" (popula
   }
 }
 
-test "the estimate never has a filer earn less than the one before" (population: Population) {
-  year = population.published()
+test "the estimate never has a filer earn less than the one before" (earners: Earners) {
+  year = earners.published()
   curve = List.filled_by(year.total().people + 1, i => estimate_of(share_of_lowest(year, i)))
   for i in 2..curve.size {
     expect curve[i] - curve[i - 1] >= curve[i - 1] - curve[i - 2] - 1e-9

@@ -1,6 +1,6 @@
 import ./bracket { Bracket, Limits }
 import ./figures
-import ./samples { Population, closed, estimate_of, is_about, whole, year_of }
+import ./samples { Earners, closed, estimate_of, is_about, whole, year_of }
 import ./top_share { SixPlaces }
 
 const one = amount.one
@@ -11,9 +11,9 @@ test "it's the income of the first filer with any part in the group" {
   expect is_about(of(year, Group { from: each(20, 25, 29.999999), to: 75 }), 0.0, 25.0, 62.5)
 }
 
-test "each filer's estimate is the estimated curve's rise across them" (population: Population) {
-  year = population.published()
-  (filers, income) = (year.total().people, F64(population.incomes().sum()))
+test "each filer's estimate is the estimated curve's rise across them" (earners: Earners) {
+  year = earners.published()
+  (filers, income) = (year.total().people, F64(earners.incomes().sum()))
   curve = List.filled_by(filers + 1, count => estimate_of(lorenz.share_of_lowest(year, count)))
   for position in 0..filers {
     from = SixPlaces.units((band.slivers * position).ceil_div(filers))

@@ -3,7 +3,7 @@
 // population.tests.
 import server/scenarios { CommandResult, read_file, run_command }
 import ./census { Draws }
-import ./command { eight_filers, example, four_years, header, with_tool }
+import ./command { four_years, header, with_tool }
 
 test "a mistake on the command line exits with 2" with scenarios {
   with_tool(() => {

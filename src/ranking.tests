@@ -1,4 +1,4 @@
-import ./samples { Population, closed, open_top, year_of }
+import ./samples { Earners, closed, open_top, year_of }
 
 // Two filers who are known exactly. Their Gini is their gap over twice their total.
 fn pair(poorer: Int, richer: Int) -> Year {
@@ -22,9 +22,9 @@ test "years aren't ranked when their ranges overlap, or just touch" {
   expect not is_more_unequal(uncertain(), other)
 }
 
-test "the same filers aren't ranked by how they're grouped" (population: Population, limit: u8) {
-  regrouped = Population { ..population, limits: [Int(limit) % 40] }
-  (first, second) = (population.published(), regrouped.published())
+test "the same filers aren't ranked by how they're grouped" (earners: Earners, limit: u8) {
+  regrouped = Earners { ..earners, limits: [Int(limit) % 40] }
+  (first, second) = (earners.published(), regrouped.published())
   expect not is_more_unequal(first, second) and not is_more_unequal(second, first)
 }
 

@@ -38,7 +38,11 @@ pub fn years_of(published: Published) -> List<Year> {
 }
 
 // Generated filers, and limits to group them by. Values are small, so that they often tie.
-pub data Population {
+//
+// These are for testing one calculation. The incomes are drawn apart from the limits, so the same
+// filers can be grouped in another way, and they're in millionths, where any rounding would show.
+// `census.Draw` is for testing the whole command.
+pub data Earners {
   earnings: List<Earning>,
   limits: List<Earning>,
   has_open_bottom: Bool,
@@ -48,14 +52,14 @@ pub data Population {
 pub type Earning = Int where -8 <= it <= 40
 
 // Everyone's income, lowest first. One more filer is added if the total wouldn't be positive.
-pub fn Population.incomes(self) -> List<Int> {
+pub fn Earners.incomes(self) -> List<Int> {
   var incomes = @earnings.map(earned => Int(earned))
   while incomes.sum() <= 0 { incomes.push(40) }
   incomes.sorted()
 }
 
 // The table that a tax authority would publish for these filers. Tax is a third of income.
-pub fn Population.published(self) -> Year {
+pub fn Earners.published(self) -> Year {
   var limits = ([-8] + @limits.map(limit => Int(limit)) + [41]).sorted()
   limits.dedup()
 
@@ -77,6 +81,21 @@ pub fn Population.published(self) -> Year {
   }
 
   year_of(brackets)
+}
+
+// Every way for `filers` to earn whole amounts from `low` to `high` that come to `total`. Each way
+// has the lowest first.
+pub fn every_way(filers: Int, low: Int, high: Int, total: Int) -> List<List<Int>> {
+  if filers == 0 {
+    return if total == 0 { [[]] } else { [] }
+  }
+
+  var ways = List<List<Int>>()
+  for first in low..=min(high, total.floor_div(filers)) {
+    for rest in every_way(filers - 1, first, high, total - first) { ways.push([first] + rest) }
+  }
+
+  ways
 }
 
 // The sum of the income gaps between all pairs of filers.

@@ -1,4 +1,4 @@
-import ./samples { Population, closed, holds, is_about, open_top, year_of }
+import ./samples { Earners, closed, holds, is_about, open_top, year_of }
 
 test "a top share is exact at a boundary, and a range elsewhere" {
   year = year_of([closed(0, 100, 900, 40_000), open_top(300, 100, 60_000)])
@@ -13,8 +13,8 @@ test "a cut that falls partway through a filer takes that part of their income" 
   expect is_about(of(year, 75), 0.9, 0.9, 0.9)
 }
 
-test "the real top share is in range" (population: Population) {
-  (year, incomes) = (population.published(), population.incomes())
+test "the real top share is in range" (earners: Earners) {
+  (year, incomes) = (earners.published(), earners.incomes())
 
   // With a hundred copies of each filer, no cut falls partway through one.
   copies = incomes.flat_map(earned => List.filled(100, earned))

@@ -1,4 +1,4 @@
-import ./samples { Population, closed, open_bottom, open_top, year_of }
+import ./samples { Earners, closed, open_bottom, open_top, year_of }
 
 test "the points include each corner, however many filers there are" {
   curves =
@@ -9,8 +9,8 @@ test "the points include each corner, however many filers there are" {
     == [Point { x: 0.0, y: 0.0 }, Point { x: 0.999999, y: -0.25 }, Point { x: 1.0, y: 1.0 }]
 }
 
-test "each drawn curve passes through the real totals at every boundary" (population: Population) {
-  (year, incomes) = (population.published(), population.incomes())
+test "each drawn curve passes through the real totals at every boundary" (earners: Earners) {
+  (year, incomes) = (earners.published(), earners.incomes())
   curves = of(year)
   taxes = incomes.map(earned => earned / 3)
   expect curves.tax.is_empty() == (taxes.sum() <= 0)

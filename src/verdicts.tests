@@ -1,12 +1,12 @@
-import ./samples { Population, plain_gaps }
+import ./samples { Earners, plain_gaps }
 import ./year { Year }
 
-fn named(name: Str, population: Population) -> Year {
-  year = population.published()
+fn named(name: Str, earners: Earners) -> Year {
+  year = earners.published()
   Year(name, year.brackets, year.row_limits)
 }
 
-test "the year that's called more unequal really is" (a: Population, b: Population) {
+test "the year that's called more unequal really is" (a: Earners, b: Earners) {
   // The real Ginis, over one denominator.
   a_gini = plain_gaps(a.incomes()) * b.incomes().size * b.incomes().sum()
   b_gini = plain_gaps(b.incomes()) * a.incomes().size * a.incomes().sum()
