@@ -215,34 +215,33 @@ fn is_within(row: [Text], value: Ratio) -> Bool {
   read_figure(row[2]).is_at_most(value) and value.is_at_most(read_figure(row[3]))
 }
 
-test "the real figures and the estimates lie within the printed bounds" (draws: Draws, seed: u64) {
-  published = census.publish(draws, seed)
-  paragraphs = paragraphs_for(published)
-  for at, year in published.years {
-    rows = cells_of(paragraphs[3 * at + 2])
-    expect rows.map(row => row[0]) == [Text("Gini")] + tops.map(top => top.1)
-    expect rows.all(row => is_within(row, read_figure(row[1])))
-    expect is_within(rows[0], gini_of(year.incomes()))
-    for i, (_, _, size) in tops {
-      expect is_within(rows[i + 1], top_share_of(year.incomes(), size))
-    }
+// `table` has the year's Gini and top shares. Only a comparison can add to the Gini's places.
+fn check_measures(table: Str, year: Census, is_compared: Bool) {
+  (rows, real, most, least) =
+    (cells_of(table), year.incomes(), year.most_equal(), year.least_equal())
+  expect rows.map(row => row[0]) == [Text("Gini")] + tops.map(top => top.1)
+  expect rows.all(row => is_within(row, read_figure(row[1])))
+
+  places = (rows[0][1].cut('.').1 else "").size
+  expect places == 4 or (places > 4 and is_compared)
+  expect is_within(rows[0], gini_of(real))
+  expect rows[0][2] == gini_of(most).decimal(places, :floor)
+  expect rows[0][3] == gini_of(least).decimal(places, :ceiling)
+  for i, (_, _, size) in tops {
+    expect is_within(rows[i + 1], top_share_of(real, size))
+    expect rows[i + 1][2] == top_share_of(most, size).percentage(:floor)
+    expect rows[i + 1][3] == top_share_of(least, size).percentage(:ceiling)
   }
 }
 
-test "the printed bounds are those of the extremes, rounded outward" (draws: Draws, seed: u64) {
+test "the printed bounds are the extremes rounded outward, around the real figure and the estimate" (
+  draws: Draws,
+  seed: u64,
+) {
   published = census.publish(draws, seed)
   paragraphs = paragraphs_for(published)
   for at, year in published.years {
-    (most, least) = (year.most_equal(), year.least_equal())
-    rows = cells_of(paragraphs[3 * at + 2])
-    places = (rows[0][1].cut('.').1 else "").size
-    expect places == 4 or (places > 4 and draws.size > 1)
-    expect rows[0][2] == gini_of(most).decimal(places, :floor)
-    expect rows[0][3] == gini_of(least).decimal(places, :ceiling)
-    for i, (_, _, size) in tops {
-      expect rows[i + 1][2] == top_share_of(most, size).percentage(:floor)
-      expect rows[i + 1][3] == top_share_of(least, size).percentage(:ceiling)
-    }
+    check_measures(paragraphs[3 * at + 2], year, is_compared: draws.size > 1)
   }
 }
 
@@ -279,19 +278,33 @@ test "years are ranked just when their printed ranges are apart" (draws: Draws, 
   expect pairs_in(paragraphs[3 * years.size + 1]).sorted() == expected.sorted()
 }
 
+fn check_shares(table: Str, year: Census, portions: [Portion]) {
+  rows = cells_of(table)
+  expect rows.map(row => row[0]) == portions.map(portion => group_of(portion).label())
+  for i, portion in portions {
+    (least, most) = year.extremes_of(incomes => share_of(incomes, portion))
+    expect rows[i][2..] == [least.percentage(:floor), most.percentage(:ceiling)]
+    expect is_within(rows[i], share_of(year.incomes(), portion))
+    expect is_within(rows[i], read_figure(rows[i][1]))
+  }
+}
+
 test "a group's share has the tightest bounds, around its real one" (
   draw: census.Draw,
   a: Portion,
   b: Portion,
 ) {
   published = census.publish([draw], 0)
-  (year, portions) = (published.years[0], [a, b])
-  rows = cells_of(paragraphs_for(published, portions.map(group_of))[3])
+  check_shares(paragraphs_for(published, [a, b].map(group_of))[3], published.years[0], [a, b])
+}
+
+fn check_lowest_incomes(table: Str, year: Census, portions: [Portion]) {
+  rows = cells_of(table)
   expect rows.map(row => row[0]) == portions.map(portion => group_of(portion).label())
   for i, portion in portions {
-    (least, most) = year.extremes_of(incomes => share_of(incomes, portion))
-    expect rows[i][2] == least.percentage(:floor) and rows[i][3] == most.percentage(:ceiling)
-    expect is_within(rows[i], share_of(year.incomes(), portion))
+    (least, most) = year.extremes_of(incomes => year.lowest_income(incomes, portion))
+    expect rows[i][2..] == [least.decimal(2, :floor), most.decimal(2, :ceiling)]
+    expect is_within(rows[i], year.lowest_income(year.incomes(), portion))
     expect is_within(rows[i], read_figure(rows[i][1]))
   }
 }
@@ -302,15 +315,8 @@ test "a group's lowest income has the tightest bounds, around its real one" (
   b: Portion,
 ) {
   published = census.publish([draw], 0)
-  (year, portions) = (published.years[0], [a, b])
-  rows = cells_of(paragraphs_for(published, portions.map(group_of))[4])
-  expect rows.map(row => row[0]) == portions.map(portion => group_of(portion).label())
-  for i, portion in portions {
-    (least, most) = year.extremes_of(incomes => year.lowest_income(incomes, portion))
-    expect rows[i][2] == least.decimal(2, :floor) and rows[i][3] == most.decimal(2, :ceiling)
-    expect is_within(rows[i], year.lowest_income(year.incomes(), portion))
-    expect is_within(rows[i], read_figure(rows[i][1]))
-  }
+  table = paragraphs_for(published, [a, b].map(group_of))[4]
+  check_lowest_incomes(table, published.years[0], [a, b])
 }
 
 test "a share is larger just when its exact range is above the other's" (
@@ -370,22 +376,7 @@ test "every figure has the tightest bounds, around the whole population's real o
 ) {
   published = drawn.publish()
   (year, paragraphs) = (published.years[0], paragraphs_for(published, [group_of(portion)]))
-  (measures, everyone) = (cells_of(paragraphs[2]), year.incomes())
-  expect is_within(measures[0], gini_of(everyone))
-  expect measures[0][2] == gini_of(year.most_equal()).decimal(4, :floor)
-  expect measures[0][3] == gini_of(year.least_equal()).decimal(4, :ceiling)
-  for i, (_, _, size) in tops {
-    expect is_within(measures[i + 1], top_share_of(everyone, size))
-    expect measures[i + 1][2] == top_share_of(year.most_equal(), size).percentage(:floor)
-    expect measures[i + 1][3] == top_share_of(year.least_equal(), size).percentage(:ceiling)
-  }
-
-  (shares, incomes) = (cells_of(paragraphs[3])[0], cells_of(paragraphs[4])[0])
-  (least, most) = year.extremes_of(earned => share_of(earned, portion))
-  expect is_within(shares, share_of(everyone, portion))
-  expect shares[2..] == [least.percentage(:floor), most.percentage(:ceiling)]
-
-  (lowest, highest) = year.extremes_of(earned => year.lowest_income(earned, portion))
-  expect is_within(incomes, year.lowest_income(everyone, portion))
-  expect incomes[2..] == [lowest.decimal(2, :floor), highest.decimal(2, :ceiling)]
+  check_measures(paragraphs[2], year, is_compared: false)
+  check_shares(paragraphs[3], year, [portion])
+  check_lowest_incomes(paragraphs[4], year, [portion])
 }
