@@ -5,11 +5,10 @@ import unicode
 import unicode/wrapping
 import ./axis { Axis }
 import ./findings { Comparison, Row }
-import ./svg { Section, width_of }
+import ./page { Section, margin, right_edge }
+import ./svg { width_of }
 import ./trace { Span }
 
-const margin = 32.0
-const right = 1040.0
 const bars_right = 800.0
 const shortest_bars_right = 560.0  // This is past the longest name.
 const bars_top = 56.0
@@ -80,7 +79,7 @@ fn share_scale(bars: [Bar], places: Size) -> Axis {
 
   // Figures with many places take room from the bars.
   var end = bars_right
-  for bar in bars { end = min(end, right - width_of(bar.figures) - 16.0) }
+  for bar in bars { end = min(end, right_edge - width_of(bar.figures) - 16.0) }
 
   // A narrow group's scale is as fine as its figures, and then has fewer but longer labels.
   last_place = max(0.1.pow(F64(places)), finest_room)
@@ -90,12 +89,7 @@ fn share_scale(bars: [Bar], places: Size) -> Axis {
 
 fn Chart.draw(self) -> Section {
   bars_bottom = bars_top + row_height * F64(@bars.size)
-  var shapes: List<Html> = [
-    svg.line("rule", margin, 0.0, right, 0.0),
-    svg.text("heading", margin, 36.0, @heading),
-    svg.text("quiet end", right, 30.0, @caption),
-  ]
-
+  var shapes = page.heading(@heading, @caption)
   for tick in @scale.ticks() {
     x = @scale.place(tick)
     label = if @is_share { "{@scale.label(tick, 100.0)}%" } else { @scale.label(tick) }
@@ -138,8 +132,10 @@ fn bar_shapes(bar: Bar, scale: Axis, y: F64) -> List<Html> {
     svg.text("strong", margin, y + 4.0, bar.name),
     svg.line("gini-range", scale.place(bar.span.low), y, scale.place(bar.span.high), y),
     svg.line("gini-estimate", estimate, y - 9.0, estimate, y + 9.0),
-    svg.text("end", right, y + 4.0, bar.figures),
+    svg.text("end", right_edge, y + 4.0, bar.figures),
   ]
 }
 
-fn wrapped(sentence: Str) -> List<Text> { wrapping.at_spaces(sentence, right - margin, width_of) }
+fn wrapped(sentence: Str) -> List<Text> {
+  wrapping.at_spaces(sentence, right_edge - margin, width_of)
+}

@@ -3,7 +3,7 @@ import ./samples { closed, open_bottom, open_top, year_of }
 import ./year { Year }
 
 fn drawn(years: [Year]) -> Text {
-  svg.document("", 1080.0, [draw(Findings(years, [], []).comparisons[0])])
+  page.document([draw(Findings(years, [], []).comparisons[0])])
 }
 
 test "bars share one scale, so ranges that touch are seen to" {

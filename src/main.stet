@@ -6,10 +6,10 @@ import ./findings { Findings }
 import ./group { Group }
 import ./input
 import ./label { appearance }
+import ./page
 import ./picture
 import ./population { Population }
 import ./report
-import ./svg
 import ./top_share { Percent }
 import ./warning
 import ./year { Year }

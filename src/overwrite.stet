@@ -43,10 +43,10 @@ fn holds_picture(path: Path) -> Bool {
   }
 
   file = io.open(path)
-  if not has_at(file, 0, svg.opening) { return false }
+  if not has_at(file, 0, page.opening) { return false }
   first_break = find_line_break(file) else return false
-  end = first_break + 1 + picture.title_line.size
-  has_at(file, first_break + 1, picture.title_line)
+  end = first_break + 1 + page.title_line.size
+  has_at(file, first_break + 1, page.title_line)
     and (file.size() == end or has_at(file, end, "\n") or has_at(file, end, "\r\n"))
 }
 

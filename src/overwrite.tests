@@ -2,8 +2,8 @@
 import server/scenarios { CommandResult, read_file, run_command }
 import ./command { eight_filers, four_years, header, with_tool }
 import ./findings { Findings }
+import ./page
 import ./picture
-import ./svg
 
 const refusal = "lorenz: --svg would overwrite a file that isn't an earlier picture\n"
 
@@ -111,7 +111,7 @@ test "the title has to be the whole of the second line" with scenarios {
   before = each("", "\n", "\r\n", "\r", "\n\n", "\n ")
   with_tool(() => {
     for after in ["", "\n", "\r\n", "\r", "\r\r\n", " \n", "</svg>\n"] {
-      check_saving_over("{svg.opening}>{before}{title_line}{after}")
+      check_saving_over("{page.opening}>{before}{title_line}{after}")
     }
   })
 }
@@ -120,7 +120,7 @@ test "a first line may have any length" with scenarios {
   length = each(0, 4030, 4056, 4057, 200_000)
   with_tool(() => {
     for rest in ["", "\n<title>My logo</title>\n", "\n{title_line}\n"] {
-      check_saving_over("{svg.opening}{" ".repeat(length)}{rest}")
+      check_saving_over("{page.opening}{" ".repeat(length)}{rest}")
     }
   })
 }
@@ -128,7 +128,7 @@ test "a first line may have any length" with scenarios {
 test "an earlier picture or an empty file is replaced" with scenarios {
   with_tool(() => {
     picture = run_command("in.csv --year A --svg -").stdout
-    for earlier in [run_command("in.csv --svg -").stdout, "{svg.opening}2024\n{title_line}", ""] {
+    for earlier in [run_command("in.csv --svg -").stdout, "{page.opening}2024\n{title_line}", ""] {
       scenarios.write_file("out.svg", earlier)
       expect run_command("in.csv --year A --svg out.svg").exit_code == 0
       expect read_file("out.svg") == picture

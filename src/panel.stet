@@ -3,18 +3,18 @@ import markup
 import ./axis { Axis, Frame }
 import ./figure_table { column_width_of, height_of, least_width_of, usual_column_width }
 import ./findings { GroupTables, Table, YearTables }
-import ./svg { Section }
+import ./page { Section, margin, right_edge }
+import ./svg
 import ./trace { Curves, Point }
 import ./wording
 
-const margin = 32.0
+// The Lorenz plot.
 const left = 90.0
 const top = 64.0
 const side = 480.0
 
 // The column beside the plot.
 const column_left = 660.0
-const column_right = 1040.0
 const magnified_height = 200.0
 const table_top = 372.0
 
@@ -23,20 +23,13 @@ const table_gap = 48.0
 pub fn draw(tables: YearTables) -> Section {
   year = tables.year
   curves = trace.of(year)
-  var shapes: List<Html> = [
-    svg.line("rule", margin, 0.0, column_right, 0.0),
-    svg.text("heading", margin, 36.0, year.name),
-    svg.text("quiet end", column_right, 30.0, wording.summary(year)),
-  ]
-
+  var shapes = page.heading(year.name, wording.summary(year))
   shapes.append(lorenz_plot(curves, wording.counted(year).noun))
   shapes.append(magnified_plot(curves))
 
   // Unlike the report's, this table has no title.
   measures = Table { title: "", rows: tables.measures.rows }
-  shapes.append(
-    figure_table.draw(measures, column_left, column_right, table_top, usual_column_width)
-  )
+  shapes.append(figure_table.draw(measures, column_left, right_edge, table_top, usual_column_width))
 
   height = max(top + side, table_top + height_of(measures)) + 70.0
   groups = tables.groups else return Section { height, shapes }
@@ -55,7 +48,7 @@ fn lorenz_plot(curves: Curves, counted: Str) -> List<Html> {
   var shapes = frame.grid("%")
   (across, up) = (frame.across, frame.up)
   shapes.push(svg.line("equality", across.start, up.place(0.0), across.end, up.place(1.0)))
-  shapes.append(band(frame, curves))
+  shapes.append(shaded_range(frame, curves))
   if curves.tax.is_empty() {
     shapes.push(
       svg.text("quiet", left + 10.0, top + 22.0, "No tax curve: total tax isn't above zero")
@@ -80,7 +73,7 @@ fn magnified_plot(curves: Curves) -> List<Html> {
   (low, high) = extent(around.least_equal + around.most_equal, -0.0001, 0.0001)
   plot_top = top + 36.0
   frame = Frame {
-    across: Axis(0.0, 1.0, 5, column_left, column_right),
+    across: Axis(0.0, 1.0, 5, column_left, right_edge),
     up: Axis(low, high, 6, plot_top + magnified_height, plot_top),
   }
 
@@ -94,7 +87,7 @@ fn magnified_plot(curves: Curves) -> List<Html> {
       "Percentage points of income above or below the estimate",
     )
   )
-  shapes.append(band(frame, around))
+  shapes.append(shaded_range(frame, around))
   for point in frame.place(around.boundaries) { shapes.push(svg.dot("boundary", point)) }
   shapes
 }
@@ -109,22 +102,22 @@ fn extent(points: [Point], low: F64, high: F64) -> (F64, F64) {
 // The two tables about groups, from `y` down, and where they end. They're side by side if they fit.
 fn group_tables(groups: GroupTables, y: F64) -> (List<Html>, F64) {
   (shares, incomes) = (groups.shares, groups.lowest_incomes)
-  half = (column_right - margin - table_gap) / 2.0
+  half = (right_edge - margin - table_gap) / 2.0
   if max(least_width_of(shares), least_width_of(incomes)) <= half {
     shapes = figure_table.draw(shares, margin, margin + half, y, column_width_of(shares))
-      + figure_table.draw(incomes, column_right - half, column_right, y, column_width_of(incomes))
+      + figure_table.draw(incomes, right_edge - half, right_edge, y, column_width_of(incomes))
     return (shapes, y + height_of(shares))
   }
 
   column = max(column_width_of(shares), column_width_of(incomes))
   second_y = y + height_of(shares) + table_gap
-  shapes = figure_table.draw(shares, margin, column_right, y, column)
-    + figure_table.draw(incomes, margin, column_right, second_y, column)
+  shapes = figure_table.draw(shares, margin, right_edge, y, column)
+    + figure_table.draw(incomes, margin, right_edge, second_y, column)
   (shapes, second_y + height_of(incomes))
 }
 
-// The shaded range with its two edges, and the estimate.
-fn band(frame: Frame, curves: Curves) -> List<Html> {
+// With its two edges, and the estimate.
+fn shaded_range(frame: Frame, curves: Curves) -> List<Html> {
   (most, least) = (frame.place(curves.most_equal), frame.place(curves.least_equal))
   [
     svg.area("range", most, least),

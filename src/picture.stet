@@ -2,21 +2,16 @@
 import markup
 import ./comparison
 import ./findings { Findings }
+import ./page { Section, margin }
 import ./panel
-import ./svg { Section }
+import ./svg
 import ./trace { Point }
-
-const width = 1080.0
-const title = "Lorenz curves from income brackets"
-
-// Every picture's second line, which tells it from other programs' drawings.
-pub const title_line: Text = "<title>{title}</title>"
 
 pub fn draw(found: Findings) -> Text {
   var sections: List<Section> = [key()]
   for compared in found.comparisons { sections.push(comparison.draw(compared)) }
   for tables in found.years { sections.push(panel.draw(tables)) }
-  svg.document(title, width, sections)
+  page.document(sections)
 }
 
 // Each entry of the key, with where it starts.
@@ -31,9 +26,9 @@ table KeyLine | class: Str    | x: F64 | meaning: Str {
 
 fn key() -> Section {
   var shapes: List<Html> = [
-    svg.text("title", 32.0, 46.0, title),
-    svg.dot("boundary", Point { x: 36.0, y: 74.0 }),
-    svg.text("quiet", 46.0, 78.0, "Published total"),
+    svg.text("title", margin, 46.0, page.title),
+    svg.dot("boundary", Point { x: margin + 4.0, y: 74.0 }),
+    svg.text("quiet", margin + 14.0, 78.0, "Published total"),
   ]
 
   for entry in KeyLine.all {

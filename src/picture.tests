@@ -36,7 +36,7 @@ fn heights_above(base: [Point], curve: [Point]) -> List<Point> {
   List.filled_by(curve.size, i => Point { x: curve[i].x, y: curve[i].y - base[i].y })
 }
 
-fn check_band(plot: Drawing, most: [Point], estimate: [Point], least: [Point]) {
+fn check_shaded_range(plot: Drawing, most: [Point], estimate: [Point], least: [Point]) {
   expect plot.shows("most-equal", most)
   expect plot.shows("estimate", estimate)
   expect plot.shows("least-equal", least)
@@ -57,7 +57,7 @@ fn check_plots(published: census.Published) {
     }
 
     boundaries = at_boundaries(year, year.occupied().map(row => row.incomes.sum()))
-    check_band(plot, most, estimate, least)
+    check_shaded_range(plot, most, estimate, least)
     expect plot.shows("boundary", boundaries)
     expect plot.shows("equality", [Point { x: 0.0, y: 0.0 }, Point { x: 1.0, y: 1.0 }])
 
@@ -66,7 +66,7 @@ fn check_plots(published: census.Published) {
     expect plot.words().has("No tax curve: total tax isn't above zero") == (year.tax() <= 0)
 
     around = [most, estimate, least].map(curve => heights_above(estimate, curve))
-    check_band(magnified, around[0], around[1], around[2])
+    check_shaded_range(magnified, around[0], around[1], around[2])
     expect magnified.shows("boundary", heights_above(boundaries, boundaries))
   }
 }

@@ -3,33 +3,6 @@ import markup
 import unicode
 import ./trace { Point }
 
-const style: Html = embed "style.html"
-
-// How every document starts. No valid CSV does, since this has a quote inside an unquoted cell.
-pub const opening: Str = `<svg xmlns="http://www.w3.org/2000/svg"`
-
-// Part of a picture, drawn from the top down, and the room that it takes.
-pub data Section { height: F64, shapes: List<Html> }
-
-// Stacks the sections into a file.
-pub fn document(title: Str, width: F64, sections: [Section]) -> Text {
-  var groups = List<Html>(), height = 0.0
-  for section in sections {
-    groups.push("<g transform=\"translate(0 {pixels(height)})\">\n{section.shapes}</g>\n")
-    height += section.height
-  }
-
-  (w, h) = (pixels(width), pixels(height))
-  picture: Html = """
-    <svg xmlns="http://www.w3.org/2000/svg" width="{w}" height="{h}" viewBox="0 0 {w} {h}">
-    <title>{title}</title>
-    {style}<rect class="paper" width="{w}" height="{h}"/>
-    {groups}</svg>
-
-    """
-  picture.xml()
-}
-
 pub fn text(class: Str, x: F64, y: F64, words: Str) -> Html {
   "<text class=\"{class}\" x=\"{pixels(x)}\" y=\"{pixels(y)}\">{words}</text>\n"
 }
@@ -65,4 +38,4 @@ fn coordinates(points: [Point]) -> Text {
   points.map(point => "{pixels(point.x)},{pixels(point.y)}").join(" ")
 }
 
-fn pixels(length: F64) -> Text { length.to_fixed(2).without_trailing_zeros() }
+pub fn pixels(length: F64) -> Text { length.to_fixed(2).without_trailing_zeros() }
