@@ -8,6 +8,7 @@ import big { Integer }
 import ./bracket { Bracket }
 import ./extremes { Reality }
 import ./lorenz { could_be }
+import ./percentage
 import ./range { Range }
 import ./rational { Rational }
 import ./versions
@@ -15,8 +16,9 @@ import ./year { Year }
 
 part proofs/band
 
-// A person is cut into this many slivers, so that a percentage with six places falls between two.
-pub const slivers = 100_000_000
+// A person is cut into as many slivers as 100% has units, so that every percentage of any number of
+// people falls between two.
+pub const slivers = percentage.everyone
 pub type Slivers = Int where 0 <= it < slivers
 
 // The people from `start` up to but not including `end`, counted from 0 for the lowest earner. The

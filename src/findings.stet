@@ -5,7 +5,7 @@ import ./group { Group }
 import ./lowest_income
 import ./range { Range }
 import ./ranking { Measure, Series }
-import ./top_share { Percent }
+import ./top_share { TopPercent }
 import ./verdicts
 import ./year { Year }
 
@@ -25,7 +25,7 @@ pub data Comparison { measure: Measure, places: Size, table: Table, verdicts: Li
 // There are no comparisons unless there are several years. Then the Gini's comes first.
 pub data Findings { years: List<YearTables>, comparisons: List<Comparison> }
 
-pub fn Findings.new(years: [Year], tops: [Percent], groups: [Group]) -> Findings {
+pub fn Findings.new(years: [Year], tops: [TopPercent], groups: [Group]) -> Findings {
   // One year's Gini and shares have the places that its comparison with the others needs.
   ginis = Series(:gini, years)
   shares = groups.map(group => Series(:share(group), years))
@@ -68,7 +68,7 @@ fn series_row(name: Str, series: Series, at: Size) -> Row {
   Row { name, range: series.ranges[at], figures: series.figures(at) }
 }
 
-fn top_row(year: Year, top: Percent) -> Row {
+fn top_row(year: Year, top: TopPercent) -> Row {
   range = top_share.of(year, top)
   Row { name: "{top_share.label(top)} share", figures: figures.percentages(range), range }
 }

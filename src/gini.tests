@@ -1,4 +1,5 @@
 import ./census
+import ./percentage { Percentage }
 import ./samples {
   Earners, closed, estimate_of, every_way, holds, is_about, open_bottom, open_top, plain_gaps,
   whole, year_of,
@@ -86,7 +87,7 @@ test "both ends are reached whichever kinds of bracket a year has" {
 
   for percent in [1, 30, 50, 95] {
     parts = ways.map(way => census.top_share_of(way, 10 * percent).part)
-    expect spans(top_share.of(year, top_share.SixPlaces(percent)), parts, 1000 * total)
+    expect spans(top_share.of(year, Percentage(percent)), parts, 1000 * total)
   }
 }
 

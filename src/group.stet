@@ -1,10 +1,11 @@
 // A group of people that the user asks about, by its place in order of income.
 import ./band { Band, slivers }
 import ./bracket { Headcount }
-import ./top_share { SixPlaces }
+import ./percentage { Percentage, everyone }
+import ./top_share
 
 // The people above the lowest-earning `from` percent, and within the lowest-earning `to` percent.
-pub data Group { from: SixPlaces, to: SixPlaces } where 0 <= from < to <= 100
+pub data Group { from: Percentage, to: Percentage } where 0 <= from < to <= 100
 
 pub Group is Shown {
   fn text(self) -> Text { "{number(@from)}-{number(@to)}" }
@@ -15,19 +16,19 @@ pub Group is FromText {
 
   fn read(text: Str) -> Group? {
     (first, second) = text.cut('-')
-    (from, to) = (try SixPlaces.read(first), try SixPlaces.read(try second))
+    (from, to) = (try Percentage.read(first), try Percentage.read(try second))
     if 0 <= from < to <= 100 { Group { from, to } } else { none }
   }
 }
 
-fn number(percent: SixPlaces) -> Text { percent.text().without_trailing_zeros() }
+fn number(percent: Percentage) -> Text { percent.text().without_trailing_zeros() }
 
 pub fn Group.label(self) -> Text { "{number(@from)}% to {number(@to)}%" }
 
 // The groups to show, each once and at its first place.
 pub fn chosen(has_deciles: Bool, given: [Group]) -> List<Group> {
   deciles = List.filled_by(if has_deciles { 10 } else { 0 }, tenth => {
-    Group { from: SixPlaces(10 * tenth), to: SixPlaces(10 * tenth + 10) }
+    Group { from: Percentage(10 * tenth), to: Percentage(10 * tenth + 10) }
   })
 
   Set.of(deciles + given).keys()
@@ -35,7 +36,7 @@ pub fn chosen(has_deciles: Bool, given: [Group]) -> List<Group> {
 
 // The income of the lowest-earning `percent` of people, multiplied by 100,000,000. If the cut falls
 // partway through a person, that part of their income counts.
-spec fn scaled_income_below(incomes: [Int], percent: SixPlaces) -> Int {
+spec fn scaled_income_below(incomes: [Int], percent: Percentage) -> Int {
   require 0 <= percent <= 100
 
   size = incomes.size * percent.units
@@ -72,8 +73,9 @@ pub proof fn groups_count_people(incomes: [Int]) {
 pub fn Group.among(self, people: Headcount) -> Band {
   claim result.end <= people and @lies_at(result, people)
 
+  // A number of people times a percentage's units is a number of slivers.
   below = i128(people) * @from.units
-  above = i128(people) * (slivers - @to.units)
+  above = i128(people) * (everyone - @to.units)
   Band {
     start: Int(below / slivers),
     end: people - Int(above / slivers),

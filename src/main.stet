@@ -10,7 +10,7 @@ import ./page
 import ./picture
 import ./population { Population }
 import ./report
-import ./top_share { Percent }
+import ./top_share { TopPercent }
 import ./warning
 import ./year { Year }
 
@@ -21,10 +21,10 @@ part overwrite
 data Options {
   table: cli.FileOrDash,
   svg: cli.FileOrDash?,  // draw a picture, which replaces the report if it's printed
-  tops: List<Percent>,   // give the share of this top percent in place of 10, 1 and 0.1
-  groups: List<Group>,   // give the share and the lowest income of the filers between two percents
-  deciles: Bool,         // do that for the ten groups 0-10 to 90-100
-  years: List<Text>,     // use only this year
+  tops: List<TopPercent>,  // give the share of this top percent in place of 10, 1 and 0.1
+  groups: List<Group>,  // give the share and the lowest income of the filers between two percents
+  deciles: Bool,  // do that for the ten groups 0-10 to 90-100
+  years: List<Text>,  // use only this year
 
   // count everyone in this year's population, whether they filed or not
   populations: List<Population>,
@@ -39,7 +39,7 @@ Options is cli.Cli {
   populations as "--population YEAR=N"
 }
 
-const usual_tops: List<Percent> = [10, 1, 0.1]
+const usual_tops: List<TopPercent> = [10, 1, 0.1]
 
 // Each case holds the message for the user.
 type Failure = rejected(Text) | cannot_start(Text) | write_failed(Text)

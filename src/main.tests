@@ -24,7 +24,7 @@ test "chosen years come out as if the table had no others" (draws: Draws, seed: 
 
   // The order of the options makes no difference.
   options = years.reversed().map(chosen => "--year {chosen.name}").join(" ")
-  tops: List<Percent> = [10, 1, 0.1]
+  tops: List<TopPercent> = [10, 1, 0.1]
   with_tool(() => {
     expect run_command("- {options} --svg out.svg", input: published.csv)
       == CommandResult { stdout: report.text(Findings(years, tops, [])), stderr: warnings.join("") }

@@ -9,9 +9,9 @@ import ./input
 import ./population
 import ./report
 import ./samples { group_of }
-import ./top_share { Percent }
+import ./top_share { TopPercent }
 
-const tops: List<Percent> = [62.5, 10]
+const tops: List<TopPercent> = [62.5, 10]
 
 // Every section below the key.
 fn sections_for(csv: Str, groups: [Group] = []) -> List<Drawing> {

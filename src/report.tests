@@ -1,13 +1,13 @@
 // These tests take tables from their CSV to the printed report.
 import server/scenarios { CommandResult, run_command }
 import ./census {
-  Census, DrawnPopulation, Draws, Portion, Published, Ratio, Row, gini_of, money, read_figure,
-  share_of, top_share_of,
+  Census, DrawnPopulation, Draws, Portion, Published, Ratio, gini_of, money, read_figure, share_of,
+  top_share_of,
 }
 import ./command { four_years, header, with_tool }
 import ./group { Group }
 import ./samples { group_of }
-import ./top_share { Percent }
+import ./top_share { TopPercent }
 
 test "one year's report" with scenarios {
   expected = """
@@ -153,7 +153,7 @@ test "refunds that cancel the tax leave it no shares in any row" with scenarios 
 // The rest generate filers, and compare the report with the plain model in census.tests.
 
 // Each with its label, and its size in thousandths of the filers.
-const tops: List<(Percent, Text, Int)> = [
+const tops: List<(TopPercent, Text, Int)> = [
   (100, "Top 100% share", 1000),
   (62.5, "Top 62.5% share", 625),
   (10, "Top 10% share", 100),

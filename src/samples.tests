@@ -4,9 +4,9 @@ import ./bracket { Bracket }
 import ./census { Portion, Published }
 import ./group { Group }
 import ./input
+import ./percentage { Percentage }
 import ./population
 import ./range { Range }
-import ./top_share { SixPlaces }
 import ./year { Year }
 
 pub fn whole(n: Int) -> Integer { Integer.from_int(n) }
@@ -118,5 +118,8 @@ pub fn estimate_of(range: Range) -> F64 {
 }
 
 pub fn group_of(portion: Portion) -> Group {
-  Group { from: SixPlaces.units(100_000 * portion.from), to: SixPlaces.units(100_000 * portion.to) }
+  Group {
+    from: Percentage.units(100_000 * portion.from),
+    to: Percentage.units(100_000 * portion.to),
+  }
 }

@@ -1,21 +1,18 @@
 // The share of a year's income that its highest earners hold.
 import ./extremes { Reality }
 import ./lorenz { could_be }
+import ./percentage { Percentage, everyone }
 import ./range { Range }
 import ./versions
 import ./year { Year }
 
-pub type SixPlaces = Decimal(6)
-pub type Percent = SixPlaces where 0 < it <= 100, "has to be more than 0, and at most 100"
+pub type TopPercent = Percentage where 0 < it <= 100, "has to be more than 0, and at most 100"
 
-pub fn label(percent: Percent) -> Text { "Top {percent.text().without_trailing_zeros()}%" }
-
-// 100%, in a Percent's units.
-const everyone = 100_000_000
+pub fn label(percent: TopPercent) -> Text { "Top {percent.text().without_trailing_zeros()}%" }
 
 // The income of the top `percent` of people, multiplied by `everyone`. If the cut falls partway
 // through a person, that part of their income counts.
-pub spec fn scaled_top_income(incomes: [Int], percent: Percent) -> Int {
+pub spec fn scaled_top_income(incomes: [Int], percent: TopPercent) -> Int {
   size = incomes.size * percent.units
   cut = incomes.size - size / everyone
   incomes[cut..].sum() * everyone + if cut > 0 { incomes[cut - 1] * (size % everyone) } else { 0 }
@@ -27,7 +24,7 @@ pub proof fn percentages_count_people(incomes: [Int]) {
   claim if incomes.size == 100 { scaled_top_income(incomes, 1) == incomes[99] * everyone }
 }
 
-pub fn of(year: Year, percent: Percent) -> Range {
+pub fn of(year: Year, percent: TopPercent) -> Range {
   // Whatever people really earned, their top share is in the range.
   claim every real: Reality {
     if could_be(year, real) {
@@ -66,7 +63,7 @@ pub fn of(year: Year, percent: Percent) -> Range {
 
 proof fn top_is_the_rest(
   incomes: [Int],
-  percent: Percent,
+  percent: TopPercent,
   cut: Size,
   part: Size,
   below_cut: Range,
@@ -94,7 +91,7 @@ proof fn top_is_the_rest(
 // other way round.
 proof fn ends_change_places(
   incomes: [Int],
-  percent: Percent,
+  percent: TopPercent,
   cut: Size,
   part: Size,
   below_cut: Range,

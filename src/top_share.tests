@@ -20,6 +20,6 @@ test "the real top share is in range" (earners: Earners) {
   copies = incomes.flat_map(earned => List.filled(100, earned))
   for percent in [1, 10, 33, 50, 99, 100] {
     top = copies.last_items(incomes.size * percent).sum()
-    expect holds(of(year, SixPlaces(percent)), top, copies.sum())
+    expect holds(of(year, Percentage(percent)), top, copies.sum())
   }
 }
