@@ -54,6 +54,7 @@ pub fn Year.new(name: Str, published: [Bracket], all_limits: [Limits]) -> Year {
 
   claim if succeeds { is_permutation(result.row_limits, all_limits) }
 
+  // Even a row with no filers may not overlap another.
   var row_limits = copy all_limits
   row_limits.sort_with(starts_before)
   refuse_overlaps(row_limits)
@@ -61,6 +62,9 @@ pub fn Year.new(name: Str, published: [Bracket], all_limits: [Limits]) -> Year {
   if published.is_empty() { fail InvalidYear.no_filers }
   var brackets = copy published
   brackets.sort_with((a, b) => starts_before(a.limits, b.limits))
+
+  // This finds nothing new in a table, whose brackets are among its rows. But nothing here requires
+  // `all_limits` to include them, so the claim that the brackets are in order needs its own check.
   refuse_overlaps(brackets.map(each => each.limits))
 
   boundaries = cumulative_totals(brackets)
