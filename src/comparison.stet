@@ -6,6 +6,7 @@ import unicode/wrapping
 import ./axis { Axis }
 import ./findings { Comparison, Row }
 import ./page { Section, margin, right_edge }
+import ./range { Range }
 import ./svg { width_of }
 import ./trace { Span }
 
@@ -23,12 +24,17 @@ const name_end_columns = 20
 // One year's range, and its figures in words.
 data Bar { name: Text, span: Span, figures: Text }
 
-fn Bar.new(row: Row) -> Bar {
+fn Bar.new(row: Row, range: Range) -> Bar {
   Bar {
     name: shortened(row.name),
-    span: Span(row.range),
+    span: Span(range),
     figures: "{row.figures.estimate} ({row.figures.low} to {row.figures.high})",
   }
+}
+
+fn bars_of(compared: Comparison) -> List<Bar> {
+  rows = compared.table.rows
+  List.filled_by(rows.size, at => Bar(rows[at], compared.series.ranges[at]))
 }
 
 // Long labels often differ only at their ends, so it's the middle that goes.
@@ -51,8 +57,8 @@ data Chart {
 pub fn draw(compared: Comparison) -> Section {
   require compared.table.rows.size > 0
 
-  bars = compared.table.rows.map(row => Bar(row))
-  chart = match compared.measure {
+  bars = bars_of(compared)
+  chart = match compared.series.measure {
     :gini => Chart {
       heading: "Years compared",
       caption: "Gini coefficient and its possible range. Higher is more unequal.",
@@ -65,7 +71,7 @@ pub fn draw(compared: Comparison) -> Section {
       heading: compared.table.title,
       caption: "Share of income and its possible range.",
       bars,
-      scale: share_scale(bars, compared.places),
+      scale: share_scale(bars, compared.series.places),
       is_share: true,
       sentences: compared.verdicts,
     }

@@ -22,7 +22,7 @@ test "years with the same exact Gini still get a scale" {
   all_equal = year_of([closed(7, 7, 3, 21)])
   huge_loss = year_of([open_bottom(0, 1, -(1 << 60)), open_top(1, 1, (1 << 60) + 1)])
   year = each(all_equal, huge_loss)
-  bars = Findings([year, year], [], []).comparisons[0].table.rows.map(row => Bar(row))
+  bars = bars_of(Findings([year, year], [], []).comparisons[0])
   scale = scale_for(bars, 0.001, 10, bars_right)
   expect scale.start <= scale.place(bars[0].span.estimate) <= scale.end
 }

@@ -3,14 +3,12 @@
 import ./figures { Figures }
 import ./group { Group }
 import ./lowest_income
-import ./range { Range }
-import ./ranking { Measure, Series }
+import ./ranking { Series }
 import ./top_share { TopPercent }
 import ./verdicts
 import ./year { Year }
 
-// `range` is exact, and `figures` is how it's printed.
-pub data Row { name: Text, range: Range, figures: Figures }
+pub data Row { name: Text, figures: Figures }
 pub data Table { title: Text, rows: List<Row> }
 
 // Over the three columns of every table.
@@ -19,8 +17,8 @@ pub const headings = Figures { estimate: "Estimate", low: "At least", high: "At 
 pub data YearTables { year: read Year, measures: Table, groups: GroupTables? }
 pub data GroupTables { shares: Table, lowest_incomes: Table }
 
-// The table has a row for each year.
-pub data Comparison { measure: Measure, places: Size, table: Table, verdicts: List<Text> }
+// The table has a row for each year of the series.
+pub data Comparison { series: Series, table: Table, verdicts: List<Text> }
 
 // There are no comparisons unless there are several years. Then the Gini's comes first.
 pub data Findings { years: List<YearTables>, comparisons: List<Comparison> }
@@ -55,35 +53,31 @@ pub fn Findings.new(years: [Year], tops: [TopPercent], groups: [Group]) -> Findi
     })
   }
 
-  comparisons: List<Comparison> = if years.size > 1 {
-    [compare(ginis)] + shares.map(compare)
-  } else {
-    []
+  var comparisons = List<Comparison>()
+  if years.size > 1 {
+    comparisons.push(compare(ginis))
+    for series in take shares { comparisons.push(compare(series)) }
   }
 
   Findings { years: tables, comparisons }
 }
 
 fn series_row(name: Str, series: Series, at: Size) -> Row {
-  Row { name, range: series.ranges[at], figures: series.figures(at) }
+  Row { name, figures: series.figures(at) }
 }
 
 fn top_row(year: Year, top: TopPercent) -> Row {
   range = top_share.of(year, top)
-  Row { name: "{top_share.label(top)} share", figures: figures.percentages(range), range }
+  Row { name: "{top_share.label(top)} share", figures: figures.percentages(range) }
 }
 
 fn lowest_income_row(year: Year, group: Group) -> Row {
   range = lowest_income.of(year, group)
-  Row { name: group.label(), figures: figures.money(range), range }
+  Row { name: group.label(), figures: figures.money(range) }
 }
 
-fn compare(series: Series) -> Comparison {
+fn compare(take series: Series) -> Comparison {
   rows = List.filled_by(series.years.size, at => series_row(series.years[at].name, series, at))
-  Comparison {
-    measure: series.measure,
-    places: series.places,
-    table: Table { title: "{series.measure.label()} by year", rows },
-    verdicts: verdicts.sentences(series),
-  }
+  table = Table { title: "{series.measure.label()} by year", rows }
+  Comparison { table, verdicts: verdicts.sentences(series), series }
 }

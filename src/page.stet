@@ -41,10 +41,11 @@ pub fn document(sections: [Section]) -> Text {
   // Html can't hold half a tag such as `opening`, so the outer element is plain text. Nothing from
   // the table goes into that.
   (w, h) = (pixels(width), pixels(height))
-  paper: Html = "{style}<rect class=\"paper\" width=\"{w}\" height=\"{h}\"/>\n"
-  var file = "{opening} width=\"{w}\" height=\"{h}\" viewBox=\"0 0 {w} {h}\">\n{title_line}\n"
-  file.add(paper.xml())
-  for group in groups { file.add(group.xml()) }
-  file.add("</svg>\n")
-  file
+  body: Html = "{style}<rect class=\"paper\" width=\"{w}\" height=\"{h}\"/>\n{groups}"
+  """
+    {opening} width="{w}" height="{h}" viewBox="0 0 {w} {h}">
+    {title_line}
+    {body.xml()}</svg>
+
+    """
 }
