@@ -125,6 +125,7 @@ fn cumulative_totals(brackets: [Bracket]) -> List<Totals> {
   boundaries
 }
 
+// The same year and brackets, with another scope.
 pub fn Year.with_scope(self, scope: Scope) -> Year { Year { ..self, scope } }
 
 // The same year and rows, with other brackets in order of income.
@@ -134,10 +135,11 @@ pub fn Year.with_brackets(self, take brackets: List<Bracket>, scope: Scope) -> Y
   }
 
   proved require brackets.size > 0 and brackets.sum(each => each.income.value()) > 0
+  proved require brackets.sum(each => each.people) <= 1 << 56
   claim result.brackets == old brackets and result.scope == scope
   claim result.name == @name and result.row_limits == @row_limits
 
-  boundaries = cumulative_totals(brackets) catch _ { panic("a year has at most 2^56 people") }
+  boundaries = cumulative_totals(brackets) catch _ { panic("their people come to at most 2^56") }
   Year { name: @name, brackets, boundaries, row_limits: @row_limits, scope }
 }
 
