@@ -49,8 +49,6 @@ None.
   well formed, for a year that the table has, and that year's only one, even if the two are equal.
 - The row "Non-filers" comes after any brackets that end at or below 0, but before a "0 to 0" one.
 - If a year's total tax isn't above zero, its tax shares are "n/a" and it has no tax curve.
-- "More unequal" goes by the Gini coefficient alone. A group's share is larger just when its exact
-  range is wholly above the other's. Ranges that just touch overlap.
 - A Gini estimate needn't match the drawn curve when brackets have few filers.
 - Losses take the curve below zero, and can take a Gini above 1 or a top share above 100%.
 - A top percentage or a group that cuts through a filer takes that part of their income.
@@ -61,9 +59,8 @@ None.
   is what that curve gives the one filer.
 - An open bottom bracket is estimated with an exponential tail, and so is an open top one whose
   limit isn't above zero.
-- Printed bounds are rounded outward, and other figures to the nearest. Ginis have four places, or
-  more if that's needed to show the gap behind a verdict.
-- A group's shares have two decimals wherever they appear, or the fewest more that show the gap
-  behind each of its verdicts. Lowest incomes have thousands separators and always two decimals.
+- Printed bounds are rounded outward, and other figures to the nearest. Any extra decimals that a
+  verdict needs go on every year's Gini, or every year's share for that group, wherever it appears.
+  Lowest incomes have thousands separators and always two decimals.
 - In the picture, a year's two tables about groups are side by side, or one above the other if their
   figures need the room. The picture never grows wider, so figures of over 30 characters can collide.
