@@ -85,7 +85,6 @@ pub proof fn least_is_below_most(bracket: Bracket, least: LeastEqual, count: Int
   } else {
     // Everyone who's left out earns at least the average.
     prove income <= people * least.top.value()
-    scale_both_sides(income, people * least.top.value(), people - count)
   }
 }
 

@@ -95,6 +95,7 @@ pub proof fn its_band_has_its_incomes(group: Group, members: Band, incomes: [Int
   claim members.income_in(incomes) == group.scaled_income(incomes)
   claim incomes[members.start] == group.lowest_of(incomes)
 
+  // Both are the income below the group's end, less that below its start.
   band.income_is_a_rise(members, incomes)
   (first, last) = (members.start, members.end - 1)
   prove incomes[..last + 1].sum() == incomes[..last].sum() + incomes[last]

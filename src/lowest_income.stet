@@ -40,6 +40,7 @@ pub fn of(year: Year, group: Group) -> Range {
       person.income_in(real.incomes) == group.lowest_of(real.incomes) * band.slivers
     }
   } by {
+    // That person is the first of the group's own band.
     its_band_has_its_incomes(group, members, real.incomes)
   }
 

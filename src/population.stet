@@ -220,6 +220,7 @@ pub proof fn no_other_incomes_fit(filed: Year, whole: Year, people: Int, everyon
     prove adds_zeros(filers, everyone, start)
     fits_without_zeros(filed, whole, at, count, filers, everyone)
   } else {
+    // There are no non-filers, so nothing is taken out.
     same_brackets_fit(whole, filed, everyone)
   }
 }

@@ -192,6 +192,8 @@ pub proof fn a_gap_that_shows_is_real(higher: Range, lower: Range, places: Int) 
 
     // As fractions, floor <= low <= high <= ceiling.
     order_is_transitive(floor, parts, low, low_whole, high, high_whole)
+
+    // The last link of that chain.
     order_is_transitive(floor, parts, high, high_whole, ceiling, parts)
   }
 }
@@ -339,6 +341,8 @@ pub proof fn around_keeps(
   // As fractions, start = low <= part / whole <= high = end.
   (start, end, size) =
     (range.low.value() * unit.value(), range.high.value() * unit.value(), range.denominator.value())
+
+  // The range holds the fraction.
   order_is_transitive(start, size, low.part.value(), low.whole.value(), part, whole)
   order_is_transitive(part, whole, high.part.value(), high.whole.value(), end, size)
   if low.equals(part, whole) {
@@ -346,6 +350,7 @@ pub proof fn around_keeps(
   }
 
   if high.equals(part, whole) {
+    // A fraction that equals a bound is at that end of the range.
     order_is_transitive(end, size, high.part.value(), high.whole.value(), part, whole)
   }
 }

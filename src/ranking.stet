@@ -149,7 +149,6 @@ fn places_for(ranges: [Range]) -> Size {
 
       if not higher.is_above(lower) { continue }
       while not is_printed_above(higher, lower, places) {
-        invariant shows_gaps(ranges[..at], ranges, places) and is_needed(ranges, places)
         invariant shows_gaps([higher], ranges[..lower_at], places)
 
         // A place that's added for this pair never hides the gap of an earlier one.

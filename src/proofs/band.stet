@@ -151,11 +151,14 @@ proof fn leads_fall(
   (version, below) = (versions.of(year, :levelled(from, to)), year.boundaries[at].people)
   members = versions.members(year, :levelled(from, to), at)
   versions.has_members(year, :levelled(from, to), at)
+
+  // The version is level here.
   prove every i in start..end { version.incomes[i] == members[start - below] }
 
   prove every i in start..end {
     every j in i..end { all[i] >= all[j] }
   } by {
+    // The real incomes rise, in any unit.
     range.scale_both_sides(real.incomes[i], real.incomes[j], version.parts)
   }
 }

@@ -114,13 +114,11 @@ proof fn fits_with_zeros(
   prove if at > 0 { filers.incomes[start - 1] <= 0 } by {
     prove fills(filed, at - 1, filers)
     prove year.lies_below(whole.brackets[at - 1].limits, whole.brackets[at].limits)
-    prove filed.brackets[at - 1].limits.allow(filers.incomes[start - 1], filers.parts)
   }
 
   prove if at < filed.brackets.size { filers.incomes[start] >= 0 } by {
     prove fills(filed, at, filers)
     prove year.lies_below(whole.brackets[at].limits, whole.brackets[at + 1].limits)
-    prove filed.brackets[at].limits.allow(filers.incomes[start], filers.parts)
   }
 
   zeros_keep_the_order(filers, everyone, start)
