@@ -2,7 +2,6 @@
 // In the least equal, all but one of them sit on the bracket's limits, and that one has the rest.
 import big { Integer }
 import ./bracket { Bracket, describes }
-import ./range { scale_both_sides }
 
 // `at_bottom` people earn `bottom`, one earns `middle`, and `at_top` earn `top`.
 pub data LeastEqual {
